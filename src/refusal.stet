@@ -1,0 +1,11 @@
+// Why a command was refused. The client gets "error", the case's name and its explanation.
+pub table Refusal | explanation: Str {
+  bad_command     | "try help"
+  bad_login       | "begin with: login TOKEN"
+  no_such_person  | "nobody here has that name"
+  yourself        | "that's you"
+  not_saved       | "that may not have been saved, so try it again"
+  too_fast        | "wait a moment, and try again"
+}
+
+pub fn Refusal.line(self) -> Text { "error {@name}: {@explanation}\n" }
