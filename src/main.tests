@@ -1,6 +1,8 @@
 // These tests run the real main on a simulated network, disk and clock.
 import tasks
-import server/scenarios { checkpoint, power_loss, send_sigterm, set_disk_fault, start, write_bytes }
+import server/scenarios {
+  checkpoint, power_loss, send_sigterm, set_disk_fault, start, wait, write_bytes,
+}
 
 with scenarios
 
@@ -105,5 +107,18 @@ test "whatever fails, a confirmed skip is kept" {
     _ = send("later", "login {token_of("ann")}")
     listing = send("later", "skips")
     expect listing == "ok skips al bo\n" or (listing == "ok skips al\n" and reply != "ok skip bo\n")
+  })
+}
+
+// ## Reports
+
+test "every team starts out cut off, and reports are rationed" {
+  with_server(() => {
+    log_in(["ann"])
+    for _ in 0..6 {
+      expect send("ann", "report").ends_with("teams=3 circles=3 cut_off=3\n")
+    }
+
+    expect send("ann", "report").starts_with("error too_fast")
   })
 }

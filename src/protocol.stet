@@ -3,12 +3,13 @@ import ./roster { Name }
 
 pub const max_line_size = 2_000
 
-pub type Command = skip(Name) | unskip(Name) | skips | help | quit
+pub type Command = skip(Name) | unskip(Name) | skips | report | help | quit
 
 pub const help = """
   help skip NAME    never be placed with someone (they aren't told)
   help unskip NAME  take someone off your skip list
   help skips        show your skip list
+  help report       show which teams are still cut off
   help quit         hang up
   ok help
 
@@ -25,6 +26,7 @@ pub fn parse_command(line: [u8]) -> Command? {
     ["skip", name] => :skip(try Name.of(name.lower_ascii()))
     ["unskip", name] => :unskip(try Name.of(name.lower_ascii()))
     ["skips"] => :skips
+    ["report"] => :report
     ["help"] => :help
     ["quit"] => :quit
     else => none

@@ -41,3 +41,6 @@ pub fn parse_person(entry: Str) -> Person? {
 }
 
 pub fn Roster.has(self, name: Name) -> Bool { @positions.has(name) }
+
+// Where someone is in `people`.
+pub fn Roster.position(self, name: Name) -> Size? { @positions.get(name) }

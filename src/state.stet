@@ -2,11 +2,17 @@
 import server/saved_state
 import server/store
 import ./roster { Name }
+import ./web { Meeting }
 
 // A list is only as long as the roster, so it needs no quota.
 data SkipList { names: List<Name> = [] }
 
-pub type State { skip_lists: store.Table<Name, SkipList> = store.Table() }
+data LastMet { at: Moment }
+
+pub type State {
+  skip_lists: store.Table<Name, SkipList> = store.Table(),
+  last_met: store.Table<(Name, Name), LastMet> = store.Table(),  // The lesser name comes first.
+}
 
 pub State is store.Tables
 
@@ -15,6 +21,8 @@ pub const database = saved_state.Database<State>.new()
 pub State is saved_state.Stored {
   fn rules(_before: State, _after: State, edit _tx: saved_state.Tx) {}
 }
+
+// ## Skip lists
 
 // The people whom `owner` skips. Only `owner` may be shown this.
 pub fn State.skips_of(self, owner: Name) -> List<Name> { @skip_lists.get(owner)?.names else [] }
@@ -27,4 +35,10 @@ pub fn State.skip(edit self, owner: Name, other: Name) {
 
 pub fn State.unskip(edit self, owner: Name, other: Name) {
   @skip_lists.put(owner, SkipList { names: @skips_of(owner).filter(name => name != other) })
+}
+
+// ## Meetings
+
+pub fn State.meetings(self) -> List<Meeting> {
+  @last_met.all().to_list().map((((a, b), last)) => Meeting { a, b, at: last.at })
 }

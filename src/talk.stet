@@ -3,11 +3,17 @@ import net
 import server/auth_throttle
 import server/config
 import server/listener
+import server/rate
 import server/rules
 import ./protocol { Command, max_line_size }
 import ./refusal { Refusal }
+import ./report { report }
 import ./roster { Name, Person, Roster }
 import ./state { State, database }
+import ./web { Web }
+
+// A report reads every meeting, so one person mustn't be able to ask for them without a pause.
+const reports = rate.Rate { name: "reports", n: 6, per: 1m }
 
 pub const options: listener.Options = listener.Options {
   files_per_connection: 0,
@@ -66,6 +72,10 @@ fn run_command(command: Command, me: Name, office: Roster) -> Text fails Refusal
       "ok unskip {other}\n"
     }
     :skips => "ok skips{database.state().skips_of(me).sorted().map(name => " {name}").join("")}\n"
+    :report => {
+      if not rate.spend(reports, me, 1) { fail Refusal.too_fast }
+      report(Web(office, database.state().meetings()))
+    }
     :help => protocol.help
     :quit => "bye quit\n"
   }

@@ -1,0 +1,63 @@
+// The web of who knows whom. Two people are linked if they've met over coffee or share a team, and
+// a circle is all the people that a chain of links connects. People are numbered as in the roster.
+import bitset { BitSet }
+import graph
+import ./roster { Name, Roster }
+
+// The latest time that two people met.
+pub data Meeting { a: Name, b: Name, at: Moment }
+
+pub data Acquaintance { person: Size, last_met: Moment }
+
+pub type Web {
+  pub readonly teams: Map<Name, BitSet>,
+  pub readonly acquaintances: List<List<Acquaintance>>,  // whom each person has met
+  pub readonly circles: List<Size>,  // a label that only a circle's people share
+  links: List<BitSet>,
+}
+
+pub fn Web.new(office: Roster, meetings: [Meeting]) -> Web {
+  size = office.people.size
+  var teams = Map<Name, BitSet>(), circles = graph.UnionFind.new()
+  for position, person in office.people {
+    edit team = teams.get_or_insert(person.team, BitSet.new())
+    if team.last() is some(teammate) { _ = circles.union(teammate, position) }
+    team.add(position)
+  }
+
+  var links = office.people.map(person => copy teams[person.team])
+  var acquaintances = List.filled(size, List<Acquaintance>())
+  for meeting in meetings {
+    // Someone who has left the office no longer links anyone.
+    a = office.position(meeting.a) else continue
+    b = office.position(meeting.b) else continue
+    _ = circles.union(a, b)
+    for (from, to) in [(a, b), (b, a)] {
+      links[from].add(to)
+      acquaintances[from].push(Acquaintance { person: to, last_met: meeting.at })
+    }
+  }
+
+  Web { teams, acquaintances, circles: circles.labels(size), links }
+}
+
+// Returns the fewest links from `start` to each person, or none for those in other circles. The
+// search works on bit sets, so that it gets no slower as the years add meetings.
+pub fn Web.distances_from(self, start: Size) -> List<Size?> {
+  var distances = List<Size?>.filled(@links.size, none)
+  var reached = BitSet.of([start]), frontier = BitSet.of([start]), distance: Size = 0
+  while not frontier.is_empty() {
+    var next = BitSet.new()
+    for person in frontier.iter() {
+      distances[person] = distance
+      next.add_all(@links[person])
+    }
+
+    next.remove_all(reached)
+    reached.add_all(next)
+    frontier = next
+    distance += 1
+  }
+
+  distances
+}

@@ -1,0 +1,43 @@
+const size = 8
+
+type Position = Int where 0 <= it < size
+
+fn meeting(a: Name, b: Name) -> Meeting { Meeting { a, b, at: Moment.epoch() } }
+
+test "teammates are one link apart, and meetings lead on from there" {
+  office = Roster(["design/ann", "design/al", "sales/bo", "sales/bea", "legal/cy"])
+  expect Web(office, [meeting("al", "bo")]).distances_from(0) == [0, 1, 2, 3, none]
+}
+
+test "someone who has left links nobody" {
+  web = Web(Roster(["design/ann", "sales/bo"]), [meeting("ann", "gone"), meeting("bo", "gone")])
+  expect web.distances_from(0) == [0, none] and web.circles[0] != web.circles[1]
+}
+
+test "distances and circles match Floyd and Warshall's" (
+  teams: [Position; size],
+  met: List<(Position, Position)>,
+) {
+  far = 99
+  var plain = List.filled_by(size, a => List.filled_by(size, b => {
+    is_linked = teams[a] == teams[b] or met.has((a, b)) or met.has((b, a))
+    if a == b { 0 } else if is_linked { 1 } else { far }
+  }))
+
+  for via in 0..size {
+    for a in 0..size {
+      for b in 0..size {
+        plain[a][b] = min(plain[a][b], plain[a][via] + plain[via][b])
+      }
+    }
+  }
+
+  office = Roster(List.filled_by(size, i => "t{teams[i]}/p{i}"))
+  web = Web(office, met.map(((a, b)) => meeting("p{a}", "p{b}")))
+  for a in 0..size {
+    expect web.distances_from(a).map(distance => Int(distance else far)) == plain[a]
+    for b in 0..size {
+      expect (web.circles[a] == web.circles[b]) == (plain[a][b] < far)
+    }
+  }
+}
