@@ -1,0 +1,74 @@
+// How good a match each two waiting people would be. They're numbered from 0, in the order given.
+import ./roster { Name, Roster }
+import ./web { Web }
+
+// The three tiers are far enough apart that one pair from a higher tier outweighs anything that a
+// swap could gain within the tiers below it.
+const separate_circles = 10_000
+const strangers = 1_000  // They also get `per_link` for each link between them.
+const per_link = 100
+const farthest = 8  // Beyond this many links, further is no better.
+
+pub type Score = u16
+
+pub data Prospects {
+  circles: List<Size>,
+  scores: List<List<Score?>>,  // It's symmetric, and none for two who can't be placed together.
+}
+
+// `skips_of` returns the people whom someone skips.
+pub fn Prospects.new(
+  waiting: [Name],
+  skips_of: fn(Name) -> List<Name>,
+  office: Roster,
+  web: Web,
+  now: Moment,
+) -> Prospects {
+  positions =
+    waiting.map(name => office.position(name) else panic("only the roster's people can sign in"))
+  var scores = positions.map(position => {
+    all_scores = scores_for(position, office, web, now)
+    positions.map(other => all_scores[other])
+  })
+
+  numbers = Map.of_pairs(List.filled_by(waiting.size, number => (waiting[number], number)))
+  for number, name in waiting {
+    for skipped in skips_of(name) {
+      other = numbers.get(skipped) else continue
+      scores[number][other] = none
+      scores[other][number] = none
+    }
+  }
+
+  Prospects { circles: positions.map(position => web.circles[position]), scores }
+}
+
+pub fn Prospects.size(self) -> Size { @scores.size }
+
+pub fn Prospects.can_meet(self, a: Size, b: Size) -> Bool { @scores[a][b] is not none }
+
+// Scores one person against everyone on the roster.
+fn scores_for(person: Size, office: Roster, web: Web, now: Moment) -> List<Score?> {
+  var scores: List<Score?> = web.distances_from(person).map(distance => match distance {
+    none => some(Score(separate_circles))
+    some(0) => none
+    some(1) => some(staleness(teammates_last_met))
+    some(links) => some(Score(strangers + per_link * min(links, farthest)))
+  })
+
+  team = web.teams[office.people[person].team]
+  for other in web.acquaintances[person] {
+    ago = now - other.last_met
+    scores[other.person] =
+      staleness(if team.has(other.person) { min(ago, teammates_last_met) } else { ago })
+  }
+
+  scores
+}
+
+// Teammates see each other at work, so they count as having met at least this lately.
+const teammates_last_met = 24h
+
+// The score of two people who know each other. It goes up by one as the time since they met
+// doubles. A meeting is in the future if the clock was set back, and then counts as just now.
+fn staleness(ago: Duration) -> Score { Score(max(ago / 1m, 0).bit_width()) }

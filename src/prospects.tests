@@ -1,0 +1,56 @@
+import ./web { Meeting }
+
+const now = Moment.from_seconds(1_800_000_000)
+
+// Ann's best match comes first.
+const entries: List<Text> = [
+  "design/ann",
+  "legal/other-circle",
+  "ops/three-links",
+  "sales/two-links",
+  "sales/last-month",
+  "design/teammate",
+  "sales/this-morning",
+  "design/just-now",
+]
+
+fn prospects_at(time: Moment, skips: [(Name, Name)]) -> Prospects {
+  office = Roster(entries)
+  web = Web(office, [
+    Meeting { a: "three-links", b: "two-links", at: now - 1h },
+    Meeting { a: "ann", b: "last-month", at: now - 720h },
+    Meeting { a: "ann", b: "this-morning", at: now - 3h },
+    Meeting { a: "ann", b: "just-now", at: now - 5m },
+  ])
+  Prospects(
+    office.people.map(person => person.name),
+    name => skips.filter(skip => skip.0 == name).map(skip => skip.1),
+    office,
+    web,
+    time,
+  )
+}
+
+test "the further apart two people are, the better a match they make" {
+  scores = prospects_at(now, []).scores[0].filter_map(score => score)
+  expect scores.size == entries.size - 1
+  for i in 1..scores.size { expect scores[i - 1] > scores[i] }
+}
+
+test "a skip rules out that pair, both ways, and changes nothing else" {
+  var expected = prospects_at(now, [])
+  expected.scores[0][1] = none
+  expected.scores[1][0] = none
+  expect prospects_at(now, [("ann", "other-circle"), ("ann", "not-waiting")]) == expected
+}
+
+test "at any date, scores are symmetric and a stranger beats an acquaintance" (time: Moment) {
+  scores = prospects_at(time, []).scores
+  for a, row in scores {
+    for b, score in row { expect score == scores[b][a] and (score is none) == (a == b) }
+  }
+
+  expect scores[0][4] is some(acquaintance)
+    and scores[0][3] is some(stranger)
+    and acquaintance < stranger
+}
