@@ -8,6 +8,7 @@ pub type Group = List<Size>
 pub fn propose(prospects: Prospects) -> List<Group> {
   var groups = join_circles(prospects)
   pair_the_rest(prospects, edit groups)
+  improve_by_swaps(prospects, edit groups)
   groups
 }
 
@@ -48,6 +49,47 @@ fn pair_the_rest(prospects: Prospects, edit groups: List<Group>) {
     groups.push([person, partner])
     free.retain(other => other != partner)
   }
+}
+
+// Swaps people between groups until no swap raises the total score. It ends because each one does.
+fn improve_by_swaps(prospects: Prospects, edit groups: List<Group>) {
+  var has_improved = true
+  while has_improved {
+    has_improved = false
+    for second in 1..groups.size {
+      for first in 0..second {
+        groups.edit_two(first, second, (a, b) => {
+          if swap_if_better(prospects, edit a, edit b) { has_improved = true }
+        })
+      }
+    }
+  }
+}
+
+fn swap_if_better(prospects: Prospects, edit a: Group, edit b: Group) -> Bool {
+  for i in 0..a.size {
+    for j in 0..b.size {
+      gain_in_a = gain_from_replacing(prospects, a, a[i], b[j]) else continue
+      gain_in_b = gain_from_replacing(prospects, b, b[j], a[i]) else continue
+      if gain_in_a + gain_in_b > 0 {
+        swap(edit a[i], edit b[j])
+        return true
+      }
+    }
+  }
+
+  false
+}
+
+// Returns none if the newcomer can't meet someone who stays.
+fn gain_from_replacing(prospects: Prospects, group: [Size], leaver: Size, newcomer: Size) -> Int? {
+  var gain = 0
+  for other in group {
+    if other == leaver { continue }
+    gain += Int(try prospects.scores[other][newcomer]) - Int(try prospects.scores[other][leaver])
+  }
+
+  gain
 }
 
 fn everyone(prospects: Prospects) -> List<Size> { List.filled_by(prospects.size(), i => i) }

@@ -39,6 +39,10 @@ fn is_allowed(prospects: Prospects, group: Group) -> Bool {
   group.all(a => group.all(b => a == b or prospects.scores[a][b] is not none))
 }
 
+fn total_score(prospects: Prospects, groups: [Group]) -> Int {
+  groups.sum(group => group.sum(a => group.sum(b => Int(prospects.scores[a][b] else 0))))
+}
+
 fn circles_after(prospects: Prospects, groups: [Group]) -> Size {
   var circles = copy prospects.circles
   for group in groups {
@@ -67,4 +71,24 @@ test "without skips, a round joins as many circles as it has pairs for" (size: P
   prospects = office_of(size, 0, seed)
   before = circles_after(prospects, [])
   expect circles_after(prospects, propose(prospects)) <= max(before - size / 2, 1)
+}
+
+test "a swap undoes a first choice that leaves the others a poor match" {
+  prospects = only(4, [(0, 1, 10), (2, 3, 1), (0, 2, 8), (1, 3, 8)])
+  expect in_order(propose(prospects)) == [[0, 2], [1, 3]]
+}
+
+test "no swap is left that would raise the score" (size: Count, skips: Percent, seed: Int) {
+  prospects = office_of(size, skips, seed)
+  groups = propose(prospects)
+  placed = groups.flat_map(group => group)
+  for a in placed {
+    for b in placed {
+      swapped =
+        groups.map(group => group.map(it => if it == a { b } else if it == b { a } else { it }))
+      if swapped.all(group => is_allowed(prospects, group)) {
+        expect total_score(prospects, swapped) <= total_score(prospects, groups)
+      }
+    }
+  }
 }
