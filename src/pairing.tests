@@ -61,7 +61,8 @@ test "a person gets the best partner who is free" {
 test "groups honor skips, and nobody is in two" (size: Count, skips: Percent, seed: Int) {
   prospects = office_of(size, skips, seed)
   groups = propose(prospects)
-  expect groups.all(group => group.size == 2 and is_allowed(prospects, group))
+  expect groups.all(group => 2 <= group.size <= 3 and is_allowed(prospects, group))
+  expect groups.count(group => group.size == 3) <= 1
 
   placed = groups.flat_map(group => group)
   expect Set.of(placed).size == placed.size
@@ -91,4 +92,51 @@ test "no swap is left that would raise the score" (size: Count, skips: Percent, 
       }
     }
   }
+}
+
+// Tries every way to group these people, and returns the most that any of them places.
+fn most_placed(prospects: Prospects, people: [Size], may_form_trio: Bool) -> Int {
+  first = people.first() else return 0
+  var most = most_placed(prospects, people[1..], may_form_trio)
+  for b in people[1..] {
+    for c in people[1..] {
+      group: Group = if b == c { [first, b] } else { [first, b, c] }
+      if c < b or not is_allowed(prospects, group) or (b != c and not may_form_trio) { continue }
+      rest = people.filter(person => not group.has(person))
+      most = max(most, group.size + most_placed(prospects, rest, may_form_trio and b == c))
+    }
+  }
+
+  most
+}
+
+test "as many are placed as any grouping could place" (size: Count, skips: Percent, seed: Int) {
+  prospects = office_of(size, skips, seed)
+  placed = propose(prospects).sum(group => group.size)
+  expect placed == most_placed(prospects, everyone(prospects), true)
+}
+
+test "without skips, everyone is placed, in one trio if the count is odd" {
+  size: Size = each(2..12)
+  groups = propose(office_of(size, 0, size))
+  expect groups.sum(group => group.size) == size
+  expect groups.count(group => group.size == 3) == size % 2
+}
+
+test "the best pair is given up if it would strand two people" {
+  expect in_order(propose(only(4, [(0, 1, 99), (0, 2, 1), (1, 3, 1)]))) == [[0, 2], [1, 3]]
+}
+
+test "someone who fits no pair gets a partner, and others form the trio" {
+  prospects = only(5, [(0, 1, 9), (2, 3, 9), (0, 4, 1), (1, 2, 1), (1, 3, 1)])
+  expect in_order(propose(prospects)) == [[0, 4], [1, 2, 3]]
+}
+
+test "making room for two stranded people leaves the other pairs alone" {
+  var prospects = office_of(100, 0, 1)
+  prospects.scores[0][99] = none
+  prospects.scores[99][0] = none
+  pairs: List<Group> = List.filled_by(49, i => [1 + i, 98 - i])
+  after = in_order(most_pairs(prospects, pairs, excluded: []))
+  expect after.size == 50 and pairs.count(pair => after.has(pair)) == 48
 }
