@@ -4,6 +4,8 @@ pub table Refusal | explanation: Str {
   bad_login       | "begin with: login TOKEN"
   no_such_person  | "nobody here has that name"
   yourself        | "that's you"
+  in_chat         | "you're in a chat already"
+  not_in_chat     | "you aren't in a chat"
   not_saved       | "that may not have been saved, so try it again"
   too_fast        | "wait a moment, and try again"
 }

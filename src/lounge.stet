@@ -1,0 +1,140 @@
+// Who is waiting, and who is talking to whom. Each action returns the notices that it causes.
+import shared_state { Table, Visitor }
+import ./chat { Chat }
+import ./notice { Notice, to_each }
+import ./refusal { Refusal }
+import ./roster { Name }
+import ./state { State }
+
+type ChatId = Int
+type Place = waiting | chatting(ChatId)
+
+pub type Lounge {
+  places: Table<Name, Place> = Table(),
+  chats: Table<ChatId, Chat> = Table(),
+  next_id: ChatId = 0,
+}
+  claim every id: ChatId {
+    if @chats.has(id) { id < @next_id }
+  }
+
+  // A person has one place, so they can't be a member of two chats.
+  claim every id: ChatId {
+    if @chats.get(id) is some(chat) {
+      every member in chat.members { @places.get(member) == some(:chatting(id)) }
+    }
+  }
+
+pub fn Lounge.new() -> Lounge { Lounge {} }
+
+pub fn Lounge.visit_tables(edit self, edit visitor: Visitor) {
+  @places.visit(edit visitor)
+  @chats.visit(edit visitor)
+}
+
+pub fn Lounge.is_waiting(self, name: Name) -> Bool { @places.get(name) is some(:waiting) }
+
+pub fn Lounge.waiting(self) -> List<Name> {
+  @places.keys_where((_, place) => place is :waiting).sorted()
+}
+
+fn Lounge.chat_id(self, name: Name) -> ChatId? {
+  if @places.get(name) is some(:chatting(id)) { id } else { none }
+}
+
+// ## What people do
+
+pub fn Lounge.join(edit self, name: Name) {
+  if @chat_id(name) is not none { fail Refusal.in_chat }
+  @places.put(name, :waiting)
+}
+
+// Leaves the chat or stops waiting. A chat ends when one person is left in it.
+pub fn Lounge.leave(edit self, name: Name) -> List<Notice> {
+  id = @chat_id(name) else {
+    @places.remove(name)
+    return []
+  }
+
+  var chat = copy @chats.at(id)
+  chat.remove(name)
+  notices = to_each(chat.members, :left(name))
+  is_over = chat.members.size < 2
+  @chats.put(id, chat)
+  @places.remove(name)
+  if is_over { notices + @end_chat(id) } else { notices }
+}
+
+pub fn Lounge.say(self, speaker: Name, text: Str) -> List<Notice> {
+  id = @chat_id(speaker) else fail Refusal.not_in_chat
+  to_each(@chats.at(id).others(speaker), :said(speaker, text))
+}
+
+// ## Rounds
+
+// Whoever isn't in a group goes on waiting.
+pub fn Lounge.start_round(edit self, groups: [List<Name>], saved: State) -> List<Notice> {
+  var notices = List<Notice>()
+  for group in groups { notices.append(@start_chat(group, saved)) }
+
+  notices + to_each(@waiting(), :unmatched)
+}
+
+// This is the only way into a chat, and it doesn't trust the pairing.
+fn Lounge.start_chat(edit self, group: [Name], saved: State) -> List<Notice> {
+  // Nobody in a new chat skips anyone else in it, and no other chat changes.
+  claim @chats.get(old @next_id) is some(chat) and chat.members == group
+  claim every a in group {
+    every b in group { not saved.skips_of(a).has(b) }
+  }
+
+  claim every id: ChatId {
+    id == old @next_id or @chats.get(id) == (old self).chats.get(id)
+  }
+
+  if not @may_start_chat(group, saved) { panic("the pairing proposed a group that can't meet") }
+
+  id = @next_id
+  chat = Chat(group)
+  place_all(edit @places, group, :chatting(id))
+  @chats.put(id, chat)
+  @next_id += 1
+  group.map(to => Notice { to, event: :started(chat.others(to)) })
+}
+
+fn place_all(edit places: Table<Name, Place>, names: [Name], place: Place) {
+  claim every name: Name {
+    places.get(name) == if names.has(name) { some(place) } else { (old places).get(name) }
+  }
+
+  for done, name in names {
+    invariant every other: Name {
+      places.get(other)
+        == if names[..done].has(other) { some(place) } else { (old places).get(other) }
+    }
+
+    places.put(name, place)
+  }
+}
+
+fn Lounge.may_start_chat(self, group: [Name], saved: State) -> Bool {
+  2 <= group.size <= 3
+    and group.all(name => @is_waiting(name) and group.count(other => other == name) == 1)
+    and group.all(name => not saved.skips_of(name).any(skipped => group.has(skipped)))
+}
+
+pub fn Lounge.end_round(edit self) -> List<Notice> {
+  var notices = List<Notice>()
+  for id in @chats.keys() { notices.append(@end_chat(id)) }
+
+  notices
+}
+
+// Its members have to join again for another round, so nobody is paired with an empty chair.
+fn Lounge.end_chat(edit self, id: ChatId) -> List<Notice> {
+  members = copy @chats.at(id).members
+  @chats.remove(id)
+  for member in members { @places.remove(member) }
+
+  to_each(members, :ended)
+}

@@ -1,0 +1,60 @@
+fn lounge_with(groups: [List<Name>]) -> Lounge {
+  var lounge = Lounge()
+  for name in groups.flat_map(group => group) { lounge.join(name) }
+  _ = lounge.start_round(groups, State.new())
+  lounge
+}
+
+fn told(notices: [Notice], name: Name) -> List<notice.Event> {
+  notices.filter(notice => notice.to == name).map(notice => notice.event)
+}
+
+test "a round tells people who they're with, and the rest go on waiting" {
+  var lounge = Lounge()
+  for name in ["ann", "bo", "cy"] { lounge.join(name) }
+  notices = lounge.start_round([["ann", "bo"]], State.new())
+  expect told(notices, "ann") == [:started(["bo"])] and told(notices, "bo") == [:started(["ann"])]
+  expect told(notices, "cy") == [:unmatched] and lounge.waiting() == ["cy"]
+}
+
+test "a group is refused unless it's two or three who are waiting, with no skip between them" {
+  var lounge = lounge_with([["busy", "too"]]), saved = State.new()
+  for name in ["ann", "bo", "cy", "di", "ed"] { lounge.join(name) }
+  saved.skip("cy", "ann")
+
+  expect lounge.may_start_chat(["ann", "bo", "di"], saved)
+  refused: List<List<Name>> = [
+    ["ann"],
+    ["ann", "ann"],
+    ["ann", "bo", "di", "ed"],
+    ["ann", "busy"],
+    ["ann", "absent"],
+    ["ann", "cy"],
+    ["cy", "bo", "ann"],
+  ]
+  for group in refused { expect not lounge.may_start_chat(group, saved) }
+}
+
+test "what's said goes to the others in that chat" {
+  var lounge = lounge_with([["ann", "bo", "cy"], ["di", "ed"]])
+  expect lounge.say("bo", "hi") == to_each(["ann", "cy"], :said("bo", "hi"))
+  expect lounge.say("absent", "hi") fails :not_in_chat
+}
+
+test "a trio goes on without one person, and ends without two" {
+  var lounge = lounge_with([["ann", "bo", "cy"]])
+  expect lounge.leave("bo") == to_each(["ann", "cy"], :left("bo"))
+  expect lounge.say("ann", "hi") == to_each(["cy"], :said("ann", "hi"))
+  expect told(lounge.leave("cy"), "ann") == [:left("cy"), :ended]
+  expect lounge.say("ann", "hi") fails :not_in_chat
+}
+
+test "people can't wait while they chat, and have to join again afterward" {
+  var lounge = lounge_with([["ann", "bo"]])
+  expect lounge.join("ann") fails :in_chat
+  expect lounge.end_round() == to_each(["ann", "bo"], :ended)
+  expect lounge.waiting().is_empty()
+  lounge.join("ann")
+  expect lounge.waiting() == ["ann"]
+  expect lounge.leave("ann").is_empty() and lounge.waiting().is_empty()
+}

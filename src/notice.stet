@@ -1,0 +1,15 @@
+// What the relay tells people without being asked.
+import ./roster { Name }
+
+pub type Event =
+  | started(others: List<Name>)
+  | unmatched  // It gives no reason, since the reason may be a skip.
+  | said(speaker: Name, text: Text)
+  | left(Name)
+  | ended
+
+pub data Notice { to: Name, event: Event }
+
+pub fn to_each(names: [Name], event: Event) -> List<Notice> {
+  names.map(to => Notice { to, event })
+}
