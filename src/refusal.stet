@@ -6,6 +6,7 @@ pub table Refusal | explanation: Str {
   yourself        | "that's you"
   in_chat         | "you're in a chat already"
   not_in_chat     | "you aren't in a chat"
+  replaced        | "you have signed in again somewhere else"
   not_saved       | "that may not have been saved, so try it again"
   too_fast        | "wait a moment, and try again"
 }

@@ -1,0 +1,119 @@
+// The state that connections share: the lounge, and what each person has yet to be sent. Only a
+// connection's own task writes to its socket, so a slow client delays nobody else.
+import shared_state { SharedState, Table, Tx, Visitor }
+import tasks
+import ./lounge { Lounge }
+import ./notice { Event, Notice }
+import ./refusal { Refusal }
+import ./roster { Name }
+
+const max_unsent = 200  // A client that falls further behind than this is disconnected.
+const news = tasks.Notify.new()
+
+pub shared port Board = SharedState<Switchboard>
+
+pub type Hangup = replaced | too_slow
+
+// If it has a hangup, the connection ends after the events.
+pub data Outbox { events: List<Event> = [], hangup: Hangup? = none }
+
+// A person has one line, which belongs to their newest session.
+data Line { session_id: Int, outbox: Outbox = Outbox {} }
+
+pub type Switchboard {
+  lounge: Lounge = Lounge(),
+  lines: Table<Name, Line> = Table(),
+  next_session_id: Int = 0,
+}
+
+pub fn new() -> SharedState<Switchboard> {
+  shared_state.new(Switchboard {}, Switchboard.visit_tables)
+}
+
+fn Switchboard.visit_tables(edit self, edit visitor: Visitor) {
+  @lounge.visit_tables(edit visitor)
+  @lines.visit(edit visitor)
+}
+
+fn Switchboard.is_current(self, name: Name, session_id: Int) -> Bool {
+  @lines.get(name)?.session_id == session_id
+}
+
+// Everyone in the lounge has a line, since `hang_up` takes both away.
+fn Switchboard.deliver(edit self, edit tx: Tx, notices: [Notice]) {
+  for notice in notices {
+    edit outbox = @lines.at_to_edit(notice.to).outbox
+    if outbox.events.size < max_unsent {
+      outbox.events.push(notice.event)
+    } else {
+      outbox.hangup = :too_slow
+    }
+
+    tx.wake_all(news.derive_from_text(notice.to))
+  }
+}
+
+// Changes the lounge and delivers the notices that the change returns, as one step.
+pub fn change_lounge(action: pure fn(edit Lounge) -> List<Notice> uses nothing) {
+  shared_state.change(Board, (board, tx) => {
+    notices = action(edit board.lounge)
+    board.deliver(edit tx, notices)
+  })
+}
+
+pub fn read_lounge<T: Owned>(look: pure fn(Lounge) -> T uses nothing) -> T {
+  shared_state.read(Board, board => look(board.lounge))
+}
+
+// ## Sessions
+
+// However a connection ends, even in a panic, its Session is dropped, and that runs the cleanup.
+pub unique type Session { pub readonly name: Name, id: Int } cleanup hang_up(name, id)
+
+// A new session takes over from an old one, and keeps its place, since a laptop that went to sleep
+// leaves a connection that looks alive.
+pub fn dial_in(name: Name) -> Session {
+  id = shared_state.change(Board, (board, tx) => {
+    session_id = board.next_session_id
+    board.next_session_id += 1
+    board.lines.put(name, Line { session_id })
+    tx.wake_all(news.derive_from_text(name))
+    session_id
+  })
+
+  Session { name, id }
+}
+
+fn hang_up(name: Name, id: Int) {
+  shared_state.change(Board, (board, tx) => {
+    if not board.is_current(name, id) { return }
+    notices = board.lounge.leave(name)
+    board.deliver(edit tx, notices)
+    board.lines.remove(name)
+  })
+}
+
+// Like `change_lounge`, for a session that may have been replaced since it read its command.
+pub fn Session.act(self, action: pure fn(edit Lounge) -> List<Notice> fails Refusal uses nothing) {
+  shared_state.change(Board, (board, tx) => {
+    if not board.is_current(@name, @id) { fail Refusal.replaced }
+    notices = action(edit board.lounge)
+    board.deliver(edit tx, notices)
+  })
+}
+
+pub fn Session.take_outbox(self) -> Outbox {
+  shared_state.change(Board, (board, _) => {
+    if not board.is_current(@name, @id) { return Outbox { hangup: :replaced } }
+    replace(edit board.lines.at_to_edit(@name).outbox, Outbox {})
+  })
+}
+
+// This is woken when `has_news` may have become true.
+pub fn Session.news_key(self) -> tasks.Notify { news.derive_from_text(@name) }
+
+pub fn Session.has_news(self) -> Bool {
+  shared_state.read(Board, board => {
+    not board.is_current(@name, @id) or not board.lines.at(@name).outbox.events.is_empty()
+  })
+}
