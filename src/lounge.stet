@@ -42,6 +42,11 @@ fn Lounge.chat_id(self, name: Name) -> ChatId? {
   if @places.get(name) is some(:chatting(id)) { id } else { none }
 }
 
+// Returns none unless the person is in a chat.
+pub fn Lounge.partners(self, name: Name) -> List<Name>? {
+  @chats.at(try @chat_id(name)).others(name)
+}
+
 // ## What people do
 
 pub fn Lounge.join(edit self, name: Name) {
@@ -66,8 +71,7 @@ pub fn Lounge.leave(edit self, name: Name) -> List<Notice> {
 }
 
 pub fn Lounge.say(self, speaker: Name, text: Str) -> List<Notice> {
-  id = @chat_id(speaker) else fail Refusal.not_in_chat
-  to_each(@chats.at(id).others(speaker), :said(speaker, text))
+  to_each(@partners(speaker) else fail Refusal.not_in_chat, :said(speaker, text))
 }
 
 // ## Rounds

@@ -7,13 +7,18 @@ import server/config
 import server/listener
 import server/saved_state
 import ./roster { Roster }
+import ./rounds
+import ./schedule { Length, Schedule }
 import ./state { database }
+import ./switchboard { Board }
 import ./talk
 
 data Options is cli.Cli {
   listen: net.Address,  // where people dial in
   people: cli.File,     // a line for each person: TEAM/NAME 0 TOKEN
   data: cli.File?,      // the folder for what's saved (data by default)
+  chat: Length = 8m,    // how long a chat lasts
+  pause: Length = 2m,   // the time from then until the next round
 }
 
 // The exit code is 2 for a bad setting, 3 if the data is in use, 4 if it's damaged, and 1 for any
@@ -22,19 +27,28 @@ fn main() {
   system.private_file_modes()  // so that this machine's other users can't read the skip lists
   options = cli.read<Options>("coffee")
   tokens = config.tokens_from_file(options.people.path())
-  office = Roster(tokens.names())
-  data: Path = options.data?.path() else "data"
-  with saved_state.Store = database.open_in(data, saved_state.Options {}) {
-    database.upkeep().run(() => {
-      has_listened = listener.serve(
-        options.listen.host,
-        options.listen.port,
-        talk.options,
-        port => Console.line("listening on {options.listen.line_with_port(port)}"),
-        connection => talk.handle_connection(edit connection, tokens, office),
-        talk.send_goodbye,
-      )
-      if not has_listened { tasks.quit(1) }
-    })
+  setup = talk.Setup {
+    tokens,
+    office: Roster(tokens.names()),
+    schedule: Schedule { chat: options.chat, pause: options.pause },
   }
+
+  data: Path = options.data?.path() else "data"
+  with saved_state.Store = database.open_in(data, saved_state.Options {}),
+      Board = switchboard.new() {
+    database.upkeep().run(() => serve(options.listen, setup))
+  }
+}
+
+fn serve(address: net.Address, setup: talk.Setup) {
+  has_listened = listener.serve(
+    address.host,
+    address.port,
+    talk.options,
+    port => Console.line("listening on {address.line_with_port(port)}"),
+    connection => talk.handle_connection(edit connection, setup),
+    talk.send_goodbye,
+    background: () => rounds.run(setup.schedule, setup.office),
+  )
+  if not has_listened { tasks.quit(1) }
 }

@@ -1,7 +1,7 @@
 // These tests run the real main on a simulated network, disk and clock.
 import tasks
 import server/scenarios {
-  checkpoint, power_loss, send_sigterm, set_disk_fault, start, wait, write_bytes,
+  checkpoint, close, power_loss, send_sigterm, set_disk_fault, start, wait, write_bytes,
 }
 
 with scenarios
@@ -31,6 +31,34 @@ fn log_in(names: [Str]) {
     expect send(name, "login {token_of(name)}").starts_with("ok login {name} ")
   }
 }
+
+fn receive(connection: Str) -> Text { write_bytes(connection, "", 200ms).bytes().utf8_lossy() }
+
+fn join(names: [Str]) {
+  for name in names { expect send(name, "join").starts_with("ok join") }
+}
+
+// Waits until the clock is this far into a round, which comes every ten minutes.
+fn wait_until(offset: Duration) {
+  wait(Duration.from_ms((offset.ms() - checkpoint().at).floor_mod(600_000)))
+}
+
+fn wait_for_round() {
+  wait_until(0s)
+  wait(1s)
+}
+
+fn wait_for_bell() { wait_until(8m + 1s) }
+
+// Signs these people in, and has them join the next round. It drops what they're told as it starts.
+fn start_chats(names: [Str]) {
+  log_in(names)
+  join(names)
+  wait_for_round()
+  for name in names { expect receive(name).starts_with("chat ") }
+}
+
+const ended = "ended: send join for another round\n"
 
 // ## Signing in
 
@@ -107,6 +135,79 @@ test "whatever fails, a confirmed skip is kept" {
     _ = send("later", "login {token_of("ann")}")
     listing = send("later", "skips")
     expect listing == "ok skips al bo\n" or (listing == "ok skips al\n" and reply != "ok skip bo\n")
+  })
+}
+
+// ## Rounds
+
+test "two people join, talk, and hear the bell" {
+  with_server(() => {
+    log_in(["ann", "bo", "cy"])
+    wait_until(9m)
+    expect send("ann", "join") == "ok join: the next round starts in 1m\n"
+    join(["bo"])
+    expect send("ann", "status") == "ok status waiting\n"
+
+    wait_for_round()
+    expect receive("ann") == "chat bo: you have 8m with bo from sales\n"
+    expect send("ann", "say hello") == "ok say\n"
+    expect receive("bo") == "chat ann: you have 8m with ann from design\nfrom ann: hello\n"
+    expect send("bo", "join").starts_with("error in_chat")
+
+    wait_for_bell()
+    expect receive("ann").ends_with(ended) and receive("bo").ends_with(ended)
+    expect send("ann", "say bye").starts_with("error not_in_chat")
+    expect send("cy", "status") == "ok status idle\n"
+  })
+}
+
+test "three people make a trio, unless one skips another" {
+  with_server(() => {
+    start_chats(["ann", "bo", "cy"])
+    expect send("ann", "status") == "ok status chatting bo cy\n"
+    expect send("ann", "skip bo") == "ok skip bo\n"
+    expect receive("bo") == ""
+
+    wait_for_bell()
+    for name in ["ann", "bo", "cy"] { expect receive(name).ends_with(ended) }
+    join(["ann", "bo", "cy"])
+    wait_for_round()
+    told = ["ann", "bo"].map(name => copy receive(name).cut(':').0.trim_prefix("chat ")).sorted()
+    expect told == ["cy", "unmatched"]
+  })
+}
+
+test "someone who leaves or reconnects can't start a second chat in that round" {
+  with_server(() => {
+    start_chats(["ann", "bo"])
+    close("ann")
+    expect receive("bo") == "left ann\n{ended}"
+    log_in(["ann", "cy"])
+    join(["ann", "bo", "cy"])
+    expect send("cy", "leave") == "ok leave\n"
+
+    wait_until(9m)
+    expect receive("ann") == "" and receive("bo") == ""
+    wait_for_round()
+    expect receive("ann").starts_with("chat bo:") and receive("cy") == ""
+  })
+}
+
+test "signing in again carries the chat over to the new connection" {
+  with_server(() => {
+    start_chats(["ann", "bo"])
+    expect send("phone", "login {token_of("ann")}") == "ok login ann design\n"
+    expect receive("ann") == "bye replaced\n"
+    expect send("bo", "say still there?") == "ok say\n"
+    expect receive("phone") == "from bo: still there?\n"
+  })
+}
+
+test "a flood is refused, and costs the partner nothing" {
+  with_server(() => {
+    start_chats(["ann", "bo"])
+    expect send("ann", "say x\n".repeat(299) + "say x").count("ok say") == 30
+    expect send("bo", "status") == "from ann: x\n".repeat(30) + "ok status chatting ann\n"
   })
 }
 

@@ -1,11 +1,28 @@
-// The lines that clients send. README.md describes them.
-import ./roster { Name }
+// The lines that clients send, and the notices that they get. README.md describes them.
+import ./notice { Event }
+import ./refusal { Refusal }
+import ./roster { Name, Roster }
+import ./schedule { Schedule }
 
 pub const max_line_size = 2_000
 
-pub type Command = skip(Name) | unskip(Name) | skips | report | help | quit
+pub type Command =
+  | join
+  | say(Text)
+  | leave
+  | status
+  | skip(Name)
+  | unskip(Name)
+  | skips
+  | report
+  | help
+  | quit
 
 pub const help = """
+  help join         wait for the next round
+  help say TEXT     talk to the people in your chat
+  help leave        leave your chat, or stop waiting
+  help status       show whether you're waiting or chatting
   help skip NAME    never be placed with someone (they aren't told)
   help unskip NAME  take someone off your skip list
   help skips        show your skip list
@@ -21,20 +38,51 @@ pub fn parse_login(line: [u8]) -> Text? {
   token
 }
 
-pub fn parse_command(line: [u8]) -> Command? {
-  match (try line.utf8()).words().list() {
-    ["skip", name] => :skip(try Name.of(name.lower_ascii()))
-    ["unskip", name] => :unskip(try Name.of(name.lower_ascii()))
+// Only `say` reaches other people, so a mistyped `skip` is never passed on as chat.
+pub fn parse_command(line: [u8]) -> Command fails Refusal {
+  text = (line.utf8() else fail Refusal.bad_command).trim()
+  match text.words().list() {
+    ["join"] => :join
+    ["say", ..] => :say(parse_message(text.trim_prefix("say").trim()))
+    ["leave"] => :leave
+    ["status"] => :status
+    ["skip", name] => :skip(parse_name(name))
+    ["unskip", name] => :unskip(parse_name(name))
     ["skips"] => :skips
     ["report"] => :report
     ["help"] => :help
     ["quit"] => :quit
-    else => none
+    else => fail Refusal.bad_command
   }
 }
 
-expect parse_login("login abc") == "abc"
-expect parse_login("login") is none
-expect parse_command(" skip  Bo ") == :skip("bo")
-expect parse_command("skip bo cy") is none
-expect parse_command([0xff]) is none
+fn parse_name(word: Str) -> Name { Name.of(word.lower_ascii()) else fail Refusal.no_such_person }
+
+// With a control character, a message could pass for a notice, or take over a terminal.
+fn parse_message(text: Str) -> Text {
+  if text.is_empty() or text.char_list().any(c => c.is_unsafe_to_print()) { fail Refusal.bad_text }
+  text
+}
+
+pub fn event_line(event: Event, schedule: Schedule, office: Roster) -> Text {
+  match event {
+    :started(others) => {
+      introductions = others.map(name => "{name} from {office.team_of(name)}").join(" and ")
+      "chat {others.join(" ")}: you have {time_text(schedule.chat)} with {introductions}\n"
+    }
+    :unmatched => "unmatched: nobody this time, so you're waiting for the next round\n"
+    :said(speaker, text) => "from {speaker}: {text}\n"
+    :left(name) => "left {name}\n"
+    :ended => "ended: send join for another round\n"
+  }
+}
+
+// Rounds up to a whole second.
+pub fn time_text(time: Duration) -> Text {
+  seconds = time.round_up(1s).seconds()
+  match (seconds / 60, seconds % 60) {
+    (0, rest) => "{rest}s"
+    (minutes, 0) => "{minutes}m"
+    (minutes, rest) => "{minutes}m{rest}s"
+  }
+}

@@ -44,3 +44,5 @@ pub fn Roster.has(self, name: Name) -> Bool { @positions.has(name) }
 
 // Where someone is in `people`.
 pub fn Roster.position(self, name: Name) -> Size? { @positions.get(name) }
+
+pub fn Roster.team_of(self, name: Name) -> Name { @people[@positions[name]].team }

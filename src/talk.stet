@@ -1,45 +1,60 @@
-// Handles one connection: it signs the client in, and then answers each line.
+// Handles one connection: it signs the client in, and then answers each line and passes on notices.
 import net
 import server/auth_throttle
 import server/config
 import server/listener
 import server/rate
 import server/rules
+import ./lounge { Lounge }
 import ./protocol { Command, max_line_size }
 import ./refusal { Refusal }
 import ./report { report }
 import ./roster { Name, Person, Roster }
+import ./schedule { Schedule }
 import ./state { State, database }
+import ./switchboard { Session }
 import ./web { Web }
 
 // A report reads every meeting, so one person mustn't be able to ask for them without a pause.
 const reports = rate.Rate { name: "reports", n: 6, per: 1m }
 
+// This keeps one person from flooding a partner's outbox, which would disconnect the partner.
+const messages = rate.Rate { name: "messages", n: 2, per: 1s, burst: 30 }
+
 pub const options: listener.Options = listener.Options {
   files_per_connection: 0,
+  memory_per_connection: 64 << 10,
   shutdown_timeout: 4s,
 }
 
-pub fn handle_connection(
-  edit connection: listener.Connection,
-  tokens: config.Tokens,
-  office: Roster,
-) {
-  person = sign_in(edit connection, tokens) catch Refusal(refusal) {
+// What's fixed at startup.
+pub data Setup { tokens: config.Tokens, office: Roster, schedule: Schedule }
+
+pub fn handle_connection(edit connection: listener.Connection, setup: Setup) {
+  person = sign_in(edit connection, setup.tokens) catch Refusal(refusal) {
     return connection.send(refusal.line())
   }
 
-  connection.send("ok login {person.name} {person.team}\n")
+  session = switchboard.dial_in(person.name)
+  connection.idle_timeout = forever  // A person may only listen. TCP keepalive drops a dead client.
+  var reply = "ok login {person.name} {person.team}\n"
   loop {
+    // Whatever happened before a command took effect is sent before its reply.
+    outbox = session.take_outbox()
+    lines = outbox.events.map(event => protocol.event_line(event, setup.schedule, setup.office))
+    connection.send(lines.join("") + replace(edit reply, ""))
+    if outbox.hangup is some(reason) { return connection.send("bye {reason.name}\n") }
+
     connection.mark_idle()  // A shutdown doesn't wait for a connection that is between requests.
-    line = connection.read_line(max_line_size)
-    command = protocol.parse_command(line) else {
-      connection.send(Refusal.bad_command.line())
+    line = connection.read_line_or(max_line_size, session.news_key(), () => session.has_news())
+      else continue
+    command = protocol.parse_command(line) catch refusal {
+      reply = refusal.line()
       continue
     }
 
-    connection.send(run_command(command, person.name, office) catch refusal { refusal.line() })
-    if command is :quit { return }
+    reply = run_command(command, session, setup) catch refusal { refusal.line() }
+    if command is :quit { return connection.send(reply) }
   }
 }
 
@@ -54,8 +69,29 @@ fn sign_in(edit connection: listener.Connection, tokens: config.Tokens) -> Perso
 }
 
 // Returns the reply.
-fn run_command(command: Command, me: Name, office: Roster) -> Text fails Refusal {
+fn run_command(command: Command, session: Session, setup: Setup) -> Text fails Refusal {
+  me = session.name
+  office = setup.office
   match command {
+    :join => {
+      session.act(lounge => {
+        lounge.join(me)
+        []
+      })
+
+      now = Clock.now()
+      "ok join: the next round starts in {protocol.time_text(setup.schedule.next_start(now) - now)}\n"
+    }
+    :say(text) => {
+      if not rate.spend(messages, me, 1) { fail Refusal.too_fast }
+      session.act(lounge => lounge.say(me, text))
+      "ok say\n"
+    }
+    :leave => {
+      session.act(lounge => lounge.leave(me))
+      "ok leave\n"
+    }
+    :status => "ok status {switchboard.read_lounge(lounge => status(lounge, me))}\n"
     :skip(other) => {
       if other == me { fail Refusal.yourself }
       if not office.has(other) { fail Refusal.no_such_person }
@@ -79,6 +115,11 @@ fn run_command(command: Command, me: Name, office: Roster) -> Text fails Refusal
     :help => protocol.help
     :quit => "bye quit\n"
   }
+}
+
+fn status(lounge: Lounge, name: Name) -> Text {
+  if lounge.partners(name) is some(others) { return "chatting {others.join(" ")}" }
+  if lounge.is_waiting(name) { "waiting" } else { "idle" }
 }
 
 // Returns once the edit is on disk.

@@ -1,0 +1,45 @@
+// Starts and ends each round.
+import clock
+import random
+import tasks
+import ./pairing
+import ./prospects { Prospects }
+import ./roster { Name, Roster }
+import ./schedule { Schedule }
+import ./state { State, database }
+import ./switchboard { change_lounge, read_lounge }
+import ./web { Web }
+
+// Runs until it's canceled.
+pub fn run(schedule: Schedule, office: Roster) {
+  loop {
+    if clock.sleep_until(schedule.next_start(Clock.now())) is not :woke { return }
+    ends = Clock.monotonic() + schedule.chat
+
+    // If this panics, people go on waiting, and the chats that are under way aren't lost.
+    tasks.isolated(() => start_round(office)) catch why { Log.line("a round didn't start: {why}") }
+
+    if tasks.sleep(ends - Clock.monotonic()) is not :woke { return }
+    change_lounge(lounge => lounge.end_round())
+  }
+}
+
+// Nothing here waits, so nobody can leave or save a skip between the pairing and the seating.
+fn start_round(office: Roster) {
+  var waiting = read_lounge(lounge => lounge.waiting())
+  if waiting.is_empty() { return }
+
+  // Chance settles ties, so that the same person isn't always the one who's left over.
+  var rng = random.new(Random.below(Int.max_value()))
+  rng.shuffle(edit waiting)
+
+  saved = database.state()
+  groups = propose_groups(waiting, saved, office, Clock.now())
+  change_lounge(lounge => lounge.start_round(groups, saved))
+}
+
+fn propose_groups(waiting: [Name], saved: State, office: Roster, now: Moment) -> List<List<Name>> {
+  web = Web(office, saved.meetings())
+  prospects = Prospects(waiting, name => saved.skips_of(name), office, web, now)
+  pairing.propose(prospects).map(group => group.map(number => waiting[number]).sorted())
+}

@@ -1,0 +1,15 @@
+// When rounds start. They follow the clock and not the lounge, so that a round's time says nothing
+// about who else is waiting.
+
+pub type Length = Duration where 1s <= it <= 24h
+
+pub data Schedule { chat: Length, pause: Length }
+
+pub fn Schedule.period(self) -> Duration { @chat + @pause }
+
+pub fn Schedule.next_start(self, now: Moment) -> Moment { now.round_down(@period()) + @period() }
+
+const every_ten_minutes = Schedule { chat: 8m, pause: 2m }
+
+expect every_ten_minutes.next_start(Moment.epoch() + 599s) == Moment.epoch() + 10m
+expect every_ten_minutes.next_start(Moment.epoch() + 10m) == Moment.epoch() + 20m
