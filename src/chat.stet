@@ -1,10 +1,41 @@
-// One conversation.
+// One conversation. Who has asked for more time is private to this module, and the only thing that
+// other code can learn about it is whether everyone has.
 import ./roster { Name }
 
-pub type Chat { pub readonly members: List<Name> }
+pub type Chat { pub readonly members: List<Name>, wishes: List<Name> = [] }
 
-pub fn Chat.new(members: [Name]) -> Chat { Chat { members: copy members } }
+// Whether this person has asked for more time since the chat began or was last extended.
+pub spec fn Chat.has_asked(self, name: Name) -> Bool { @wishes.has(name) }
+
+pub fn Chat.new(members: [Name]) -> Chat {
+  claim every name: Name { not result.has_asked(name) }
+
+  Chat { members: copy members }
+}
 
 pub fn Chat.others(self, name: Name) -> List<Name> { @members.filter(member => member != name) }
 
-pub fn Chat.remove(edit self, name: Name) { @members = @others(name) }
+pub fn Chat.remove(edit self, name: Name) {
+  claim every other: Name { @has_asked(other) == (old self).has_asked(other) }
+
+  @members = @others(name)
+}
+
+pub fn Chat.ask_for_more(edit self, asker: Name) {
+  // Nobody can ask on someone else's behalf.
+  claim every name: Name {
+    @has_asked(name) == (name == asker or (old self).has_asked(name))
+  }
+
+  @wishes.push_unique(asker)
+}
+
+// Returns whether the chat goes on. Everyone has to ask again for the next extension.
+pub fn Chat.extend(edit self) -> Bool {
+  claim result == every member in @members { (old self).has_asked(member) }
+  claim every name: Name { not @has_asked(name) }
+
+  is_mutual = @members.all(member => @wishes.has(member))
+  @wishes.clear()
+  is_mutual
+}

@@ -74,6 +74,17 @@ pub fn Lounge.say(self, speaker: Name, text: Str) -> List<Notice> {
   to_each(@partners(speaker) else fail Refusal.not_in_chat, :said(speaker, text))
 }
 
+// This has no notices. A wish has no effect that anyone can see until the bell.
+pub fn Lounge.ask_for_more(edit self, name: Name) {
+  claim succeeds == ((old self).chat_id(name) is not none)
+  claim every other: Name { @partners(other) == (old self).partners(other) }
+
+  id = @chat_id(name) else fail Refusal.not_in_chat
+  var chat = copy @chats.at(id)
+  chat.ask_for_more(name)
+  @chats.put(id, chat)
+}
+
 // ## Rounds
 
 // Whoever isn't in a group goes on waiting.
@@ -127,11 +138,32 @@ fn Lounge.may_start_chat(self, group: [Name], saved: State) -> Bool {
     and group.all(name => not saved.skips_of(name).any(skipped => group.has(skipped)))
 }
 
+pub fn Lounge.last_call(self) -> List<Notice> {
+  @chats.keys().flat_map(id => to_each(@chats.at(id).members, :ending))
+}
+
 pub fn Lounge.end_round(edit self) -> List<Notice> {
   var notices = List<Notice>()
-  for id in @chats.keys() { notices.append(@end_chat(id)) }
+  for id in @chats.keys() { notices.append(@ring_bell(id)) }
 
   notices
+}
+
+// An extended chat lasts until the next round's bell, and its members sit out that round's pairing.
+fn Lounge.ring_bell(edit self, id: ChatId) -> List<Notice> {
+  require @chats.has(id)
+  spec before = old @chats.at(id)
+  spec is_mutual = every member in before.members { before.has_asked(member) }
+
+  claim @chats.has(id) == is_mutual
+
+  // Unless everyone asked, they're told just what they would be if nobody had.
+  claim result == to_each(before.members, if is_mutual { :extended } else { :ended })
+
+  var chat = copy @chats.at(id)
+  if not chat.extend() { return @end_chat(id) }
+  @chats.put(id, chat)
+  to_each(chat.members, :extended)
 }
 
 // Its members have to join again for another round, so nobody is paired with an empty chair.

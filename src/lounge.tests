@@ -58,3 +58,21 @@ test "people can't wait while they chat, and have to join again afterward" {
   expect lounge.waiting() == ["ann"]
   expect lounge.leave("ann").is_empty() and lounge.waiting().is_empty()
 }
+
+test "a trio is extended only if all three ask" {
+  var lounge = lounge_with([["ann", "bo", "cy"]])
+  members: List<Name> = ["ann", "bo", "cy"]
+  askers = members.filter(_ => each(true, false))
+  for name in askers + askers { lounge.ask_for_more(name) }
+
+  expect lounge.last_call() == to_each(members, :ending)
+  expect lounge.end_round() == to_each(members, if askers.size == 3 { :extended } else { :ended })
+}
+
+test "someone who has left a trio has no say, whether or not they asked" {
+  var lounge = lounge_with([["ann", "bo", "cy"]])
+  other_asker: Name = each("bo", "cy")
+  for name in ["ann", other_asker] { lounge.ask_for_more(name) }
+  _ = lounge.leave("cy")
+  expect told(lounge.end_round(), "ann") == [if other_asker == "bo" { :extended } else { :ended }]
+}

@@ -58,6 +58,8 @@ fn start_chats(names: [Str]) {
   for name in names { expect receive(name).starts_with("chat ") }
 }
 
+const ending = "ending: 1m left, or send more if you'd like to go on\n"
+const extended = "extended: you all asked, so you have another 10m\n"
 const ended = "ended: send join for another round\n"
 
 // ## Signing in
@@ -208,6 +210,72 @@ test "a flood is refused, and costs the partner nothing" {
     start_chats(["ann", "bo"])
     expect send("ann", "say x\n".repeat(299) + "say x").count("ok say") == 30
     expect send("bo", "status") == "from ann: x\n".repeat(30) + "ok status chatting ann\n"
+  })
+}
+
+// ## Extensions
+
+test "a chat that both extend runs through the next round, and then ends" {
+  with_server(() => {
+    start_chats(["ann", "bo"])
+    for name in ["ann", "bo"] { expect send(name, "more").starts_with("ok more") }
+    wait_for_bell()
+    for name in ["ann", "bo"] { expect receive(name) == ending + extended }
+
+    log_in(["cy"])
+    join(["cy"])
+    wait_for_round()
+    expect receive("cy").starts_with("unmatched")
+    expect send("ann", "more").starts_with("ok more")
+    wait_for_bell()
+    for name in ["ann", "bo"] { expect receive(name) == ending + ended }
+    expect send("ann", "more").starts_with("error not_in_chat")
+  })
+}
+
+test "people who ask at the same time are all counted" {
+  with_server(() => {
+    names = ["ann", "bo", "cy"]
+    start_chats(names)
+    simulate(only: [], () => { _ = tasks.map(names, name => send(name, "more")) })
+    wait_for_bell()
+    for name in names { expect receive(name) == ending + extended }
+  })
+}
+
+// ## Secrets
+
+test "whoever else asks for more, someone who doesn't is told the same" {
+  with_server(() => {
+    start_chats(["ann", "bo", "cy"])
+    for name in ["ann", "bo"] {
+      if each(true, false) { expect send(name, "more").starts_with("ok more") }
+    }
+
+    expect send("cy", "status") == "ok status chatting ann bo\n"
+    wait_for_bell()
+    expect receive("cy") == ending + ended
+  })
+}
+
+test "being skipped looks the same as being the only one who came" {
+  with_server(() => {
+    since = checkpoint()
+    if each(true, false) {
+      log_in(["ann"])
+      expect send("ann", "skip bo") == "ok skip bo\n"
+      join(["ann"])
+    }
+
+    log_in(["bo"])
+    wait_until(5m)
+    expect send("bo", "join") == "ok join: the next round starts in 5m\n"
+    expect send("bo", "unskip ann") == "ok unskip ann\n"
+    expect send("bo", "skips") == "ok skips\n"
+    wait_for_round()
+    expect receive("bo") == "unmatched: nobody this time, so you're waiting for the next round\n"
+    expect send("bo", "status") == "ok status waiting\n"
+    expect not since.was_logged("skip") and not since.was_logged("ann")
   })
 }
 

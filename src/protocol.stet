@@ -9,6 +9,7 @@ pub const max_line_size = 2_000
 pub type Command =
   | join
   | say(Text)
+  | more
   | leave
   | status
   | skip(Name)
@@ -21,6 +22,7 @@ pub type Command =
 pub const help = """
   help join         wait for the next round
   help say TEXT     talk to the people in your chat
+  help more         ask for more time (nobody is told unless everyone asks)
   help leave        leave your chat, or stop waiting
   help status       show whether you're waiting or chatting
   help skip NAME    never be placed with someone (they aren't told)
@@ -44,6 +46,7 @@ pub fn parse_command(line: [u8]) -> Command fails Refusal {
   match text.words().list() {
     ["join"] => :join
     ["say", ..] => :say(parse_message(text.trim_prefix("say").trim()))
+    ["more"] => :more
     ["leave"] => :leave
     ["status"] => :status
     ["skip", name] => :skip(parse_name(name))
@@ -73,6 +76,8 @@ pub fn event_line(event: Event, schedule: Schedule, office: Roster) -> Text {
     :unmatched => "unmatched: nobody this time, so you're waiting for the next round\n"
     :said(speaker, text) => "from {speaker}: {text}\n"
     :left(name) => "left {name}\n"
+    :ending => "ending: {time_text(schedule.warning())} left, or send more if you'd like to go on\n"
+    :extended => "extended: you all asked, so you have another {time_text(schedule.period())}\n"
     :ended => "ended: send join for another round\n"
   }
 }

@@ -19,6 +19,9 @@ pub fn run(schedule: Schedule, office: Roster) {
     // If this panics, people go on waiting, and the chats that are under way aren't lost.
     tasks.isolated(() => start_round(office)) catch why { Log.line("a round didn't start: {why}") }
 
+    if tasks.sleep(ends - schedule.warning() - Clock.monotonic()) is not :woke { return }
+    change_lounge(lounge => lounge.last_call())
+
     if tasks.sleep(ends - Clock.monotonic()) is not :woke { return }
     change_lounge(lounge => lounge.end_round())
   }

@@ -7,6 +7,9 @@ pub data Schedule { chat: Length, pause: Length }
 
 pub fn Schedule.period(self) -> Duration { @chat + @pause }
 
+// How long before the bell people are reminded that they can ask for more.
+pub fn Schedule.warning(self) -> Duration { @chat / 8 }
+
 pub fn Schedule.next_start(self, now: Moment) -> Moment { now.round_down(@period()) + @period() }
 
 const every_ten_minutes = Schedule { chat: 8m, pause: 2m }

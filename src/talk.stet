@@ -87,6 +87,14 @@ fn run_command(command: Command, session: Session, setup: Setup) -> Text fails R
       session.act(lounge => lounge.say(me, text))
       "ok say\n"
     }
+    :more => {
+      session.act(lounge => {
+        lounge.ask_for_more(me)
+        []
+      })
+
+      "ok more: the chat goes on if everyone asks before the bell\n"
+    }
     :leave => {
       session.act(lounge => lounge.leave(me))
       "ok leave\n"
