@@ -2,7 +2,11 @@
 // other code can learn about it is whether everyone has.
 import ./roster { Name }
 
-pub type Chat { pub readonly members: List<Name>, wishes: List<Name> = [] }
+pub type Chat {
+  pub readonly members: List<Name>,
+  wishes: List<Name> = [],
+  speakers: List<Name> = [],
+}
 
 // Whether this person has asked for more time since the chat began or was last extended.
 pub spec fn Chat.has_asked(self, name: Name) -> Bool { @wishes.has(name) }
@@ -19,6 +23,17 @@ pub fn Chat.remove(edit self, name: Name) {
   claim every other: Name { @has_asked(other) == (old self).has_asked(other) }
 
   @members = @others(name)
+}
+
+// Returns the people whom the speaker has now met. Two have met once both have spoken, so that a
+// greeting to an empty chair doesn't count.
+pub fn Chat.note_speaker(edit self, speaker: Name) -> List<Name> {
+  claim every name: Name { @has_asked(name) == (old self).has_asked(name) }
+
+  if @speakers.has(speaker) { return [] }
+  met = @speakers.filter(name => @members.has(name))
+  @speakers.push(speaker)
+  met
 }
 
 pub fn Chat.ask_for_more(edit self, asker: Name) {

@@ -9,6 +9,8 @@ import ./state { State }
 type ChatId = Int
 type Place = waiting | chatting(ChatId)
 
+pub data Spoken { notices: List<Notice>, newly_met: List<Name> }
+
 pub type Lounge {
   places: Table<Name, Place> = Table(),
   chats: Table<ChatId, Chat> = Table(),
@@ -70,8 +72,12 @@ pub fn Lounge.leave(edit self, name: Name) -> List<Notice> {
   if is_over { notices + @end_chat(id) } else { notices }
 }
 
-pub fn Lounge.say(self, speaker: Name, text: Str) -> List<Notice> {
-  to_each(@partners(speaker) else fail Refusal.not_in_chat, :said(speaker, text))
+pub fn Lounge.say(edit self, speaker: Name, text: Str) -> Spoken {
+  id = @chat_id(speaker) else fail Refusal.not_in_chat
+  var chat = copy @chats.at(id)
+  newly_met = chat.note_speaker(speaker)
+  @chats.put(id, chat)
+  Spoken { notices: to_each(chat.others(speaker), :said(speaker, text)), newly_met }
 }
 
 // This has no notices. A wish has no effect that anyone can see until the bell.

@@ -37,14 +37,14 @@ test "a group is refused unless it's two or three who are waiting, with no skip 
 
 test "what's said goes to the others in that chat" {
   var lounge = lounge_with([["ann", "bo", "cy"], ["di", "ed"]])
-  expect lounge.say("bo", "hi") == to_each(["ann", "cy"], :said("bo", "hi"))
+  expect lounge.say("bo", "hi").notices == to_each(["ann", "cy"], :said("bo", "hi"))
   expect lounge.say("absent", "hi") fails :not_in_chat
 }
 
 test "a trio goes on without one person, and ends without two" {
   var lounge = lounge_with([["ann", "bo", "cy"]])
   expect lounge.leave("bo") == to_each(["ann", "cy"], :left("bo"))
-  expect lounge.say("ann", "hi") == to_each(["cy"], :said("ann", "hi"))
+  expect lounge.say("ann", "hi").notices == to_each(["cy"], :said("ann", "hi"))
   expect told(lounge.leave("cy"), "ann") == [:left("cy"), :ended]
   expect lounge.say("ann", "hi") fails :not_in_chat
 }
@@ -75,4 +75,14 @@ test "someone who has left a trio has no say, whether or not they asked" {
   for name in ["ann", other_asker] { lounge.ask_for_more(name) }
   _ = lounge.leave("cy")
   expect told(lounge.end_round(), "ann") == [if other_asker == "bo" { :extended } else { :ended }]
+}
+
+test "two people have met once both have spoken, while both are there" {
+  var lounge = lounge_with([["ann", "bo", "cy"]])
+  expect lounge.say("ann", "hi").newly_met.is_empty()
+  expect lounge.say("ann", "anyone?").newly_met.is_empty()
+  expect lounge.say("bo", "hi").newly_met == ["ann"]
+  expect lounge.say("bo", "hi").newly_met.is_empty()
+  _ = lounge.leave("ann")
+  expect lounge.say("cy", "hi").newly_met == ["bo"]
 }

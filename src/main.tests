@@ -213,6 +213,20 @@ test "a flood is refused, and costs the partner nothing" {
   })
 }
 
+test "a skip that races the start of a round holds if it was confirmed first" {
+  with_server(() => {
+    log_in(["ann", "bo"])
+    join(["ann", "bo"])
+    set_disk_fault(:slow(500ms))
+    lead = each(100ms, 2s)
+    wait_until(10m - lead)
+    told = send("ann", "skip bo") + receive("ann")
+    wait(3s)
+    lines = (told + receive("ann")).lines().map(line => copy line.cut(':').0)
+    expect lines == if lead == 2s { ["ok skip bo", "unmatched"] } else { ["chat bo", "ok skip bo"] }
+  })
+}
+
 // ## Extensions
 
 test "a chat that both extend runs through the next round, and then ends" {
@@ -279,7 +293,44 @@ test "being skipped looks the same as being the only one who came" {
   })
 }
 
-// ## Reports
+// ## Meetings and reports
+
+test "meetings outlast a power failure, and steer the next round" {
+  with_server(() => {
+    start_chats(["ann", "bo"])
+    expect send("ann", "say hi") == "ok say\n"
+    expect send("ann", "report").ends_with("circles=3 cut_off=3\n")
+    expect send("bo", "say hi") == "from ann: hi\nok say\n"
+
+    power_loss()
+    start([])
+    names = ["ann", "al", "bo", "bea"]
+    for name in ["ann", "bo"] { close(name) }
+    log_in(names)
+    expect send("bea", "report") == """
+      team design linked circle=1 people=2 met_outside=1
+      team sales linked circle=1 people=2 met_outside=1
+      team legal cut_off circle=2 people=1 met_outside=0
+      ok report teams=3 circles=2 cut_off=1
+
+      """
+
+    // Al and Bea are the furthest apart, but pairing them would have Ann and Bo meet again.
+    join(names)
+    wait_for_round()
+    expect receive("ann").starts_with("chat bea:") and receive("al").starts_with("chat bo:")
+  })
+}
+
+test "a chat goes on when its meeting can't be saved" {
+  with_server(() => {
+    start_chats(["ann", "bo"])
+    set_disk_fault(:full)
+    expect send("ann", "say hi") == "ok say\n"
+    expect send("bo", "say hi").ends_with("your meeting may not have been saved\n")
+    expect receive("ann") == "from bo: hi\n"
+  })
+}
 
 test "every team starts out cut off, and reports are rationed" {
   with_server(() => {

@@ -44,3 +44,9 @@ pub fn State.unskip(edit self, owner: Name, other: Name) {
 pub fn State.meetings(self) -> List<Meeting> {
   @last_met.all().to_list().map((((a, b), last)) => Meeting { a, b, at: last.at })
 }
+
+pub fn State.record_meetings(edit self, name: Name, others: [Name], at: Moment) {
+  for other in others {
+    @last_met.put(if name < other { (name, other) } else { (other, name) }, LastMet { at })
+  }
+}

@@ -93,12 +93,34 @@ fn hang_up(name: Name, id: Int) {
   })
 }
 
-// Like `change_lounge`, for a session that may have been replaced since it read its command.
-pub fn Session.act(self, action: pure fn(edit Lounge) -> List<Notice> fails Refusal uses nothing) {
+pub fn Session.join(self) { @change((board, _) => board.lounge.join(@name)) }
+
+pub fn Session.ask_for_more(self) { @change((board, _) => board.lounge.ask_for_more(@name)) }
+
+pub fn Session.leave(self) {
+  @change((board, tx) => {
+    notices = board.lounge.leave(@name)
+    board.deliver(edit tx, notices)
+  })
+}
+
+// Returns the people whom this person has just met.
+pub fn Session.say(self, text: Str) -> List<Name> {
+  @change((board, tx) => {
+    spoken = board.lounge.say(@name, text)
+    board.deliver(edit tx, spoken.notices)
+    spoken.newly_met
+  })
+}
+
+// A session may have been replaced since it read its command.
+fn Session.change<T: Owned>(
+  self,
+  action: pure fn(edit Switchboard, edit Tx) -> T fails Refusal uses nothing,
+) -> T {
   shared_state.change(Board, (board, tx) => {
     if not board.is_current(@name, @id) { fail Refusal.replaced }
-    notices = action(edit board.lounge)
-    board.deliver(edit tx, notices)
+    action(edit board, edit tx)
   })
 }
 

@@ -1,12 +1,5 @@
 with Board = new()
 
-fn join(session: Session) {
-  session.act(lounge => {
-    lounge.join(session.name)
-    []
-  })
-}
-
 fn waiting() -> List<Name> { read_lounge(lounge => lounge.waiting()) }
 
 fn tell_ann() {
@@ -31,10 +24,10 @@ test "a client that falls too far behind is hung up on" {
 
 test "a new session keeps the old one's place, and the old one can't act or give it up" {
   first = dial_in("ann")
-  join(first)
+  first.join()
   second = dial_in("ann")
   expect first.has_news() and first.take_outbox().hangup == :replaced
-  expect join(first) fails :replaced
+  expect first.join() fails :replaced
 
   hang_up("ann", first.id)
   expect waiting() == ["ann"]

@@ -74,29 +74,28 @@ fn run_command(command: Command, session: Session, setup: Setup) -> Text fails R
   office = setup.office
   match command {
     :join => {
-      session.act(lounge => {
-        lounge.join(me)
-        []
-      })
-
+      session.join()
       now = Clock.now()
       "ok join: the next round starts in {protocol.time_text(setup.schedule.next_start(now) - now)}\n"
     }
     :say(text) => {
       if not rate.spend(messages, me, 1) { fail Refusal.too_fast }
-      session.act(lounge => lounge.say(me, text))
+      newly_met = session.say(text)
+      if not newly_met.is_empty() {
+        now = Clock.now()
+        save(state => state.record_meetings(me, newly_met, now)) catch _ {
+          return "ok say: that was sent, but your meeting may not have been saved\n"
+        }
+      }
+
       "ok say\n"
     }
     :more => {
-      session.act(lounge => {
-        lounge.ask_for_more(me)
-        []
-      })
-
+      session.ask_for_more()
       "ok more: the chat goes on if everyone asks before the bell\n"
     }
     :leave => {
-      session.act(lounge => lounge.leave(me))
+      session.leave()
       "ok leave\n"
     }
     :status => "ok status {switchboard.read_lounge(lounge => status(lounge, me))}\n"
