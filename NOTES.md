@@ -5,8 +5,8 @@
   else's list, apart from who is placed with whom. But a colleague who learns elsewhere that you
   were both waiting, and is left out, can guess. No pairing that honors skips can prevent that.
 - **Who is "everyone in it" after someone leaves a trio?** Here it's the two who are still there.
-- **What if a skip is added during a chat with that person?** The chat goes on, since ending it
-  would give the skip away. The skip holds from the next pairing, and anyone can leave.
+- **What if a skip is added during a chat with that person?** The chat goes on until the bell, since
+  ending it would give the skip away. It isn't extended, even if everyone asked. Anyone can leave.
 - **What is a "cut off" team?** Here it's one whose circle holds no more than half of the office, or
   no other team. An office of one team has none.
 

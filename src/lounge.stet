@@ -105,10 +105,7 @@ pub fn Lounge.start_round(edit self, groups: [List<Name>], saved: State) -> List
 fn Lounge.start_chat(edit self, group: [Name], saved: State) -> List<Notice> {
   // Nobody in a new chat skips anyone else in it, and no other chat changes.
   claim @chats.get(old @next_id) is some(chat) and chat.members == group
-  claim every a in group {
-    every b in group { not saved.skips_of(a).has(b) }
-  }
-
+  claim are_compatible(group, saved)
   claim every id: ChatId {
     id == old @next_id or @chats.get(id) == (old self).chats.get(id)
   }
@@ -141,33 +138,47 @@ fn place_all(edit places: Table<Name, Place>, names: [Name], place: Place) {
 fn Lounge.may_start_chat(self, group: [Name], saved: State) -> Bool {
   2 <= group.size <= 3
     and group.all(name => @is_waiting(name) and group.count(other => other == name) == 1)
-    and group.all(name => not saved.skips_of(name).any(skipped => group.has(skipped)))
+    and not has_skip(group, saved)
+}
+
+fn has_skip(group: [Name], saved: State) -> Bool {
+  claim result == not are_compatible(group, saved)
+
+  group.any(name => saved.skips_of(name).any(skipped => group.has(skipped)))
+}
+
+spec fn are_compatible(group: [Name], saved: State) -> Bool {
+  every a in group {
+    every b in group { not saved.skips(a, b) }
+  }
 }
 
 pub fn Lounge.last_call(self) -> List<Notice> {
   @chats.keys().flat_map(id => to_each(@chats.at(id).members, :ending))
 }
 
-pub fn Lounge.end_round(edit self) -> List<Notice> {
+pub fn Lounge.end_round(edit self, saved: State) -> List<Notice> {
   var notices = List<Notice>()
-  for id in @chats.keys() { notices.append(@ring_bell(id)) }
+  for id in @chats.keys() { notices.append(@ring_bell(id, saved)) }
 
   notices
 }
 
 // An extended chat lasts until the next round's bell, and its members sit out that round's pairing.
-fn Lounge.ring_bell(edit self, id: ChatId) -> List<Notice> {
+// So a skip that was added during the chat stops it too, and looks as if its owner hadn't asked.
+fn Lounge.ring_bell(edit self, id: ChatId, saved: State) -> List<Notice> {
   require @chats.has(id)
   spec before = old @chats.at(id)
   spec is_mutual = every member in before.members { before.has_asked(member) }
+  spec goes_on = is_mutual and are_compatible(before.members, saved)
 
-  claim @chats.has(id) == is_mutual
+  claim @chats.has(id) == goes_on
 
-  // Unless everyone asked, they're told just what they would be if nobody had.
-  claim result == to_each(before.members, if is_mutual { :extended } else { :ended })
+  // Unless it goes on, they're told just what they would be if nobody had asked.
+  claim result == to_each(before.members, if goes_on { :extended } else { :ended })
 
   var chat = copy @chats.at(id)
-  if not chat.extend() { return @end_chat(id) }
+  if has_skip(chat.members, saved) or not chat.extend() { return @end_chat(id) }
   @chats.put(id, chat)
   to_each(chat.members, :extended)
 }

@@ -52,7 +52,7 @@ test "a trio goes on without one person, and ends without two" {
 test "people can't wait while they chat, and have to join again afterward" {
   var lounge = lounge_with([["ann", "bo"]])
   expect lounge.join("ann") fails :in_chat
-  expect lounge.end_round() == to_each(["ann", "bo"], :ended)
+  expect lounge.end_round(State.new()) == to_each(["ann", "bo"], :ended)
   expect lounge.waiting().is_empty()
   lounge.join("ann")
   expect lounge.waiting() == ["ann"]
@@ -66,7 +66,8 @@ test "a trio is extended only if all three ask" {
   for name in askers + askers { lounge.ask_for_more(name) }
 
   expect lounge.last_call() == to_each(members, :ending)
-  expect lounge.end_round() == to_each(members, if askers.size == 3 { :extended } else { :ended })
+  expect lounge.end_round(State.new())
+    == to_each(members, if askers.size == 3 { :extended } else { :ended })
 }
 
 test "someone who has left a trio has no say, whether or not they asked" {
@@ -74,7 +75,8 @@ test "someone who has left a trio has no say, whether or not they asked" {
   other_asker: Name = each("bo", "cy")
   for name in ["ann", other_asker] { lounge.ask_for_more(name) }
   _ = lounge.leave("cy")
-  expect told(lounge.end_round(), "ann") == [if other_asker == "bo" { :extended } else { :ended }]
+  expect told(lounge.end_round(State.new()), "ann")
+    == [if other_asker == "bo" { :extended } else { :ended }]
 }
 
 test "two people have met once both have spoken, while both are there" {

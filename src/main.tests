@@ -247,6 +247,16 @@ test "a chat that both extend runs through the next round, and then ends" {
   })
 }
 
+test "a skip that's added during a chat keeps it from going into another round" {
+  with_server(() => {
+    start_chats(["ann", "bo"])
+    for name in ["ann", "bo"] { expect send(name, "more").starts_with("ok more") }
+    expect send("ann", "skip bo") == "ok skip bo\n"
+    wait_for_bell()
+    expect receive("bo") == ending + ended
+  })
+}
+
 test "people who ask at the same time are all counted" {
   with_server(() => {
     names = ["ann", "bo", "cy"]

@@ -23,7 +23,8 @@ pub fn run(schedule: Schedule, office: Roster) {
     change_lounge(lounge => lounge.last_call())
 
     if tasks.sleep(ends - Clock.monotonic()) is not :woke { return }
-    change_lounge(lounge => lounge.end_round())
+    saved = database.state()
+    change_lounge(lounge => lounge.end_round(saved))
   }
 }
 

@@ -26,16 +26,36 @@ pub State is saved_state.Stored {
 
 // ## Skip lists
 
+pub spec fn State.skips(self, owner: Name, other: Name) -> Bool {
+  @skip_lists.row(owner) is some(list) and list.names.has(other)
+}
+
 // The people whom `owner` skips. Only `owner` may be shown this.
-pub fn State.skips_of(self, owner: Name) -> List<Name> { @skip_lists.get(owner)?.names else [] }
+pub fn State.skips_of(self, owner: Name) -> List<Name> {
+  claim every other: Name { result.has(other) == @skips(owner, other) }
+
+  @skip_lists.get(owner)?.names else []
+}
 
 pub fn State.skip(edit self, owner: Name, other: Name) {
+  claim every a: Name {
+    every b: Name {
+      @skips(a, b) == ((old self).skips(a, b) or (a == owner and b == other))
+    }
+  }
+
   var names = @skips_of(owner)
   names.push_unique(other)
   @skip_lists.put(owner, SkipList { names })
 }
 
 pub fn State.unskip(edit self, owner: Name, other: Name) {
+  claim every a: Name {
+    every b: Name {
+      @skips(a, b) == ((old self).skips(a, b) and not (a == owner and b == other))
+    }
+  }
+
   @skip_lists.put(owner, SkipList { names: @skips_of(owner).filter(name => name != other) })
 }
 
