@@ -27,6 +27,19 @@ pub type Lounge {
     }
   }
 
+  // Nobody is left in a chat that has ended, or that they aren't a member of.
+  claim every name: Name {
+    if @places.get(name) is some(:chatting(id)) { @is_member(name, id) }
+  }
+
+spec fn Lounge.is_member(self, name: Name, id: ChatId) -> Bool {
+  @chats.get(id) is some(chat) and chat.members.has(name)
+}
+
+pub proof fn nobody_is_in_two_chats(lounge: Lounge, name: Name, first: ChatId, second: ChatId) {
+  claim if lounge.is_member(name, first) and lounge.is_member(name, second) { first == second }
+}
+
 pub fn Lounge.new() -> Lounge { Lounge {} }
 
 pub fn Lounge.visit_tables(edit self, edit visitor: Visitor) {
@@ -73,6 +86,15 @@ pub fn Lounge.leave(edit self, name: Name) -> List<Notice> {
 }
 
 pub fn Lounge.say(edit self, speaker: Name, text: Str) -> Spoken {
+  // It's addressed to the others in the speaker's chat, and to nobody else.
+  claim succeeds == ((old self).chat_id(speaker) is not none)
+  claim if succeeds and (old self).chat_id(speaker) is some(id) {
+    every name: Name {
+      result.notices.any(notice => notice.to == name)
+        == (name != speaker and (old self).is_member(name, id))
+    }
+  }
+
   id = @chat_id(speaker) else fail Refusal.not_in_chat
   var chat = copy @chats.at(id)
   newly_met = chat.note_speaker(speaker)
@@ -95,15 +117,30 @@ pub fn Lounge.ask_for_more(edit self, name: Name) {
 
 // Whoever isn't in a group goes on waiting.
 pub fn Lounge.start_round(edit self, groups: [List<Name>], saved: State) -> List<Notice> {
+  // Nobody in a new chat skips anyone else in it.
+  claim @adds_only_compatible_chats(old self, saved)
+
   var notices = List<Notice>()
-  for group in groups { notices.append(@start_chat(group, saved)) }
+  for group in groups {
+    invariant @adds_only_compatible_chats(old self, saved)
+
+    notices.append(@start_chat(group, saved))
+  }
 
   notices + to_each(@waiting(), :unmatched)
 }
 
+spec fn Lounge.adds_only_compatible_chats(self, before: Lounge, saved: State) -> Bool {
+  every id: ChatId {
+    @chats.get(id) == before.chats.get(id)
+      or (not before.chats.has(id)
+        and @chats.get(id) is some(chat)
+        and are_compatible(chat.members, saved))
+  }
+}
+
 // This is the only way into a chat, and it doesn't trust the pairing.
 fn Lounge.start_chat(edit self, group: [Name], saved: State) -> List<Notice> {
-  // Nobody in a new chat skips anyone else in it, and no other chat changes.
   claim @chats.get(old @next_id) is some(chat) and chat.members == group
   claim are_compatible(group, saved)
   claim every id: ChatId {
@@ -120,18 +157,17 @@ fn Lounge.start_chat(edit self, group: [Name], saved: State) -> List<Notice> {
   group.map(to => Notice { to, event: :started(chat.others(to)) })
 }
 
-fn place_all(edit places: Table<Name, Place>, names: [Name], place: Place) {
+fn place_all(edit places: Table<Name, Place>, names: [Name], place: Place?) {
   claim every name: Name {
-    places.get(name) == if names.has(name) { some(place) } else { (old places).get(name) }
+    places.get(name) == if names.has(name) { place } else { (old places).get(name) }
   }
 
   for done, name in names {
     invariant every other: Name {
-      places.get(other)
-        == if names[..done].has(other) { some(place) } else { (old places).get(other) }
+      places.get(other) == if names[..done].has(other) { place } else { (old places).get(other) }
     }
 
-    places.put(name, place)
+    if place is some(it) { places.put(name, it) } else { places.remove(name) }
   }
 }
 
@@ -187,7 +223,6 @@ fn Lounge.ring_bell(edit self, id: ChatId, saved: State) -> List<Notice> {
 fn Lounge.end_chat(edit self, id: ChatId) -> List<Notice> {
   members = copy @chats.at(id).members
   @chats.remove(id)
-  for member in members { @places.remove(member) }
-
+  place_all(edit @places, members, none)
   to_each(members, :ended)
 }
