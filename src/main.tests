@@ -352,3 +352,114 @@ test "every team starts out cut off, and reports are rationed" {
     expect send("ann", "report").starts_with("error too_fast")
   })
 }
+
+// ## A model of the rules
+
+type Who = ann | al | bo | bea | cy
+type Action = skip(Who) | unskip(Who) | join | leave | say | more | more_with_partners
+type Turns = List<(Who, Action)> where it.size <= 8
+
+// What the rules say, worked out from what people did. It only learns the pairing from the relay.
+type Model {
+  skips: Set<(Who, Who)> = Set(),
+  waiting: Set<Who> = Set(),
+  chats: List<List<Who>> = [],
+  asked: Set<Who> = Set(),
+}
+
+fn Model.partners(self, who: Who) -> List<Who> {
+  @chats.filter(chat => chat.has(who)).flat_map(chat => chat.filter(other => other != who))
+}
+
+fn Model.has_skip(self, chat: [Who]) -> Bool { chat.any(a => chat.any(b => @skips.has((a, b)))) }
+
+// Takes a turn, and checks that nobody else is told anything that they shouldn't be.
+fn Model.play(edit self, who: Who, action: Action) {
+  partners = @partners(who)
+  is_chatting = not partners.is_empty()
+  var partners_hear = ""
+  match action {
+    :skip(other) => {
+      expect send(who.name, "skip {other.name}").starts_with("ok") == (other != who)
+      if other != who { @skips.add((who, other)) }
+    }
+    :unskip(other) => {
+      expect send(who.name, "unskip {other.name}").starts_with("ok")
+      @skips.swap_remove((who, other))
+    }
+    :join => {
+      expect send(who.name, "join").starts_with("ok") == not is_chatting
+      if not is_chatting { @waiting.add(who) }
+    }
+    :leave => {
+      expect send(who.name, "leave") == "ok leave\n"
+      @waiting.swap_remove(who)
+      for edit chat in @chats { chat.retain(member => member != who) }
+      @chats.retain(chat => chat.size >= 2)
+      partners_hear = "left {who.name}\n{if partners.size == 1 { ended } else { "" }}"
+    }
+    :say => {
+      expect send(who.name, "say hi").starts_with("ok") == is_chatting
+      partners_hear = "from {who.name}: hi\n"
+    }
+    :more | :more_with_partners => {
+      for asker in [who] + if action is :more { [] } else { copy partners } {
+        expect send(asker.name, "more").starts_with("ok") == is_chatting
+        if is_chatting { @asked.add(asker) }
+      }
+    }
+  }
+
+  for other in Who.all {
+    expect receive(other.name) == if partners.has(other) { copy partners_hear } else { "" }
+  }
+}
+
+fn Model.start_round(edit self) {
+  wait_for_round()
+  var groups = Map<Who, List<Who>>()
+  for who in Who.all {
+    told = receive(who.name)
+    expect told.lines().size == Int(@waiting.has(who))
+    others = told.cut(':').0.strip_prefix("chat ") else continue
+    groups[who] = Who.all.filter(it => it == who or others.words().has(it.name))
+  }
+
+  for who, group in groups {
+    expect group.size >= 2 and not @has_skip(group)
+    expect group.all(member => groups.get(member) == group)
+    @waiting.swap_remove(who)
+    @chats.push_unique(group)
+  }
+
+  // Those who are left over couldn't have been placed together.
+  expect @waiting.all(a => @waiting.all(b => a == b or @has_skip([a, b])))
+}
+
+fn Model.ring_bell(edit self) {
+  wait_for_bell()
+  chatting = @chats.flat_map(chat => chat)
+  @chats = @chats.filter(chat => chat.all(member => @asked.has(member)) and not @has_skip(chat))
+  @asked.clear()
+  for who in Who.all {
+    verdict = if @partners(who).is_empty() { ended } else { extended }
+    expect receive(who.name) == if chatting.has(who) { ending + verdict } else { "" }
+  }
+}
+
+test "whatever people do for three rounds, they're told what the rules say" (
+  rounds: [(Turns, Turns); 3],
+) {
+  set_time_limit(120s)
+  with_server(() => {
+    log_in(Who.all.map(who => who.name))
+    var model = Model {}
+    for (before, during) in rounds {
+      for who in Who.all { model.play(who, :join) }
+      for (who, action) in before { model.play(who, action) }
+      model.start_round()
+      for (who, action) in during { model.play(who, action) }
+      model.ring_bell()
+    }
+  })
+}
