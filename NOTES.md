@@ -18,3 +18,26 @@
 5. If I ask for more time and the others don't, they never find out.
 6. What I say reaches the people in my chat, and nobody else.
 7. A skip that the relay has confirmed is kept, even through a power failure.
+
+## Other rules
+- Rounds run all day, on the clock. The office agrees on which one is coffee time.
+- Nobody is told who else is waiting, or how many, or why they got no match.
+- After a chat you have to `join` again. If you got no match, you go on waiting.
+- If skips leave someone over, there can be a trio even when the count is even. Among more than 30
+  people with very many skips, the search for a trio may give up, and one more person waits.
+- Chance settles ties between pairings.
+- Teammates count as having met a day ago, unless they had coffee since. Beyond eight links,
+  strangers are all as good a match.
+- Two people have met once both have said something in their chat. If that can't be saved, the second
+  speaker is told, and the chat goes on.
+- An extension lasts until the next round's bell, so its members sit out that round. They can extend
+  again. The reminder comes an eighth of `--chat` before the bell.
+- Hanging up leaves your chat, and a chat ends when one person is left.
+- Signing in again ends your old connection, and keeps your chat or your wait.
+- A restart ends all chats and waits.
+- Skips and meetings go by name. They follow someone to a new team, and are ignored while that name
+  isn't on the roster, so don't give a leaver's name to someone else.
+- A line may have 2,000 bytes, and a message no control characters. A person may send 30 messages at
+  once and then two a second, and ask for six reports a minute. A client that falls 200 notices
+  behind is disconnected.
+- `--chat` and `--pause` are each from one second to 24 hours.
