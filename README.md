@@ -92,9 +92,10 @@ Checked on every round: no new chat has someone who skips another member. It's p
 can't seat a group without passing that check. That the pairing proposes only such groups is tested.
 
 Only tested: that nobody gets a second chat in a round, that no reply or notice gives away a skip or
-a one-sided request, that every chat gets its bell, that notices reach the right connection, the
-quality of the pairing, the report, signing in, and that confirmed skips survive crashes. The tests
-compare generated rounds with a model of the rules and the pairing with an exhaustive search, and
-run the built server with 2,000 clients.
+a one-sided request, that each command acts for the person who sent it, that every chat gets its
+bell, that notices reach the right connection, the quality of the pairing, the report, signing in,
+and that confirmed skips survive crashes. The tests compare generated rounds with a model of the
+rules, and how many are placed with an exhaustive search. They also run the built server with 2,000
+clients.
 
 The proofs take the standard library's tables on trust.

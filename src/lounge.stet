@@ -36,6 +36,10 @@ spec fn Lounge.is_member(self, name: Name, id: ChatId) -> Bool {
   @chats.get(id) is some(chat) and chat.members.has(name)
 }
 
+spec fn Lounge.has_asked(self, name: Name, id: ChatId) -> Bool {
+  @chats.get(id) is some(chat) and chat.has_asked(name)
+}
+
 pub proof fn nobody_is_in_two_chats(lounge: Lounge, name: Name, first: ChatId, second: ChatId) {
   claim if lounge.is_member(name, first) and lounge.is_member(name, second) { first == second }
 }
@@ -106,6 +110,11 @@ pub fn Lounge.say(edit self, speaker: Name, text: Str) -> Spoken {
 pub fn Lounge.ask_for_more(edit self, name: Name) {
   claim succeeds == ((old self).chat_id(name) is not none)
   claim every other: Name { @partners(other) == (old self).partners(other) }
+  claim if @chat_id(name) is some(id) {
+    every other: Name {
+      @has_asked(other, id) == (other == name or (old self).has_asked(other, id))
+    }
+  }
 
   id = @chat_id(name) else fail Refusal.not_in_chat
   var chat = copy @chats.at(id)
@@ -143,6 +152,7 @@ spec fn Lounge.adds_only_compatible_chats(self, before: Lounge, saved: State) ->
 fn Lounge.start_chat(edit self, group: [Name], saved: State) -> List<Notice> {
   claim @chats.get(old @next_id) is some(chat) and chat.members == group
   claim are_compatible(group, saved)
+  claim every name: Name { not @has_asked(name, old @next_id) }
   claim every id: ChatId {
     id == old @next_id or @chats.get(id) == (old self).chats.get(id)
   }
@@ -209,6 +219,7 @@ fn Lounge.ring_bell(edit self, id: ChatId, saved: State) -> List<Notice> {
   spec goes_on = is_mutual and are_compatible(before.members, saved)
 
   claim @chats.has(id) == goes_on
+  claim every name: Name { not @has_asked(name, id) }
 
   // Unless it goes on, they're told just what they would be if nobody had asked.
   claim result == to_each(before.members, if goes_on { :extended } else { :ended })

@@ -179,6 +179,22 @@ test "three people make a trio, unless one skips another" {
   })
 }
 
+test "it isn't always the same person who is left over" {
+  with_server(() => {
+    log_in(["ann", "bo", "cy"])
+    expect send("ann", "skip bo") == "ok skip bo\n"
+    var statuses = Set<Text>()
+    for _ in 0..30 {
+      for name in ["ann", "bo", "cy"] { expect send(name, "join").contains("ok join") }
+      wait_for_round()
+      statuses.add(send("cy", "status").lines().last() else "")
+      wait_for_bell()
+    }
+
+    expect statuses == Set.of(["ok status chatting ann", "ok status chatting bo"])
+  })
+}
+
 test "someone who leaves or reconnects can't start a second chat in that round" {
   with_server(() => {
     start_chats(["ann", "bo"])
