@@ -130,11 +130,7 @@ pub fn Lounge.start_round(edit self, groups: [List<Name>], saved: State) -> List
   claim @adds_only_compatible_chats(old self, saved)
 
   var notices = List<Notice>()
-  for group in groups {
-    invariant @adds_only_compatible_chats(old self, saved)
-
-    notices.append(@start_chat(group, saved))
-  }
+  for group in groups { notices.append(@start_chat(group, saved)) }
 
   notices + to_each(@waiting(), :unmatched)
 }
