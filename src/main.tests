@@ -3,6 +3,7 @@ import tasks
 import server/scenarios {
   checkpoint, close, power_loss, send_sigterm, set_disk_fault, start, wait, write_bytes,
 }
+import ./protocol
 
 with scenarios
 
@@ -58,6 +59,7 @@ fn start_chats(names: [Str]) {
   for name in names { expect receive(name).starts_with("chat ") }
 }
 
+const unmatched = "unmatched: nobody this time, so you're waiting for the next round\n"
 const ending = "ending: 1m left, or send more if you'd like to go on\n"
 const extended = "extended: you all asked, so you have another 10m\n"
 const ended = "ended: send join for another round\n"
@@ -313,7 +315,7 @@ test "being skipped looks the same as being the only one who came" {
     expect send("bo", "unskip ann") == "ok unskip ann\n"
     expect send("bo", "skips") == "ok skips\n"
     wait_for_round()
-    expect receive("bo") == "unmatched: nobody this time, so you're waiting for the next round\n"
+    expect receive("bo") == unmatched
     expect send("bo", "status") == "ok status waiting\n"
     expect not since.was_logged("skip") and not since.was_logged("ann")
   })
@@ -371,16 +373,47 @@ test "every team starts out cut off, and reports are rationed" {
 
 // ## A model of the rules
 
-type Who = ann | al | bo | bea | cy
-type Action = skip(Who) | unskip(Who) | join | leave | say | more | more_with_partners
+table Who | team: Str {
+  ann     | "design"
+  al      | "design"
+  bo      | "sales"
+  bea     | "sales"
+  cy      | "legal"
+}
+
+type Action =
+  | join
+  | say
+  | more
+  | leave
+  | status
+  | skip(Who)
+  | unskip(Who)
+  | skips
+  | report
+  | help
+  | quit
+  | hang_up
+  | sign_in_again
+  // These take several commands, which chance would seldom put together.
+  | say_with_partners
+  | more_with_partners
+  | skip_partners
+
 type Turns = List<(Who, Action)> where it.size <= 8
 
 // What the rules say, worked out from what people did. It only learns the pairing from the relay.
+// It knows every byte that anyone is sent, so a reply that gives away a secret can't match.
 type Model {
+  connections: Map<Who, Text> = Map(),
+  logins: Int = 0,
   skips: Set<(Who, Who)> = Set(),
   waiting: Set<Who> = Set(),
   chats: List<List<Who>> = [],
   asked: Set<Who> = Set(),
+  spoken: Set<Who> = Set(),
+  met: Set<(Who, Who)> = Set(),  // both ways round
+  reports: List<Who> = [],       // who has asked for one in the last minute
 }
 
 fn Model.partners(self, who: Who) -> List<Who> {
@@ -389,62 +422,186 @@ fn Model.partners(self, who: Who) -> List<Who> {
 
 fn Model.has_skip(self, chat: [Who]) -> Bool { chat.any(a => chat.any(b => @skips.has((a, b)))) }
 
-// Takes a turn, and checks that nobody else is told anything that they shouldn't be.
-fn Model.play(edit self, who: Who, action: Action) {
+fn by_name(people: [Who]) -> List<Who> { people.sorted_by(who => who.name) }
+
+fn listed(people: [Who]) -> Text { by_name(people).map(who => " {who.name}").join("") }
+
+fn Model.status(self, who: Who) -> Text {
   partners = @partners(who)
-  is_chatting = not partners.is_empty()
-  var partners_hear = ""
-  match action {
-    :skip(other) => {
-      expect send(who.name, "skip {other.name}").starts_with("ok") == (other != who)
-      if other != who { @skips.add((who, other)) }
-    }
-    :unskip(other) => {
-      expect send(who.name, "unskip {other.name}").starts_with("ok")
-      @skips.swap_remove((who, other))
-    }
-    :join => {
-      expect send(who.name, "join").starts_with("ok") == not is_chatting
-      if not is_chatting { @waiting.add(who) }
-    }
-    :leave => {
-      expect send(who.name, "leave") == "ok leave\n"
-      @waiting.swap_remove(who)
-      for edit chat in @chats { chat.retain(member => member != who) }
-      @chats.retain(chat => chat.size >= 2)
-      partners_hear = "left {who.name}\n{if partners.size == 1 { ended } else { "" }}"
-    }
-    :say => {
-      expect send(who.name, "say hi").starts_with("ok") == is_chatting
-      partners_hear = "from {who.name}: hi\n"
-    }
-    :more | :more_with_partners => {
-      for asker in [who] + if action is :more { [] } else { copy partners } {
-        expect send(asker.name, "more").starts_with("ok") == is_chatting
-        if is_chatting { @asked.add(asker) }
-      }
+  if not partners.is_empty() { return "chatting{listed(partners)}" }
+  if @waiting.has(who) { "waiting" } else { "idle" }
+}
+
+// Everyone whom a chain of meetings links to this team. With three teams, two steps reach them all.
+fn Model.circle_of(self, team: Str) -> List<Who> {
+  var circle = Who.all.filter(who => who.team == team)
+  for _ in 0..2 {
+    circle = Who.all.filter(
+      who => circle.any(
+        member => member.team == who.team
+          or @met.any(pair => pair.0 == member and pair.1.team == who.team)
+      )
+    )
+  }
+
+  circle
+}
+
+fn Model.report(self) -> Text {
+  teams = ["design", "legal", "sales"]
+  var circles = List<List<Who>>()
+  for team in teams { circles.push_unique(@circle_of(team)) }
+  circles.sort_by(circle => -circle.size)
+
+  var text = "", cut_off = 0
+  for index, circle in circles {
+    for team in teams {
+      people = circle.filter(who => who.team == team)
+      if people.is_empty() { continue }
+      is_linked = circle.size >= 3  // Any two teams are most of the office, and no one team is.
+      cut_off += Int(not is_linked)
+      met_outside = people.count(who => @met.any(pair => pair.0 == who and pair.1.team != team))
+      text.add("team {team} {if is_linked { "linked" } else { "cut_off" }} circle={index + 1} ")
+      text.add("people={people.size} met_outside={met_outside}\n")
     }
   }
 
+  text + "ok report teams=3 circles={circles.size} cut_off={cut_off}\n"
+}
+
+// First waits for the middle of a second, so that the answer is the same when a command arrives.
+fn time_to_next_round() -> Text {
+  wait(Duration.from_ms((500 - checkpoint().at).floor_mod(1_000)))
+  left = 600 - checkpoint().at / 1_000 % 600
+  match (left / 60, left % 60) {
+    (0, seconds) => "{seconds}s"
+    (minutes, 0) => "{minutes}m"
+    (minutes, seconds) => "{minutes}m{seconds}s"
+  }
+}
+
+fn Model.sign_in(edit self, who: Who) {
+  @logins += 1
+  connection = "{who.name} {@logins}"
+  expect send(connection, "login {token_of(who.name)}") == "ok login {who.name} {who.team}\n"
+  if @connections.put(who, connection) is some(earlier) {
+    goodbye = write_bytes(earlier, "", 200ms)
+    expect goodbye.bytes() == "bye replaced\n" and goodbye.is_closed()
+  }
+}
+
+// Returns what the person's partners are told.
+fn Model.leave(edit self, who: Who) -> Text {
+  is_over = @partners(who).size == 1
+  @waiting.swap_remove(who)
+  for edit chat in @chats { chat.retain(member => member != who) }
+  @chats.retain(chat => chat.size >= 2)
+  "left {who.name}\n{if is_over { ended } else { "" }}"
+}
+
+// Takes a turn, and checks the reply and all that anyone else is told.
+fn Model.play(edit self, who: Who, action: Action) {
+  if not @connections.has(who) { @sign_in(who) }
+  connection = copy @connections[who]
+  partners = @partners(who)
+  is_chatting = not partners.is_empty()
+  not_in_chat = "error not_in_chat: you aren't in a chat\n"
+  var partners_hear = ""
+  match action {
+    :join => if is_chatting {
+      expect send(connection, "join") == "error in_chat: you're in a chat already\n"
+    } else {
+      time = time_to_next_round()
+      expect send(connection, "join") == "ok join: the next round starts in {time}\n"
+      @waiting.add(who)
+    }
+    :say => {
+      expect send(connection, "say hi") == if is_chatting { "ok say\n" } else { not_in_chat }
+      partners_hear = "from {who.name}: hi\n"
+      @spoken.add(who)
+      for other in partners {
+        if @spoken.has(other) { @met.extend([(who, other), (other, who)]) }
+      }
+    }
+    :more => {
+      noted = "ok more: the chat goes on if everyone asks before the bell\n"
+      expect send(connection, "more") == if is_chatting { noted } else { not_in_chat }
+      if is_chatting { @asked.add(who) }
+    }
+    :leave => {
+      expect send(connection, "leave") == "ok leave\n"
+      partners_hear = @leave(who)
+    }
+    :status => expect send(connection, "status") == "ok status {@status(who)}\n"
+    :skip(other) => if other == who {
+      expect send(connection, "skip {other.name}") == "error yourself: that's you\n"
+    } else {
+      expect send(connection, "skip {other.name}") == "ok skip {other.name}\n"
+      @skips.add((who, other))
+    }
+    :unskip(other) => {
+      expect send(connection, "unskip {other.name}") == "ok unskip {other.name}\n"
+      @skips.swap_remove((who, other))
+    }
+    :skips => {
+      skipped = Who.all.filter(other => @skips.has((who, other)))
+      expect send(connection, "skips") == "ok skips{listed(skipped)}\n"
+    }
+    :report => if @reports.count(asker => asker == who) == 6 {
+      expect send(connection, "report") == "error too_fast: wait a moment, and try again\n"
+    } else {
+      expect send(connection, "report") == @report()
+      @reports.push(who)
+    }
+    :help => expect send(connection, "help") == protocol.help
+    :quit | :hang_up => {
+      if action is :quit { expect send(connection, "quit") == "bye quit\n" }
+      close(connection)
+      @connections.swap_remove(who)
+      partners_hear = @leave(who)
+    }
+    :sign_in_again => @sign_in(who)
+    :say_with_partners => for member in [who] + partners { @play(member, :say) }
+    :more_with_partners => for member in [who] + partners { @play(member, :more) }
+    :skip_partners => for other in partners { @play(who, :skip(other)) }
+  }
+
   for other in Who.all {
-    expect receive(other.name) == if partners.has(other) { copy partners_hear } else { "" }
+    expect @news(other) == if partners.has(other) { copy partners_hear } else { "" }
+  }
+}
+
+fn Model.news(self, who: Who) -> Text { receive(@connections.get(who) else return "") }
+
+fn Model.everyone_plays(edit self, actions: [Action]) {
+  for who in Who.all {
+    for action in actions { @play(who, action) }
   }
 }
 
 fn Model.start_round(edit self) {
   wait_for_round()
+  @reports.clear()
   var groups = Map<Who, List<Who>>()
   for who in Who.all {
-    told = receive(who.name)
-    expect told.lines().size == Int(@waiting.has(who))
-    others = told.cut(':').0.strip_prefix("chat ") else continue
-    groups[who] = Who.all.filter(it => it == who or others.words().has(it.name))
+    told = @news(who)
+    names = told.cut(':').0.strip_prefix("chat ") else {
+      expect told == if @waiting.has(who) { unmatched } else { "" }
+      continue
+    }
+
+    others = by_name(Who.all.filter(other => other != who and names.words().has(other.name)))
+    introductions = others.map(other => "{other.name} from {other.team}").join(" and ")
+    expect @waiting.has(who) and told == "chat{listed(others)}: you have 8m with {introductions}\n"
+    groups[who] = by_name(others + [who])
   }
 
   for who, group in groups {
     expect group.size >= 2 and not @has_skip(group)
     expect group.all(member => groups.get(member) == group)
     @waiting.swap_remove(who)
+    @asked.swap_remove(who)
+    @spoken.swap_remove(who)
     @chats.push_unique(group)
   }
 
@@ -454,13 +611,21 @@ fn Model.start_round(edit self) {
 
 fn Model.ring_bell(edit self) {
   wait_for_bell()
+  @reports.clear()
   chatting = @chats.flat_map(chat => chat)
   @chats = @chats.filter(chat => chat.all(member => @asked.has(member)) and not @has_skip(chat))
   @asked.clear()
   for who in Who.all {
     verdict = if @partners(who).is_empty() { ended } else { extended }
-    expect receive(who.name) == if chatting.has(who) { ending + verdict } else { "" }
+    expect @news(who) == if chatting.has(who) { ending + verdict } else { "" }
   }
+}
+
+// Only the skips and the meetings are kept.
+fn Model.lose_power(edit self) {
+  power_loss()
+  start([])
+  self = Model { logins: @logins, skips: @skips, met: @met }
 }
 
 test "whatever people do for three rounds, they're told what the rules say" (
@@ -468,14 +633,17 @@ test "whatever people do for three rounds, they're told what the rules say" (
 ) {
   set_time_limit(120s)
   with_server(() => {
-    log_in(Who.all.map(who => who.name))
     var model = Model {}
     for (before, during) in rounds {
-      for who in Who.all { model.play(who, :join) }
+      model.everyone_plays([:join])
       for (who, action) in before { model.play(who, action) }
       model.start_round()
       for (who, action) in during { model.play(who, action) }
+      model.everyone_plays([:status, :report])
       model.ring_bell()
     }
+
+    model.lose_power()
+    model.everyone_plays([:status, :skips, :report])
   })
 }
