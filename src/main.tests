@@ -647,3 +647,49 @@ test "whatever people do for three rounds, they're told what the rules say" (
     model.everyone_plays([:status, :skips, :report])
   })
 }
+
+// Generated rounds seldom have several secrets at once, so these two try every mix in a trio.
+
+const trio: List<Who> = [:ann, :bo, :cy]
+
+fn model_of_trio() -> Model {
+  var model = Model {}
+  for who in trio { model.play(who, :join) }
+  model.start_round()
+  model
+}
+
+test "whoever skips whom, nobody else can tell from any command" {
+  set_time_limit(120s)
+  with_server(() => {
+    var model = model_of_trio()
+    model.play(:ann, :say_with_partners)
+    for owner in trio {
+      for other in model.partners(owner) {
+        if each(false, true) { model.play(owner, :skip(other)) }
+      }
+    }
+
+    model.everyone_plays([:say, :more, :status, :skips, :report, :help, :sign_in_again])
+    model.ring_bell()
+    model.everyone_plays([:join, :skip(:ann), :unskip(:bo), :status, :report, :leave])
+  })
+}
+
+test "whoever asks for more, nobody else can tell from any command" {
+  set_time_limit(120s)
+  with_server(() => {
+    var model = model_of_trio()
+    for who in trio {
+      if each(false, true) { model.play(who, :more) }
+    }
+
+    // None of these counts as asking, or takes a request back.
+    model.everyone_plays([:say, :status, :skips, :report, :help, :skip(:al), :unskip(:al)])
+    for who in trio { model.play(who, :join) }
+    model.everyone_plays([:sign_in_again])
+
+    model.play(:cy, each(Action.status, :more, :leave, :quit, :hang_up))
+    model.ring_bell()
+  })
+}
