@@ -1,7 +1,7 @@
 // Who is waiting, and who is talking to whom. Each action returns the notices that it causes.
 import shared_state { Table, Visitor }
 import ./chat { Chat }
-import ./notice { Notice, to_each }
+import ./notice { Event, Notice, to_each }
 import ./refusal { Refusal }
 import ./roster { Name }
 import ./state { State }
@@ -199,26 +199,81 @@ pub fn Lounge.last_call(self) -> List<Notice> {
   @chats.keys().flat_map(id => to_each(@chats.at(id).members, :ending))
 }
 
+// An extended chat lasts until the next round's bell, and its members sit out that round's pairing.
+// So a skip that was added during the chat stops it too, and looks as if its owner hadn't asked.
+spec fn Lounge.goes_on(self, id: ChatId, saved: State) -> Bool {
+  @chats.get(id) is some(chat)
+    and chat.members.all(member => chat.has_asked(member))
+    and are_compatible(chat.members, saved)
+}
+
+// Unless a chat goes on, its members are told just what they would be if nobody had asked.
+spec fn Lounge.verdict(self, id: ChatId, saved: State) -> [Notice] {
+  chat = @chats.get(id) else return []
+  event: Event = if @goes_on(id, saved) { :extended } else { :ended }
+  chat.members.map(to => Notice { to, event })
+}
+
+// A Table's `keys` has no claims, so the proofs about a round's end take this on trust.
+spec fn Lounge.lists_each_chat_once(self) -> Bool {
+  every id: ChatId { @chats.keys().count_of(id) == Int(@chats.has(id)) }
+}
+
 pub fn Lounge.end_round(edit self, saved: State) -> List<Notice> {
+  spec before = old self
+
+  // Every chat goes on exactly if everyone in it asked and none skips another. It keeps its
+  // members, and they have to ask again next time.
+  claim if before.lists_each_chat_once() {
+    every id: ChatId {
+      every name: Name {
+        @is_member(name, id) == (before.is_member(name, id) and before.goes_on(id, saved))
+          and not @has_asked(name, id)
+      }
+    }
+  }
+
+  // Each chat is told its own verdict, and nothing else.
+  claim if before.lists_each_chat_once() {
+    result == before.chats.keys().flat_map(id => before.verdict(id, saved))
+  }
+
   var notices = List<Notice>()
-  for id in @chats.keys() { notices.append(@ring_bell(id, saved)) }
+  ids = @chats.keys()
+  for done, id in ids {
+    invariant if before.lists_each_chat_once() {
+      every other: ChatId {
+        if ids[..done].has(other) {
+          every name: Name {
+            @is_member(name, other)
+                == (before.is_member(name, other) and before.goes_on(other, saved))
+              and not @has_asked(name, other)
+          }
+        } else {
+          @chats.get(other) == before.chats.get(other)
+        }
+      }
+    }
+
+    invariant if before.lists_each_chat_once() {
+      notices == ids[..done].flat_map(other => before.verdict(other, saved))
+    }
+
+    notices.append(@ring_bell(id, saved))
+  }
 
   notices
 }
 
-// An extended chat lasts until the next round's bell, and its members sit out that round's pairing.
-// So a skip that was added during the chat stops it too, and looks as if its owner hadn't asked.
 fn Lounge.ring_bell(edit self, id: ChatId, saved: State) -> List<Notice> {
   require @chats.has(id)
-  spec before = old @chats.at(id)
-  spec is_mutual = every member in before.members { before.has_asked(member) }
-  spec goes_on = is_mutual and are_compatible(before.members, saved)
+  spec before = old self
 
-  claim @chats.has(id) == goes_on
+  claim @chats.has(id) == before.goes_on(id, saved)
+  claim if @chats.get(id) is some(chat) { chat.members == before.chats.at(id).members }
   claim every name: Name { not @has_asked(name, id) }
-
-  // Unless it goes on, they're told just what they would be if nobody had asked.
-  claim result == to_each(before.members, if goes_on { :extended } else { :ended })
+  claim every other: ChatId { other == id or @chats.get(other) == before.chats.get(other) }
+  claim result == before.verdict(id, saved)
 
   var chat = copy @chats.at(id)
   if has_skip(chat.members, saved) or not chat.extend() { return @end_chat(id) }
