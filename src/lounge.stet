@@ -32,12 +32,34 @@ pub type Lounge {
     if @places.get(name) is some(:chatting(id)) { @is_member(name, id) }
   }
 
+  // Nothing else counts as asking for more.
+  claim every pub method except [ask_for_more] { @has_no_new_wishes(old self) }
+
+  // Only the bell uses a request up.
+  claim every pub method except [end_round] { @keeps_wishes(old self) }
+
 spec fn Lounge.is_member(self, name: Name, id: ChatId) -> Bool {
   @chats.get(id) is some(chat) and chat.members.has(name)
 }
 
 spec fn Lounge.has_asked(self, name: Name, id: ChatId) -> Bool {
   @chats.get(id) is some(chat) and chat.has_asked(name)
+}
+
+spec fn Lounge.has_no_new_wishes(self, before: Lounge) -> Bool {
+  every id: ChatId {
+    every name: Name {
+      if @has_asked(name, id) { before.has_asked(name, id) }
+    }
+  }
+}
+
+spec fn Lounge.keeps_wishes(self, before: Lounge) -> Bool {
+  every id: ChatId {
+    every name: Name {
+      if before.has_asked(name, id) and @is_member(name, id) { @has_asked(name, id) }
+    }
+  }
 }
 
 pub proof fn nobody_is_in_two_chats(lounge: Lounge, name: Name, first: ChatId, second: ChatId) {
@@ -110,9 +132,12 @@ pub fn Lounge.say(edit self, speaker: Name, text: Str) -> Spoken {
 pub fn Lounge.ask_for_more(edit self, name: Name) {
   claim succeeds == ((old self).chat_id(name) is not none)
   claim every other: Name { @partners(other) == (old self).partners(other) }
-  claim if @chat_id(name) is some(id) {
+
+  // It counts for the asker in their own chat, and for nobody else in any chat.
+  claim every id: ChatId {
     every other: Name {
-      @has_asked(other, id) == (other == name or (old self).has_asked(other, id))
+      @has_asked(other, id)
+        == ((old self).has_asked(other, id) or (other == name and @is_member(name, id)))
     }
   }
 
