@@ -32,6 +32,9 @@ pub type Lounge {
     if @places.get(name) is some(:chatting(id)) { @is_member(name, id) }
   }
 
+  // Nobody gets into a chat except as a round starts.
+  claim every pub method except [start_round] { @has_no_newcomers(old self) }
+
   // Nothing else counts as asking for more.
   claim every pub method except [ask_for_more] { @has_no_new_wishes(old self) }
 
@@ -44,6 +47,14 @@ spec fn Lounge.is_member(self, name: Name, id: ChatId) -> Bool {
 
 spec fn Lounge.has_asked(self, name: Name, id: ChatId) -> Bool {
   @chats.get(id) is some(chat) and chat.has_asked(name)
+}
+
+spec fn Lounge.has_no_newcomers(self, before: Lounge) -> Bool {
+  every id: ChatId {
+    every name: Name {
+      if @is_member(name, id) { before.is_member(name, id) }
+    }
+  }
 }
 
 spec fn Lounge.has_no_new_wishes(self, before: Lounge) -> Bool {
@@ -64,6 +75,19 @@ spec fn Lounge.keeps_wishes(self, before: Lounge) -> Bool {
 
 pub proof fn nobody_is_in_two_chats(lounge: Lounge, name: Name, first: ChatId, second: ChatId) {
   claim if lounge.is_member(name, first) and lounge.is_member(name, second) { first == second }
+}
+
+// `start` is the lounge just after `start_round`, and `earlier` and `later` are any two moments
+// from then until the next one. Whatever chats someone is in at those moments are the same chat.
+pub proof fn one_chat_per_round(start: Lounge, earlier: Lounge, later: Lounge, name: Name) {
+  require earlier.has_no_newcomers(start), later.has_no_newcomers(earlier)
+
+  claim later.has_no_newcomers(start)  // so it holds after any number of steps
+  claim every first: ChatId {
+    every second: ChatId {
+      if earlier.is_member(name, first) and later.is_member(name, second) { first == second }
+    }
+  }
 }
 
 pub fn Lounge.new() -> Lounge { Lounge {} }
@@ -154,8 +178,19 @@ pub fn Lounge.start_round(edit self, groups: [List<Name>], saved: State) -> List
   // Nobody in a new chat skips anyone else in it.
   claim @adds_only_compatible_chats(old self, saved)
 
+  // Someone whose chat was extended stays in it, and only those who were waiting get a new one.
+  claim @moves_only_the_waiting(old self)
+
+  // Whoever is told of a new chat is in one with just those people.
+  claim @has_chats_as_told(result)
+
   var notices = List<Notice>()
-  for group in groups { notices.append(@start_chat(group, saved)) }
+  for group in groups {
+    invariant @moves_only_the_waiting(old self)
+    invariant @has_chats_as_told(notices)
+
+    notices.append(@start_chat(group, saved))
+  }
 
   notices + to_each(@waiting(), :unmatched)
 }
@@ -169,10 +204,28 @@ spec fn Lounge.adds_only_compatible_chats(self, before: Lounge, saved: State) ->
   }
 }
 
+spec fn Lounge.moves_only_the_waiting(self, before: Lounge) -> Bool {
+  every name: Name {
+    @places.get(name) == before.places.get(name) or before.is_waiting(name)
+  }
+}
+
+spec fn Lounge.has_chats_as_told(self, notices: [Notice]) -> Bool {
+  every notice in notices {
+    if notice.event is :started(others) {
+      @chat_id(notice.to) is some(id)
+        and @chats.get(id) is some(chat)
+        and chat.others(notice.to) == others
+    }
+  }
+}
+
 // This is the only way into a chat, and it doesn't trust the pairing.
 fn Lounge.start_chat(edit self, group: [Name], saved: State) -> List<Notice> {
   claim @chats.get(old @next_id) is some(chat) and chat.members == group
   claim are_compatible(group, saved)
+  claim @moves_only_the_waiting(old self)
+  claim @has_chats_as_told(result)
   claim every name: Name { not @has_asked(name, old @next_id) }
   claim every id: ChatId {
     id == old @next_id or @chats.get(id) == (old self).chats.get(id)

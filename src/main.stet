@@ -6,12 +6,19 @@ import tasks
 import server/config
 import server/listener
 import server/saved_state
+import ./lounge { Lounge }
 import ./roster { Roster }
 import ./rounds
 import ./schedule { Length, Schedule }
 import ./state { database }
 import ./switchboard { Board }
 import ./talk
+
+// Only the clock starts and ends a round.
+claim never uses Lounge.start_round except [rounds.start_round]
+claim never uses Lounge.end_round except [rounds.end_round]
+claim never uses rounds.start_round except [rounds.run]
+claim never uses rounds.end_round except [rounds.run]
 
 data Options is cli.Cli {
   listen: net.Address,  // where people dial in

@@ -12,6 +12,9 @@ import ./web { Web }
 
 // Runs until it's canceled.
 pub fn run(schedule: Schedule, office: Roster) {
+  // A round is seated once, and the next isn't seated until its bell has rung.
+  claim before start_round { start_round.calls.size <= end_round.calls.size }
+
   loop {
     if clock.sleep_until(schedule.next_start(Clock.now())) is not :woke { return }
     ends = Clock.monotonic() + schedule.chat
@@ -23,13 +26,14 @@ pub fn run(schedule: Schedule, office: Roster) {
     change_lounge(lounge => lounge.last_call())
 
     if tasks.sleep(ends - Clock.monotonic()) is not :woke { return }
-    saved = database.state()
-    change_lounge(lounge => lounge.end_round(saved))
+    end_round()
   }
 }
 
 // Nothing here waits, so nobody can leave or save a skip between the pairing and the seating.
 fn start_round(office: Roster) {
+  claim change_lounge.calls.size <= 1
+
   var waiting = read_lounge(lounge => lounge.waiting())
   if waiting.is_empty() { return }
 
@@ -40,6 +44,11 @@ fn start_round(office: Roster) {
   saved = database.state()
   groups = propose_groups(waiting, saved, office, Clock.now())
   change_lounge(lounge => lounge.start_round(groups, saved))
+}
+
+fn end_round() {
+  saved = database.state()
+  change_lounge(lounge => lounge.end_round(saved))
 }
 
 fn propose_groups(waiting: [Name], saved: State, office: Roster, now: Moment) -> List<List<Name>> {
