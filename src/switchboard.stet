@@ -2,10 +2,13 @@
 // connection's own task writes to its socket, so a slow client delays nobody else.
 import shared_state { SharedState, Table, Tx, Visitor }
 import tasks
+import ./commands { Outcome }
 import ./lounge { Lounge }
 import ./notice { Event, Notice }
+import ./protocol { Command }
 import ./refusal { Refusal }
-import ./roster { Name }
+import ./roster { Name, Roster }
+import ./state { State }
 
 const max_unsent = 200  // A client that falls further behind than this is disconnected.
 const news = tasks.Notify.new()
@@ -93,34 +96,20 @@ fn hang_up(name: Name, id: Int) {
   })
 }
 
-pub fn Session.join(self) { @change((board, _) => board.lounge.join(@name)) }
-
-pub fn Session.ask_for_more(self) { @change((board, _) => board.lounge.ask_for_more(@name)) }
-
-pub fn Session.leave(self) {
-  @change((board, tx) => {
-    notices = board.lounge.leave(@name)
-    board.deliver(edit tx, notices)
-  })
-}
-
-// Returns the people whom this person has just met.
-pub fn Session.say(self, text: Str) -> List<Name> {
-  @change((board, tx) => {
-    spoken = board.lounge.say(@name, text)
-    board.deliver(edit tx, spoken.notices)
-    spoken.newly_met
-  })
-}
-
-// A session may have been replaced since it read its command.
-fn Session.change<T: Owned>(
+// Carries out a command and delivers its notices, as one step.
+pub fn Session.carry_out(
   self,
-  action: pure fn(edit Switchboard, edit Tx) -> T fails Refusal uses nothing,
-) -> T {
+  command: Command,
+  saved: State,
+  office: Roster,
+  until_round: Duration,
+) -> Outcome fails Refusal {
   shared_state.change(Board, (board, tx) => {
+    // A session may have been replaced since it read its command.
     if not board.is_current(@name, @id) { fail Refusal.replaced }
-    action(edit board, edit tx)
+    outcome = commands.carry_out(edit board.lounge, @name, command, saved, office, until_round)
+    board.deliver(edit tx, outcome.notices)
+    outcome
   })
 }
 

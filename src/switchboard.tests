@@ -2,6 +2,8 @@ with Board = new()
 
 fn waiting() -> List<Name> { read_lounge(lounge => lounge.waiting()) }
 
+fn Session.join(self) { _ = @carry_out(:join, State.new(), Roster([]), 1m) }
+
 fn tell_ann() {
   change_lounge(_ => [Notice { to: "ann", event: :unmatched }])
 }

@@ -5,15 +5,12 @@ import server/config
 import server/listener
 import server/rate
 import server/rules
-import ./lounge { Lounge }
 import ./protocol { Command, max_line_size }
 import ./refusal { Refusal }
-import ./report { report }
-import ./roster { Name, Person, Roster }
+import ./roster { Person, Roster }
 import ./schedule { Schedule }
 import ./state { State, database }
 import ./switchboard { Session }
-import ./web { Web }
 
 // A report reads every meeting, so one person mustn't be able to ask for them without a pause.
 const reports = rate.Rate { name: "reports", n: 6, per: 1m }
@@ -71,62 +68,22 @@ fn sign_in(edit connection: listener.Connection, tokens: config.Tokens) -> Perso
 // Returns the reply.
 fn run_command(command: Command, session: Session, setup: Setup) -> Text fails Refusal {
   me = session.name
-  office = setup.office
-  match command {
-    :join => {
-      session.join()
-      now = Clock.now()
-      "ok join: the next round starts in {protocol.time_text(setup.schedule.next_start(now) - now)}\n"
-    }
-    :say(text) => {
-      if not rate.spend(messages, me, 1) { fail Refusal.too_fast }
-      newly_met = session.say(text)
-      if not newly_met.is_empty() {
-        now = Clock.now()
-        save(state => state.record_meetings(me, newly_met, now)) catch _ {
-          return "ok say: that was sent, but your meeting may not have been saved\n"
-        }
-      }
+  if command is :say(_) and not rate.spend(messages, me, 1) { fail Refusal.too_fast }
+  if command is :report and not rate.spend(reports, me, 1) { fail Refusal.too_fast }
 
-      "ok say\n"
+  now = Clock.now()
+  until_round = setup.schedule.next_start(now) - now
+  outcome = session.carry_out(command, database.state(), setup.office, until_round)
+  match outcome.to_save {
+    none => {}
+    some(:skip(other)) => save(state => state.skip(me, other))
+    some(:unskip(other)) => save(state => state.unskip(me, other))
+    some(:met(others)) => save(state => state.record_meetings(me, others, now)) catch _ {
+      return "ok say: that was sent, but your meeting may not have been saved\n"
     }
-    :more => {
-      session.ask_for_more()
-      "ok more: the chat goes on if everyone asks before the bell\n"
-    }
-    :leave => {
-      session.leave()
-      "ok leave\n"
-    }
-    :status => "ok status {switchboard.read_lounge(lounge => status(lounge, me))}\n"
-    :skip(other) => {
-      if other == me { fail Refusal.yourself }
-      if not office.has(other) { fail Refusal.no_such_person }
-      save(state => state.skip(me, other))
-      "ok skip {other}\n"
-    }
-    :unskip(other) => {
-      // Someone who has left the roster can still be on the list.
-      if not office.has(other) and not database.state().skips_of(me).has(other) {
-        fail Refusal.no_such_person
-      }
-
-      save(state => state.unskip(me, other))
-      "ok unskip {other}\n"
-    }
-    :skips => "ok skips{database.state().skips_of(me).sorted().map(name => " {name}").join("")}\n"
-    :report => {
-      if not rate.spend(reports, me, 1) { fail Refusal.too_fast }
-      report(Web(office, database.state().meetings()))
-    }
-    :help => protocol.help
-    :quit => "bye quit\n"
   }
-}
 
-fn status(lounge: Lounge, name: Name) -> Text {
-  if lounge.partners(name) is some(others) { return "chatting {others.join(" ")}" }
-  if lounge.is_waiting(name) { "waiting" } else { "idle" }
+  outcome.reply
 }
 
 // Returns once the edit is on disk.

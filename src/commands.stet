@@ -1,0 +1,68 @@
+// What each command does and answers, as a function of the lounge and the saved data.
+import ./lounge { Lounge }
+import ./notice { Notice }
+import ./protocol { Command, time_text }
+import ./refusal { Refusal }
+import ./report { report }
+import ./roster { Name, Roster }
+import ./state { State }
+import ./web { Web }
+
+// An edit of the saved data, which is made in the sender's name.
+pub type Entry = skip(Name) | unskip(Name) | met(List<Name>)
+
+// The reply isn't sent until the entry has been saved.
+pub data Outcome { reply: Text, notices: List<Notice> = [], to_save: Entry? = none }
+
+pub fn carry_out(
+  edit lounge: Lounge,
+  me: Name,
+  command: Command,
+  saved: State,
+  office: Roster,
+  until_round: Duration,
+) -> Outcome fails Refusal {
+  match command {
+    :join => {
+      lounge.join(me)
+      Outcome { reply: "ok join: the next round starts in {time_text(until_round)}\n" }
+    }
+    :say(text) => {
+      spoken = lounge.say(me, text)
+      Outcome {
+        reply: "ok say\n",
+        notices: spoken.notices,
+        to_save: if spoken.newly_met.is_empty() { none } else { :met(spoken.newly_met) },
+      }
+    }
+    :more => {
+      lounge.ask_for_more(me)
+      Outcome { reply: "ok more: the chat goes on if everyone asks before the bell\n" }
+    }
+    :leave => Outcome { reply: "ok leave\n", notices: lounge.leave(me) }
+    :status => Outcome { reply: "ok status {status(lounge, me)}\n" }
+    :skip(other) => {
+      if other == me { fail Refusal.yourself }
+      if not office.has(other) { fail Refusal.no_such_person }
+      Outcome { reply: "ok skip {other}\n", to_save: :skip(other) }
+    }
+    :unskip(other) => {
+      // Someone who has left the roster can still be on the list.
+      if not office.has(other) and not saved.skips_of(me).has(other) { fail Refusal.no_such_person }
+      Outcome { reply: "ok unskip {other}\n", to_save: :unskip(other) }
+    }
+    :skips => Outcome { reply: skips_reply(saved.skips_of(me)) }
+    :report => Outcome { reply: report(Web(office, saved.meetings())) }
+    :help => Outcome { reply: protocol.help }
+    :quit => Outcome { reply: "bye quit\n" }
+  }
+}
+
+fn status(lounge: Lounge, name: Name) -> Text {
+  if lounge.partners(name) is some(others) { return "chatting {others.join(" ")}" }
+  if lounge.is_waiting(name) { "waiting" } else { "idle" }
+}
+
+fn skips_reply(names: [Name]) -> Text {
+  "ok skips{names.sorted().map(name => " {name}").join("")}\n"
+}
