@@ -7,6 +7,7 @@ import server/config
 import server/listener
 import server/saved_state
 import ./lounge { Lounge }
+import ./privacy
 import ./roster { Roster }
 import ./rounds
 import ./schedule { Length, Schedule }

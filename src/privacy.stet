@@ -1,0 +1,70 @@
+// Proves that no command gives a secret away, by carrying it out with the secret and without it.
+// Nothing calls this code. It covers every Command, so a new one is covered as it's added.
+import ./commands { Outcome }
+import ./lounge { Lounge }
+import ./protocol { Command }
+import ./refusal { Refusal }
+import ./roster { Name, Roster }
+import ./state { State }
+
+pub data Request { sender: Name, command: Command, office: Roster, until_round: Duration }
+
+// A refusal can give a secret away too, so it's compared like any other answer.
+type Answer = accepted(Outcome) | refused(Refusal)
+
+fn answer(edit lounge: Lounge, request: Request, saved: State) -> Answer {
+  Request { sender, command, office, until_round } = request
+  outcome = commands.carry_out(
+    edit lounge,
+    sender,
+    command,
+    saved,
+    office,
+    until_round,
+  ) catch refusal {
+    return :refused(refusal)
+  }
+
+  :accepted(outcome)
+}
+
+// ## Skips
+
+// Adding or removing a skip makes no difference to a command's reply, its notices, what it saves or
+// the lounge that it leaves, unless it's the owner who is editing or reading their own list.
+pub fn no_command_shows_a_skip(
+  lounge: Lounge,
+  request: Request,
+  edit saved: State,
+  owner: Name,
+  other: Name,
+  is_added: Bool,
+) -> ProofOnly<Bool> fails nothing {
+  claim result
+
+  if request.sender == owner and request.command is :skip(_) | :unskip(_) | :skips {
+    return proof_only(true)
+  }
+
+  var first = copy lounge, second = copy lounge
+  before = answer(edit first, request, saved)
+  if is_added { saved.skip(owner, other) } else { saved.unskip(owner, other) }
+  after = answer(edit second, request, saved)
+  proof_only(identical(before, after) and identical(first, second))
+}
+
+// Those commands that it leaves out tell nobody else anything, and leave the lounge alone.
+pub fn skipping_is_silent(edit lounge: Lounge, request: Request, saved: State) -> ProofOnly<Bool>
+    fails nothing {
+  claim result
+
+  if request.command is not (:skip(_) | :unskip(_) | :skips) { return proof_only(true) }
+  before = copy lounge
+  given = answer(edit lounge, request, saved)
+  proof_only(identical(lounge, before) and is_private(given))
+}
+
+spec fn is_private(given: Answer) -> Bool {
+  given is not :accepted(outcome)
+    or (outcome.notices.is_empty() and outcome.to_save is not some(:met(_)))
+}
