@@ -11,6 +11,11 @@ pub type Chat {
 // Whether this person has asked for more time since the chat began or was last extended.
 pub spec fn Chat.has_asked(self, name: Name) -> Bool { @wishes.has(name) }
 
+// Whether the two are the same, apart from who has asked.
+pub spec fn Chat.looks_like(self, other: Chat) -> Bool {
+  @members == other.members and @speakers == other.speakers
+}
+
 pub fn Chat.new(members: [Name]) -> Chat {
   claim every name: Name { not result.has_asked(name) }
 
@@ -18,6 +23,10 @@ pub fn Chat.new(members: [Name]) -> Chat {
 }
 
 pub fn Chat.others(self, name: Name) -> List<Name> { @members.filter(member => member != name) }
+
+pub spec fn Chat.is_without(self, name: Name, before: Chat) -> Bool {
+  @members == before.others(name) and @speakers == before.speakers
+}
 
 pub fn Chat.remove(edit self, name: Name) {
   claim every other: Name { @has_asked(other) == (old self).has_asked(other) }
@@ -37,6 +46,8 @@ pub fn Chat.note_speaker(edit self, speaker: Name) -> List<Name> {
 }
 
 pub fn Chat.ask_for_more(edit self, asker: Name) {
+  claim @looks_like(old self)
+
   // Nobody can ask on someone else's behalf.
   claim every name: Name {
     @has_asked(name) == (name == asker or (old self).has_asked(name))

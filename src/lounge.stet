@@ -73,6 +73,17 @@ spec fn Lounge.keeps_wishes(self, before: Lounge) -> Bool {
   }
 }
 
+// Whether the two are the same, apart from who has asked for more.
+pub spec fn Lounge.looks_like(self, other: Lounge) -> Bool {
+  @next_id == other.next_id
+    and every name: Name { @places.get(name) == other.places.get(name) }
+    and every id: ChatId { are_alike(@chats.get(id), other.chats.get(id)) }
+}
+
+spec fn are_alike(first: Chat?, second: Chat?) -> Bool {
+  if first is some(a) { second is some(b) and a.looks_like(b) } else { second is none }
+}
+
 pub proof fn nobody_is_in_two_chats(lounge: Lounge, name: Name, first: ChatId, second: ChatId) {
   claim if lounge.is_member(name, first) and lounge.is_member(name, second) { first == second }
 }
@@ -121,6 +132,26 @@ pub fn Lounge.join(edit self, name: Name) {
 
 // Leaves the chat or stops waiting. A chat ends when one person is left in it.
 pub fn Lounge.leave(edit self, name: Name) -> List<Notice> {
+  spec before = old self
+  spec partners = before.partners(name) else []
+
+  // Only their partners are told. Neither that nor who stays depends on who has asked for more.
+  claim result == parting_notices(name, partners)
+  claim every other: Name {
+    @places.get(other)
+      == if other == name or partners == [other] { none } else { before.places.get(other) }
+  }
+
+  claim every id: ChatId {
+    if before.chat_id(name) != some(id) {
+      @chats.get(id) == before.chats.get(id)
+    } else if partners.size < 2 {
+      not @chats.has(id)
+    } else {
+      @chats.get(id) is some(chat) and chat.is_without(name, before.chats.at(id))
+    }
+  }
+
   id = @chat_id(name) else {
     @places.remove(name)
     return []
@@ -133,6 +164,11 @@ pub fn Lounge.leave(edit self, name: Name) -> List<Notice> {
   @chats.put(id, chat)
   @places.remove(name)
   if is_over { notices + @end_chat(id) } else { notices }
+}
+
+spec fn parting_notices(leaver: Name, partners: [Name]) -> [Notice] {
+  partners.map(to => Notice { to, event: :left(leaver) })
+    + if partners.size < 2 { partners.map(to => Notice { to, event: :ended }) } else { [] }
 }
 
 pub fn Lounge.say(edit self, speaker: Name, text: Str) -> Spoken {
@@ -156,6 +192,7 @@ pub fn Lounge.say(edit self, speaker: Name, text: Str) -> Spoken {
 pub fn Lounge.ask_for_more(edit self, name: Name) {
   claim succeeds == ((old self).chat_id(name) is not none)
   claim every other: Name { @partners(other) == (old self).partners(other) }
+  claim @looks_like(old self)
 
   // It counts for the asker in their own chat, and for nobody else in any chat.
   claim every id: ChatId {

@@ -68,3 +68,36 @@ spec fn is_private(given: Answer) -> Bool {
   given is not :accepted(outcome)
     or (outcome.notices.is_empty() and outcome.to_save is not some(:met(_)))
 }
+
+// ## Requests for more time
+
+// In two lounges that differ only in who has asked, a command has the same reply and notices, and
+// saves the same. They still differ only in that afterward, so no later command can tell either.
+pub fn no_command_shows_who_asked(
+  edit first: Lounge,
+  edit second: Lounge,
+  request: Request,
+  saved: State,
+) -> ProofOnly<Bool> fails nothing {
+  proved require first.looks_like(second)
+  claim result
+
+  in_first = answer(edit first, request, saved)
+  in_second = answer(edit second, request, saved)
+  prove identical(in_first, in_second) by { cases request.command }
+  prove if request.command is :more { first.looks_like(second) }
+  prove if request.command is :say(_) { first.looks_like(second) }
+  prove if request.command is :leave { first.looks_like(second) }
+  proof_only(identical(in_first, in_second) and first.looks_like(second))
+}
+
+// Asking tells nobody anything, saves nothing, and changes only who has asked.
+pub fn asking_is_silent(edit lounge: Lounge, request: Request, saved: State) -> ProofOnly<Bool>
+    fails nothing {
+  claim result
+
+  if request.command is not :more { return proof_only(true) }
+  before = copy lounge
+  given = answer(edit lounge, request, saved)
+  proof_only(lounge.looks_like(before) and is_private(given))
+}
