@@ -221,8 +221,12 @@ pub fn Lounge.start_round(edit self, groups: [List<Name>], saved: State) -> List
   // Whoever is told of a new chat is in one with just those people.
   claim @has_chats_as_told(result)
 
+  // Each group is told who is in it. The rest are all told the same, whatever the reason.
+  claim result == groups.flat_map(group => introductions(group)) + to_each(@waiting(), :unmatched)
+
   var notices = List<Notice>()
-  for group in groups {
+  for done, group in groups {
+    invariant notices == groups[..done].flat_map(each => introductions(each))
     invariant @moves_only_the_waiting(old self)
     invariant @has_chats_as_told(notices)
 
@@ -247,6 +251,10 @@ spec fn Lounge.moves_only_the_waiting(self, before: Lounge) -> Bool {
   }
 }
 
+spec fn introductions(group: [Name]) -> [Notice] {
+  group.map(to => Notice { to, event: :started(group.filter(member => member != to)) })
+}
+
 spec fn Lounge.has_chats_as_told(self, notices: [Notice]) -> Bool {
   every notice in notices {
     if notice.event is :started(others) {
@@ -263,6 +271,7 @@ fn Lounge.start_chat(edit self, group: [Name], saved: State) -> List<Notice> {
   claim are_compatible(group, saved)
   claim @moves_only_the_waiting(old self)
   claim @has_chats_as_told(result)
+  claim result == introductions(group)
   claim every name: Name { not @has_asked(name, old @next_id) }
   claim every id: ChatId {
     id == old @next_id or @chats.get(id) == (old self).chats.get(id)
@@ -310,7 +319,17 @@ spec fn are_compatible(group: [Name], saved: State) -> Bool {
   }
 }
 
+spec fn Lounge.told_to_chat(self, id: ChatId, event: Event) -> [Notice] {
+  chat = @chats.get(id) else return []
+  chat.members.map(to => Notice { to, event })
+}
+
 pub fn Lounge.last_call(self) -> List<Notice> {
+  // Everyone in a chat gets the same reminder, whoever has asked.
+  claim if @lists_each_chat_once() {
+    result == @chats.keys().flat_map(id => @told_to_chat(id, :ending))
+  }
+
   @chats.keys().flat_map(id => to_each(@chats.at(id).members, :ending))
 }
 
@@ -324,12 +343,10 @@ spec fn Lounge.goes_on(self, id: ChatId, saved: State) -> Bool {
 
 // Unless a chat goes on, its members are told just what they would be if nobody had asked.
 spec fn Lounge.verdict(self, id: ChatId, saved: State) -> [Notice] {
-  chat = @chats.get(id) else return []
-  event: Event = if @goes_on(id, saved) { :extended } else { :ended }
-  chat.members.map(to => Notice { to, event })
+  @told_to_chat(id, if @goes_on(id, saved) { :extended } else { :ended })
 }
 
-// A Table's `keys` has no claims, so the proofs about a round's end take this on trust.
+// A Table's `keys` has no claims, so the claims about every chat take this on trust.
 spec fn Lounge.lists_each_chat_once(self) -> Bool {
   every id: ChatId { @chats.keys().count_of(id) == Int(@chats.has(id)) }
 }
@@ -353,9 +370,12 @@ pub fn Lounge.end_round(edit self, saved: State) -> List<Notice> {
     result == before.chats.keys().flat_map(id => before.verdict(id, saved))
   }
 
+  claim every name: Name { @is_waiting(name) == before.is_waiting(name) }
+
   var notices = List<Notice>()
   ids = @chats.keys()
   for done, id in ids {
+    invariant every name: Name { @is_waiting(name) == before.is_waiting(name) }
     invariant if before.lists_each_chat_once() {
       every other: ChatId {
         if ids[..done].has(other) {
@@ -389,6 +409,7 @@ fn Lounge.ring_bell(edit self, id: ChatId, saved: State) -> List<Notice> {
   claim every name: Name { not @has_asked(name, id) }
   claim every other: ChatId { other == id or @chats.get(other) == before.chats.get(other) }
   claim result == before.verdict(id, saved)
+  claim every name: Name { @is_waiting(name) == before.is_waiting(name) }
 
   var chat = copy @chats.at(id)
   if has_skip(chat.members, saved) or not chat.extend() { return @end_chat(id) }
