@@ -1,6 +1,6 @@
 // What each command does and answers, as a function of the lounge and the saved data.
-import ./lounge { Lounge }
-import ./notice { Notice }
+import ./lounge { ChatId, Lounge }
+import ./notice { Notice, to_each }
 import ./protocol { Command, time_text }
 import ./refusal { Refusal }
 import ./report { report }
@@ -22,6 +22,30 @@ pub fn carry_out(
   office: Roster,
   until_round: Duration,
 ) -> Outcome fails Refusal {
+  spec before = old lounge
+
+  // No command puts anyone in a chat.
+  claim lounge.has_no_newcomers(before)
+
+  // Only `more` counts as asking, and only for its sender. It's accepted from anyone in a chat.
+  claim every id: ChatId {
+    every name: Name {
+      if lounge.is_member(name, id) {
+        lounge.has_asked(name, id)
+          == (before.has_asked(name, id) or (command is :more and name == me))
+      }
+    }
+  }
+
+  // A message goes, as it was written, to the others in the sender's chat and to nobody else.
+  claim if command is :say(text) {
+    if before.partners(me) is some(others) {
+      succeeds and result.notices == to_each(others, :said(me, text))
+    } else {
+      fails
+    }
+  }
+
   match command {
     :join => {
       lounge.join(me)

@@ -6,7 +6,7 @@ import ./refusal { Refusal }
 import ./roster { Name }
 import ./state { State }
 
-type ChatId = Int
+pub type ChatId = Int
 type Place = waiting | chatting(ChatId)
 
 pub data Spoken { notices: List<Notice>, newly_met: List<Name> }
@@ -41,15 +41,15 @@ pub type Lounge {
   // Only the bell uses a request up.
   claim every pub method except [end_round] { @keeps_wishes(old self) }
 
-spec fn Lounge.is_member(self, name: Name, id: ChatId) -> Bool {
+pub spec fn Lounge.is_member(self, name: Name, id: ChatId) -> Bool {
   @chats.get(id) is some(chat) and chat.members.has(name)
 }
 
-spec fn Lounge.has_asked(self, name: Name, id: ChatId) -> Bool {
+pub spec fn Lounge.has_asked(self, name: Name, id: ChatId) -> Bool {
   @chats.get(id) is some(chat) and chat.has_asked(name)
 }
 
-spec fn Lounge.has_no_newcomers(self, before: Lounge) -> Bool {
+pub spec fn Lounge.has_no_newcomers(self, before: Lounge) -> Bool {
   every id: ChatId {
     every name: Name {
       if @is_member(name, id) { before.is_member(name, id) }

@@ -6,6 +6,7 @@ import tasks
 import server/config
 import server/listener
 import server/saved_state
+import ./commands
 import ./lounge { Lounge }
 import ./privacy
 import ./roster { Roster }
@@ -20,6 +21,11 @@ claim never uses Lounge.start_round except [rounds.start_round]
 claim never uses Lounge.end_round except [rounds.end_round]
 claim never uses rounds.start_round except [rounds.run]
 claim never uses rounds.end_round except [rounds.run]
+
+// Only a command asks for more time, and every command takes the path that talk.stet's claims
+// cover.
+claim never uses Lounge.ask_for_more except [commands.carry_out]
+claim never uses commands.carry_out except [talk.run_command]
 
 data Options is cli.Cli {
   listen: net.Address,  // where people dial in

@@ -42,6 +42,11 @@ pub fn parse_login(line: [u8]) -> Text? {
 
 // Only `say` reaches other people, so a mistyped `skip` is never passed on as chat.
 pub fn parse_command(line: [u8]) -> Command fails Refusal {
+  // No other line is taken as a request for more time.
+  claim if succeeds and result is :more {
+    line.utf8() is some(text) and text.trim().word_list() == ["more"]
+  }
+
   text = (line.utf8() else fail Refusal.bad_command).trim()
   match text.words().list() {
     ["join"] => :join

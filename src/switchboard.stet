@@ -104,6 +104,9 @@ pub fn Session.carry_out(
   office: Roster,
   until_round: Duration,
 ) -> Outcome fails Refusal {
+  claim if succeeds { commands.carry_out returned result }
+  claim if fails refusal { commands.carry_out failed refusal or refusal is :replaced }
+
   shared_state.change(Board, (board, tx) => {
     // A session may have been replaced since it read its command.
     if not board.is_current(@name, @id) { fail Refusal.replaced }

@@ -5,6 +5,7 @@ import server/config
 import server/listener
 import server/rate
 import server/rules
+import ./commands
 import ./protocol { Command, max_line_size }
 import ./refusal { Refusal }
 import ./roster { Person, Roster }
@@ -18,6 +19,8 @@ const reports = rate.Rate { name: "reports", n: 6, per: 1m }
 // This keeps one person from flooding a partner's outbox, which would disconnect the partner.
 const messages = rate.Rate { name: "messages", n: 2, per: 1s, burst: 30 }
 
+const meeting_not_saved = "ok say: that was sent, but your meeting may not have been saved\n"
+
 pub const options: listener.Options = listener.Options {
   files_per_connection: 0,
   memory_per_connection: 64 << 10,
@@ -28,6 +31,19 @@ pub const options: listener.Options = listener.Options {
 pub data Setup { tokens: config.Tokens, office: Roster, schedule: Schedule }
 
 pub fn handle_connection(edit connection: listener.Connection, setup: Setup) {
+  // Each command is the one that was just read, and is run for the person who signed in.
+  claim before run_command(command, session) {
+    last protocol.parse_command returned parsed
+      and parsed == command
+      and last sign_in returned person
+      and person.name == session.name
+  }
+
+  // A connection has no other way to look at the lounge or a skip list.
+  claim never uses switchboard.read_lounge
+  claim never uses switchboard.change_lounge
+  claim never uses State.skips_of except [commands.carry_out, State.skip, State.unskip]
+
   person = sign_in(edit connection, setup.tokens) catch Refusal(refusal) {
     return connection.send(refusal.line())
   }
@@ -67,6 +83,20 @@ fn sign_in(edit connection: listener.Connection, tokens: config.Tokens) -> Perso
 
 // Returns the reply.
 fn run_command(command: Command, session: Session, setup: Setup) -> Text fails Refusal {
+  claim before commands.carry_out(_, sender, sent) { sender == session.name and sent == command }
+
+  // Nothing is added to the answer that privacy.stet covers, except that a limit or a save failed.
+  claim if succeeds {
+    last Session.carry_out returned outcome
+      and (result == outcome.reply or (result == meeting_not_saved and save failed _))
+  }
+
+  claim if fails refusal {
+    Session.carry_out failed refusal
+      or (refusal is :too_fast and rate.spend returned false)
+      or (refusal is :not_saved and save failed _)
+  }
+
   me = session.name
   if command is :say(_) and not rate.spend(messages, me, 1) { fail Refusal.too_fast }
   if command is :report and not rate.spend(reports, me, 1) { fail Refusal.too_fast }
@@ -79,7 +109,7 @@ fn run_command(command: Command, session: Session, setup: Setup) -> Text fails R
     some(:skip(other)) => save(state => state.skip(me, other))
     some(:unskip(other)) => save(state => state.unskip(me, other))
     some(:met(others)) => save(state => state.record_meetings(me, others, now)) catch _ {
-      return "ok say: that was sent, but your meeting may not have been saved\n"
+      return meeting_not_saved
     }
   }
 
