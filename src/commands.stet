@@ -46,6 +46,16 @@ pub fn carry_out(
     }
   }
 
+  // Any colleague can be skipped. Only `skip` and `unskip` edit a list, and just as they say.
+  claim if command is :skip(other) { succeeds == (other != me and office.has(other)) }
+  claim if succeeds {
+    match command {
+      :skip(other) => result.to_save == some(:skip(other))
+      :unskip(other) => result.to_save == some(:unskip(other))
+      else => result.to_save is none | some(:met(_))
+    }
+  }
+
   match command {
     :join => {
       lounge.join(me)
@@ -79,6 +89,28 @@ pub fn carry_out(
     :report => Outcome { reply: report(Web(office, saved.meetings())) }
     :help => Outcome { reply: protocol.help }
     :quit => Outcome { reply: "bye quit\n" }
+  }
+}
+
+pub fn Entry.apply(self, edit saved: State, me: Name, now: Moment) {
+  // Nobody else's list changes, and a meeting changes none.
+  claim every owner: Name {
+    every other: Name {
+      saved.skips(owner, other)
+        == if owner == me and self == :skip(other) {
+          true
+        } else if owner == me and self == :unskip(other) {
+          false
+        } else {
+          (old saved).skips(owner, other)
+        }
+    }
+  }
+
+  match self {
+    :skip(other) => saved.skip(me, other)
+    :unskip(other) => saved.unskip(me, other)
+    :met(others) => saved.record_meetings(me, others, now)
   }
 }
 

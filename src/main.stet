@@ -12,7 +12,7 @@ import ./privacy
 import ./roster { Roster }
 import ./rounds
 import ./schedule { Length, Schedule }
-import ./state { database }
+import ./state { State, database }
 import ./switchboard { Board }
 import ./talk
 
@@ -26,6 +26,11 @@ claim never uses rounds.end_round except [rounds.run]
 // cover.
 claim never uses Lounge.ask_for_more except [commands.carry_out]
 claim never uses commands.carry_out except [talk.run_command]
+
+// A skip list is only edited by saving an Entry.
+claim never uses saved_state.Database.change except [talk.save]
+claim never uses State.skip except [commands.Entry.apply]
+claim never uses State.unskip except [commands.Entry.apply]
 
 data Options is cli.Cli {
   listen: net.Address,  // where people dial in

@@ -142,6 +142,43 @@ test "whatever fails, a confirmed skip is kept" {
   })
 }
 
+// Signs in on a new connection, and returns the reply to one command.
+fn send_anew(connection: Str, name: Str, line: Str) -> Text {
+  expect send(connection, "login {token_of(name)}").starts_with("ok login {name} ")
+  send(connection, line)
+}
+
+test "whatever fails as two people edit their lists at once, trying again makes it stick" {
+  with_server(() => {
+    log_in(["ann", "bo"])
+    for name in ["ann", "bo"] { expect send(name, "skip cy") == "ok skip cy\n" }
+    edits = [("ann", "skip bo"), ("bo", "unskip cy")]
+    simulate(() => { _ = tasks.map(edits, ((name, line)) => send(name, line)) })
+    for (name, line) in edits {
+      expect send_anew("{name} again", name, line) == "ok {line}\n"
+    }
+
+    power_loss()
+    start([])
+    expect send_anew("ann later", "ann", "skips") == "ok skips bo cy\n"
+    expect send_anew("bo later", "bo", "skips") == "ok skips\n"
+  })
+}
+
+test "a skip that's repeated from a second connection isn't confirmed before it's on disk" {
+  with_server(() => {
+    log_in(["ann"])
+    set_disk_fault(:slow(5s))
+    expect send("ann", "skip bo") == "" and send_anew("phone", "ann", "skip bo") == ""
+    expect write_bytes("phone", "", 1m).bytes() == "ok skip bo\n"
+
+    power_loss()
+    set_disk_fault(:ok)
+    start([])
+    expect send_anew("later", "ann", "skips") == "ok skips bo\n"
+  })
+}
+
 // ## Rounds
 
 test "two people join, talk, and hear the bell" {
@@ -357,6 +394,7 @@ test "a chat goes on when its meeting can't be saved" {
     expect send("ann", "say hi") == "ok say\n"
     expect send("bo", "say hi").ends_with("your meeting may not have been saved\n")
     expect receive("ann") == "from bo: hi\n"
+    expect send("ann", "status") == "ok status chatting bo\n"
   })
 }
 

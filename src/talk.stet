@@ -5,10 +5,11 @@ import server/config
 import server/listener
 import server/rate
 import server/rules
-import ./commands
+import server/saved_state
+import ./commands { Entry }
 import ./protocol { Command, max_line_size }
 import ./refusal { Refusal }
-import ./roster { Person, Roster }
+import ./roster { Name, Person, Roster }
 import ./schedule { Schedule }
 import ./state { State, database }
 import ./switchboard { Session }
@@ -42,7 +43,7 @@ pub fn handle_connection(edit connection: listener.Connection, setup: Setup) {
   // A connection has no other way to look at the lounge or a skip list.
   claim never uses switchboard.read_lounge
   claim never uses switchboard.change_lounge
-  claim never uses State.skips_of except [commands.carry_out, State.skip, State.unskip]
+  claim never uses State.skips_of except [commands.carry_out, Entry.apply]
 
   person = sign_in(edit connection, setup.tokens) catch Refusal(refusal) {
     return connection.send(refusal.line())
@@ -97,6 +98,10 @@ fn run_command(command: Command, session: Session, setup: Setup) -> Text fails R
       or (refusal is :not_saved and save failed _)
   }
 
+  // A skip isn't confirmed until it has been saved.
+  claim before save(_, owner) { owner == session.name }
+  claim if succeeds and command is :skip(other) { save(:skip(other)) returned _ }
+
   me = session.name
   if command is :say(_) and not rate.spend(messages, me, 1) { fail Refusal.too_fast }
   if command is :report and not rate.spend(reports, me, 1) { fail Refusal.too_fast }
@@ -104,21 +109,22 @@ fn run_command(command: Command, session: Session, setup: Setup) -> Text fails R
   now = Clock.now()
   until_round = setup.schedule.next_start(now) - now
   outcome = session.carry_out(command, database.state(), setup.office, until_round)
-  match outcome.to_save {
-    none => {}
-    some(:skip(other)) => save(state => state.skip(me, other))
-    some(:unskip(other)) => save(state => state.unskip(me, other))
-    some(:met(others)) => save(state => state.record_meetings(me, others, now)) catch _ {
-      return meeting_not_saved
+  if outcome.to_save is some(entry) {
+    save(entry, me, now) catch refusal {
+      if entry is :met(_) { return meeting_not_saved }
+      fail refusal
     }
   }
 
   outcome.reply
 }
 
-// Returns once the edit is on disk.
-fn save(make_edit: pure fn(edit State) uses nothing) fails Refusal {
-  database.change(rules.no_caller(), (state, _) => make_edit(edit state)) catch e {
+// Returns once the entry is on disk.
+fn save(entry: Entry, me: Name, now: Moment) fails Refusal {
+  claim if succeeds { saved_state.Database.change returned _ }
+  claim before Entry.apply(applied, _, owner) { applied == entry and owner == me }
+
+  database.change(rules.no_caller(), (state, _) => entry.apply(edit state, me, now)) catch e {
     Log.line("can't save a change: {e}")
     fail Refusal.not_saved
   }
