@@ -2,6 +2,8 @@
 import clock
 import random
 import tasks
+import server/saved_state
+import ./lounge { Lounge }
 import ./pairing
 import ./prospects { Prospects }
 import ./roster { Name, Roster }
@@ -20,19 +22,27 @@ pub fn run(schedule: Schedule, office: Roster) {
     ends = Clock.monotonic() + schedule.chat
 
     // If this panics, people go on waiting, and the chats that are under way aren't lost.
-    tasks.isolated(() => start_round(office)) catch why { Log.line("a round didn't start: {why}") }
+    tasks.isolated(() => without_waiting(() => start_round(office))) catch why {
+      Log.line("a round didn't start: {why}")
+    }
 
     if tasks.sleep(ends - schedule.warning() - Clock.monotonic()) is not :woke { return }
     change_lounge(lounge => lounge.last_call())
 
     if tasks.sleep(ends - Clock.monotonic()) is not :woke { return }
-    end_round()
+    without_waiting(() => end_round())
   }
 }
 
-// Nothing here waits, so nobody can leave or save a skip between the pairing and the seating.
+// The compiler refuses work that could wait. So nobody can leave or save a skip between the time
+// that it reads the lounge and the skip lists, and the time that it acts on them.
+fn without_waiting(work: nonblocking fn()) { work() }
+
 fn start_round(office: Roster) {
   claim change_lounge.calls.size <= 1
+
+  // Groups are checked against the saved skip lists, and not against some other copy.
+  claim before Lounge.start_round(_, _, checked) { is_latest(checked) }
 
   var waiting = read_lounge(lounge => lounge.waiting())
   if waiting.is_empty() { return }
@@ -47,8 +57,15 @@ fn start_round(office: Roster) {
 }
 
 fn end_round() {
+  claim Lounge.end_round called
+  claim before Lounge.end_round(_, checked) { is_latest(checked) }
+
   saved = database.state()
   change_lounge(lounge => lounge.end_round(saved))
+}
+
+spec fn is_latest(checked: State) -> Bool {
+  last saved_state.Database<State>.state returned latest and identical(latest, checked)
 }
 
 fn propose_groups(waiting: [Name], saved: State, office: Roster, now: Moment) -> List<List<Name>> {
