@@ -44,7 +44,15 @@ fn Switchboard.is_current(self, name: Name, session_id: Int) -> Bool {
 
 // Everyone in the lounge has a line, since `hang_up` takes both away.
 fn Switchboard.deliver(edit self, edit tx: Tx, notices: [Notice]) {
-  for notice in notices {
+  // An outbox only gains events that are addressed to its person.
+  claim @adds_only(notices, old self)
+
+  // None is lost, unless its person is being disconnected for falling behind.
+  claim @has_all(notices)
+
+  for done, notice in notices {
+    invariant @adds_only(notices[..done], old self) and @has_all(notices[..done])
+
     edit outbox = @lines.at_to_edit(notice.to).outbox
     if outbox.events.size < max_unsent {
       outbox.events.push(notice.event)
@@ -53,6 +61,27 @@ fn Switchboard.deliver(edit self, edit tx: Tx, notices: [Notice]) {
     }
 
     tx.wake_all(news.derive_from_text(notice.to))
+  }
+}
+
+spec fn Switchboard.has_event(self, name: Name, event: Event) -> Bool {
+  @lines.get(name) is some(line) and line.outbox.events.has(event)
+}
+
+spec fn Switchboard.adds_only(self, notices: [Notice], before: Switchboard) -> Bool {
+  every to: Name {
+    every event: Event {
+      if @has_event(to, event) {
+        before.has_event(to, event) or notices.has(Notice { to, event })
+      }
+    }
+  }
+}
+
+spec fn Switchboard.has_all(self, notices: [Notice]) -> Bool {
+  every notice in notices {
+    @lines.get(notice.to) is some(line)
+      and (line.outbox.events.has(notice.event) or line.outbox.hangup is some(:too_slow))
   }
 }
 
@@ -106,6 +135,12 @@ pub fn Session.carry_out(
 ) -> Outcome fails Refusal {
   claim if succeeds { commands.carry_out returned result }
   claim if fails refusal { commands.carry_out failed refusal or refusal is :replaced }
+
+  // It delivers the command's notices, and no others.
+  claim if succeeds { Switchboard.deliver called }
+  claim before Switchboard.deliver(_, _, notices) {
+    last commands.carry_out returned outcome and notices == outcome.notices
+  }
 
   shared_state.change(Board, (board, tx) => {
     // A session may have been replaced since it read its command.
