@@ -107,8 +107,11 @@ fn run_command(command: Command, session: Session, setup: Setup) -> Text fails R
   if command is :report and not rate.spend(reports, me, 1) { fail Refusal.too_fast }
 
   now = Clock.now()
-  until_round = setup.schedule.next_start(now) - now
-  outcome = session.carry_out(command, database.state(), setup.office, until_round)
+  outcome = {
+    saved = database.state()  // It's dropped with this block, and isn't held while a save waits.
+    session.carry_out(command, saved, setup.office, setup.schedule.next_start(now) - now)
+  }
+
   if outcome.to_save is some(entry) {
     save(entry, me, now) catch refusal {
       if entry is :met(_) { return meeting_not_saved }
