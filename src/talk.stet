@@ -12,7 +12,7 @@ import ./refusal { Refusal }
 import ./roster { Name, Person, Roster }
 import ./schedule { Schedule }
 import ./state { State, database }
-import ./switchboard { Session }
+import ./switchboard { Board, Session }
 
 // A report reads every meeting, so one person mustn't be able to ask for them without a pause.
 const reports = rate.Rate { name: "reports", n: 6, per: 1m }
@@ -40,10 +40,15 @@ pub fn handle_connection(edit connection: listener.Connection, setup: Setup) {
       and person.name == session.name
   }
 
-  // A connection has no other way to look at the lounge or a skip list.
-  claim never uses switchboard.read_lounge
-  claim never uses switchboard.change_lounge
-  claim never uses State.skips_of except [commands.carry_out, Entry.apply]
+  // Apart from commands, a connection only signs in, takes its own notices and hangs up.
+  claim never uses saved_state.Store except [run_command]
+  claim never uses Board except [
+    run_command,
+    switchboard.dial_in,
+    switchboard.hang_up,
+    Session.take_outbox,
+    Session.has_news,
+  ]
 
   person = sign_in(edit connection, setup.tokens) catch Refusal(refusal) {
     return connection.send(refusal.line())
@@ -85,6 +90,8 @@ fn sign_in(edit connection: listener.Connection, tokens: config.Tokens) -> Perso
 // Returns the reply.
 fn run_command(command: Command, session: Session, setup: Setup) -> Text fails Refusal {
   claim before commands.carry_out(_, sender, sent) { sender == session.name and sent == command }
+  claim never uses Board except [Session.carry_out]
+  claim never uses State.skips_of except [commands.carry_out, Entry.apply]
 
   // Nothing is added to the answer that privacy.stet covers, except that a limit or a save failed.
   claim if succeeds {
