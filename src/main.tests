@@ -1,7 +1,8 @@
 // These tests run the real main on a simulated network, disk and clock.
 import tasks
 import server/scenarios {
-  checkpoint, close, power_loss, send_sigterm, set_disk_fault, start, wait, write_bytes,
+  checkpoint, close, count_writes_containing, power_loss, send_sigterm, set_disk_fault, start, wait,
+  write_bytes,
 }
 import ./protocol
 
@@ -250,6 +251,22 @@ test "someone who leaves or reconnects can't start a second chat in that round" 
   })
 }
 
+test "a restart doesn't give anyone a second chat in that round" {
+  with_server(() => {
+    start_chats(["ann", "bo"])
+    power_loss()
+    start([])
+    for name in ["ann", "bo"] { close(name) }
+    log_in(["ann", "bo"])
+    join(["ann", "bo"])
+
+    wait_until(10m - 1s)
+    expect receive("ann") == "" and receive("bo") == ""
+    wait_for_round()
+    expect receive("ann").starts_with("chat bo:")
+  })
+}
+
 test "signing in again carries the chat over to the new connection" {
   with_server(() => {
     start_chats(["ann", "bo"])
@@ -355,6 +372,21 @@ test "being skipped looks the same as being the only one who came" {
     expect receive("bo") == unmatched
     expect send("bo", "status") == "ok status waiting\n"
     expect not since.was_logged("skip") and not since.was_logged("ann")
+  })
+}
+
+test "what people say isn't saved or logged, and a skip that can't be saved isn't logged" {
+  with_server(() => {
+    start_chats(["ann", "bo"])
+    since = checkpoint()
+    for name in ["ann", "bo"] { expect send(name, "say rhubarb").ends_with("ok say\n") }
+    expect send("ann", "skip bea").ends_with("ok skip bea\n")
+    expect count_writes_containing("bea") > 0 and count_writes_containing("rhubarb") == 0
+
+    set_disk_fault(:full)
+    expect send("bo", "skip bea").starts_with("error not_saved")
+    expect since.was_logged("can't save a change")
+    expect not since.was_logged("bea") and not since.was_logged("rhubarb")
   })
 }
 
