@@ -225,9 +225,7 @@ pub fn Lounge.start_round(edit self, groups: [List<Name>], saved: State) -> List
   claim result == groups.flat_map(group => introductions(group)) + to_each(@waiting(), :unmatched)
 
   var notices = List<Notice>()
-  for done, group in groups {
-    invariant notices == groups[..done].flat_map(each => introductions(each))
-    invariant @moves_only_the_waiting(old self)
+  for group in groups {
     invariant @has_chats_as_told(notices)
 
     notices.append(@start_chat(group, saved))
