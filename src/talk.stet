@@ -105,8 +105,14 @@ fn run_command(command: Command, session: Session, setup: Setup) -> Text fails R
       or (refusal is :not_saved and save failed _)
   }
 
+  // It saves only what the command said to, in the sender's name.
+  claim before save(entry, owner) {
+    owner == session.name
+      and last Session.carry_out returned outcome
+      and outcome.to_save == some(entry)
+  }
+
   // A skip isn't confirmed until it has been saved.
-  claim before save(_, owner) { owner == session.name }
   claim if succeeds and command is :skip(other) { save(:skip(other)) returned _ }
 
   me = session.name
@@ -131,7 +137,10 @@ fn run_command(command: Command, session: Session, setup: Setup) -> Text fails R
 
 // Returns once the entry is on disk.
 fn save(entry: Entry, me: Name, now: Moment) fails Refusal {
-  claim if succeeds { saved_state.Database.change returned _ }
+  claim if succeeds {
+    Entry.apply called and saved_state.Database.change returned _
+  }
+
   claim before Entry.apply(applied, _, owner) { applied == entry and owner == me }
 
   database.change(rules.no_caller(), (state, _) => entry.apply(edit state, me, now)) catch e {
