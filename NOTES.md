@@ -2,8 +2,9 @@
 
 ## Open questions about the spec
 - **How far does "skips are never revealed" go?** The relay says nothing that depends on someone
-  else's list, apart from who is placed with whom. But a colleague who learns elsewhere that you
-  were both waiting, and is left out, can guess. No pairing that honors skips can prevent that.
+  else's list, apart from who is placed with whom and whether a chat is extended. But a colleague
+  who learns elsewhere that you were both waiting, and is left out, can guess. So can one whom you
+  tell that you asked for more, if the chat then ends. No relay that honors skips can prevent that.
 - **Who is "everyone in it" after someone leaves a trio?** Here it's the two who are still there.
 - **What if a skip is added during a chat with that person?** The chat goes on until the bell, since
   ending it would give the skip away. It isn't extended, even if everyone asked. Anyone can leave.

@@ -79,23 +79,52 @@ about a quarter of a second, and for under a second with the worst skip lists th
 
 ## What's proved, and what isn't
 
-Proved, about the code that keeps the chats and the skip lists:
+### Proved
 
-- Nobody is in two chats at once.
-- At its bell, a chat is extended exactly when everyone in it has asked and none skips another.
-  Otherwise its members get the same notice as if nobody had asked. Asking counts only for the
-  asker, and for one extension.
-- A message is addressed to the others in the speaker's chat, and to nobody else.
-- `skip` and `unskip` change that one entry, and no other.
+**Skips are secret.** Adding or removing a skip changes no command's reply, refusal or notices, and
+that includes the report. The only exceptions are the owner's own `skip`, `unskip` and `skips`,
+which tell nobody else anything. Everyone who gets no match is sent the same notice. Skips do decide
+who is placed together and whether a chat is extended, so people can sometimes guess (see NOTES.md).
 
-Checked on every round: no new chat has someone who skips another member. It's proved that a round
-can't seat a group without passing that check. That the pairing proposes only such groups is tested.
+**Requests for more time are secret.** `more` tells nobody anything, and no later command's reply,
+refusal or notices depend on who has asked. Everyone gets the same reminder, and a chat that isn't
+extended gets the same notice as if nobody had asked.
 
-Only tested: that nobody gets a second chat in a round, that no reply or notice gives away a skip or
-a one-sided request, that each command acts for the person who sent it, that every chat gets its
-bell, that notices reach the right connection, the quality of the pairing, the report, signing in,
-and that confirmed skips survive crashes. The tests compare generated rounds with a model of the
-rules, and how many are placed with an exhaustive search. They also run the built server with 2,000
+**Extensions.** When a round ends, each chat is extended exactly if everyone in it has asked and
+none skips another. Only the line `more` counts as asking, and only for its sender and for one bell.
+
+**One conversation in a round.** Nobody is in two chats at once, or gets into one except as a round
+starts. Someone whose chat was extended isn't given another then, and a round isn't seated again
+before its bell. This is about one run of the relay, and a restart is only tested.
+
+**Messages.** A message is addressed, unchanged, to the others in the speaker's chat and to nobody
+else. It's queued for each of them, unless they're being disconnected for falling behind.
+
+**Skip lists.** A list is changed only by its owner's `skip` or `unskip`, in that one entry. A skip
+isn't confirmed until the store has accepted it.
+
+### Checked on every round
+
+No new chat has someone who skips another member. It's proved that a round can't seat a group
+without passing that check, on the lists as they're saved at that moment. That the pairing proposes
+only such groups is tested. If it didn't, that round wouldn't start.
+
+### Where the proofs stop
+
+For a command, they go from the parsed line and the name that signed in, to the reply's text and the
+queued notices. For a round, they end at the notices that the lounge returns. They say nothing about
+timing, the log, or a call that panics. They take the libraries on trust, including the store, and
+that a table lists each of its chats once.
+
+### Only tested
+
+- Signing in, signing in again and hanging up, and that those give no secret away.
+- Parsing the other commands, wording the notices, and writing them to the right connection.
+- Finding who is waiting, queuing a round's notices, and that rounds and bells come on time.
+- The quality of the pairing, the report's figures and the rate limits.
+- That confirmed skips survive crashes, and that messages and skips stay out of the log.
+
+The tests compare every byte that five people are sent with a model of the rules. They do that for
+generated rounds that use every command, and for every mix of skips, and of requests, in a trio.
+They also compare how many are placed with an exhaustive search, and run the built server with 2,000
 clients.
-
-The proofs take the standard library's tables on trust.
