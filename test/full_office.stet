@@ -1,50 +1,13 @@
 // Runs a round on the built server with the largest office, and then kills and restarts it.
-// The test runner sets PROGRAM and PORT.
+// The test runner sets PORT.
 import clock
 import exec
-import io
 import net
 import settings
-import server/listener { Connection }
+import ./support/office { ensure, expect_line, log_in, people, read_line, start_server, team_size }
 
-const people = 2_000
-const team_size = 4
 const chat = 10s
 const pause = 1s
-
-fn token(person: Int) -> Text { "the-secret-token-of-{person}" }
-
-fn ensure(holds: Bool, what: Str) {
-  if not holds { panic("expected {what}") }
-}
-
-fn read_line(edit connection: Connection) -> Text { connection.read_line(4_000).utf8_lossy() }
-
-fn expect_line(edit connection: Connection, start: Str) {
-  line = read_line(edit connection)
-  ensure(line.starts_with(start), "{start}, but got {line}")
-}
-
-fn start_server(port: net.Port) -> exec.Child {
-  program = Env.get("PROGRAM") else panic("PROGRAM isn't set")
-  command = exec.any_program(program, [
-    "--listen=127.0.0.1:{port}",
-    "--people=people.txt",
-    "--chat={chat}",
-    "--pause={pause}",
-  ])
-  :started(server) = exec.start(command, exec.Start { output: :pipe, error: :inherit })
-    else panic("the server didn't start")
-  ensure(Exec.stream(server, :output)?.next() is not none, "the server to start")
-  server
-}
-
-fn log_in(socket: net.Conn, person: Int) -> Connection {
-  var connection = listener.wrap_outgoing(socket.id(), 60s)
-  connection.send("login {token(person)}\n")
-  expect_line(edit connection, "ok login p{person} ")
-  connection
-}
 
 fn run_round(port: net.Port) {
   sockets = List.filled_by(people, _ => net.connect("127.0.0.1", port))
@@ -83,14 +46,13 @@ fn run_round(port: net.Port) {
 
 fn main() {
   port = settings.port("PORT") else panic("PORT isn't set")
-  entries = List.filled_by(people, i => "t{i / team_size}/p{i} 0 {token(i)}\n")
-  io.save("people.txt", entries.join(""))
+  office.save_roster()
 
-  first = start_server(port)
+  first = start_server(port, chat, pause)
   run_round(port)
   _ = exec.stop(first, :kill, 10s)
 
-  second = start_server(port)
+  second = start_server(port, chat, pause)
   socket = net.connect("127.0.0.1", port)
   var client = log_in(socket, 0)
   client.send("skips\nreport\n")

@@ -1,0 +1,47 @@
+// Runs the built server with the largest office. The test runner sets PROGRAM.
+import exec
+import io
+import net
+import server/listener { Connection }
+
+pub const people = 2_000
+pub const team_size = 4
+
+pub fn save_roster() {
+  entries = List.filled_by(people, i => "t{i / team_size}/p{i} 0 {token(i)}\n")
+  io.save("people.txt", entries.join(""))
+}
+
+fn token(person: Int) -> Text { "the-secret-token-of-{person}" }
+
+pub fn ensure(holds: Bool, what: Str) {
+  if not holds { panic("expected {what}") }
+}
+
+pub fn read_line(edit connection: Connection) -> Text { connection.read_line(4_000).utf8_lossy() }
+
+pub fn expect_line(edit connection: Connection, start: Str) {
+  line = read_line(edit connection)
+  ensure(line.starts_with(start), "{start}, but got {line}")
+}
+
+pub fn start_server(port: net.Port, chat: Duration, pause: Duration) -> exec.Child {
+  program = Env.get("PROGRAM") else panic("PROGRAM isn't set")
+  command = exec.any_program(program, [
+    "--listen=127.0.0.1:{port}",
+    "--people=people.txt",
+    "--chat={chat}",
+    "--pause={pause}",
+  ])
+  :started(server) = exec.start(command, exec.Start { output: :pipe, error: :inherit })
+    else panic("the server didn't start")
+  ensure(Exec.stream(server, :output)?.next() is not none, "the server to start")
+  server
+}
+
+pub fn log_in(socket: net.Conn, person: Int) -> Connection {
+  var connection = listener.wrap_outgoing(socket.id(), 60s)
+  connection.send("login {token(person)}\n")
+  expect_line(edit connection, "ok login p{person} ")
+  connection
+}
