@@ -1,0 +1,53 @@
+// Runs the built server for the largest office, after a year of daily rounds, and has everyone send
+// a command at once. The test runner sets PORT.
+import exec
+import net
+import settings
+import server/rules
+import server/saved_state
+import /src/roster { Name }
+import /src/state { database }
+import ./support/office { ensure, log_in, people, read_line, start_server }
+
+const rounds = 250
+
+// Answering everyone takes under a second. This leaves room for a slow machine.
+const patience = 20s
+
+fn name_of(person: Int) -> Name { Name("p{person % people}") }
+
+// In each round, everyone meets someone new.
+fn save_meetings() {
+  with saved_state.Store = database.open_in("data") {
+    for round in 0..rounds {
+      database.change(rules.no_caller(), (state, tx) => {
+        for person in 0..people by 2 {
+          state.record_meetings(name_of(person), [name_of(person + 2 * round + 1)], tx.now)
+        }
+      })
+    }
+
+    database.close()
+  }
+}
+
+fn main() {
+  port = settings.port("PORT") else panic("PORT isn't set")
+  office.save_roster()
+  save_meetings()
+
+  server = start_server(port, 8m, 2m)
+  sockets = List.filled_by(people, _ => net.connect("127.0.0.1", port))
+  var clients = List.filled_by(people, person => log_in(sockets[person], person))
+
+  began = Clock.monotonic()
+  for edit client in clients { client.send("report\n") }
+  for edit client in clients {
+    var line = read_line(edit client)
+    while line.starts_with("team ") { line = read_line(edit client) }
+    ensure(line == "ok report teams=500 circles=1 cut_off=0", "a report, but got {line}")
+    ensure(Clock.monotonic() - began < patience, "everyone to be answered within {patience}")
+  }
+
+  ensure(exec.stop(server, :term, 10s) is :exited(0), "a clean stop")
+}
