@@ -1,15 +1,18 @@
 // Runs the built server for the largest office, after a year of daily rounds, and has everyone send
-// a command at once. The test runner sets PORT.
+// each command at once. The test runner sets PORT.
 import exec
 import net
 import settings
+import server/listener { Connection }
 import server/rules
 import server/saved_state
+import /src/protocol
 import /src/roster { Name }
 import /src/state { database }
 import ./support/office { ensure, log_in, people, read_line, start_server }
 
 const rounds = 250
+const summary = "ok report teams=500 circles=1 cut_off=0"
 
 // Answering everyone takes under a second. This leaves room for a slow machine.
 const patience = 20s
@@ -31,6 +34,21 @@ fn save_meetings() {
   }
 }
 
+// These come from the help, so that a new command is tried too.
+fn commands() -> List<Text> {
+  protocol.help.lines()
+    .filter_map(line => line.strip_prefix("help "))
+    .map(usage => usage.cut_text("  ").0.replace("NAME", "p0").replace("TEXT", "hello"))
+}
+
+// Returns the last line of the next reply.
+fn read_reply(edit client: Connection) -> Text {
+  loop {
+    line = read_line(edit client)
+    if line.cut(' ').0 is "ok" | "error" | "bye" { return line }
+  }
+}
+
 fn main() {
   port = settings.port("PORT") else panic("PORT isn't set")
   office.save_roster()
@@ -40,13 +58,16 @@ fn main() {
   sockets = List.filled_by(people, _ => net.connect("127.0.0.1", port))
   var clients = List.filled_by(people, person => log_in(sockets[person], person))
 
-  began = Clock.monotonic()
-  for edit client in clients { client.send("report\n") }
-  for edit client in clients {
-    var line = read_line(edit client)
-    while line.starts_with("team ") { line = read_line(edit client) }
-    ensure(line == "ok report teams=500 circles=1 cut_off=0", "a report, but got {line}")
-    ensure(Clock.monotonic() - began < patience, "everyone to be answered within {patience}")
+  for command in commands() {
+    began = Clock.monotonic()
+    for edit client in clients { client.send("{command}\n") }
+    for edit client in clients {
+      reply = read_reply(edit client)
+      ensure(command != "report" or reply == summary, "the report's totals, but got {reply}")
+      ensure(Clock.monotonic() - began < patience, "{command} to be answered within {patience}")
+    }
+
+    Console.print("{command}: {Clock.monotonic() - began}")
   }
 
   ensure(exec.stop(server, :term, 10s) is :exited(0), "a clean stop")

@@ -1,0 +1,24 @@
+import tasks
+
+const people = 300
+
+fn name_of(person: Int) -> Name { Name("p{person}") }
+
+// A connection holds on to the most memory that it has ever needed, and 2,000 can be open.
+test "no command needs memory for every meeting" {
+  office = Roster(List.filled_by(people, i => "t{i / 10}/{name_of(i)}"))
+  var saved = State.new()
+  for person in 0..people {
+    saved.record_meetings(name_of(person), List.filled_by(person, i => name_of(i)), Moment.epoch())
+  }
+
+  for usage in protocol.help.lines().filter_map(line => line.strip_prefix("help ")) {
+    command = protocol.parse_command(usage.cut_text("  ").0.replace("NAME", "p1"))
+    tasks.isolated(limits: tasks.Limits { memory: 1 << 20 }, () => {
+      var lounge = Lounge()
+      for name in [name_of(0), name_of(2)] { lounge.join(name) }
+      _ = lounge.start_round([[name_of(0), name_of(2)]], saved)
+      _ = carry_out(edit lounge, name_of(0), command, saved, office, 1m) catch _ {}
+    })
+  }
+}
