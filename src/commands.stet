@@ -3,10 +3,9 @@ import ./lounge { ChatId, Lounge }
 import ./notice { Notice, to_each }
 import ./protocol { Command, time_text }
 import ./refusal { Refusal }
-import ./report { report }
+import ./report { ReportCache }
 import ./roster { Name, Roster }
 import ./state { State }
-import ./web { Web }
 
 // An edit of the saved data, which is made in the sender's name.
 pub type Entry = skip(Name) | unskip(Name) | met(List<Name>)
@@ -16,6 +15,7 @@ pub data Outcome { reply: Text, notices: List<Notice> = [], to_save: Entry? = no
 
 pub fn carry_out(
   edit lounge: Lounge,
+  edit reports: ReportCache,
   me: Name,
   command: Command,
   saved: State,
@@ -86,7 +86,7 @@ pub fn carry_out(
       Outcome { reply: "ok unskip {other}\n", to_save: :unskip(other) }
     }
     :skips => Outcome { reply: skips_reply(saved.skips_of(me)) }
-    :report => Outcome { reply: report(Web(office, saved.meetings())) }
+    :report => Outcome { reply: reports.get(office, saved.last_met) }
     :help => Outcome { reply: protocol.help }
     :quit => Outcome { reply: "bye quit\n" }
   }

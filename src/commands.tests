@@ -14,11 +14,16 @@ test "no command needs memory for every meeting" {
 
   for usage in protocol.help.lines().filter_map(line => line.strip_prefix("help ")) {
     command = protocol.parse_command(usage.cut_text("  ").0.replace("NAME", "p1"))
-    tasks.isolated(limits: tasks.Limits { memory: 1 << 20 }, () => {
-      var lounge = Lounge()
+    has_fit = tasks.isolated(limits: tasks.Limits { memory: 1 << 20 }, () => {
+      var lounge = Lounge(), reports = ReportCache()
       for name in [name_of(0), name_of(2)] { lounge.join(name) }
       _ = lounge.start_round([[name_of(0), name_of(2)]], saved)
-      _ = carry_out(edit lounge, name_of(0), command, saved, office, 1m) catch _ {}
-    })
+      _ = carry_out(edit lounge, edit reports, name_of(0), command, saved, office, 1m) catch _ {}
+      true
+    }) catch _ {
+      false
+    }
+
+    expect has_fit
   }
 }

@@ -4,6 +4,7 @@ import ./commands { Outcome }
 import ./lounge { Lounge }
 import ./protocol { Command }
 import ./refusal { Refusal }
+import ./report { ReportCache }
 import ./roster { Name, Roster }
 import ./state { State }
 
@@ -12,10 +13,18 @@ pub data Request { sender: Name, command: Command, office: Roster, until_round: 
 // A refusal can give a secret away too, so it's compared like any other answer.
 type Answer = accepted(Outcome) | refused(Refusal)
 
-fn answer(edit lounge: Lounge, request: Request, saved: State) -> Answer {
+// All that a command can change in memory, and so all that could carry a secret to a later one.
+pub data Memory { lounge: Lounge, reports: ReportCache }
+
+pub spec fn Memory.looks_like(self, other: Memory) -> Bool {
+  @lounge.looks_like(other.lounge) and identical(@reports, other.reports)
+}
+
+fn answer(edit memory: Memory, request: Request, saved: State) -> Answer {
   Request { sender, command, office, until_round } = request
   outcome = commands.carry_out(
-    edit lounge,
+    edit memory.lounge,
+    edit memory.reports,
     sender,
     command,
     saved,
@@ -31,9 +40,9 @@ fn answer(edit lounge: Lounge, request: Request, saved: State) -> Answer {
 // ## Skips
 
 // Adding or removing a skip makes no difference to a command's reply, its notices, what it saves or
-// the lounge that it leaves, unless it's the owner who is editing or reading their own list.
+// the memory that it leaves, unless it's the owner who is editing or reading their own list.
 pub fn no_command_shows_a_skip(
-  lounge: Lounge,
+  memory: Memory,
   request: Request,
   edit saved: State,
   owner: Name,
@@ -46,22 +55,22 @@ pub fn no_command_shows_a_skip(
     return proof_only(true)
   }
 
-  var first = copy lounge, second = copy lounge
+  var first = copy memory, second = copy memory
   before = answer(edit first, request, saved)
   if is_added { saved.skip(owner, other) } else { saved.unskip(owner, other) }
   after = answer(edit second, request, saved)
   proof_only(identical(before, after) and identical(first, second))
 }
 
-// Those commands that it leaves out tell nobody else anything, and leave the lounge alone.
-pub fn skipping_is_silent(edit lounge: Lounge, request: Request, saved: State) -> ProofOnly<Bool>
+// Those commands that it leaves out tell nobody else anything, and leave the memory alone.
+pub fn skipping_is_silent(edit memory: Memory, request: Request, saved: State) -> ProofOnly<Bool>
     fails nothing {
   claim result
 
   if request.command is not (:skip(_) | :unskip(_) | :skips) { return proof_only(true) }
-  before = copy lounge
-  given = answer(edit lounge, request, saved)
-  proof_only(identical(lounge, before) and is_private(given))
+  before = copy memory
+  given = answer(edit memory, request, saved)
+  proof_only(identical(memory, before) and is_private(given))
 }
 
 spec fn is_private(given: Answer) -> Bool {
@@ -74,8 +83,8 @@ spec fn is_private(given: Answer) -> Bool {
 // In two lounges that differ only in who has asked, a command has the same reply and notices, and
 // saves the same. They still differ only in that afterward, so no later command can tell either.
 pub fn no_command_shows_who_asked(
-  edit first: Lounge,
-  edit second: Lounge,
+  edit first: Memory,
+  edit second: Memory,
   request: Request,
   saved: State,
 ) -> ProofOnly<Bool> fails nothing {
@@ -92,12 +101,12 @@ pub fn no_command_shows_who_asked(
 }
 
 // Asking tells nobody anything, saves nothing, and changes only who has asked.
-pub fn asking_is_silent(edit lounge: Lounge, request: Request, saved: State) -> ProofOnly<Bool>
+pub fn asking_is_silent(edit memory: Memory, request: Request, saved: State) -> ProofOnly<Bool>
     fails nothing {
   claim result
 
   if request.command is not :more { return proof_only(true) }
-  before = copy lounge
-  given = answer(edit lounge, request, saved)
-  proof_only(lounge.looks_like(before) and is_private(given))
+  before = copy memory
+  given = answer(edit memory, request, saved)
+  proof_only(memory.looks_like(before) and is_private(given))
 }

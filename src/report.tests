@@ -1,8 +1,10 @@
-import ./roster { Roster }
-import ./web { Meeting }
+import ./state { State }
+import ./web { Web }
 
 fn report_on(entries: [Text], met: [(Name, Name)]) -> Text {
-  report(Web(Roster(entries), met.map(((a, b)) => Meeting { a, b, at: Moment.epoch() })))
+  var saved = State.new()
+  for (a, b) in met { saved.record_meetings(a, [b], Moment.epoch()) }
+  report(Roster(entries), saved.last_met)
 }
 
 test "teams outside the main circle are cut off, even if they've met each other" {
@@ -32,4 +34,35 @@ test "two equal halves are both cut off, until they meet" {
 test "an office of one team, or of none, has nobody to be cut off from" {
   expect report_on(["dev/a", "dev/b"], []).ends_with(" teams=1 circles=1 cut_off=0\n")
   expect report_on([], []) == "ok report teams=0 circles=0 cut_off=0\n"
+}
+
+// The last two have left the office.
+type Number = Int where 0 <= it <= 9
+type Team = Int where 0 <= it <= 4
+
+test "after each meeting, the report is fresh and agrees with the web that the pairing uses" (
+  teams: [Team; 8],
+  meetings: List<(Number, Number)>,
+) {
+  office = Roster(List.filled_by(teams.size, i => "t{teams[i]}/p{i}"))
+  var saved = State.new(), cache = ReportCache()
+  for (a, b) in meetings {
+    saved.record_meetings(Name("p{a}"), [Name("p{b}")], Moment.epoch())
+    expect cache.get(office, saved.last_met) == report(office, saved.last_met)
+
+    web = Web(office, saved.meetings())
+    all_teams = standings(office, saved.last_met)
+    expect all_teams.map(standing => standing.team) == web.teams.keys().sorted()
+    for standing in all_teams {
+      members = web.teams[standing.team].list()
+      expect standing.people == members.size
+      expect standing.met_outside == members.count(
+        member => web.acquaintances[member].any(other => not members.has(other.person))
+      )
+      for other in all_teams {
+        expect (standing.circle == other.circle)
+          == (web.circles[members[0]] == web.circles[web.teams[other.team].list()[0]])
+      }
+    }
+  }
 }

@@ -7,11 +7,14 @@ import ./web { Meeting }
 // A list is only as long as the roster, so it needs no quota.
 data SkipList { names: List<Name> = [] }
 
-data LastMet { at: Moment }
+pub data LastMet { at: Moment }
+
+// A row for each two people who have met, with the lesser name first. None is ever removed.
+pub type Pairs = store.Table<(Name, Name), LastMet>
 
 pub type State {
   skip_lists: store.Table<Name, SkipList> = store.Table(),
-  last_met: store.Table<(Name, Name), LastMet> = store.Table(),  // The lesser name comes first.
+  pub readonly last_met: Pairs = store.Table(),
 }
 
 pub State is store.Tables

@@ -1,5 +1,5 @@
-// The state that connections share: the lounge, and what each person has yet to be sent. Only a
-// connection's own task writes to its socket, so a slow client delays nobody else.
+// The state that connections share: the lounge, the latest report, and what each person has yet to
+// be sent. Only a connection's own task writes to its socket, so a slow client delays nobody else.
 import shared_state { SharedState, Table, Tx, Visitor }
 import tasks
 import ./commands { Outcome }
@@ -7,6 +7,7 @@ import ./lounge { Lounge }
 import ./notice { Event, Notice }
 import ./protocol { Command }
 import ./refusal { Refusal }
+import ./report { ReportCache }
 import ./roster { Name, Roster }
 import ./state { State }
 
@@ -27,6 +28,7 @@ pub type Switchboard {
   lounge: Lounge = Lounge(),
   lines: Table<Name, Line> = Table(),
   next_session_id: Int = 0,
+  reports: ReportCache = ReportCache(),
 }
 
 pub fn new() -> SharedState<Switchboard> {
@@ -145,7 +147,15 @@ pub fn Session.carry_out(
   shared_state.change(Board, (board, tx) => {
     // A session may have been replaced since it read its command.
     if not board.is_current(@name, @id) { fail Refusal.replaced }
-    outcome = commands.carry_out(edit board.lounge, @name, command, saved, office, until_round)
+    outcome = commands.carry_out(
+      edit board.lounge,
+      edit board.reports,
+      @name,
+      command,
+      saved,
+      office,
+      until_round,
+    )
     board.deliver(edit tx, outcome.notices)
     outcome
   })

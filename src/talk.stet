@@ -14,7 +14,7 @@ import ./schedule { Schedule }
 import ./state { State, database }
 import ./switchboard { Board, Session }
 
-// A report reads every meeting, so one person mustn't be able to ask for them without a pause.
+// A report may read every meeting, so one person mustn't be able to ask for them without a pause.
 const reports = rate.Rate { name: "reports", n: 6, per: 1m }
 
 // This keeps one person from flooding a partner's outbox, which would disconnect the partner.
@@ -89,7 +89,7 @@ fn sign_in(edit connection: listener.Connection, tokens: config.Tokens) -> Perso
 
 // Returns the reply.
 fn run_command(command: Command, session: Session, setup: Setup) -> Text fails Refusal {
-  claim before commands.carry_out(_, sender, sent) { sender == session.name and sent == command }
+  claim before commands.carry_out(_, _, sender, sent) { sender == session.name and sent == command }
   claim never uses Board except [Session.carry_out]
   claim never uses State.skips_of except [commands.carry_out, Entry.apply]
 
