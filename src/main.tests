@@ -277,6 +277,20 @@ test "signing in again carries the chat over to the new connection" {
   })
 }
 
+test "signing in again doesn't lose what the old connection had yet to be sent" {
+  with_server(() => {
+    start_chats(["ann", "bo"])
+    set_disk_fault(:slow(5s))
+    expect send("ann", "skip cy") == ""
+    expect send("bo", "say still there?") == "ok say\n"
+    expect send("phone", "login {token_of("ann")}")
+      == "ok login ann design\nfrom bo: still there?\n"
+
+    wait(20s)
+    expect receive("ann") == "ok skip cy\nbye replaced\n"
+  })
+}
+
 test "a flood is refused, and costs the partner nothing" {
   with_server(() => {
     start_chats(["ann", "bo"])
