@@ -36,3 +36,30 @@ test "a new session keeps the old one's place, and the old one can't act or give
   hang_up("ann", second.id)
   expect waiting().is_empty()
 }
+
+type Who = ann | bo
+type Step = tell(Text) | read_notices | sign_in_again
+type Steps = List<(Who, Step)> where it.size <= max_unsent
+
+test "someone who stays signed in gets each notice once, in order" (steps: Steps) {
+  var sessions = Who.all.map(who => dial_in(Name(who.name)))
+  var unread = Who.all.map(_ => List<Event>())
+  for (who, step) in steps + Who.all.map(who => (who, Step.read_notices)) {
+    name = Name(who.name)
+    edit session = sessions[Int(who)]
+    edit expected = unread[Int(who)]
+    match step {
+      :tell(text) => {
+        change_lounge(_ => [Notice { to: name, event: :said("cy", text) }])
+        expected.push(:said("cy", text))
+      }
+      :read_notices => expect session.take_outbox() == Outbox { events: replace(edit expected, []) }
+      :sign_in_again => {
+        earlier = replace(edit session, dial_in(name))
+        expect earlier.take_outbox() == Outbox { hangup: :replaced }
+      }
+    }
+
+    expect session.has_news() == not expected.is_empty()
+  }
+}
