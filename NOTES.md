@@ -34,7 +34,8 @@
 - An extension lasts until the next round's bell, so its members sit out that round. They can extend
   again. The reminder comes an eighth of `--chat` before the bell.
 - Hanging up leaves your chat, and a chat ends when one person is left.
-- Signing in again ends your old connection, and keeps your chat or your wait.
+- Signing in again ends your old connection, and keeps your chat or your wait. Notices that hadn't
+  been written to the old one go to the new one, unless you had fallen too far behind.
 - A restart ends all chats and waits.
 - Skips and meetings go by name. They follow someone to a new team, and are ignored while that name
   isn't on the roster, so don't give a leaver's name to someone else.

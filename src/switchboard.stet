@@ -104,13 +104,17 @@ pub fn read_lounge<T: Owned>(look: pure fn(Lounge) -> T uses nothing) -> T {
 // However a connection ends, even in a panic, its Session is dropped, and that runs the cleanup.
 pub unique type Session { pub readonly name: Name, id: Int } cleanup hang_up(name, id)
 
-// A new session takes over from an old one, and keeps its place, since a laptop that went to sleep
-// leaves a connection that looks alive.
+// A new session takes over from an old one, and keeps its place and its unsent notices, since a
+// laptop that went to sleep leaves a connection that looks alive.
 pub fn dial_in(name: Name) -> Session {
   id = shared_state.change(Board, (board, tx) => {
     session_id = board.next_session_id
     board.next_session_id += 1
-    board.lines.put(name, Line { session_id })
+    edit line = board.lines.get_or_insert(name, Line { session_id })
+    line.session_id = session_id
+
+    // An outbox that overflowed has lost its newest notices, so the rest could mislead.
+    if line.outbox.hangup is some(:too_slow) { line.outbox = Outbox {} }
     tx.wake_all(news.derive_from_text(name))
     session_id
   })

@@ -24,6 +24,13 @@ test "a client that falls too far behind is hung up on" {
   expect outbox.events.size == max_unsent and outbox.hangup == :too_slow
 }
 
+test "a new session isn't hung up on because the old one fell behind" {
+  first = dial_in("ann")
+  for _ in 0..=max_unsent { tell_ann() }
+  second = dial_in("ann")
+  expect first.take_outbox().hangup == :replaced and second.take_outbox() == Outbox {}
+}
+
 test "a new session keeps the old one's place, and the old one can't act or give it up" {
   first = dial_in("ann")
   first.join()

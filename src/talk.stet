@@ -56,7 +56,8 @@ pub fn handle_connection(edit connection: listener.Connection, setup: Setup) {
 
   session = switchboard.dial_in(person.name)
   connection.idle_timeout = forever  // A person may only listen. TCP keepalive drops a dead client.
-  var reply = "ok login {person.name} {person.team}\n"
+  connection.send("ok login {person.name} {person.team}\n")
+  var reply = ""
   loop {
     // Whatever happened before a command took effect is sent before its reply.
     outbox = session.take_outbox()
