@@ -1,8 +1,8 @@
 // These tests run the real main on a simulated network, disk and clock.
 import tasks
 import server/scenarios {
-  checkpoint, close, count_writes_containing, power_loss, send_sigterm, set_disk_fault, start, wait,
-  write_bytes,
+  checkpoint, close, count_writes_containing, move_clock, power_loss, send_sigterm, set_disk_fault,
+  start, wait, write_bytes,
 }
 import ./protocol
 
@@ -263,6 +263,18 @@ test "a restart doesn't give anyone a second chat in that round" {
     wait_until(10m - 1s)
     expect receive("ann") == "" and receive("bo") == ""
     wait_for_round()
+    expect receive("ann").starts_with("chat bo:")
+  })
+}
+
+test "rounds go on after the clock is set back" {
+  with_server(() => {
+    log_in(["ann", "bo"])
+    wait_until(9m)
+    move_clock(-1h)
+    expect send("ann", "join") == "ok join: the next round starts in 1m\n"
+    join(["bo"])
+    wait(1m + 1s)
     expect receive("ann").starts_with("chat bo:")
   })
 }
