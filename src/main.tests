@@ -279,6 +279,38 @@ test "rounds go on after the clock is set back" {
   })
 }
 
+type SecondOfRound = Int where 0 <= it < 600
+type ClockError = Int where -400 * 86_400 <= it <= 400 * 86_400  // in seconds
+
+// Reads a time such as "1m12s".
+fn parse_wait(text: Str) -> Duration {
+  (minutes, rest) = if text.has('m') { text.cut('m') } else { ("0", some(text)) }
+  seconds = (rest else "").trim_suffix("s")
+  1m * (minutes.to_int() else panic("it's a time")) + 1s * (seconds.to_int() else 0)
+}
+
+test "whenever and however the clock is set, the round after is on time" (
+  second: SecondOfRound,
+  error: ClockError,
+) {
+  with_server(() => {
+    log_in(["ann", "bo"])
+    wait_until(1s * second)
+    move_clock(1s * error)
+    wait(8m + 2s)  // Any round that was under way has ended.
+
+    reply = send("ann", "join")
+    promised = parse_wait(reply.trim_prefix("ok join: the next round starts in ").trim())
+    join(["bo"])
+    if promised > 2s {
+      wait(promised - 2s)
+      expect receive("ann") == ""
+      wait(3s)
+      expect receive("ann").starts_with("chat bo:")
+    }
+  })
+}
+
 test "signing in again carries the chat over to the new connection" {
   with_server(() => {
     start_chats(["ann", "bo"])
