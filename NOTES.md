@@ -22,6 +22,9 @@
 
 ## Other rules
 - Rounds run all day, on the clock. The office agrees on which one is coffee time.
+- If the clock is set, a round that's under way runs its full length, and later ones follow the new
+  time. Until that round's bell, the time that `join` gives may be wrong. Setting it forward past a
+  round's start begins that round at once.
 - Nobody is told who else is waiting, or how many, or why they got no match.
 - After a chat you have to `join` again. If you got no match, you go on waiting.
 - If skips leave someone over, there can be a trio even when the count is even. Among more than 30

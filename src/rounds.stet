@@ -1,5 +1,4 @@
 // Starts and ends each round.
-import clock
 import random
 import tasks
 import server/saved_state
@@ -18,7 +17,7 @@ pub fn run(schedule: Schedule, office: Roster) {
   claim before start_round { start_round.calls.size <= end_round.calls.size }
 
   loop {
-    if clock.sleep_until(schedule.next_start(Clock.now())) is not :woke { return }
+    if not wait_for_start(schedule) { return }
     ends = Clock.monotonic() + schedule.chat
 
     // If this panics, people go on waiting, and the chats that are under way aren't lost.
@@ -31,6 +30,18 @@ pub fn run(schedule: Schedule, office: Roster) {
 
     if tasks.sleep(ends - Clock.monotonic()) is not :woke { return }
     without_waiting(() => end_round())
+  }
+}
+
+// Returns false if it's canceled. It works the start out again each second, since after the clock
+// is set back, the one that it was waiting for could be any time away.
+fn wait_for_start(schedule: Schedule) -> Bool {
+  var now = Clock.now()
+  loop {
+    starts = schedule.next_start(now)
+    if tasks.sleep(min(starts - now, 1s)) is not :woke { return false }
+    now = Clock.now()
+    if now >= starts { return true }
   }
 }
 
