@@ -52,8 +52,12 @@ fn Switchboard.deliver(edit self, edit tx: Tx, notices: [Notice]) {
   // None is lost, unless its person is being disconnected for falling behind.
   claim @has_all(notices)
 
+  // They go behind what was there, in order and even if they repeat, for as long as there's room.
+  claim @appends(notices, old self)
+
   for done, notice in notices {
     invariant @adds_only(notices[..done], old self) and @has_all(notices[..done])
+    invariant @appends(notices[..done], old self)
 
     edit outbox = @lines.at_to_edit(notice.to).outbox
     if outbox.events.size < max_unsent {
@@ -84,6 +88,19 @@ spec fn Switchboard.has_all(self, notices: [Notice]) -> Bool {
   every notice in notices {
     @lines.get(notice.to) is some(line)
       and (line.outbox.events.has(notice.event) or line.outbox.hangup is some(:too_slow))
+  }
+}
+
+spec fn Switchboard.appends(self, notices: [Notice], before: Switchboard) -> Bool {
+  every name: Name {
+    if before.lines.get(name) is some(line) {
+      due = line.outbox.events
+        + notices.filter(notice => notice.to == name).map(notice => notice.event)
+      due.size > max_unsent
+        or @lines.get(name)?.outbox == some(Outbox { events: due, hangup: line.outbox.hangup })
+    } else {
+      true
+    }
   }
 }
 
