@@ -5,6 +5,16 @@
   else's list, apart from who is placed with whom and whether a chat is extended. But a colleague
   who learns elsewhere that you were both waiting, and is left out, can guess. So can one whom you
   tell that you asked for more, if the chat then ends. No relay that honors skips can prevent that.
+- **Should everyone see an up-to-date report?** They do now, and it can give a skip away. If Bo gets
+  no match, and the report then shows that Cy, a team of one, met someone in that round, he knows
+  that Cy or her partner skips him. A report that's only for organizers, or made once a week, would
+  hide that.
+- **May someone use skips to choose a partner?** They can now. A round places as many people as it
+  can, so if Bo skips everyone but Ann, she tends to get him every time, until she skips him. The
+  alternatives are a limit on the list, or leaving Bo out when his only match is a repeat.
+- **Must an odd count always get its trio?** Among more than 30 people with very many skips, the
+  search for one may give up, and one more person waits. With 101 people, one of whom skips all but
+  one, that happens in under 1% of rounds. A full search could hold up the relay for much longer.
 - **Who is "everyone in it" after someone leaves a trio?** Here it's the two who are still there.
 - **What if a skip is added during a chat with that person?** The chat goes on until the bell, since
   ending it would give the skip away. It isn't extended, even if everyone asked. Anyone can leave.
@@ -27,8 +37,7 @@
   round's start begins that round at once.
 - Nobody is told who else is waiting, or how many, or why they got no match.
 - After a chat you have to `join` again. If you got no match, you go on waiting.
-- If skips leave someone over, there can be a trio even when the count is even. Among more than 30
-  people with very many skips, the search for a trio may give up, and one more person waits.
+- If skips leave someone over, there can be a trio even when the count is even.
 - Chance settles ties between pairings.
 - Teammates count as having met a day ago, unless they had coffee since. Beyond eight links,
   strangers are all as good a match.

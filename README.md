@@ -84,7 +84,8 @@ about a quarter of a second, and for under a second with the worst skip lists th
 **Skips are secret.** Adding or removing a skip changes no command's reply, refusal or notices, and
 that includes the report. The only exceptions are the owner's own `skip`, `unskip` and `skips`,
 which tell nobody else anything. Everyone who gets no match is sent the same notice. Skips do decide
-who is placed together and whether a chat is extended, so people can sometimes guess (see NOTES.md).
+who is placed together and whether a chat is extended, and the report shows when teams have met. So
+someone who is left out can sometimes work out who skips them (see NOTES.md).
 
 **Requests for more time are secret.** `more` tells nobody anything, and no later command's reply,
 refusal or notices depend on who has asked. Everyone gets the same reminder, and a chat that isn't
@@ -98,7 +99,7 @@ starts. Someone whose chat was extended isn't given another then, and a round is
 before its bell. This is about one run of the relay, and a restart is only tested.
 
 **Messages.** A message is addressed, unchanged, to the others in the speaker's chat and to nobody
-else. It's queued for each of them, unless they're being disconnected for falling behind.
+else. It's queued for each of them, in order, unless they're 200 notices behind.
 
 **Skip lists.** A list is changed only by its owner's `skip` or `unskip`, in that one entry. A skip
 isn't confirmed until the store has accepted it.
@@ -119,12 +120,14 @@ that a table lists each of its chats once.
 ### Only tested
 
 - Signing in, signing in again and hanging up, and that those give no secret away.
-- Parsing the other commands, wording the notices, and writing them to the right connection.
-- Finding who is waiting, queuing a round's notices, and that rounds and bells come on time.
-- The quality of the pairing, the report's figures and the rate limits.
+- Parsing commands, apart from the proof that no other line is taken as `more`.
+- Wording the notices, and handing each to its person's newest connection once.
+- Finding who is waiting, queuing a round's notices, and that rounds and bells come on time,
+  even after the clock is set.
+- The quality of the pairing, the rate limits, and that the report is right and up to date.
 - That confirmed skips survive crashes, and that messages and skips stay out of the log.
 
 The tests compare every byte that five people are sent with a model of the rules. They do that for
 generated rounds that use every command, and for every mix of skips, and of requests, in a trio.
 They also compare how many are placed with an exhaustive search, and run the built server with 2,000
-clients.
+clients, both new and after a year of daily rounds.
