@@ -8,18 +8,25 @@ import ./protocol
 
 with scenarios
 
-const entries: List<Text> = ["design/ann", "design/al", "sales/bo", "sales/bea", "legal/cy"]
-
 fn token_of(name: Str) -> Text { "the-secret-token-of-{name}" }
 
-fn with_server(scene: fn()) {
-  people = entries.map(entry => "{entry} 0 {token_of(entry.cut('/').1 else "")}\n").join("")
+// Each entry is written as TEAM/NAME ROLE.
+fn people_file(entries: [Str]) -> Text {
+  entries.map(entry => "{entry} {token_of(entry.cut(' ').0.cut('/').1 else "")}\n").join("")
+}
+
+fn with_office(entries: [Str], scene: fn()) {
+  people = people_file(entries)
   scenarios.run(
     main,
     settings: ["--listen", "127.0.0.1:8090", "--people", "people.txt"],
     files: [("people.txt", people.bytes)],
     scene,
   )
+}
+
+fn with_server(scene: fn()) {
+  with_office(["design/ann 1", "design/al 0", "sales/bo 0", "sales/bea 2", "legal/cy 0"], scene)
 }
 
 // Sends a line on the named connection, which stays open, and returns all that has arrived.
@@ -38,6 +45,10 @@ fn receive(connection: Str) -> Text { write_bytes(connection, "", 200ms).bytes()
 
 fn join(names: [Str]) {
   for name in names { expect send(name, "join").starts_with("ok join") }
+}
+
+fn skip(owner: Str, names: [Str]) {
+  for name in names { expect send(owner, "skip {name}") == "ok skip {name}\n" }
 }
 
 // Waits until the clock is this far into a round, which comes every ten minutes.
@@ -496,6 +507,48 @@ test "every team starts out cut off, and reports are rationed" {
     }
 
     expect send("ann", "report").starts_with("error too_fast")
+  })
+}
+
+// ## Organizers
+
+const not_allowed = "error not_allowed: only organizers can see the report\n"
+
+const report_after_trio = """
+  team design linked circle=1 people=1 met_outside=1
+  team legal linked circle=1 people=1 met_outside=1
+  team ops linked circle=1 people=1 met_outside=1
+  team sales cut_off circle=2 people=1 met_outside=0
+  ok report teams=4 circles=2 cut_off=1
+
+  """
+
+// Bo's only possible match is Cy, who skips him, so the other three start a chat.
+fn with_bo_left_out(scene: fn()) {
+  with_office(["design/ann 0", "sales/bo 0", "legal/cy 0", "ops/di 1"], () => {
+    names = ["ann", "bo", "cy", "di"]
+    log_in(names)
+    skip("cy", ["bo"])
+    skip("bo", ["ann", "di"])
+    join(names)
+    wait_for_round()
+    expect receive("bo") == unmatched
+    scene()
+  })
+}
+
+// Each of them says something, and then reads what the others said.
+fn greet(names: [Str]) {
+  for name in names { expect send(name, "say hi").ends_with("ok say\n") }
+  for name in names { _ = receive(name) }
+}
+
+test "someone who is left out can't learn from the report who was there" {
+  with_bo_left_out(() => {
+    expect send("bo", "report") == not_allowed
+    greet(["ann", "cy", "di"])
+    expect send("bo", "report") == not_allowed
+    expect send("di", "report") == report_after_trio
   })
 }
 
