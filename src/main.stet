@@ -9,7 +9,7 @@ import server/saved_state
 import ./commands
 import ./lounge { Lounge }
 import ./privacy
-import ./roster { Roster }
+import ./roster
 import ./rounds
 import ./schedule { Length, Schedule }
 import ./state { State, database }
@@ -34,7 +34,7 @@ claim never uses State.unskip except [commands.Entry.apply]
 
 data Options is cli.Cli {
   listen: net.Address,  // where people dial in
-  people: cli.File,     // a line for each person: TEAM/NAME 0 TOKEN
+  people: cli.File,     // a line for each person: TEAM/NAME ROLE TOKEN
   data: cli.File?,      // the folder for what's saved (data by default)
   chat: Length = 8m,    // how long a chat lasts
   pause: Length = 2m,   // the time from then until the next round
@@ -48,7 +48,7 @@ fn main() {
   tokens = config.tokens_from_file(options.people.path())
   setup = talk.Setup {
     tokens,
-    office: Roster(tokens.names()),
+    office: roster.from_tokens(tokens),
     schedule: Schedule { chat: options.chat, pause: options.pause },
   }
 

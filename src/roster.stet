@@ -1,5 +1,6 @@
-// Who works here, and in which team. It's read once, at startup.
+// Who works here, in which team, and who is an organizer. It's read once, at startup.
 import settings
+import server/config
 
 pub const max_people = 2_000
 
@@ -12,10 +13,21 @@ fn is_name(text: Str) -> Bool {
 
 pub data Person { name: Name, team: Name }
 
-pub type Roster { pub readonly people: List<Person>, positions: Map<Name, Size> }
+pub type Roster {
+  pub readonly people: List<Person>,
+  positions: Map<Name, Size>,
+  organizers: Set<Name>,
+}
 
-// Each entry is written as TEAM/NAME.
-pub fn Roster.new(entries: [Text]) -> Roster {
+// An organizer has a role of 1 or more. Someone with several tokens needs that on each line.
+pub fn from_tokens(tokens: config.Tokens) -> Roster {
+  entries = tokens.names()
+  ordinary = Set.of(tokens.names_with(0))
+  Roster(entries, organizers: entries.filter(entry => not ordinary.has(entry)))
+}
+
+// Each entry is written as TEAM/NAME, and `organizers` lists some of them again.
+pub fn Roster.new(entries: [Text], organizers: [Text] = []) -> Roster {
   if entries.size > max_people {
     fail settings.invalid("--people", "has more than {max_people} people")
   }
@@ -32,7 +44,11 @@ pub fn Roster.new(entries: [Text]) -> Roster {
     people.push(person)
   }
 
-  Roster { people, positions }
+  Roster {
+    people,
+    positions,
+    organizers: Set.of(organizers.filter_map(entry => parse_person(entry)?.name)),
+  }
 }
 
 pub fn parse_person(entry: Str) -> Person? {
@@ -41,6 +57,10 @@ pub fn parse_person(entry: Str) -> Person? {
 }
 
 pub fn Roster.has(self, name: Name) -> Bool { @positions.has(name) }
+
+pub fn Roster.is_organizer(self, name: Name) -> Bool { @organizers.has(name) }
+
+pub fn Roster.has_organizer(self) -> Bool { not @organizers.is_empty() }
 
 // Where someone is in `people`.
 pub fn Roster.position(self, name: Name) -> Size? { @positions.get(name) }
