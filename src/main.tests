@@ -554,12 +554,12 @@ test "someone who is left out can't learn from the report who was there" {
 
 // ## A model of the rules
 
-table Who | team: Str {
-  ann     | "design"
-  al      | "design"
-  bo      | "sales"
-  bea     | "sales"
-  cy      | "legal"
+table Who | team: Str | is_organizer: Bool {
+  ann     | "design"  | true
+  al      | "design"  | false
+  bo      | "sales"   | false
+  bea     | "sales"   | true
+  cy      | "legal"   | false
 }
 
 type Action =
@@ -728,7 +728,9 @@ fn Model.play(edit self, who: Who, action: Action) {
       skipped = Who.all.filter(other => @skips.has((who, other)))
       expect send(connection, "skips") == "ok skips{listed(skipped)}\n"
     }
-    :report => if @reports.count(asker => asker == who) == 6 {
+    :report => if not who.is_organizer {
+      expect send(connection, "report") == not_allowed
+    } else if @reports.count(asker => asker == who) == 6 {
       expect send(connection, "report") == "error too_fast: wait a moment, and try again\n"
     } else {
       expect send(connection, "report") == @report()

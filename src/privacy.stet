@@ -78,6 +78,31 @@ spec fn is_private(given: Answer) -> Bool {
     or (outcome.notices.is_empty() and outcome.to_save is not some(:met(_)))
 }
 
+// ## Meetings
+
+// Who has met can give a skip away, and it's all that the report adds to the roster. Unless the
+// sender is an organizer, neither a new meeting nor the report that's cached makes any difference
+// to a command's reply, its notices, what it saves or the lounge that it leaves.
+pub fn only_organizers_see_meetings(
+  memory: Memory,
+  other_reports: ReportCache,
+  request: Request,
+  edit saved: State,
+  name: Name,
+  others: [Name],
+  at: Moment,
+) -> ProofOnly<Bool> fails nothing {
+  claim result
+
+  if request.office.is_organizer(request.sender) { return proof_only(true) }
+
+  var first = copy memory, second = Memory { ..memory, reports: other_reports }
+  before = answer(edit first, request, saved)
+  saved.record_meetings(name, others, at)
+  after = answer(edit second, request, saved)
+  proof_only(identical(before, after) and identical(first.lounge, second.lounge))
+}
+
 // ## Requests for more time
 
 // In two lounges that differ only in who has asked, a command has the same reply and notices, and
