@@ -1,14 +1,12 @@
 # Notes
 
 ## Open questions about the spec
+- **Is someone an organizer if they have several tokens, with different roles?** Here they are only
+  if each of their lines in the people file has a role of 1 or more.
 - **How far does "skips are never revealed" go?** The relay says nothing that depends on someone
   else's list, apart from who is placed with whom and whether a chat is extended. But a colleague
   who learns elsewhere that you were both waiting, and is left out, can guess. So can one whom you
   tell that you asked for more, if the chat then ends. No relay that honors skips can prevent that.
-- **Should everyone see an up-to-date report?** They do now, and it can give a skip away. If Bo gets
-  no match, and the report then shows that Cy, a team of one, met someone in that round, he knows
-  that Cy or her partner skips him. A report that's only for organizers, or made once a week, would
-  hide that.
 - **May someone use skips to choose a partner?** They can now. A round places as many people as it
   can, so if Bo skips everyone but Ann, she tends to get him every time, until she skips him. The
   alternatives are a limit on the list, or leaving Bo out when his only match is a repeat.
@@ -29,6 +27,7 @@
 5. If I ask for more time and the others don't, they never find out.
 6. What I say reaches the people in my chat, and nobody else.
 7. A skip that the relay has confirmed is kept, even through a power failure.
+8. Only an organizer is ever sent the report, or any part of it.
 
 ## Other rules
 - Rounds run all day, on the clock. The office agrees on which one is coffee time.
@@ -52,6 +51,6 @@
 - Skips and meetings go by name. They follow someone to a new team, and are ignored while that name
   isn't on the roster, so don't give a leaver's name to someone else.
 - A line may have 2,000 bytes, and a message no control characters. A person may send 30 messages at
-  once and then two a second, and ask for six reports a minute. A client that falls 200 notices
-  behind is disconnected.
+  once and then two a second, and an organizer may ask for six reports a minute. Anyone else gets
+  `not_allowed`, however often they ask. A client that falls 200 notices behind is disconnected.
 - `--chat` and `--pause` are each from one second to 24 hours.

@@ -5,12 +5,13 @@ who has already met. It speaks lines of UTF-8 text over TCP, so `nc` is all the 
 
 ## Running it
 
-Give each person a line of `TEAM/NAME 0 TOKEN`, and hand them their token. Names are up to 32
+Give each person a line of `TEAM/NAME ROLE TOKEN`, and hand them their token. Names are up to 32
 characters of `a-z`, `0-9`, `-`, `.` and `_`.
 
     for who in design/ann design/al sales/bo legal/cy; do
       echo "$who 0 $(openssl rand -hex 16)"
     done > people.txt
+    echo "ops/di 1 $(openssl rand -hex 16)" >> people.txt  # an organizer
 
     stet build
     tmp/main --listen 127.0.0.1:7000 --people people.txt
@@ -22,7 +23,15 @@ characters of `a-z`, `0-9`, `-`, `.` and `_`.
 | `--data` | `data` | The folder where skip lists and meetings are saved |
 
 The file holds up to 2,000 people, and is read at startup. A token can be written as `sha256:` and
-its hash in hex, so that only its owner knows it. The `0` is a role, which the relay ignores.
+its hash in hex, so that only its owner knows it.
+
+Someone whose role is 1 or more, like Di, is an organizer, and only organizers can see the report.
+In all else they're like anyone, and nobody is told who they are. To name one, change the `0` on
+their line to `1`, and restart.
+
+The report can give a skip away. An organizer who comes to coffee could skip everyone but Cy, get no
+match, see in the report that Cy's team has just met someone, and conclude that she skips them. So
+the role is for people whom you'd trust with the data folder.
 
 The relay doesn't encrypt anything, so have remote staff reach it by a VPN or a TLS tunnel. Whoever
 can read the data folder can read the skip lists. What people say is never saved or logged.
@@ -55,7 +64,7 @@ Connect, as with `nc 127.0.0.1 7000`. Here `>` marks what Ann types.
 | `leave` | Leave your chat, or stop waiting |
 | `status` | `idle`, `waiting`, or `chatting` and the others' names |
 | `skip NAME`, `unskip NAME`, `skips` | Edit or show your own skip list |
-| `report` | A line for each team, such as `team legal cut_off circle=2 people=1 met_outside=0`, and then the totals. `met_outside` counts its people who have met someone from another team |
+| `report` | Only for organizers. A line for each team, such as `team legal cut_off circle=2 people=1 met_outside=0`, and then the totals. `met_outside` counts its people who have met someone from another team |
 | `help`, `quit` | |
 
 Each command's reply ends with a line that begins `ok` or `error REASON`. These notices can come

@@ -56,6 +56,11 @@ pub fn carry_out(
     }
   }
 
+  // Every organizer can have the report, and nobody else can.
+  claim if command is :report {
+    if office.is_organizer(me) { succeeds } else { fails refusal and refusal is :not_allowed }
+  }
+
   match command {
     :join => {
       lounge.join(me)
@@ -86,7 +91,10 @@ pub fn carry_out(
       Outcome { reply: "ok unskip {other}\n", to_save: :unskip(other) }
     }
     :skips => Outcome { reply: skips_reply(saved.skips_of(me)) }
-    :report => Outcome { reply: reports.get(office, saved.last_met) }
+    :report => {
+      if not office.is_organizer(me) { fail Refusal.not_allowed }
+      Outcome { reply: reports.get(office, saved.last_met) }
+    }
     :help => Outcome { reply: protocol.help }
     :quit => Outcome { reply: "bye quit\n" }
   }

@@ -6,7 +6,8 @@ fn name_of(person: Int) -> Name { Name("p{person}") }
 
 // A connection holds on to the most memory that it has ever needed, and 2,000 can be open.
 test "no command needs memory for every meeting" {
-  office = Roster(List.filled_by(people, i => "t{i / 10}/{name_of(i)}"))
+  entries: List<Text> = List.filled_by(people, i => "t{i / 10}/{name_of(i)}")
+  office = Roster(entries, organizers: entries)
   var saved = State.new()
   for person in 0..people {
     saved.record_meetings(name_of(person), List.filled_by(person, i => name_of(i)), Moment.epoch())

@@ -82,7 +82,8 @@ test "a token says who you are" {
   with_server(() => {
     expect send("a", "login {token_of("ann")}") == "ok login ann design\n"
     expect send("a", "dance") == "error bad_command: try help\n"
-    expect send("a", "help").ends_with("\nok help\n")
+    help = send("a", "help")
+    expect help.contains("cut off (only for organizers)\n") and help.ends_with("\nok help\n")
 
     reply = write_bytes("a", "quit\nskips\n", 1s)
     expect reply.bytes() == "bye quit\n" and reply.is_closed()
@@ -549,6 +550,19 @@ test "someone who is left out can't learn from the report who was there" {
     greet(["ann", "cy", "di"])
     expect send("bo", "report") == not_allowed
     expect send("di", "report") == report_after_trio
+  })
+}
+
+test "only an organizer's reports are rationed" {
+  with_bo_left_out(() => {
+    greet(["ann", "cy", "di"])
+    replies = tasks.all(
+      () => send("bo", "report\n".repeat(9) + "report"),
+      () => send("di", "report\n".repeat(6) + "report"),
+    )
+    expect replies.0 == not_allowed.repeat(10)
+    expect replies.1
+      == report_after_trio.repeat(6) + "error too_fast: wait a moment, and try again\n"
   })
 }
 

@@ -28,7 +28,7 @@ pub const help = """
   help skip NAME    never be placed with someone (they aren't told)
   help unskip NAME  take someone off your skip list
   help skips        show your skip list
-  help report       show which teams are still cut off
+  help report       show which teams are still cut off (only for organizers)
   help quit         hang up
   ok help
 

@@ -7,6 +7,7 @@ pub table Refusal | explanation: Str {
   yourself        | "that's you"
   in_chat         | "you're in a chat already"
   not_in_chat     | "you aren't in a chat"
+  not_allowed     | "only organizers can see the report"
   replaced        | "you have signed in again somewhere else"
   not_saved       | "that may not have been saved, so try it again"
   too_fast        | "wait a moment, and try again"

@@ -116,9 +116,16 @@ fn run_command(command: Command, session: Session, setup: Setup) -> Text fails R
   // A skip isn't confirmed until it has been saved.
   claim if succeeds and command is :skip(other) { save(:skip(other)) returned _ }
 
+  // However often they ask for the report, anyone but an organizer is refused, and not rationed.
+  claim if command is :report and not setup.office.is_organizer(session.name) {
+    fails refusal and refusal is :not_allowed | :replaced
+  }
+
   me = session.name
   if command is :say(_) and not rate.spend(messages, me, 1) { fail Refusal.too_fast }
-  if command is :report and not rate.spend(reports, me, 1) { fail Refusal.too_fast }
+  if command is :report and setup.office.is_organizer(me) and not rate.spend(reports, me, 1) {
+    fail Refusal.too_fast
+  }
 
   now = Clock.now()
   outcome = {

@@ -46,7 +46,7 @@ fn run_round(port: net.Port) {
 
 fn main() {
   port = settings.port("PORT") else panic("PORT isn't set")
-  office.save_roster()
+  office.save_roster(organizers: 1)
 
   first = start_server(port, chat, pause)
   run_round(port)

@@ -51,7 +51,7 @@ fn read_reply(edit client: Connection) -> Text {
 
 fn main() {
   port = settings.port("PORT") else panic("PORT isn't set")
-  office.save_roster()
+  office.save_roster(organizers: people)
   save_meetings()
 
   server = start_server(port, 8m, 2m)

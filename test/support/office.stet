@@ -7,8 +7,9 @@ import server/listener { Connection }
 pub const people = 2_000
 pub const team_size = 4
 
-pub fn save_roster() {
-  entries = List.filled_by(people, i => "t{i / team_size}/p{i} 0 {token(i)}\n")
+// The organizers come first.
+pub fn save_roster(organizers: Size) {
+  entries = List.filled_by(people, i => "t{i / team_size}/p{i} {Int(i < organizers)} {token(i)}\n")
   io.save("people.txt", entries.join(""))
 }
 
