@@ -27,7 +27,8 @@ its hash in hex, so that only its owner knows it.
 
 Someone whose role is 1 or more, like Di, is an organizer, and only organizers can see the report.
 In all else they're like anyone, and nobody is told who they are. To name one, change the `0` on
-their line to `1`, and restart.
+their line to `1`, and restart. With none, the relay still starts, and logs that nobody can see the
+report.
 
 The report can give a skip away. An organizer who comes to coffee could skip everyone but Cy, get no
 match, see in the report that Cy's team has just met someone, and conclude that she skips them. So

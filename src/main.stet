@@ -52,6 +52,10 @@ fn main() {
     schedule: Schedule { chat: options.chat, pause: options.pause },
   }
 
+  if not setup.office.has_organizer() {
+    Log.line("nobody can see the report, since no one in the people file is an organizer")
+  }
+
   data: Path = options.data?.path() else "data"
   with saved_state.Store = database.open_in(data, saved_state.Options {}),
       Board = switchboard.new() {

@@ -2,7 +2,7 @@
 import tasks
 import server/scenarios {
   checkpoint, close, count_writes_containing, move_clock, power_loss, send_sigterm, set_disk_fault,
-  start, wait, write_bytes,
+  start, wait, write_bytes, write_file,
 }
 import ./protocol
 
@@ -563,6 +563,29 @@ test "only an organizer's reports are rationed" {
     expect replies.0 == not_allowed.repeat(10)
     expect replies.1
       == report_after_trio.repeat(6) + "error too_fast: wait a moment, and try again\n"
+  })
+}
+
+// Returns how many times the log says that nobody can see the report.
+fn restart_with_anns_role(role: Int) -> Size {
+  since = checkpoint()
+  people = people_file(["design/ann {role}", "sales/bo 0", "legal/cy 0", "ops/di 0"])
+  write_file("people.txt", people)
+  start([])
+  for name in ["ann", "di"] { close(name) }
+  log_in(["ann", "di"])
+  since.log_lines().count(line => line.contains("nobody can see the report"))
+}
+
+test "roles are read at each start, and the log says if there's no organizer" {
+  with_bo_left_out(() => {
+    greet(["ann", "cy", "di"])
+    expect restart_with_anns_role(0) == 1
+    expect send("di", "report") == not_allowed
+
+    expect restart_with_anns_role(2) == 0
+    expect send("ann", "report") == report_after_trio
+    expect send("di", "report") == not_allowed
   })
 }
 
