@@ -589,6 +589,70 @@ test "roles are read at each start, and the log says if there's no organizer" {
   })
 }
 
+// ## Skipping most people
+
+const six = ["ann", "bo", "cy", "di", "ed", "flo"]
+
+// Each is a team of one, and has signed in.
+fn with_six_people(scene: fn()) {
+  entries = six.map(name => "{name}s-team/{name} 0")
+  with_office(entries.map(entry => entry[..]), () => {
+    log_in(six)
+    scene()
+  })
+}
+
+// These people join, and greet whomever they get. It returns their partners once the bell has rung.
+fn play_round(names: [Str]) -> Map<Text, List<Text>> {
+  join(names)
+  wait_for_round()
+  var partners = Map<Text, List<Text>>()
+  for name in names {
+    told = receive(name)
+    others = told.cut(':').0.strip_prefix("chat ")
+    expect others is not none or told == unmatched
+    partners[name] = (others else "").words().map(other => copy other)
+  }
+
+  chatting = names.filter(name => not partners[name].is_empty())
+  greet(chatting)
+  wait_for_bell()
+  for name in chatting { expect receive(name) == ending + ended }
+  partners
+}
+
+// The size of each person's chat, from the smallest. It's 1 for someone who was left out.
+fn chat_sizes(partners: Map<Text, List<Text>>) -> List<Int> {
+  partners.map((_, others) => others.size + 1).sorted()
+}
+
+// Bo skips everyone but Ann, and gets her in the first round.
+fn with_bo_having_met_ann(scene: fn()) {
+  with_six_people(() => {
+    skip("bo", ["cy", "di", "ed", "flo"])
+    partners = play_round(six)
+    expect partners["bo"] == ["ann"] and chat_sizes(partners) == [2, 2, 2, 2, 2, 2]
+    scene()
+  })
+}
+
+test "skipping everyone but Ann gets Bo one coffee with her, and not one in every round" {
+  with_bo_having_met_ann(() => {
+    for round in 2..=10 {
+      if round % 4 == 0 {
+        power_loss()
+        start([])
+        for name in six { close(name) }
+        log_in(six)
+      }
+
+      partners = play_round(six)
+      expect partners["bo"] == [] and chat_sizes(partners) == [1, 2, 2, 3, 3, 3]
+      expect send("bo", "status") == "ok status waiting\n"
+    }
+  })
+}
+
 // ## A model of the rules
 
 table Who | team: Str | is_organizer: Bool {
