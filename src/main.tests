@@ -681,6 +681,7 @@ type Action =
   | say_with_partners
   | more_with_partners
   | skip_partners
+  | skip_all_but_partners
 
 type Turns = List<(Who, Action)> where it.size <= 8
 
@@ -703,6 +704,10 @@ fn Model.partners(self, who: Who) -> List<Who> {
 }
 
 fn Model.has_skip(self, chat: [Who]) -> Bool { chat.any(a => chat.any(b => @skips.has((a, b)))) }
+
+fn Model.skips_most(self, who: Who) -> Bool {
+  @waiting.count(other => @skips.has((who, other))) > (@waiting.size - 1) / 2
+}
 
 fn by_name(people: [Who]) -> List<Who> { people.sorted_by(who => who.name) }
 
@@ -848,6 +853,9 @@ fn Model.play(edit self, who: Who, action: Action) {
     :say_with_partners => for member in [who] + partners { @play(member, :say) }
     :more_with_partners => for member in [who] + partners { @play(member, :more) }
     :skip_partners => for other in partners { @play(who, :skip(other)) }
+    :skip_all_but_partners => for other in Who.all {
+      if not partners.has(other) { @play(who, :skip(other)) }
+    }
   }
 
   for other in Who.all {
@@ -880,8 +888,11 @@ fn Model.start_round(edit self) {
     groups[who] = by_name(others + [who])
   }
 
+  // Every meeting is recent, since the model only runs for a few rounds.
+  repeats = @met.filter(pair => @skips_most(pair.0) or @skips_most(pair.1))
   for who, group in groups {
     expect group.size >= 2 and not @has_skip(group)
+    expect group.all(member => not repeats.has((who, member)))
     expect group.all(member => groups.get(member) == group)
     @waiting.swap_remove(who)
     @asked.swap_remove(who)
@@ -890,7 +901,7 @@ fn Model.start_round(edit self) {
   }
 
   // Those who are left over couldn't have been placed together.
-  expect @waiting.all(a => @waiting.all(b => a == b or @has_skip([a, b])))
+  expect @waiting.all(a => @waiting.all(b => a == b or @has_skip([a, b]) or repeats.has((a, b))))
 }
 
 fn Model.ring_bell(edit self) {

@@ -1,0 +1,85 @@
+const now = Moment.from_seconds(1_800_000_000)
+const day = 24h
+
+// How long ago two people met. The first two are in the future.
+const ages = [-400 * day, -1ms, 0s, day, 29 * day, 30 * day - 1ms, 30 * day, 31 * day, 400 * day]
+
+// What the rules for a round depend on, kept apart from the State that the code reads.
+data History {
+  waiting: List<Name>,
+  skips: Set<(Name, Name)> = Set(),
+  met_ago: Map<(Name, Name), Duration> = Map(),  // both ways round
+}
+
+fn History.skips_most(self, name: Name) -> Bool {
+  others = @waiting.filter(other => other != name)
+  others.count(other => @skips.has((name, other))) > others.size / 2
+}
+
+fn History.keeps_from(self, name: Name, other: Name) -> Bool {
+  @skips.has((name, other))
+    or (@skips_most(name) and @met_ago.get((name, other)) is some(ago) and ago < 30 * day)
+}
+
+fn History.allows(self, group: [Name]) -> Bool {
+  group.all(name => group.all(other => not @keeps_from(name, other)))
+}
+
+// Tries every way to group these people, and returns the most that any of them places.
+fn History.most_placed(self, people: [Name], may_form_trio: Bool) -> Int {
+  first = people.first() else return 0
+  var most = @most_placed(people[1..], may_form_trio)
+  for b in people[1..] {
+    for c in people[1..] {
+      group: List<Name> = if b == c { [first, b] } else { [first, b, c] }
+      if c < b or not @allows(group) or (b != c and not may_form_trio) { continue }
+      rest = people.filter(name => not group.has(name))
+      most = max(most, group.size + @most_placed(rest, may_form_trio and b == c))
+    }
+  }
+
+  most
+}
+
+fn History.saved(self) -> State {
+  var saved = State.new()
+  for (owner, other) in @skips { saved.skip(owner, other) }
+  for (name, other), ago in @met_ago { saved.record_meetings(name, [other], now - ago) }
+  saved
+}
+
+// Some of its people share a team, some aren't waiting, and one has left the office.
+fn random_office(size: Size, seed: Int) -> (Roster, History) {
+  var rng = random.new(seed)
+  office = Roster(List.filled_by(size, i => "t{rng.below(4)}/p{i}"))
+  var history = History {
+    waiting: office.people.map(person => person.name).filter(_ => rng.below(5) > 0),
+  }
+
+  rng.shuffle(edit history.waiting)
+
+  names = List.filled_by(size + 1, i => Name("p{i}"))
+  for name in names {
+    skip_percent = [0, 0, 50, 75][rng.below(4)]
+    for other in names {
+      if other != name and rng.below(100) < skip_percent { history.skips.add((name, other)) }
+      if other < name and rng.below(3) > 0 {
+        ago = ages[rng.below(ages.size)]
+        for pair in [(name, other), (other, name)] { history.met_ago[pair] = ago }
+      }
+    }
+  }
+
+  (office, history)
+}
+
+test "whoever skips most of the others gets no repeat, and otherwise a round places all it can" (
+  seed: Int,
+) {
+  for size in 0..=8 {
+    (office, history) = random_office(size, seed)
+    groups = propose_groups(history.waiting, history.saved(), office, now)
+    expect groups.all(group => history.allows(group))
+    expect groups.sum(group => group.size) == history.most_placed(history.waiting, true)
+  }
+}
