@@ -7,9 +7,10 @@
   else's list, apart from who is placed with whom and whether a chat is extended. But a colleague
   who learns elsewhere that you were both waiting, and is left out, can guess. So can one whom you
   tell that you asked for more, if the chat then ends. No relay that honors skips can prevent that.
-- **May someone use skips to choose a partner?** They can now. A round places as many people as it
-  can, so if Bo skips everyone but Ann, she tends to get him every time, until she skips him. The
-  alternatives are a limit on the list, or leaving Bo out when his only match is a repeat.
+- **Should a chat in which Bo says nothing count as meeting Ann?** It doesn't, since two people have
+  only met once both have spoken. So if he skips everyone else and stays silent, he can still get
+  her in every round, until she skips him. The alternative is to save who was placed with whom, and
+  go by that for the 30 days.
 - **Must an odd count always get its trio?** Among more than 30 people with very many skips, the
   search for one may give up, and one more person waits. With 101 people, one of whom skips all but
   one, that happens in under 1% of rounds. A full search could hold up the relay for much longer.
@@ -21,13 +22,16 @@
 
 ## Rules that must always hold
 1. I'm never placed with someone I skip, or who skips me, even in a trio.
-2. Nobody else is told who I skip, or that I skip anyone.
+2. Nobody else is told who I skip, or that I skip anyone. Nobody is told that my list cost me a
+   match.
 3. I'm in at most one conversation in a round.
 4. My chat is extended only if everyone in it asked.
 5. If I ask for more time and the others don't, they never find out.
 6. What I say reaches the people in my chat, and nobody else.
 7. A skip that the relay has confirmed is kept, even through a power failure.
 8. Only an organizer is ever sent the report, or any part of it.
+9. If I skip most of the others who are waiting, I'm never placed with someone I met in the last 30
+   days.
 
 ## Other rules
 - Rounds run all day, on the clock. The office agrees on which one is coffee time.
@@ -41,7 +45,9 @@
 - Teammates count as having met a day ago, unless they had coffee since. Beyond eight links,
   strangers are all as good a match.
 - Two people have met once both have said something in their chat. If that can't be saved, the second
-  speaker is told, and the chat goes on.
+  speaker is told, the chat goes on, and it doesn't count as a meeting.
+- A meeting that's dated in the future counts as just now. The 30 days run from when the second of
+  the two first spoke in their latest chat.
 - An extension lasts until the next round's bell, so its members sit out that round. They can extend
   again. The reminder comes an eighth of `--chat` before the bell.
 - Hanging up leaves your chat, and a chat ends when one person is left.

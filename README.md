@@ -87,6 +87,18 @@ links away, and then the person you met longest ago. A round:
 The result is good, but may not be the best possible. Pairing 2,000 people holds up the relay for
 about a quarter of a second, and for under a second with the worst skip lists that were tried.
 
+### If you skip most people
+
+A skip is never refused, and a list has no limit. But if your own list names more than half of the
+other people who are waiting as a round starts, that round doesn't place you with anyone whom you
+met less than 30 days ago, even in a trio. Only coffee counts as meeting, and sharing a team
+doesn't. If that leaves you out, you get the usual `unmatched` and go on waiting. Extensions aren't
+affected.
+
+So Bo can't get Ann in every round by skipping everyone else. But the rule does nothing until the
+two have met, which takes both of them saying something in their chat. Ann's sure remedy is to skip
+Bo.
+
 ## What's proved, and what isn't
 
 ### Proved

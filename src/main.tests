@@ -653,6 +653,64 @@ test "skipping everyone but Ann gets Bo one coffee with her, and not one in ever
   })
 }
 
+// Setting the clock forward begins a round at once, so this waits that one out.
+fn pass_days(days: Int) {
+  move_clock(days * 24h)
+  wait(10m)
+}
+
+test "Bo can have Ann again after 30 days" {
+  with_bo_having_met_ann(() => {
+    pass_days(29)
+    expect play_round(six)["bo"] == []
+    expect send("bo", "leave") == "ok leave\n"
+    pass_days(2)
+    expect play_round(six)["bo"] == ["ann"]
+  })
+}
+
+test "setting the clock back doesn't let Bo have Ann again" {
+  with_bo_having_met_ann(() => {
+    move_clock(-31 * 24h)
+    expect play_round(six)["bo"] == []
+  })
+}
+
+test "names on a list who aren't waiting don't count, and Ann can always skip Bo" {
+  with_bo_having_met_ann(() => {
+    expect play_round(["ann", "bo"])["bo"] == ["ann"]
+    skip("ann", ["bo"])
+    expect chat_sizes(play_round(["ann", "bo"])) == [1, 1]
+  })
+}
+
+test "skipping exactly half of the others isn't skipping most" {
+  with_six_people(() => {
+    expect play_round(["ann", "bo", "ed"])["bo"] == ["ann", "ed"]
+    pass_days(1)
+    five = ["ann", "bo", "cy", "di", "ed"]
+    skip("bo", ["cy", "di"])
+    expect chat_sizes(play_round(five)) == [2, 2, 3, 3, 3]
+
+    skip("bo", ["ed"])
+    partners = play_round(five)
+    expect partners["bo"] == [] and chat_sizes(partners) == [1, 2, 2, 2, 2]
+  })
+}
+
+test "someone who skips most people can still extend a chat" {
+  with_six_people(() => {
+    skip("bo", ["cy", "di", "ed", "flo"])
+    join(six)
+    wait_for_round()
+    expect receive("bo").starts_with("chat ann:")
+    greet(six)
+    for name in ["ann", "bo"] { expect send(name, "more").starts_with("ok more") }
+    wait_for_bell()
+    for name in ["ann", "bo"] { expect receive(name) == ending + extended }
+  })
+}
+
 // ## A model of the rules
 
 table Who | team: Str | is_organizer: Bool {

@@ -1,4 +1,5 @@
 // How good a match each two waiting people would be. They're numbered from 0, in the order given.
+import ./repeats
 import ./roster { Name, Roster }
 import ./web { Web }
 
@@ -16,7 +17,7 @@ pub data Prospects {
   scores: List<List<Score?>>,  // It's symmetric, and none for two who can't be placed together.
 }
 
-// `skips_of` returns the people whom someone skips.
+// `skips_of` returns the people whom someone skips, each of them once.
 pub fn Prospects.new(
   waiting: [Name],
   skips_of: fn(Name) -> List<Name>,
@@ -33,8 +34,15 @@ pub fn Prospects.new(
 
   numbers = Map.of_pairs(List.filled_by(waiting.size, number => (waiting[number], number)))
   for number, name in waiting {
-    for skipped in skips_of(name) {
-      other = numbers.get(skipped) else continue
+    var ruled_out: List<Int> = skips_of(name).filter_map(skipped => numbers.get(skipped))
+    if repeats.is_most(ruled_out.size, waiting.size - 1) {
+      for other in web.acquaintances[positions[number]] {
+        if not repeats.is_recent(other.last_met, now) { continue }
+        ruled_out.push(numbers.get(office.people[other.person].name) else continue)
+      }
+    }
+
+    for other in ruled_out {
       scores[number][other] = none
       scores[other][number] = none
     }
