@@ -128,9 +128,10 @@ isn't confirmed until the store has accepted it.
 
 ### Checked on every round
 
-No new chat has someone who skips another member. It's proved that a round can't seat a group
-without passing that check, on the lists as they're saved at that moment. That the pairing proposes
-only such groups is tested. If it didn't, that round wouldn't start.
+No new chat has someone who skips another member. Nor does it put someone who skips most of the
+others waiting with anyone they met less than 30 days ago. It's proved that a round can't seat a
+group without passing those checks, on the lists and meetings as they're saved at that moment. That
+the pairing proposes only such groups is tested. If it didn't, that round wouldn't start.
 
 ### Where the proofs stop
 
@@ -144,6 +145,7 @@ that a table lists each of its chats once.
 - Signing in, signing in again and hanging up, and that those give no secret away.
 - Parsing commands, apart from the proof that no other line is taken as `more`.
 - Wording the notices, and handing each to its person's newest connection once.
+- That two people's meeting is saved, with the time, once both have spoken.
 - Finding who is waiting, queuing a round's notices, and that rounds and bells come on time,
   even after the clock is set.
 - The quality of the pairing, the rate limits, and that the report is right and up to date.

@@ -18,7 +18,7 @@ test "no command needs memory for every meeting" {
     has_fit = tasks.isolated(limits: tasks.Limits { memory: 1 << 20 }, () => {
       var lounge = Lounge(), reports = ReportCache()
       for name in [name_of(0), name_of(2)] { lounge.join(name) }
-      _ = lounge.start_round([[name_of(0), name_of(2)]], saved)
+      _ = lounge.start_round([[name_of(0), name_of(2)]], saved, Moment.epoch())
       _ = carry_out(edit lounge, edit reports, name_of(0), command, saved, office, 1m) catch _ {}
       true
     }) catch _ {

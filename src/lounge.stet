@@ -3,6 +3,7 @@ import shared_state { Table, Visitor }
 import ./chat { Chat }
 import ./notice { Event, Notice, to_each }
 import ./refusal { Refusal }
+import ./repeats
 import ./roster { Name }
 import ./state { State }
 
@@ -211,9 +212,17 @@ pub fn Lounge.ask_for_more(edit self, name: Name) {
 // ## Rounds
 
 // Whoever isn't in a group goes on waiting.
-pub fn Lounge.start_round(edit self, groups: [List<Name>], saved: State) -> List<Notice> {
+pub fn Lounge.start_round(
+  edit self,
+  groups: [List<Name>],
+  saved: State,
+  now: Moment,
+) -> List<Notice> {
   // Nobody in a new chat skips anyone else in it.
   claim @adds_only_compatible_chats(old self, saved)
+
+  // Nobody who skips most of those who were waiting gets someone they met in the last 30 days.
+  claim @adds_no_forced_repeats(old self, saved, now)
 
   // Someone whose chat was extended stays in it, and only those who were waiting get a new one.
   claim @moves_only_the_waiting(old self)
@@ -224,9 +233,14 @@ pub fn Lounge.start_round(edit self, groups: [List<Name>], saved: State) -> List
   // Each group is told who is in it. The rest are all told the same, whatever the reason.
   claim result == groups.flat_map(group => introductions(group)) + to_each(@waiting(), :unmatched)
 
+  waiting = @waiting()  // This is taken first, since seating a group leaves fewer.
   var notices = List<Notice>()
   for group in groups {
     invariant @has_chats_as_told(notices)
+
+    if repeats.has_forced_repeat(group, waiting, saved, now) {
+      panic("the pairing proposed a group that can't meet")
+    }
 
     notices.append(@start_chat(group, saved))
   }
@@ -240,6 +254,14 @@ spec fn Lounge.adds_only_compatible_chats(self, before: Lounge, saved: State) ->
       or (not before.chats.has(id)
         and @chats.get(id) is some(chat)
         and are_compatible(chat.members, saved))
+  }
+}
+
+spec fn Lounge.adds_no_forced_repeats(self, before: Lounge, saved: State, now: Moment) -> Bool {
+  every id: ChatId {
+    if not before.chats.has(id) and @chats.get(id) is some(chat) {
+      repeats.is_free_of_forced_repeats(chat.members, before.waiting(), saved, now)
+    }
   }
 }
 

@@ -1,7 +1,10 @@
+import sim
+import tasks
+
 fn lounge_with(groups: [List<Name>]) -> Lounge {
   var lounge = Lounge()
   for name in groups.flat_map(group => group) { lounge.join(name) }
-  _ = lounge.start_round(groups, State.new())
+  _ = lounge.start_round(groups, State.new(), Moment.epoch())
   lounge
 }
 
@@ -12,7 +15,7 @@ fn told(notices: [Notice], name: Name) -> List<notice.Event> {
 test "a round tells people who they're with, and the rest go on waiting" {
   var lounge = Lounge()
   for name in ["ann", "bo", "cy"] { lounge.join(name) }
-  notices = lounge.start_round([["ann", "bo"]], State.new())
+  notices = lounge.start_round([["ann", "bo"]], State.new(), Moment.epoch())
   expect told(notices, "ann") == [:started(["bo"])] and told(notices, "bo") == [:started(["ann"])]
   expect told(notices, "cy") == [:unmatched] and lounge.waiting() == ["cy"]
 }
@@ -33,6 +36,25 @@ test "a group is refused unless it's two or three who are waiting, with no skip 
     ["cy", "bo", "ann"],
   ]
   for group in refused { expect not lounge.may_start_chat(group, saved) }
+}
+
+test "a repeat is judged by who was waiting before any group was seated" {
+  var saved = State.new()
+  for other in ["cy", "di"] { saved.skip("bo", other) }
+  saved.record_meetings("ann", ["bo"], Moment.epoch())
+
+  days = each(29, 30)
+  if days == 29 { sim.allow_panics(1) }
+  has_started = tasks.isolated(() => {
+    var lounge = Lounge()
+    for name in ["ann", "bo", "cy", "di"] { lounge.join(name) }
+    _ = lounge.start_round([["cy", "di"], ["ann", "bo"]], saved, Moment.epoch() + days * 24h)
+    true
+  }) catch _ {
+    false
+  }
+
+  expect has_started == (days == 30)
 }
 
 test "what's said goes to the others in that chat" {

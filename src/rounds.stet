@@ -52,8 +52,10 @@ fn without_waiting(work: nonblocking fn()) { work() }
 fn start_round(office: Roster) {
   claim change_lounge.calls.size <= 1
 
-  // Groups are checked against the saved skip lists, and not against some other copy.
-  claim before Lounge.start_round(_, _, checked) { is_latest(checked) }
+  // Groups are checked against the saved data and the clock, and not against some other copy.
+  claim before Lounge.start_round(_, _, checked, time) {
+    is_latest(checked) and last Clock.now returned time
+  }
 
   var waiting = read_lounge(lounge => lounge.waiting())
   if waiting.is_empty() { return }
@@ -63,8 +65,9 @@ fn start_round(office: Roster) {
   rng.shuffle(edit waiting)
 
   saved = database.state()
-  groups = propose_groups(waiting, saved, office, Clock.now())
-  change_lounge(lounge => lounge.start_round(groups, saved))
+  now = Clock.now()
+  groups = propose_groups(waiting, saved, office, now)
+  change_lounge(lounge => lounge.start_round(groups, saved, now))
 }
 
 fn end_round() {

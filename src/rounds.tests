@@ -78,8 +78,14 @@ test "whoever skips most of the others gets no repeat, and otherwise a round pla
 ) {
   for size in 0..=8 {
     (office, history) = random_office(size, seed)
-    groups = propose_groups(history.waiting, history.saved(), office, now)
+    saved = history.saved()
+    groups = propose_groups(history.waiting, saved, office, now)
     expect groups.all(group => history.allows(group))
     expect groups.sum(group => group.size) == history.most_placed(history.waiting, true)
+
+    // The lounge panics if its own check disagrees.
+    var lounge = Lounge()
+    for name in history.waiting { lounge.join(name) }
+    _ = lounge.start_round(groups, saved, now)
   }
 }

@@ -68,8 +68,21 @@ pub fn State.meetings(self) -> List<Meeting> {
   @last_met.all().to_list().map((((a, b), last)) => Meeting { a, b, at: last.at })
 }
 
+// The latest time that these two met, if they have.
+pub fn State.when_met(self, a: Name, b: Name) -> Moment? { @last_met.get(pair_of(a, b))?.at }
+
 pub fn State.record_meetings(edit self, name: Name, others: [Name], at: Moment) {
-  for other in others {
-    @last_met.put(if name < other { (name, other) } else { (other, name) }, LastMet { at })
+  // It counts for both people, whichever of them spoke last, and no other meeting changes.
+  claim every a: Name {
+    every b: Name {
+      is_new = (a == name and others.has(b)) or (b == name and others.has(a))
+      @when_met(a, b) == if is_new { some(at) } else { (old self).when_met(a, b) }
+    }
   }
+
+  for other in others { @last_met.put(pair_of(name, other), LastMet { at }) }
+}
+
+fn pair_of(a: Name, b: Name) -> (Name, Name) {
+  if a < b { (a, b) } else { (b, a) }
 }
