@@ -1,15 +1,28 @@
-// Runs a round on the built server with the largest office, and then kills and restarts it.
-// The test runner sets PORT.
+// Runs a round on the built server with the largest office, kills and restarts it, and then runs
+// one in which someone tries to get the same partner again. The test runner sets PORT.
 import clock
 import exec
 import net
 import settings
+import server/listener { Connection }
 import ./support/office { ensure, expect_line, log_in, people, read_line, start_server, team_size }
 
 const chat = 10s
+const short_chat = 4s  // for the second round, in which nobody talks
 const pause = 1s
 
-fn run_round(port: net.Port) {
+// Returns when the round starts.
+fn join_next_round(edit clients: List<Connection>, period: Duration) -> Moment {
+  // Joining just after a round has begun leaves time for everyone to be in the next one.
+  _ = clock.sleep_until(Clock.now().round_up(period) + 500ms)
+  starts = Clock.now().round_up(period)
+  for edit client in clients { client.send("join\n") }
+  for edit client in clients { expect_line(edit client, "ok join") }
+  starts
+}
+
+// Returns each person's partner.
+fn run_round(port: net.Port) -> List<Int> {
   sockets = List.filled_by(people, _ => net.connect("127.0.0.1", port))
   var clients = List.filled_by(people, person => log_in(sockets[person], person))
   for person in 0..people {
@@ -18,12 +31,7 @@ fn run_round(port: net.Port) {
 
   for edit client in clients { expect_line(edit client, "ok skip") }
 
-  // Joining just after a round has begun leaves time for everyone to be in the next one.
-  _ = clock.sleep_until(Clock.now().round_up(chat + pause) + 500ms)
-  starts = Clock.now().round_up(chat + pause)
-  for edit client in clients { client.send("join\n") }
-  for edit client in clients { expect_line(edit client, "ok join") }
-
+  starts = join_next_round(edit clients, chat + pause)
   partners = List.filled_by(people, person => {
     line = read_line(edit clients[person])
     line.cut(':').0.trim_prefix("chat p").to_int() else panic("p{person} was told {line}")
@@ -42,6 +50,26 @@ fn run_round(port: net.Port) {
     lines = List.filled_by(2, _ => read_line(edit clients[person])).sorted()
     ensure(lines == ["from p{partner}: {longest}", "ok say"], "the partner's message")
   }
+
+  partners
+}
+
+// The first person skips everyone but the partner whom they've just met.
+fn try_for_a_repeat(port: net.Port, partner: Int) {
+  sockets = List.filled_by(people, _ => net.connect("127.0.0.1", port))
+  var clients = List.filled_by(people, person => log_in(sockets[person], person))
+  for other in 1..people {
+    if other == partner { continue }
+    clients[0].send("skip p{other}\n")
+    expect_line(edit clients[0], "ok skip")
+  }
+
+  starts = join_next_round(edit clients, short_chat + pause)
+  for person in 0..people {
+    expect_line(edit clients[person], if person == 0 { "unmatched" } else { "chat " })
+  }
+
+  Console.print("all but one were placed in {Clock.now() - starts}")
 }
 
 fn main() {
@@ -49,15 +77,17 @@ fn main() {
   office.save_roster(organizers: 1)
 
   first = start_server(port, chat, pause)
-  run_round(port)
+  partners = run_round(port)
   _ = exec.stop(first, :kill, 10s)
 
-  second = start_server(port, chat, pause)
+  second = start_server(port, short_chat, pause)
   socket = net.connect("127.0.0.1", port)
   var client = log_in(socket, 0)
   client.send("skips\nreport\n")
   expect_line(edit client, "ok skips p{team_size}")
   for _ in 0..people / team_size { expect_line(edit client, "team ") }
   expect_line(edit client, "ok report teams={people / team_size} circles=1 cut_off=0")
+
+  try_for_a_repeat(port, partners[0])
   ensure(exec.stop(second, :term, 10s) is :exited(0), "a clean stop")
 }
