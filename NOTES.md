@@ -3,22 +3,10 @@
 ## Open questions about the spec
 - **Is someone an organizer if they have several tokens, with different roles?** Here they are only
   if each of their lines in the people file has a role of 1 or more.
-- **How far does "skips are never revealed" go?** The relay says nothing that depends on someone
-  else's list, apart from who is placed with whom and whether a chat is extended. But a colleague
-  who learns elsewhere that you were both waiting, and is left out, can guess. So can one whom you
-  tell that you asked for more, if the chat then ends. No relay that honors skips can prevent that.
 - **Should a chat in which Bo says nothing count as meeting Ann?** It doesn't, since two people have
   only met once both have spoken. So if he skips everyone else and stays silent, he can still get
   her in every round, until she skips him. The alternative is to save who was placed with whom, and
   go by that for the 30 days.
-- **Must an odd count always get its trio?** Among more than 30 people with very many skips, the
-  search for one may give up, and one more person waits. With 101 people, one of whom skips all but
-  one, that happens in under 1% of rounds. A full search could hold up the relay for much longer.
-- **Who is "everyone in it" after someone leaves a trio?** Here it's the two who are still there.
-- **What if a skip is added during a chat with that person?** The chat goes on until the bell, since
-  ending it would give the skip away. It isn't extended, even if everyone asked. Anyone can leave.
-- **What is a "cut off" team?** Here it's one whose circle holds no more than half of the office, or
-  no other team. An office of one team has none.
 
 ## Rules that must always hold
 1. I'm never placed with someone I skip, or who skips me, even in a trio.
@@ -39,23 +27,32 @@
   time. Until that round's bell, the time that `join` gives may be wrong. Setting it forward past a
   round's start begins that round at once.
 - Nobody is told who else is waiting, or how many, or why they got no match.
+- Someone who is left out may guess at a skip from what they hear outside the relay, such as that you
+  were both waiting. So may someone whom you tell that you asked for more, if the chat then ends.
 - After a chat you have to `join` again. If you got no match, you go on waiting.
 - If skips leave someone over, there can be a trio even when the count is even.
+- Among more than 30 people with very many skips, the search for a trio may give up, and one more
+  person waits. With 101 people, one of whom skips all but one, that happens in under 1% of rounds.
 - Chance settles ties between pairings.
-- Teammates count as having met a day ago, unless they had coffee since. Beyond eight links,
-  strangers are all as good a match.
+- In choosing the best match, teammates count as having met a day ago, unless they had coffee since.
+  Beyond eight links, strangers are all as good a match.
 - Two people have met once both have said something in their chat. If that can't be saved, the second
   speaker is told, the chat goes on, and it doesn't count as a meeting.
 - A meeting that's dated in the future counts as just now. The 30 days run from when the second of
   the two first spoke in their latest chat.
 - An extension lasts until the next round's bell, so its members sit out that round. They can extend
   again. The reminder comes an eighth of `--chat` before the bell.
+- A skip that's added during a chat with that person doesn't end it, since that would give the skip
+  away. The chat isn't extended, even if everyone asked.
+- After someone leaves a trio, "everyone" in it means the two who remain.
 - Hanging up leaves your chat, and a chat ends when one person is left.
 - Signing in again ends your old connection, and keeps your chat or your wait. Notices that hadn't
   been written to the old one go to the new one, unless you had fallen too far behind.
 - A restart ends all chats and waits.
 - Skips and meetings go by name. They follow someone to a new team, and are ignored while that name
   isn't on the roster, so don't give a leaver's name to someone else.
+- A team is cut off if its circle holds no more than half of the office, or no other team. An office
+  of one team has none.
 - A line may have 2,000 bytes, and a message no control characters. A person may send 30 messages at
   once and then two a second, and an organizer may ask for six reports a minute. Anyone else gets
   `not_allowed`, however often they ask. A client that falls 200 notices behind is disconnected.
