@@ -5,8 +5,8 @@ who has already met. It speaks lines of UTF-8 text over TCP, so `nc` is all the 
 
 ## Running it
 
-Give each person a line of `TEAM/NAME ROLE TOKEN`, and hand them their token. Names are up to 32
-characters of `a-z`, `0-9`, `-`, `.` and `_`.
+Give each person a line of `TEAM/NAME ROLE TOKEN`, and hand them their token. Names are up to
+32 characters of `a-z`, `0-9`, `-`, `.` and `_`.
 
     for who in design/ann design/al sales/bo legal/cy; do
       echo "$who 0 $(openssl rand -hex 16)"
@@ -105,9 +105,13 @@ Bo.
 
 **Skips are secret.** Adding or removing a skip changes no command's reply, refusal or notices, and
 that includes the report. The only exceptions are the owner's own `skip`, `unskip` and `skips`,
-which tell nobody else anything. Everyone who gets no match is sent the same notice. Skips do decide
-who is placed together and whether a chat is extended, and the report shows when teams have met. So
-someone who is left out can sometimes work out who skips them (see NOTES.md).
+which tell nobody else anything. Everyone who gets no match is sent the same notice, even if their
+own list was the reason. Skips do decide who is placed together and whether a chat is extended, so
+people can sometimes guess at one (see NOTES.md), and an organizer can work one out from the report.
+
+**The report is for organizers.** Anyone else who asks is refused, and is never told `too_fast`. No
+reply to any of their commands, and no notice that it causes, depends on the saved meetings or on a
+report that was made for someone else.
 
 **Requests for more time are secret.** `more` tells nobody anything, and no later command's reply,
 refusal or notices depend on who has asked. Everyone gets the same reminder, and a chat that isn't
@@ -143,6 +147,7 @@ that a table lists each of its chats once.
 ### Only tested
 
 - Signing in, signing in again and hanging up, and that those give no secret away.
+- Reading roles from the people file, and that nobody is told who the organizers are.
 - Parsing commands, apart from the proof that no other line is taken as `more`.
 - Wording the notices, and handing each to its person's newest connection once.
 - That two people's meeting is saved, with the time, once both have spoken.
@@ -153,5 +158,5 @@ that a table lists each of its chats once.
 
 The tests compare every byte that five people are sent with a model of the rules. They do that for
 generated rounds that use every command, and for every mix of skips, and of requests, in a trio.
-They also compare how many are placed with an exhaustive search, and run the built server with 2,000
-clients, both new and after a year of daily rounds.
+They also compare how many are placed with an exhaustive search, with and without recent meetings,
+and run the built server with 2,000 clients, both new and after a year of daily rounds.
