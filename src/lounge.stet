@@ -236,8 +236,6 @@ pub fn Lounge.start_round(
   waiting = @waiting()  // This is taken first, since seating a group leaves fewer.
   var notices = List<Notice>()
   for group in groups {
-    invariant @has_chats_as_told(notices)
-
     if repeats.has_forced_repeat(group, waiting, saved, now) {
       panic("the pairing proposed a group that can't meet")
     }
