@@ -27,8 +27,8 @@
   time. Until that round's bell, the time that `join` gives may be wrong. Setting it forward past a
   round's start begins that round at once.
 - Nobody is told who else is waiting, or how many, or why they got no match.
-- Someone who is left out may guess at a skip from what they hear outside the relay, such as that you
-  were both waiting. So may someone whom you tell that you asked for more, if the chat then ends.
+- Someone who is left out may guess at a skip from what they hear outside the relay, such as that
+  you were both waiting. So may someone whom you tell that you asked for more, if the chat ends.
 - After a chat you have to `join` again. If you got no match, you go on waiting.
 - If skips leave someone over, there can be a trio even when the count is even.
 - Among more than 30 people with very many skips, the search for a trio may give up, and one more
@@ -36,8 +36,8 @@
 - Chance settles ties between pairings.
 - In choosing the best match, teammates count as having met a day ago, unless they had coffee since.
   Beyond eight links, strangers are all as good a match.
-- Two people have met once both have said something in their chat. If that can't be saved, the second
-  speaker is told, the chat goes on, and it doesn't count as a meeting.
+- Two people have met once both have said something in their chat. If that can't be saved, the
+  second speaker is told, the chat goes on, and it doesn't count as a meeting.
 - A meeting that's dated in the future counts as just now. The 30 days run from when the second of
   the two first spoke in their latest chat.
 - An extension lasts until the next round's bell, so its members sit out that round. They can extend
