@@ -1,12 +1,9 @@
 # Notes
 
 ## Open questions about the spec
-- **Is someone an organizer if they have several tokens, with different roles?** Here they are only
-  if each of their lines in the people file has a role of 1 or more.
-- **Should a chat in which Bo says nothing count as meeting Ann?** It doesn't, since two people have
-  only met once both have spoken. So if he skips everyone else and stays silent, he can still get
-  her in every round, until she skips him. The alternative is to save who was placed with whom, and
-  go by that for the 30 days.
+- **Is one pair of strangers from separate circles better than two such pairs who have met?** The
+  order of matches is for one person, and a round has to weigh several. Here it takes the two pairs,
+  since they link more people, so someone may get their second-best match.
 
 ## Rules that must always hold
 1. I'm never placed with someone I skip, or who skips me, even in a trio.
@@ -17,9 +14,12 @@
 5. If I ask for more time and the others don't, they never find out.
 6. What I say reaches the people in my chat, and nobody else.
 7. A skip that the relay has confirmed is kept, even through a power failure.
-8. Only an organizer is ever sent the report, or any part of it.
+8. Only an organizer is ever sent either report, or any part of one.
 9. If I skip most of the others who are waiting, I'm never placed with someone I met in the last 30
-   days.
+   days, whatever the window is.
+10. A meeting that has faded never links anyone, in a round or in a report.
+11. Fading forgets nothing. With a longer window, the meeting counts again.
+12. Neither report tells someone who waited and got no match from someone who stayed away.
 
 ## Other rules
 - Rounds run all day, on the clock. The office agrees on which one is coffee time.
@@ -34,10 +34,16 @@
 - Among more than 30 people with very many skips, the search for a trio may give up, and one more
   person waits. With 101 people, one of whom skips all but one, that happens in under 1% of rounds.
 - Chance settles ties between pairings.
+- Two people's latest meeting is recent if it was less than `--window` ago, and otherwise has faded.
+  Only a shared team or a recent meeting links them, but they're never strangers again.
+- The best match is a stranger from another circle, then whoever I met longest ago in another
+  circle, then the stranger in my circle who's the most links away, and then whoever I met longest
+  ago.
 - In choosing the best match, teammates count as having met a day ago, unless they had coffee since.
   Beyond eight links, strangers are all as good a match.
 - Two people have met once both have said something in their chat. If that can't be saved, the
   second speaker is told, the chat goes on, and it doesn't count as a meeting.
+- A chat in which one of two people says nothing isn't a meeting for them, even for the 30 days.
 - A meeting that's dated in the future counts as just now. The 30 days run from when the second of
   the two first spoke in their latest chat.
 - An extension lasts until the next round's bell, so its members sit out that round. They can extend
@@ -53,7 +59,14 @@
   isn't on the roster, so don't give a leaver's name to someone else.
 - A team is cut off if its circle holds no more than half of the office, or no other team. An office
   of one team has none.
+- A team is thin if it isn't cut off, and fewer than half of its people have a recent meeting with
+  someone from another team. `report people` lists everyone who has no such meeting. In an office of
+  one team, nothing is thin and nobody is listed.
+- Both reports are right at the moment they're asked for, and go by the present roster. A meeting
+  with someone who has left counts for nothing, not even `last`.
+- Someone with several tokens is an organizer only if each of their lines has a role of 1 or more.
 - A line may have 2,000 bytes, and a message no control characters. A person may send 30 messages at
-  once and then two a second, and an organizer may ask for six reports a minute. Anyone else gets
-  `not_allowed`, however often they ask. A client that falls 200 notices behind is disconnected.
-- `--chat` and `--pause` are each from one second to 24 hours.
+  once and then two a second, and an organizer may ask for six reports a minute, of both kinds
+  together. Anyone else gets `not_allowed`, however often they ask. A client that falls 200 notices
+  behind is disconnected.
+- `--chat` and `--pause` are each from one second to 24 hours, and `--window` to 3,650 days.
