@@ -1,4 +1,5 @@
 import random
+import ./prospects { Score }
 import ./roster { Roster }
 import ./web { Meeting, Web }
 
@@ -23,8 +24,8 @@ fn office_of(size: Size, skip_percent: Percent, seed: Int) -> Prospects {
 }
 
 // Prospects in one circle, where only the listed pairs may meet, with these scores.
-fn only(size: Size, pairs: [(Size, Size, u16)]) -> Prospects {
-  var scores = List.filled(size, List<u16?>.filled(size, none))
+fn only(size: Size, pairs: [(Size, Size, Score)]) -> Prospects {
+  var scores = List.filled(size, List<Score?>.filled(size, none))
   for (a, b, score) in pairs {
     scores[a][b] = score
     scores[b][a] = score

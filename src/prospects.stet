@@ -3,14 +3,18 @@ import ./repeats
 import ./roster { Name, Roster }
 import ./web { Web }
 
+// What two people gain each time that the time since they met doubles. It's large enough to tell
+// one day from the next for more than ten years.
+const per_doubling = 4_096
+
 // The three tiers are far enough apart that one pair from a higher tier outweighs anything that a
 // swap could gain within the tiers below it.
-const separate_circles = 10_000
-const strangers = 1_000  // They also get `per_link` for each link between them.
-const per_link = 100
+const separate_circles = 10_000 * per_doubling
+const strangers = 1_000 * per_doubling  // They also get `per_link` for each link between them.
+const per_link = 100 * per_doubling
 const farthest = 8  // Beyond this many links, further is no better.
 
-pub type Score = u16
+pub type Score = u32
 
 pub data Prospects {
   circles: List<Size>,
@@ -77,6 +81,9 @@ fn scores_for(person: Size, office: Roster, web: Web, now: Moment) -> List<Score
 // Teammates see each other at work, so they count as having met at least this lately.
 const teammates_last_met = 24h
 
-// The score of two people who know each other. It goes up by one as the time since they met
-// doubles. A meeting is in the future if the clock was set back, and then counts as just now.
-fn staleness(ago: Duration) -> Score { Score(max(ago / 1m, 0).bit_width()) }
+// The score of two people who know each other. A meeting is in the future if the clock was set
+// back, and then counts as just now.
+fn staleness(ago: Duration) -> Score {
+  doublings = (1.0 + max(ago, 0s).float_seconds() / 60.0).log2()
+  Score((doublings * F64(per_doubling)).to_int() else panic("a Duration is finite"))
+}

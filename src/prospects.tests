@@ -37,6 +37,11 @@ test "the further apart two people are, the better a match they make" {
   for i in 1..scores.size { expect scores[i - 1] > scores[i] }
 }
 
+test "for ten years, each day since two people met makes them a better match" {
+  for days in 0..3_650 { expect staleness(days * 24h) < staleness((days + 1) * 24h) }
+  expect staleness(-1h) == staleness(0s) and staleness(0s) < staleness(1s)
+}
+
 test "a skip rules out that pair, both ways, and changes nothing else" {
   var expected = prospects_at(now, [])
   expected.scores[0][1] = none
