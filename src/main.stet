@@ -7,6 +7,7 @@ import server/config
 import server/listener
 import server/saved_state
 import ./commands
+import ./fading { Window, default_window }
 import ./lounge { Lounge }
 import ./privacy
 import ./roster
@@ -33,11 +34,12 @@ claim never uses State.skip except [commands.Entry.apply]
 claim never uses State.unskip except [commands.Entry.apply]
 
 data Options is cli.Cli {
-  listen: net.Address,  // where people dial in
-  people: cli.File,     // a line for each person: TEAM/NAME ROLE TOKEN
-  data: cli.File?,      // the folder for what's saved (data by default)
-  chat: Length = 8m,    // how long a chat lasts
-  pause: Length = 2m,   // the time from then until the next round
+  listen: net.Address,              // where people dial in
+  people: cli.File,                 // a line for each person: TEAM/NAME ROLE TOKEN
+  data: cli.File?,                  // the folder for what's saved (data by default)
+  chat: Length = 8m,                // how long a chat lasts
+  pause: Length = 2m,               // the time from then until the next round
+  window: Window = default_window,  // how long a meeting links two people (1s to 3650d)
 }
 
 // The exit code is 2 for a bad setting, 3 if the data is in use, 4 if it's damaged, and 1 for any
@@ -50,6 +52,7 @@ fn main() {
     tokens,
     office: roster.from_tokens(tokens),
     schedule: Schedule { chat: options.chat, pause: options.pause },
+    window: options.window,
   }
 
   if not setup.office.has_organizer() {
@@ -71,7 +74,7 @@ fn serve(address: net.Address, setup: talk.Setup) {
     port => Console.line("listening on {address.line_with_port(port)}"),
     connection => talk.handle_connection(edit connection, setup),
     talk.send_goodbye,
-    background: () => rounds.run(setup.schedule, setup.office),
+    background: () => rounds.run(setup.schedule, setup.office, setup.window),
   )
   if not has_listened { tasks.quit(1) }
 }

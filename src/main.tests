@@ -15,14 +15,11 @@ fn people_file(entries: [Str]) -> Text {
   entries.map(entry => "{entry} {token_of(entry.cut(' ').0.cut('/').1 else "")}\n").join("")
 }
 
+const arguments = ["--listen", "127.0.0.1:8090", "--people", "people.txt"]
+
 fn with_office(entries: [Str], scene: fn()) {
   people = people_file(entries)
-  scenarios.run(
-    main,
-    settings: ["--listen", "127.0.0.1:8090", "--people", "people.txt"],
-    files: [("people.txt", people.bytes)],
-    scene,
-  )
+  scenarios.run(main, settings: arguments, files: [("people.txt", people.bytes)], scene)
 }
 
 fn with_server(scene: fn()) {
@@ -708,6 +705,80 @@ test "someone who skips most people can still extend a chat" {
     for name in ["ann", "bo"] { expect send(name, "more").starts_with("ok more") }
     wait_for_bell()
     for name in ["ann", "bo"] { expect receive(name) == ending + extended }
+  })
+}
+
+// ## Fading
+
+fn start_with_window(window: Str) {
+  start(arguments.map(word => copy word) + ["--window", copy window])
+}
+
+fn restart_with_window(window: Str, names: [Str]) {
+  start_with_window(window)
+  for name in names { close(name) }
+  log_in(names)
+}
+
+// Plays each pair's chat, from the earliest, so that it was this many days ago and a few hours.
+fn have_met(meetings: [(Str, Str, Int)]) {
+  for at, (a, b, days_ago) in meetings {
+    expect play_round([a, b])[a] == [b]
+    pass_days(days_ago - (meetings.get(at + 1)?.2 else 0))
+  }
+}
+
+test "the window is from a second to 3,650 days" {
+  with_server(() => {
+    log_in(["ann"])
+    for window in ["1s", "3650d"] { restart_with_window(window, ["ann"]) }
+    send_sigterm()
+
+    since = checkpoint()
+    start_with_window(each("0s", "999ms", "3651d", "soon"))
+    expect since.exit_codes() == [2] and since.was_logged("error: --window")
+  })
+}
+
+const four = ["ann", "bo", "cy", "di"]
+
+test "a faded meeting doesn't make two people strangers again" {
+  with_six_people(() => {
+    have_met([("ann", "bo", 70), ("cy", "di", 70)])
+    partners = play_round(four)
+    expect chat_sizes(partners) == [2, 2, 2, 2]
+    expect partners["ann"] != ["bo"] and partners["cy"] != ["di"]
+  })
+}
+
+test "people from separate circles meet again, longest ago first, unless the window links them" {
+  with_six_people(() => {
+    have_met([
+      ("ann", "di", 300),
+      ("bo", "cy", 300),
+      ("ann", "bo", 70),
+      ("cy", "di", 70),
+      ("ed", "ann", 1),
+      ("ed", "cy", 1),
+      ("flo", "bo", 1),
+      ("flo", "di", 1),
+    ])
+
+    is_long = each(false, true)
+    if is_long { restart_with_window("400d", four) }
+    partners = play_round(four)
+    expect partners["ann"] == [if is_long { "cy" } else { "di" }]
+    expect partners["bo"] == [if is_long { "di" } else { "cy" }]
+  })
+}
+
+test "a short window doesn't let a long skip list get a repeat" {
+  with_six_people(() => {
+    restart_with_window("5d", six)
+    have_met([("ann", "bo", 10)])
+    skip("bo", ["cy", "di"])
+    partners = play_round(four)
+    expect partners["bo"] == [] and chat_sizes(partners) == [1, 3, 3, 3]
   })
 }
 

@@ -1,6 +1,6 @@
 // Proposes the groups for a round.
 import graph
-import ./prospects { Prospects }
+import ./prospects { Prospects, strangers_in_separate_circles }
 
 // How many pairs of people the search for a trio may look at. That's enough to try every trio among
 // 30 people, and two among the most that can wait.
@@ -25,13 +25,17 @@ fn join_circles(prospects: Prospects) -> List<Group> {
   var by_circle = everyone(prospects).group_by(person => prospects.circles[person]).values()
   by_circle.sort_by(people => -people.size)
 
-  var pairs = List<Group>(), free = List<Size>(), joined = graph.UnionFind.new()
-  for people in by_circle {
-    for person in people {
+  var free = by_circle.flat_map(people => people)
+  var pairs = List<Group>(), joined = graph.UnionFind.new()
+
+  // Strangers are paired first, and then people whose meeting has faded.
+  for least_score in [strangers_in_separate_circles, 0] {
+    for person in replace(edit free, []) {
       circle = joined.find(prospects.circles[person])
       found = free.find_where(
-        other => joined.find(prospects.circles[other]) != circle
-          and prospects.can_meet(person, other)
+        other => prospects.scores[person][other] is some(score)
+          and score >= least_score
+          and joined.find(prospects.circles[other]) != circle
       )
       if found is some(at) {
         partner = free.remove(at)

@@ -1,4 +1,5 @@
 import random
+import ./fading { Window, default_window }
 import ./prospects { Score }
 import ./roster { Roster }
 import ./web { Meeting, Web }
@@ -7,7 +8,12 @@ type Count = Int where 0 <= it <= 10
 type Percent = Int where 0 <= it <= 100
 
 // A random office, in which everyone is waiting.
-fn office_of(size: Size, skip_percent: Percent, seed: Int) -> Prospects {
+fn office_of(
+  size: Size,
+  skip_percent: Percent,
+  seed: Int,
+  window: Window = default_window,
+) -> Prospects {
   var rng = random.new(seed)
   team_count = 1 + rng.below(size + 1)
   office = Roster(List.filled_by(size, i => "t{rng.below(team_count)}/p{i}"))
@@ -20,7 +26,8 @@ fn office_of(size: Size, skip_percent: Percent, seed: Int) -> Prospects {
   }
 
   skips = Map.of(names, name => (name, names.filter(_ => rng.below(100) < skip_percent)))
-  Prospects(names, name => skips[name], office, Web(office, meetings), Moment.epoch())
+  web = Web(office, meetings, Moment.epoch(), window)
+  Prospects(names, name => skips[name], office, web, Moment.epoch())
 }
 
 // Prospects in one circle, where only the listed pairs may meet, with these scores.
@@ -73,6 +80,27 @@ test "without skips, a round joins as many circles as it has pairs for" (size: P
   prospects = office_of(size, 0, seed)
   before = circles_after(prospects, [])
   expect circles_after(prospects, propose(prospects)) <= max(before - size / 2, 1)
+}
+
+fn pairs_across_circles(prospects: Prospects, groups: [Group]) -> Size {
+  groups.count(group => prospects.circles[group[0]] != prospects.circles[group[1]])
+}
+
+test "without skips, faded meetings don't cost a round any pairs from separate circles" (
+  pairs: Count,
+  seed: Int,
+) {
+  prospects = office_of(2 * pairs, 0, seed, window: 100h)
+  largest =
+    prospects.circles.group_by(circle => circle).map((_, people) => people.size).max() else 0
+  expect pairs_across_circles(prospects, propose(prospects)) == min(pairs, 2 * pairs - largest)
+}
+
+test "of two people from other circles who can't meet, the stranger is chosen" {
+  stranger: Size = each(1, 2)
+  var prospects = only(3, [(0, stranger, strangers_in_separate_circles), (0, 3 - stranger, 9)])
+  prospects.circles = [0, 1, 2]
+  expect in_order(propose(prospects)) == [[0, stranger]]
 }
 
 test "a swap undoes a first choice that leaves the others a poor match" {

@@ -7,12 +7,16 @@ import ./web { Web }
 // one day from the next for more than ten years.
 const per_doubling = 4_096
 
-// The three tiers are far enough apart that one pair from a higher tier outweighs anything that a
-// swap could gain within the tiers below it.
+// Two people from separate circles get the first of these on top of their score as strangers or
+// acquaintances. It outweighs anything else that a swap could gain, and being strangers outweighs
+// any time since a meeting.
 const separate_circles = 10_000 * per_doubling
 const strangers = 1_000 * per_doubling  // They also get `per_link` for each link between them.
 const per_link = 100 * per_doubling
 const farthest = 8  // Beyond this many links, further is no better.
+
+// The best match of all.
+pub const strangers_in_separate_circles = separate_circles + strangers + per_link * farthest
 
 pub type Score = u32
 
@@ -62,7 +66,7 @@ pub fn Prospects.can_meet(self, a: Size, b: Size) -> Bool { @scores[a][b] is not
 // Scores one person against everyone on the roster.
 fn scores_for(person: Size, office: Roster, web: Web, now: Moment) -> List<Score?> {
   var scores: List<Score?> = web.distances_from(person).map(distance => match distance {
-    none => some(Score(separate_circles))
+    none => some(Score(strangers_in_separate_circles))
     some(0) => none
     some(1) => some(staleness(teammates_last_met))
     some(links) => some(Score(strangers + per_link * min(links, farthest)))
@@ -71,8 +75,13 @@ fn scores_for(person: Size, office: Roster, web: Web, now: Moment) -> List<Score
   team = web.teams[office.people[person].team]
   for other in web.acquaintances[person] {
     ago = now - other.last_met
-    scores[other.person] =
-      staleness(if team.has(other.person) { min(ago, teammates_last_met) } else { ago })
+    scores[other.person] = if team.has(other.person) {
+      staleness(min(ago, teammates_last_met))
+    } else if web.circles[other.person] == web.circles[person] {
+      staleness(ago)
+    } else {
+      Score(separate_circles + staleness(ago))
+    }
   }
 
   scores

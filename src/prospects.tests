@@ -1,3 +1,4 @@
+import ./fading { default_window }
 import ./web { Meeting }
 
 const now = Moment.from_seconds(1_800_000_000)
@@ -6,8 +7,11 @@ const now = Moment.from_seconds(1_800_000_000)
 const entries: List<Text> = [
   "design/ann",
   "legal/other-circle",
+  "press/faded-150-days-ago",
+  "press/faded-100-days-ago",
   "ops/three-links",
   "sales/two-links",
+  "sales/last-year",
   "sales/last-month",
   "design/teammate",
   "sales/this-morning",
@@ -16,17 +20,20 @@ const entries: List<Text> = [
 
 fn prospects_at(time: Moment, skips: [(Name, Name)]) -> Prospects {
   office = Roster(entries)
-  web = Web(office, [
+  meetings = [
+    Meeting { a: "ann", b: "faded-150-days-ago", at: now - 150 * 24h },
+    Meeting { a: "ann", b: "faded-100-days-ago", at: now - 100 * 24h },
+    Meeting { a: "ann", b: "last-year", at: now - 365 * 24h },
     Meeting { a: "three-links", b: "two-links", at: now - 1h },
     Meeting { a: "ann", b: "last-month", at: now - 720h },
     Meeting { a: "ann", b: "this-morning", at: now - 3h },
     Meeting { a: "ann", b: "just-now", at: now - 5m },
-  ])
+  ]
   Prospects(
     office.people.map(person => person.name),
     name => skips.filter(skip => skip.0 == name).map(skip => skip.1),
     office,
-    web,
+    Web(office, meetings, time, default_window),
     time,
   )
 }
@@ -55,7 +62,7 @@ test "at any date, scores are symmetric and a stranger beats an acquaintance" (t
     for b, score in row { expect score == scores[b][a] and (score is none) == (a == b) }
   }
 
-  expect scores[0][4] is some(acquaintance)
-    and scores[0][3] is some(stranger)
+  expect scores[0][7] is some(acquaintance)
+    and scores[0][5] is some(stranger)
     and acquaintance < stranger
 }

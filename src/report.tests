@@ -1,3 +1,4 @@
+import ./fading { default_window }
 import ./state { State }
 import ./web { Web }
 
@@ -50,7 +51,7 @@ test "after each meeting, the report is fresh and agrees with the web that the p
     saved.record_meetings(Name("p{a}"), [Name("p{b}")], Moment.epoch())
     expect cache.get(office, saved.last_met) == report(office, saved.last_met)
 
-    web = Web(office, saved.meetings())
+    web = Web(office, saved.meetings(), Moment.epoch(), default_window)
     all_teams = standings(office, saved.last_met)
     expect all_teams.map(standing => standing.team) == web.teams.keys().sorted()
     for standing in all_teams {

@@ -2,6 +2,7 @@
 import random
 import tasks
 import server/saved_state
+import ./fading { Window }
 import ./lounge { Lounge }
 import ./pairing
 import ./prospects { Prospects }
@@ -12,7 +13,7 @@ import ./switchboard { change_lounge, read_lounge }
 import ./web { Web }
 
 // Runs until it's canceled.
-pub fn run(schedule: Schedule, office: Roster) {
+pub fn run(schedule: Schedule, office: Roster, window: Window) {
   // A round is seated once, and the next isn't seated until its bell has rung.
   claim before start_round { start_round.calls.size <= end_round.calls.size }
 
@@ -21,7 +22,7 @@ pub fn run(schedule: Schedule, office: Roster) {
     ends = Clock.monotonic() + schedule.chat
 
     // If this panics, people go on waiting, and the chats that are under way aren't lost.
-    tasks.isolated(() => without_waiting(() => start_round(office))) catch why {
+    tasks.isolated(() => without_waiting(() => start_round(office, window))) catch why {
       Log.line("a round didn't start: {why}")
     }
 
@@ -49,7 +50,7 @@ fn wait_for_start(schedule: Schedule) -> Bool {
 // that it reads the lounge and the skip lists, and the time that it acts on them.
 fn without_waiting(work: nonblocking fn()) { work() }
 
-fn start_round(office: Roster) {
+fn start_round(office: Roster, window: Window) {
   claim change_lounge.calls.size <= 1
 
   // Groups are checked against the saved data and the clock, and not against some other copy.
@@ -66,7 +67,7 @@ fn start_round(office: Roster) {
 
   saved = database.state()
   now = Clock.now()
-  groups = propose_groups(waiting, saved, office, now)
+  groups = propose_groups(waiting, saved, office, now, window)
   change_lounge(lounge => lounge.start_round(groups, saved, now))
 }
 
@@ -82,8 +83,14 @@ spec fn is_latest(checked: State) -> Bool {
   last saved_state.Database<State>.state returned latest and identical(latest, checked)
 }
 
-fn propose_groups(waiting: [Name], saved: State, office: Roster, now: Moment) -> List<List<Name>> {
-  web = Web(office, saved.meetings())
+fn propose_groups(
+  waiting: [Name],
+  saved: State,
+  office: Roster,
+  now: Moment,
+  window: Window,
+) -> List<List<Name>> {
+  web = Web(office, saved.meetings(), now, window)
   prospects = Prospects(waiting, name => saved.skips_of(name), office, web, now)
   pairing.propose(prospects).map(group => group.map(number => waiting[number]).sorted())
 }

@@ -75,11 +75,12 @@ fn random_office(size: Size, seed: Int) -> (Roster, History) {
 
 test "whoever skips most of the others gets no repeat, and otherwise a round places all it can" (
   seed: Int,
+  window: Window,
 ) {
   for size in 0..=8 {
     (office, history) = random_office(size, seed)
     saved = history.saved()
-    groups = propose_groups(history.waiting, saved, office, now)
+    groups = propose_groups(history.waiting, saved, office, now, window)
     expect groups.all(group => history.allows(group))
     expect groups.sum(group => group.size) == history.most_placed(history.waiting, true)
 
@@ -87,5 +88,50 @@ test "whoever skips most of the others gets no repeat, and otherwise a round pla
     var lounge = Lounge()
     for name in history.waiting { lounge.join(name) }
     _ = lounge.start_round(groups, saved, now)
+  }
+}
+
+// The ticket's order of matches, from a search that shares nothing with the Web. Less is better.
+fn History.rank(self, office: Roster, window: Window, name: Name, other: Name) -> (Int, Duration) {
+  var reached: List<Name> = [name], links = 0
+  while not reached.has(other) and links < office.people.size {
+    reached = office.people
+      .map(person => person.name)
+      .filter(
+        next => reached.any(
+          known => office.team_of(known) == office.team_of(next)
+            or (@met_ago.get((known, next)) is some(ago) and ago < window)
+        )
+      )
+    links += 1
+  }
+
+  met_ago = @met_ago.get((name, other)).map(ago => max(ago, 0s).round_up(day))
+  if office.team_of(name) == office.team_of(other) { return (4, -min(met_ago else day, day)) }
+  match (reached.has(other), met_ago) {
+    (false, none) => (1, 0s)
+    (false, some(ago)) => (2, -ago)
+    (true, none) => (3, -links * 1s)
+    (true, some(ago)) => (4, -ago)
+  }
+}
+
+test "with any window, matches are scored in the order that the rules give" (seed: Int) {
+  window: Window = each(1s, day, 30 * day, 31 * day, 3_650 * day)
+  (office, history) = random_office(7, seed)
+  names = office.people.map(person => person.name)
+  web = Web(office, history.saved().meetings(), now, window)
+  scores = Prospects(names, _ => [], office, web, now).scores
+
+  var matches = List<((Int, Duration), Int)>()
+  for a in 0..names.size {
+    for b in 0..a {
+      score = scores[a][b] else panic("nobody is skipped")
+      matches.push((history.rank(office, window, names[a], names[b]), score))
+    }
+  }
+
+  for (rank, score) in matches {
+    expect matches.all(((other_rank, other_score)) => rank >= other_rank or score > other_score)
   }
 }

@@ -7,6 +7,7 @@ import server/rate
 import server/rules
 import server/saved_state
 import ./commands { Entry }
+import ./fading { Window }
 import ./protocol { Command, max_line_size }
 import ./refusal { Refusal }
 import ./roster { Name, Person, Roster }
@@ -29,7 +30,7 @@ pub const options: listener.Options = listener.Options {
 }
 
 // What's fixed at startup.
-pub data Setup { tokens: config.Tokens, office: Roster, schedule: Schedule }
+pub data Setup { tokens: config.Tokens, office: Roster, schedule: Schedule, window: Window }
 
 pub fn handle_connection(edit connection: listener.Connection, setup: Setup) {
   // Each command is the one that was just read, and is run for the person who signed in.

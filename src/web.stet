@@ -1,7 +1,9 @@
-// The web of who knows whom. Two people are linked if they've met over coffee or share a team, and
-// a circle is all the people that a chain of links connects. People are numbered as in the roster.
+// The web of who knows whom. Two people are linked if they share a team or their meeting hasn't
+// faded, and a circle is all the people that a chain of links connects. People are numbered as in
+// the roster.
 import bitset { BitSet }
 import graph
+import ./fading { Window, has_faded }
 import ./roster { Name, Roster }
 
 // The latest time that two people met.
@@ -11,12 +13,12 @@ pub data Acquaintance { person: Size, last_met: Moment }
 
 pub type Web {
   pub readonly teams: Map<Name, BitSet>,
-  pub readonly acquaintances: List<List<Acquaintance>>,  // whom each person has met
+  pub readonly acquaintances: List<List<Acquaintance>>,  // whom each person has ever met
   pub readonly circles: List<Size>,  // a label that only a circle's people share
   links: List<BitSet>,
 }
 
-pub fn Web.new(office: Roster, meetings: [Meeting]) -> Web {
+pub fn Web.new(office: Roster, meetings: [Meeting], now: Moment, window: Window) -> Web {
   size = office.people.size
   var teams = Map<Name, BitSet>(), circles = graph.UnionFind.new()
   for position, person in office.people {
@@ -31,11 +33,13 @@ pub fn Web.new(office: Roster, meetings: [Meeting]) -> Web {
     // Someone who has left the office no longer links anyone.
     a = office.position(meeting.a) else continue
     b = office.position(meeting.b) else continue
+    acquaintances[a].push(Acquaintance { person: b, last_met: meeting.at })
+    acquaintances[b].push(Acquaintance { person: a, last_met: meeting.at })
+
+    if has_faded(meeting.at, now, window) { continue }
     _ = circles.union(a, b)
-    for (from, to) in [(a, b), (b, a)] {
-      links[from].add(to)
-      acquaintances[from].push(Acquaintance { person: to, last_met: meeting.at })
-    }
+    links[a].add(b)
+    links[b].add(a)
   }
 
   Web { teams, acquaintances, circles: circles.labels(size), links }
