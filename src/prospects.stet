@@ -65,11 +65,11 @@ pub fn Prospects.can_meet(self, a: Size, b: Size) -> Bool { @scores[a][b] is not
 
 // Scores one person against everyone on the roster.
 fn scores_for(person: Size, office: Roster, web: Web, now: Moment) -> List<Score?> {
-  var scores: List<Score?> = web.distances_from(person).map(distance => match distance {
+  var scores: List<Score?> = web.distances_from(person, farthest).map(distance => match distance {
     none => some(Score(strangers_in_separate_circles))
     some(0) => none
     some(1) => some(staleness(teammates_last_met))
-    some(links) => some(Score(strangers + per_link * min(links, farthest)))
+    some(links) => some(Score(strangers + per_link * links))
   })
 
   team = web.teams[office.people[person].team]

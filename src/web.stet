@@ -45,12 +45,14 @@ pub fn Web.new(office: Roster, meetings: [Meeting], now: Moment, window: Window)
   Web { teams, acquaintances, circles: circles.labels(size), links }
 }
 
-// Returns the fewest links from `start` to each person, or none for those in other circles. The
-// search works on bit sets, so that it gets no slower as the years add meetings.
-pub fn Web.distances_from(self, start: Size) -> List<Size?> {
-  var distances = List<Size?>.filled(@links.size, none)
+// Returns the fewest links from `start` to each person, or none for those in other circles. Anyone
+// beyond `farthest` counts as that far, since a short window can leave very long chains. The search
+// works on bit sets, so that it gets no slower as the years add meetings.
+pub fn Web.distances_from(self, start: Size, farthest: Size) -> List<Size?> {
+  var distances =
+    @circles.map(circle => if circle == @circles[start] { some(farthest) } else { none })
   var reached = BitSet.of([start]), frontier = BitSet.of([start]), distance: Size = 0
-  while not frontier.is_empty() {
+  while distance < farthest and not frontier.is_empty() {
     var next = BitSet.new()
     for person in frontier.iter() {
       distances[person] = distance

@@ -8,13 +8,14 @@ fn meeting(a: Name, b: Name) -> Meeting { Meeting { a, b, at: now } }
 
 test "teammates are one link apart, and meetings lead on from there" {
   office = Roster(["design/ann", "design/al", "sales/bo", "sales/bea", "legal/cy"])
-  expect Web(office, [meeting("al", "bo")], now, window).distances_from(0) == [0, 1, 2, 3, none]
+  expect Web(office, [meeting("al", "bo")], now, window).distances_from(0, size)
+    == [0, 1, 2, 3, none]
 }
 
 test "someone who has left links nobody" {
   meetings = [meeting("ann", "gone"), meeting("bo", "gone")]
   web = Web(Roster(["design/ann", "sales/bo"]), meetings, now, window)
-  expect web.distances_from(0) == [0, none] and web.circles[0] != web.circles[1]
+  expect web.distances_from(0, size) == [0, none] and web.circles[0] != web.circles[1]
 }
 
 test "distances and circles match Floyd and Warshall's, whatever meetings have faded" (
@@ -41,7 +42,11 @@ test "distances and circles match Floyd and Warshall's, whatever meetings have f
     + faded.map(((a, b)) => Meeting { a: "p{a}", b: "p{b}", at: now - window })
   web = Web(office, meetings, now, window)
   for a in 0..size {
-    expect web.distances_from(a).map(distance => Int(distance else far)) == plain[a]
+    for farthest in 0..=size {
+      expect web.distances_from(a, farthest)
+        == plain[a].map(links => if links == far { none } else { some(Size(min(links, farthest))) })
+    }
+
     for b in 0..size {
       expect (web.circles[a] == web.circles[b]) == (plain[a][b] < far)
       expect web.acquaintances[a].any(other => other.person == b)
