@@ -1,4 +1,5 @@
 // What each command does and answers, as a function of the lounge and the saved data.
+import ./fading { Window }
 import ./lounge { ChatId, Lounge }
 import ./notice { Notice, to_each }
 import ./protocol { Command, time_text }
@@ -21,6 +22,8 @@ pub fn carry_out(
   saved: State,
   office: Roster,
   until_round: Duration,
+  now: Moment,
+  window: Window,
 ) -> Outcome fails Refusal {
   spec before = old lounge
 
@@ -93,7 +96,7 @@ pub fn carry_out(
     :skips => Outcome { reply: skips_reply(saved.skips_of(me)) }
     :report => {
       if not office.is_organizer(me) { fail Refusal.not_allowed }
-      Outcome { reply: reports.get(office, saved.last_met) }
+      Outcome { reply: reports.get(office, saved, now, window) }
     }
     :help => Outcome { reply: protocol.help }
     :quit => Outcome { reply: "bye quit\n" }

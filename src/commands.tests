@@ -1,6 +1,7 @@
 import tasks
 
 const people = 300
+const now = Moment.epoch()
 
 fn name_of(person: Int) -> Name { Name("p{person}") }
 
@@ -10,7 +11,7 @@ test "no command needs memory for every meeting" {
   office = Roster(entries, organizers: entries)
   var saved = State.new()
   for person in 0..people {
-    saved.record_meetings(name_of(person), List.filled_by(person, i => name_of(i)), Moment.epoch())
+    saved.record_meetings(name_of(person), List.filled_by(person, i => name_of(i)), now)
   }
 
   for usage in protocol.help.lines().filter_map(line => line.strip_prefix("help ")) {
@@ -18,8 +19,18 @@ test "no command needs memory for every meeting" {
     has_fit = tasks.isolated(limits: tasks.Limits { memory: 1 << 20 }, () => {
       var lounge = Lounge(), reports = ReportCache()
       for name in [name_of(0), name_of(2)] { lounge.join(name) }
-      _ = lounge.start_round([[name_of(0), name_of(2)]], saved, Moment.epoch())
-      _ = carry_out(edit lounge, edit reports, name_of(0), command, saved, office, 1m) catch _ {}
+      _ = lounge.start_round([[name_of(0), name_of(2)]], saved, now)
+      _ = carry_out(
+        edit lounge,
+        edit reports,
+        name_of(0),
+        command,
+        saved,
+        office,
+        1m,
+        now,
+        1h,
+      ) catch _ {}
       true
     }) catch _ {
       false

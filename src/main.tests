@@ -782,6 +782,27 @@ test "a short window doesn't let a long skip list get a repeat" {
   })
 }
 
+test "the report follows a meeting as it fades, as the clock is set and as it's renewed" {
+  with_office(["design/ann 1", "sales/bo 0"], () => {
+    log_in(["ann", "bo"])
+    restart_with_window("1h", ["ann", "bo"])
+    _ = play_round(["ann", "bo"])  // They speak in the first few seconds of the round.
+    wait(50m)
+    wait_for_round()
+    expect send("ann", "report").contains(" circles=1 ")
+    wait(5s)
+    expect send("ann", "report").contains(" circles=2 ")
+
+    move_clock(-400 * 24h)
+    expect send("ann", "report").contains(" circles=1 ")
+    pass_days(400)
+    expect send("ann", "report").contains(" circles=2 ")
+
+    _ = play_round(["ann", "bo"])
+    expect send("ann", "report").contains(" circles=1 ")
+  })
+}
+
 // ## A model of the rules
 
 table Who | team: Str | is_organizer: Bool {

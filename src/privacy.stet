@@ -1,6 +1,7 @@
 // Proves that no command gives a secret away, by carrying it out with the secret and without it.
 // Nothing calls this code. It covers every Command, so a new one is covered as it's added.
 import ./commands { Outcome }
+import ./fading { Window }
 import ./lounge { Lounge }
 import ./protocol { Command }
 import ./refusal { Refusal }
@@ -8,7 +9,14 @@ import ./report { ReportCache }
 import ./roster { Name, Roster }
 import ./state { State }
 
-pub data Request { sender: Name, command: Command, office: Roster, until_round: Duration }
+pub data Request {
+  sender: Name,
+  command: Command,
+  office: Roster,
+  until_round: Duration,
+  now: Moment,
+  window: Window,
+}
 
 // A refusal can give a secret away too, so it's compared like any other answer.
 type Answer = accepted(Outcome) | refused(Refusal)
@@ -21,7 +29,7 @@ pub spec fn Memory.looks_like(self, other: Memory) -> Bool {
 }
 
 fn answer(edit memory: Memory, request: Request, saved: State) -> Answer {
-  Request { sender, command, office, until_round } = request
+  Request { sender, command, office, until_round, now, window } = request
   outcome = commands.carry_out(
     edit memory.lounge,
     edit memory.reports,
@@ -30,6 +38,8 @@ fn answer(edit memory: Memory, request: Request, saved: State) -> Answer {
     saved,
     office,
     until_round,
+    now,
+    window,
   ) catch refusal {
     return :refused(refusal)
   }

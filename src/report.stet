@@ -1,12 +1,13 @@
 // Says which teams remain cut off. It's made from the roster and the meetings, and sees no skips.
-import graph
+import ./fading { Window }
 import ./roster { Name, Roster }
-import ./state { Pairs }
+import ./state { State }
+import ./survey { Survey }
 
 data Standing {
   team: Name,
   people: Size,
-  met_outside: Size,  // how many of them have met someone from another team
+  met_outside: Size,  // how many of them have a recent meeting with someone from another team
   circle: Size,       // a label that only its circle's teams share
 }
 
@@ -16,23 +17,32 @@ fn is_cut_off(team_size: Size, circle_size: Size, office_size: Size) -> Bool {
   team_size < office_size and (circle_size == team_size or 2 * circle_size <= office_size)
 }
 
-// The latest report, for one roster. Making one reads every meeting, and everyone may ask at once.
-pub type ReportCache { pair_count: Size? = none, text: Frozen<Text> = Frozen.of("") }
+// The latest survey, for one roster. Making one reads every meeting, and everyone may ask at once.
+pub type ReportCache { latest: (Int, Frozen<Survey>)? = none }
 
 pub fn ReportCache.new() -> ReportCache { ReportCache {} }
 
-// A report depends only on which pairs have met, and those change only by growing in number.
-pub fn ReportCache.get(edit self, office: Roster, met: Pairs) -> Text {
-  if @pair_count != some(met.size()) {
-    self = ReportCache { pair_count: met.size(), text: Frozen.of(report(office, met)) }
-  }
+pub fn ReportCache.get(
+  edit self,
+  office: Roster,
+  saved: State,
+  now: Moment,
+  window: Window,
+) -> Text {
+  report(@survey(office, saved), now, window)
+}
 
-  @text.value
+fn ReportCache.survey(edit self, office: Roster, saved: State) -> Frozen<Survey> {
+  if @latest is some((version, survey)) and version == saved.meetings_version() { return survey }
+  survey = Frozen.of(Survey(office, saved.last_met))
+  @latest = (saved.meetings_version(), survey)
+  survey
 }
 
 // Returns a line for each team, circle by circle from the largest, and then a summary.
-fn report(office: Roster, met: Pairs) -> Text {
-  all_teams = standings(office, met)
+fn report(survey: Survey, now: Moment, window: Window) -> Text {
+  all_teams = standings(survey, now, window)
+  office_size = all_teams.sum(standing => standing.people)
   var circles = all_teams.group_by(standing => standing.circle).values()
   circles.sort_by(teams => -teams.sum(standing => standing.people))
 
@@ -40,7 +50,7 @@ fn report(office: Roster, met: Pairs) -> Text {
   for index, teams in circles {
     circle_size = teams.sum(standing => standing.people)
     for standing in teams {
-      cut_off = is_cut_off(standing.people, circle_size, office.people.size)
+      cut_off = is_cut_off(standing.people, circle_size, office_size)
       cut_off_count += Int(cut_off)
       text.add("team {standing.team} {if cut_off { "cut_off" } else { "linked" }} ")
       text.add("circle={index + 1} people={standing.people} met_outside={standing.met_outside}\n")
@@ -50,31 +60,12 @@ fn report(office: Roster, met: Pairs) -> Text {
   text + "ok report teams={all_teams.size} circles={circles.size} cut_off={cut_off_count}\n"
 }
 
-// In the order of the teams' names. It doesn't build a Web, whose memory grows with the meetings.
-fn standings(office: Roster, met: Pairs) -> List<Standing> {
-  people = office.people
-  teams = List.filled_by(people.size, person => person).group_by(person => people[person].team)
-  var circles = graph.UnionFind.new(), has_met_outside = List.filled(people.size, false)
-  for _, members in teams {
-    for member in members { _ = circles.union(members[0], member) }
-  }
-
-  for row in met.all() {
-    (first, second) = row.key()
-
-    // Someone who has left the office no longer links anyone.
-    a = office.position(first) else continue
-    b = office.position(second) else continue
-    if people[a].team == people[b].team { continue }
-    _ = circles.union(a, b)
-    has_met_outside[a] = true
-    has_met_outside[b] = true
-  }
-
-  labels = circles.labels(people.size)
-  teams.keys().sorted().map(team => {
-    members = teams[team]
-    met_outside = members.count(member => has_met_outside[member])
-    Standing { team, people: members.size, met_outside, circle: labels[members[0]] }
+// In the order of the teams' names.
+fn standings(survey: Survey, now: Moment, window: Window) -> List<Standing> {
+  circles = survey.circles(now, window)
+  List.filled_by(survey.teams.size, number => {
+    team = survey.teams[number]
+    met_outside = team.members.count(member => member.has_met_outside(now, window))
+    Standing { team: team.name, people: team.members.size, met_outside, circle: circles[number] }
   })
 }

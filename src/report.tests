@@ -1,11 +1,10 @@
 import ./fading { default_window }
-import ./state { State }
 import ./web { Web }
 
 fn report_on(entries: [Text], met: [(Name, Name)]) -> Text {
   var saved = State.new()
   for (a, b) in met { saved.record_meetings(a, [b], Moment.epoch()) }
-  report(Roster(entries), saved.last_met)
+  report(Survey(Roster(entries), saved.last_met), Moment.epoch(), default_window)
 }
 
 test "teams outside the main circle are cut off, even if they've met each other" {
@@ -41,18 +40,32 @@ test "an office of one team, or of none, has nobody to be cut off from" {
 type Number = Int where 0 <= it <= 9
 type Team = Int where 0 <= it <= 4
 
-test "after each meeting, the report is fresh and agrees with the web that the pairing uses" (
+// In half days, so that times often tie, and meetings are often just at the window's edge.
+type Time = Int where -6 <= it <= 6
+
+fn moment(time: Time) -> Moment { Moment.epoch() + 12h * time }
+
+type Step = meet(Number, Number, Time) | set_clock(Time)
+
+test "after each meeting or change of time, the report is fresh and agrees with the pairing's web" (
   teams: [Team; 8],
-  meetings: List<(Number, Number)>,
+  steps: List<Step>,
 ) {
   office = Roster(List.filled_by(teams.size, i => "t{teams[i]}/p{i}"))
-  var saved = State.new(), cache = ReportCache()
-  for (a, b) in meetings {
-    saved.record_meetings(Name("p{a}"), [Name("p{b}")], Moment.epoch())
-    expect cache.get(office, saved.last_met) == report(office, saved.last_met)
+  window: Window = each(12h, 36h)
+  var saved = State.new(), cache = ReportCache(), now = moment(0)
+  for step in steps {
+    match step {
+      :meet(a, b, time) => saved.record_meetings(Name("p{a}"), [Name("p{b}")], moment(time))
+      :set_clock(time) => now = moment(time)
+    }
 
-    web = Web(office, saved.meetings(), Moment.epoch(), default_window)
-    all_teams = standings(office, saved.last_met)
+    survey = Survey(office, saved.last_met)
+    expect cache.get(office, saved, now, window) == report(survey, now, window)
+
+    // To this web, it's as if the faded meetings had never happened.
+    web = Web(office, saved.meetings().filter(meeting => meeting.at > now - window), now, window)
+    all_teams = standings(survey, now, window)
     expect all_teams.map(standing => standing.team) == web.teams.keys().sorted()
     for standing in all_teams {
       members = web.teams[standing.team].list()

@@ -15,6 +15,7 @@ pub type Pairs = store.Table<(Name, Name), LastMet>
 pub type State {
   skip_lists: store.Table<Name, SkipList> = store.Table(),
   pub readonly last_met: Pairs = store.Table(),
+  version: store.Table<Int, Int, store.Unsaved> = store.Table(),  // Its only row has the key 0.
 }
 
 pub State is store.Tables
@@ -71,6 +72,9 @@ pub fn State.meetings(self) -> List<Meeting> {
 // The latest time that these two met, if they have.
 pub fn State.when_met(self, a: Name, b: Name) -> Moment? { @last_met.get(pair_of(a, b))?.at }
 
+// While the relay runs, this goes up whenever a meeting is saved, even between two who had met.
+pub fn State.meetings_version(self) -> Int { @version.get(0) else 0 }
+
 pub fn State.record_meetings(edit self, name: Name, others: [Name], at: Moment) {
   // It counts for both people, whichever of them spoke last, and no other meeting changes.
   claim every a: Name {
@@ -80,7 +84,10 @@ pub fn State.record_meetings(edit self, name: Name, others: [Name], at: Moment) 
     }
   }
 
+  claim @meetings_version() > (old self).meetings_version()
+
   for other in others { @last_met.put(pair_of(name, other), LastMet { at }) }
+  @version.put(0, @meetings_version() + 1)
 }
 
 fn pair_of(a: Name, b: Name) -> (Name, Name) {

@@ -1,8 +1,9 @@
-// The state that connections share: the lounge, the latest report, and what each person has yet to
+// The state that connections share: the lounge, the latest survey, and what each person has yet to
 // be sent. Only a connection's own task writes to its socket, so a slow client delays nobody else.
 import shared_state { SharedState, Table, Tx, Visitor }
 import tasks
 import ./commands { Outcome }
+import ./fading { Window }
 import ./lounge { Lounge }
 import ./notice { Event, Notice }
 import ./protocol { Command }
@@ -155,6 +156,8 @@ pub fn Session.carry_out(
   saved: State,
   office: Roster,
   until_round: Duration,
+  now: Moment,
+  window: Window,
 ) -> Outcome fails Refusal {
   claim if succeeds { commands.carry_out returned result }
   claim if fails refusal { commands.carry_out failed refusal or refusal is :replaced }
@@ -176,6 +179,8 @@ pub fn Session.carry_out(
       saved,
       office,
       until_round,
+      now,
+      window,
     )
     board.deliver(edit tx, outcome.notices)
     outcome

@@ -2,7 +2,9 @@ with Board = new()
 
 fn waiting() -> List<Name> { read_lounge(lounge => lounge.waiting()) }
 
-fn Session.join(self) { _ = @carry_out(:join, State.new(), Roster([]), 1m) }
+fn Session.join(self) {
+  _ = @carry_out(:join, State.new(), Roster([]), 1m, Moment.epoch(), 1h)
+}
 
 fn tell_ann() {
   change_lounge(_ => [Notice { to: "ann", event: :unmatched }])

@@ -131,7 +131,8 @@ fn run_command(command: Command, session: Session, setup: Setup) -> Text fails R
   now = Clock.now()
   outcome = {
     saved = database.state()  // It's dropped with this block, and isn't held while a save waits.
-    session.carry_out(command, saved, setup.office, setup.schedule.next_start(now) - now)
+    until_round = setup.schedule.next_start(now) - now
+    session.carry_out(command, saved, setup.office, until_round, now, setup.window)
   }
 
   if outcome.to_save is some(entry) {
