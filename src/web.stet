@@ -53,13 +53,19 @@ pub fn Web.distances_from(self, start: Size, farthest: Size) -> List<Size?> {
     @circles.map(circle => if circle == @circles[start] { some(farthest) } else { none })
   var reached = BitSet.of([start]), frontier = BitSet.of([start]), distance: Size = 0
   while distance < farthest and not frontier.is_empty() {
+    for person in frontier.iter() { distances[person] = distance }
+
+    // It looks outward from the frontier or inward from the rest, whichever has fewer people.
     var next = BitSet.new()
-    for person in frontier.iter() {
-      distances[person] = distance
-      next.add_all(@links[person])
+    if frontier.count() <= @links.size - reached.count() {
+      for person in frontier.iter() { next.add_all(@links[person]) }
+      next.remove_all(reached)
+    } else {
+      for person in reached.complement(@links.size).iter() {
+        if @links[person].has_any(frontier) { next.add(person) }
+      }
     }
 
-    next.remove_all(reached)
     reached.add_all(next)
     frontier = next
     distance += 1
