@@ -463,7 +463,7 @@ test "meetings outlast a power failure, and steer the next round" {
   with_server(() => {
     start_chats(["ann", "bo"])
     expect send("ann", "say hi") == "ok say\n"
-    expect send("ann", "report").ends_with("circles=3 cut_off=3\n")
+    expect send("ann", "report").ends_with("circles=3 cut_off=3 thin=0\n")
     expect send("bo", "say hi") == "from ann: hi\nok say\n"
 
     power_loss()
@@ -475,7 +475,7 @@ test "meetings outlast a power failure, and steer the next round" {
       team design linked circle=1 people=2 met_outside=1
       team sales linked circle=1 people=2 met_outside=1
       team legal cut_off circle=2 people=1 met_outside=0
-      ok report teams=3 circles=2 cut_off=1
+      ok report teams=3 circles=2 cut_off=1 thin=0
 
       """
 
@@ -501,7 +501,7 @@ test "every team starts out cut off, and reports are rationed" {
   with_server(() => {
     log_in(["ann"])
     for _ in 0..6 {
-      expect send("ann", "report").ends_with("teams=3 circles=3 cut_off=3\n")
+      expect send("ann", "report").ends_with("teams=3 circles=3 cut_off=3 thin=0\n")
     }
 
     expect send("ann", "report").starts_with("error too_fast")
@@ -517,7 +517,7 @@ const report_after_trio = """
   team legal linked circle=1 people=1 met_outside=1
   team ops linked circle=1 people=1 met_outside=1
   team sales cut_off circle=2 people=1 met_outside=0
-  ok report teams=4 circles=2 cut_off=1
+  ok report teams=4 circles=2 cut_off=1 thin=0
 
   """
 
@@ -890,7 +890,7 @@ fn Model.report(self) -> Text {
   for team in teams { circles.push_unique(@circle_of(team)) }
   circles.sort_by(circle => -circle.size)
 
-  var text = "", cut_off = 0
+  var text = "", cut_off = 0, thin = 0
   for index, circle in circles {
     for team in teams {
       people = circle.filter(who => who.team == team)
@@ -898,12 +898,15 @@ fn Model.report(self) -> Text {
       is_linked = circle.size >= 3  // Any two teams are most of the office, and no one team is.
       cut_off += Int(not is_linked)
       met_outside = people.count(who => @met.any(pair => pair.0 == who and pair.1.team != team))
-      text.add("team {team} {if is_linked { "linked" } else { "cut_off" }} circle={index + 1} ")
+      is_thin = is_linked and F64(met_outside) < F64(people.size) / 2.0
+      thin += Int(is_thin)
+      verdict = if is_thin { "thin" } else if is_linked { "linked" } else { "cut_off" }
+      text.add("team {team} {verdict} circle={index + 1} ")
       text.add("people={people.size} met_outside={met_outside}\n")
     }
   }
 
-  text + "ok report teams=3 circles={circles.size} cut_off={cut_off}\n"
+  text + "ok report teams=3 circles={circles.size} cut_off={cut_off} thin={thin}\n"
 }
 
 // First waits for the middle of a second, so that the answer is the same when a command arrives.

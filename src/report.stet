@@ -1,4 +1,5 @@
-// Says which teams remain cut off. It's made from the roster and the meetings, and sees no skips.
+// Says which teams are cut off or thin. It's made from the roster and the meetings, and sees no
+// skips.
 import ./fading { Window }
 import ./roster { Name, Roster }
 import ./state { State }
@@ -11,10 +12,14 @@ data Standing {
   circle: Size,       // a label that only its circle's teams share
 }
 
+type Verdict = cut_off | thin | linked
+
 // The sizes count people. A team is cut off until it's linked to another team and to most of the
-// office, unless it's the only team there is.
-fn is_cut_off(team_size: Size, circle_size: Size, office_size: Size) -> Bool {
-  team_size < office_size and (circle_size == team_size or 2 * circle_size <= office_size)
+// office, and then thin until half of it has met someone outside. An office's only team is neither.
+fn verdict_on(team: Standing, circle_size: Size, office_size: Size) -> Verdict {
+  if team.people == office_size { return :linked }
+  if circle_size == team.people or 2 * circle_size <= office_size { return :cut_off }
+  if 2 * team.met_outside < team.people { :thin } else { :linked }
 }
 
 // The latest survey, for one roster. Making one reads every meeting, and everyone may ask at once.
@@ -46,18 +51,19 @@ fn report(survey: Survey, now: Moment, window: Window) -> Text {
   var circles = all_teams.group_by(standing => standing.circle).values()
   circles.sort_by(teams => -teams.sum(standing => standing.people))
 
-  var text = "", cut_off_count = 0
+  var text = "", cut_off = 0, thin = 0
   for index, teams in circles {
     circle_size = teams.sum(standing => standing.people)
     for standing in teams {
-      cut_off = is_cut_off(standing.people, circle_size, office_size)
-      cut_off_count += Int(cut_off)
-      text.add("team {standing.team} {if cut_off { "cut_off" } else { "linked" }} ")
+      verdict = verdict_on(standing, circle_size, office_size)
+      cut_off += Int(verdict is :cut_off)
+      thin += Int(verdict is :thin)
+      text.add("team {standing.team} {verdict.name} ")
       text.add("circle={index + 1} people={standing.people} met_outside={standing.met_outside}\n")
     }
   }
 
-  text + "ok report teams={all_teams.size} circles={circles.size} cut_off={cut_off_count}\n"
+  text + "ok report teams={all_teams.size} circles={circles.size} cut_off={cut_off} thin={thin}\n"
 }
 
 // In the order of the teams' names.

@@ -15,25 +15,36 @@ test "teams outside the main circle are cut off, even if they've met each other"
     team art cut_off circle=2 people=1 met_outside=1
     team law cut_off circle=2 people=1 met_outside=1
     team web cut_off circle=3 people=1 met_outside=0
-    ok report teams=5 circles=3 cut_off=3
+    ok report teams=5 circles=3 cut_off=3 thin=0
 
     """
 }
 
 test "a team that has met nobody is cut off, however large it is" {
-  expect report_on(["dev/a", "dev/b", "dev/c", "law/d"], []).ends_with(" cut_off=2\n")
+  expect report_on(["dev/a", "dev/b", "dev/c", "law/d"], []).ends_with(" cut_off=2 thin=0\n")
 }
 
 test "two equal halves are both cut off, until they meet" {
   entries: List<Text> = ["art/a", "dev/b", "law/c", "ops/d"]
-  expect report_on(entries, [("a", "b"), ("c", "d")]).ends_with(" circles=2 cut_off=4\n")
+  expect report_on(entries, [("a", "b"), ("c", "d")]).ends_with(" circles=2 cut_off=4 thin=0\n")
   expect report_on(entries, [("a", "b"), ("c", "d"), ("b", "c")])
-    .ends_with(" circles=1 cut_off=0\n")
+    .ends_with(" circles=1 cut_off=0 thin=0\n")
+}
+
+test "a team is thin if fewer than half of it have met someone outside" {
+  entries: List<Text> = ["dev/a", "dev/b", "dev/c", "ops/d", "ops/e"]
+  expect report_on(entries, [("a", "d"), ("a", "e"), ("b", "c")]) == """
+    team dev thin circle=1 people=3 met_outside=1
+    team ops linked circle=1 people=2 met_outside=2
+    ok report teams=2 circles=1 cut_off=0 thin=1
+
+    """
+  expect report_on(entries, [("a", "d"), ("b", "d")]).ends_with(" cut_off=0 thin=0\n")
 }
 
 test "an office of one team, or of none, has nobody to be cut off from" {
-  expect report_on(["dev/a", "dev/b"], []).ends_with(" teams=1 circles=1 cut_off=0\n")
-  expect report_on([], []) == "ok report teams=0 circles=0 cut_off=0\n"
+  expect report_on(["dev/a", "dev/b"], []).ends_with(" teams=1 circles=1 cut_off=0 thin=0\n")
+  expect report_on([], []) == "ok report teams=0 circles=0 cut_off=0 thin=0\n"
 }
 
 // The last two have left the office.

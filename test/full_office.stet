@@ -86,7 +86,7 @@ fn main() {
   client.send("skips\nreport\n")
   expect_line(edit client, "ok skips p{team_size}")
   for _ in 0..people / team_size { expect_line(edit client, "team ") }
-  expect_line(edit client, "ok report teams={people / team_size} circles=1 cut_off=0")
+  expect_line(edit client, "ok report teams={people / team_size} circles=1 cut_off=0 thin=0")
 
   try_for_a_repeat(port, partners[0])
   ensure(exec.stop(second, :term, 10s) is :exited(0), "a clean stop")

@@ -12,7 +12,7 @@ import /src/state { database }
 import ./support/office { ensure, log_in, people, read_line, start_server }
 
 const rounds = 250
-const summary = "ok report teams=500 circles=1 cut_off=0"
+const summary = "ok report teams=500 circles=1 cut_off=0 thin=0"
 
 // Answering everyone takes under a second. This leaves room for a slow machine.
 const patience = 20s
