@@ -59,8 +59,8 @@ pub fn carry_out(
     }
   }
 
-  // Every organizer can have the report, and nobody else can.
-  claim if command is :report {
+  // Every organizer can have either report, and nobody else can.
+  claim if command is :report(_) {
     if office.is_organizer(me) { succeeds } else { fails refusal and refusal is :not_allowed }
   }
 
@@ -94,9 +94,9 @@ pub fn carry_out(
       Outcome { reply: "ok unskip {other}\n", to_save: :unskip(other) }
     }
     :skips => Outcome { reply: skips_reply(saved.skips_of(me)) }
-    :report => {
+    :report(subject) => {
       if not office.is_organizer(me) { fail Refusal.not_allowed }
-      Outcome { reply: reports.get(office, saved, now, window) }
+      Outcome { reply: reports.get(subject, office, saved, now, window) }
     }
     :help => Outcome { reply: protocol.help }
     :quit => Outcome { reply: "bye quit\n" }

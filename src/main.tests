@@ -80,6 +80,7 @@ test "a token says who you are" {
     expect send("a", "login {token_of("ann")}") == "ok login ann design\n"
     expect send("a", "dance") == "error bad_command: try help\n"
     help = send("a", "help")
+    expect help.contains("\nhelp report people ")
     expect help.contains("cut off (only for organizers)\n") and help.ends_with("\nok help\n")
 
     reply = write_bytes("a", "quit\nskips\n", 1s)
@@ -590,9 +591,9 @@ test "roles are read at each start, and the log says if there's no organizer" {
 
 const six = ["ann", "bo", "cy", "di", "ed", "flo"]
 
-// Each is a team of one, and has signed in.
+// Each is a team of one, and has signed in. Flo is the organizer.
 fn with_six_people(scene: fn()) {
-  entries = six.map(name => "{name}s-team/{name} 0")
+  entries = six.map(name => "{name}s-team/{name} {Int(name == "flo")}")
   with_office(entries.map(entry => entry[..]), () => {
     log_in(six)
     scene()
@@ -779,6 +780,13 @@ test "a short window doesn't let a long skip list get a repeat" {
     skip("bo", ["cy", "di"])
     partners = play_round(four)
     expect partners["bo"] == [] and chat_sizes(partners) == [1, 3, 3, 3]
+    expect send("flo", "report people") == """
+      person bo bos-team last=10d
+      person ed eds-team last=never
+      person flo flos-team last=never
+      ok report people=3
+
+      """
   })
 }
 
@@ -800,6 +808,118 @@ test "the report follows a meeting as it fades, as the clock is set and as it's 
 
     _ = play_round(["ann", "bo"])
     expect send("ann", "report").contains(" circles=1 ")
+  })
+}
+
+// ## Whom to invite
+
+const drifters = ["ann", "al", "amy", "bo", "bea", "di"]
+
+fn with_drifting_office(scene: fn()) {
+  entries = ["design/ann 0", "design/al 0", "design/amy 0", "sales/bo 0", "sales/bea 0", "ops/di 1"]
+  with_office(entries, () => {
+    log_in(drifters)
+    have_met([("al", "bea", 61), ("di", "bo", 59), ("ann", "bo", 10), ("al", "amy", 1)])
+    scene()
+  })
+}
+
+fn both_reports() -> Text { send("di", "report") + send("di", "report people") }
+
+test "both reports follow meetings as they fade and are renewed, and a change of window" {
+  with_drifting_office(() => {
+    expect both_reports() == """
+      team design thin circle=1 people=3 met_outside=1
+      team ops linked circle=1 people=1 met_outside=1
+      team sales linked circle=1 people=2 met_outside=1
+      ok report teams=3 circles=1 cut_off=0 thin=1
+      person al design last=61d
+      person amy design last=never
+      person bea sales last=61d
+      ok report people=3
+
+      """
+
+    pass_days(2)
+    expect both_reports() == """
+      team design thin circle=1 people=3 met_outside=1
+      team sales linked circle=1 people=2 met_outside=1
+      team ops cut_off circle=2 people=1 met_outside=0
+      ok report teams=3 circles=2 cut_off=1 thin=1
+      person al design last=63d
+      person amy design last=never
+      person di ops last=61d
+      person bea sales last=63d
+      ok report people=4
+
+      """
+
+    join(["al", "bea"])
+    wait_for_round()
+    expect receive("al").starts_with("chat bea:")
+    greet(["al", "bea"])
+    expect both_reports() == """
+      team design linked circle=1 people=3 met_outside=2
+      team sales linked circle=1 people=2 met_outside=2
+      team ops cut_off circle=2 people=1 met_outside=0
+      ok report teams=3 circles=2 cut_off=1 thin=0
+      person amy design last=never
+      person di ops last=61d
+      ok report people=2
+
+      """
+
+    restart_with_window("5d", ["di"])
+    expect both_reports().ends_with("""
+      ok report teams=3 circles=2 cut_off=1 thin=1
+      person amy design last=never
+      person ann design last=12d
+      person di ops last=61d
+      person bo sales last=12d
+      ok report people=4
+
+      """)
+
+    restart_with_window("90d", ["di"])
+    expect both_reports().ends_with("""
+      ok report teams=3 circles=1 cut_off=0 thin=0
+      person amy design last=never
+      ok report people=1
+
+      """)
+  })
+}
+
+test "the list is only for organizers, and shares the report's limit" {
+  with_drifting_office(() => {
+    expect send("bo", "report people\n".repeat(9) + "report people") == not_allowed.repeat(10)
+
+    teams = send("di", "report")
+    people = send("di", "report people")
+    wait(1m)
+    expect send("di", "report\n".repeat(3) + "report people\n".repeat(3) + "report people")
+      == teams.repeat(3) + people.repeat(3) + "error too_fast: wait a moment, and try again\n"
+    expect send("di", "report teams") == "error bad_command: try help\n"
+  })
+}
+
+test "the reports are the same whether Bo got no match or stayed away" {
+  with_drifting_office(() => {
+    before = both_reports()
+    expect play_round(["bo"])["bo"] == []
+    expect both_reports() == before
+  })
+}
+
+test "a report that races a meeting's save doesn't leave later ones stale" {
+  with_drifting_office(() => {
+    join(["al", "bea"])
+    wait_for_round()
+    greet(["al"])
+    set_disk_fault(:slow(each(100ms, 2s)))
+    _ = tasks.all(() => send("bea", "say hi"), both_reports)
+    wait(10s)
+    expect send("di", "report people") == "person amy design last=never\nok report people=1\n"
   })
 }
 

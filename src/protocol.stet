@@ -1,6 +1,7 @@
 // The lines that clients send, and the notices that they get. README.md describes them.
 import ./notice { Event }
 import ./refusal { Refusal }
+import ./report { Subject }
 import ./roster { Name, Roster }
 import ./schedule { Schedule }
 
@@ -15,7 +16,7 @@ pub type Command =
   | skip(Name)
   | unskip(Name)
   | skips
-  | report
+  | report(Subject)
   | help
   | quit
 
@@ -29,6 +30,7 @@ pub const help = """
   help unskip NAME  take someone off your skip list
   help skips        show your skip list
   help report       show which teams are still cut off (only for organizers)
+  help report people  list who has met nobody outside their team lately (only for organizers)
   help quit         hang up
   ok help
 
@@ -57,7 +59,8 @@ pub fn parse_command(line: [u8]) -> Command fails Refusal {
     ["skip", name] => :skip(parse_name(name))
     ["unskip", name] => :unskip(parse_name(name))
     ["skips"] => :skips
-    ["report"] => :report
+    ["report"] => :report(:teams)
+    ["report", "people"] => :report(:people)
     ["help"] => :help
     ["quit"] => :quit
     else => fail Refusal.bad_command

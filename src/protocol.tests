@@ -7,6 +7,11 @@ expect parse_command("skip bo cy") fails :bad_command
 expect parse_command("skpi bo") fails :bad_command
 expect parse_command([0xff]) fails :bad_command
 
+expect parse_command("report") == :report(:teams)
+expect parse_command("report people") == :report(:people)
+expect parse_command("report teams") fails :bad_command
+expect parse_command("report people now") fails :bad_command
+
 expect parse_command("say  say,  café? ") == :say("say,  café?")
 expect parse_command("say ") fails :bad_text
 

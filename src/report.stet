@@ -1,9 +1,11 @@
-// Says which teams are cut off or thin. It's made from the roster and the meetings, and sees no
-// skips.
+// Says which teams are cut off or thin, and whom to invite. The reports are made from the roster
+// and the meetings, and see neither the skips nor who has waited.
 import ./fading { Window }
 import ./roster { Name, Roster }
 import ./state { State }
 import ./survey { Survey }
+
+pub type Subject = teams | people
 
 data Standing {
   team: Name,
@@ -29,12 +31,13 @@ pub fn ReportCache.new() -> ReportCache { ReportCache {} }
 
 pub fn ReportCache.get(
   edit self,
+  subject: Subject,
   office: Roster,
   saved: State,
   now: Moment,
   window: Window,
 ) -> Text {
-  report(@survey(office, saved), now, window)
+  report(subject, @survey(office, saved), now, window)
 }
 
 fn ReportCache.survey(edit self, office: Roster, saved: State) -> Frozen<Survey> {
@@ -44,8 +47,15 @@ fn ReportCache.survey(edit self, office: Roster, saved: State) -> Frozen<Survey>
   survey
 }
 
+fn report(subject: Subject, survey: Survey, now: Moment, window: Window) -> Text {
+  match subject {
+    :teams => teams_report(survey, now, window)
+    :people => people_report(survey, now, window)
+  }
+}
+
 // Returns a line for each team, circle by circle from the largest, and then a summary.
-fn report(survey: Survey, now: Moment, window: Window) -> Text {
+fn teams_report(survey: Survey, now: Moment, window: Window) -> Text {
   all_teams = standings(survey, now, window)
   office_size = all_teams.sum(standing => standing.people)
   var circles = all_teams.group_by(standing => standing.circle).values()
@@ -74,4 +84,24 @@ fn standings(survey: Survey, now: Moment, window: Window) -> List<Standing> {
     met_outside = team.members.count(member => member.has_met_outside(now, window))
     Standing { team: team.name, people: team.members.size, met_outside, circle: circles[number] }
   })
+}
+
+// Returns a line for each person who has no recent meeting outside their team, and then a summary.
+fn people_report(survey: Survey, now: Moment, window: Window) -> Text {
+  var text = "", count = 0
+  for team in survey.teams {
+    if survey.teams.size == 1 { break }  // There's nobody outside to meet.
+    for member in team.members {
+      if member.has_met_outside(now, window) { continue }
+      count += 1
+      text.add("person {member.name} {team.name} last=")
+      if member.last_outside is some(met) {
+        text.add("{(now - met) / 24h}d\n")
+      } else {
+        text.add("never\n")
+      }
+    }
+  }
+
+  text + "ok report people={count}\n"
 }

@@ -1,10 +1,10 @@
 import ./fading { default_window }
 import ./web { Web }
 
-fn report_on(entries: [Text], met: [(Name, Name)]) -> Text {
+fn report_on(entries: [Text], met: [(Name, Name)], subject: Subject = :teams) -> Text {
   var saved = State.new()
   for (a, b) in met { saved.record_meetings(a, [b], Moment.epoch()) }
-  report(Survey(Roster(entries), saved.last_met), Moment.epoch(), default_window)
+  report(subject, Survey(Roster(entries), saved.last_met), Moment.epoch(), default_window)
 }
 
 test "teams outside the main circle are cut off, even if they've met each other" {
@@ -45,6 +45,20 @@ test "a team is thin if fewer than half of it have met someone outside" {
 test "an office of one team, or of none, has nobody to be cut off from" {
   expect report_on(["dev/a", "dev/b"], []).ends_with(" teams=1 circles=1 cut_off=0 thin=0\n")
   expect report_on([], []) == "ok report teams=0 circles=0 cut_off=0 thin=0\n"
+  expect report_on(["dev/a", "dev/b"], [], :people) == "ok report people=0\n"
+  expect report_on([], [], :people) == "ok report people=0\n"
+}
+
+test "people are listed by team and then name, and one who has left counts for nothing" {
+  entries: List<Text> = ["ops/b", "dev/z", "dev-2/a", "ops/a2", "dev/y", "dev/x"]
+  expect report_on(entries, [("z", "gone"), ("y", "z"), ("x", "b")], :people) == """
+    person y dev last=never
+    person z dev last=never
+    person a dev-2 last=never
+    person a2 ops last=never
+    ok report people=4
+
+    """
 }
 
 // The last two have left the office.
@@ -58,7 +72,21 @@ fn moment(time: Time) -> Moment { Moment.epoch() + 12h * time }
 
 type Step = meet(Number, Number, Time) | set_clock(Time)
 
-test "after each meeting or change of time, the report is fresh and agrees with the pairing's web" (
+// The ticket's words, tried for each two people.
+fn plain_list(office: Roster, saved: State, now: Moment, window: Window) -> Text {
+  var lines = List<Text>()
+  for person in office.people.sorted_by(person => (person.team[..], person.name[..])) {
+    others = office.people.filter(other => other.team != person.team)
+    ages = others.filter_map(other => saved.when_met(person.name, other.name).map(at => now - at))
+    if others.is_empty() or ages.any(age => age < window) { continue }
+    last = ages.min().map(age => "{age.seconds() / 86_400}d") else "never"
+    lines.push("person {person.name} {person.team} last={last}\n")
+  }
+
+  lines.join("") + "ok report people={lines.size}\n"
+}
+
+test "after each meeting or change of time, the reports are fresh and agree with the pairing's web" (
   teams: [Team; 8],
   steps: List<Step>,
 ) {
@@ -72,7 +100,8 @@ test "after each meeting or change of time, the report is fresh and agrees with 
     }
 
     survey = Survey(office, saved.last_met)
-    expect cache.get(office, saved, now, window) == report(survey, now, window)
+    expect cache.get(:teams, office, saved, now, window) == teams_report(survey, now, window)
+    expect cache.get(:people, office, saved, now, window) == plain_list(office, saved, now, window)
 
     // To this web, it's as if the faded meetings had never happened.
     web = Web(office, saved.meetings().filter(meeting => meeting.at > now - window), now, window)

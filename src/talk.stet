@@ -16,6 +16,7 @@ import ./state { State, database }
 import ./switchboard { Board, Session }
 
 // A report may read every meeting, so one person mustn't be able to ask for them without a pause.
+// The two kinds share this limit.
 const reports = rate.Rate { name: "reports", n: 6, per: 1m }
 
 // This keeps one person from flooding a partner's outbox, which would disconnect the partner.
@@ -117,14 +118,14 @@ fn run_command(command: Command, session: Session, setup: Setup) -> Text fails R
   // A skip isn't confirmed until it has been saved.
   claim if succeeds and command is :skip(other) { save(:skip(other)) returned _ }
 
-  // However often they ask for the report, anyone but an organizer is refused, and not rationed.
-  claim if command is :report and not setup.office.is_organizer(session.name) {
+  // However often they ask for a report, anyone but an organizer is refused, and not rationed.
+  claim if command is :report(_) and not setup.office.is_organizer(session.name) {
     fails refusal and refusal is :not_allowed | :replaced
   }
 
   me = session.name
   if command is :say(_) and not rate.spend(messages, me, 1) { fail Refusal.too_fast }
-  if command is :report and setup.office.is_organizer(me) and not rate.spend(reports, me, 1) {
+  if command is :report(_) and setup.office.is_organizer(me) and not rate.spend(reports, me, 1) {
     fail Refusal.too_fast
   }
 
