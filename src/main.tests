@@ -943,6 +943,7 @@ type Action =
   | unskip(Who)
   | skips
   | report
+  | report_people
   | help
   | quit
   | hang_up
@@ -954,6 +955,7 @@ type Action =
   | skip_all_but_partners
 
 type Turns = List<(Who, Action)> where it.size <= 8
+type Days = Int where 0 <= it <= 70
 
 // What the rules say, worked out from what people did. It only learns the pairing from the relay.
 // It knows every byte that anyone is sent, so a reply that gives away a secret can't match.
@@ -965,8 +967,8 @@ type Model {
   chats: List<List<Who>> = [],
   asked: Set<Who> = Set(),
   spoken: Set<Who> = Set(),
-  met: Set<(Who, Who)> = Set(),  // both ways round
-  reports: List<Who> = [],       // who has asked for one in the last minute
+  days_since: Map<(Who, Who), Int> = Map(),  // their latest meeting, both ways round
+  reports: List<Who> = [],                   // who has asked for one in the last minute
 }
 
 fn Model.partners(self, who: Who) -> List<Who> {
@@ -974,6 +976,13 @@ fn Model.partners(self, who: Who) -> List<Who> {
 }
 
 fn Model.has_skip(self, chat: [Who]) -> Bool { chat.any(a => chat.any(b => @skips.has((a, b)))) }
+
+// A few minutes have passed as well as the days.
+fn Model.met_within(self, days: Int) -> List<(Who, Who)> {
+  @days_since.keys().filter(pair => @days_since[pair] < days)
+}
+
+fn Model.links(self) -> List<(Who, Who)> { @met_within(60) }
 
 fn Model.skips_most(self, who: Who) -> Bool {
   @waiting.count(other => @skips.has((who, other))) > (@waiting.size - 1) / 2
@@ -989,19 +998,34 @@ fn Model.status(self, who: Who) -> Text {
   if @waiting.has(who) { "waiting" } else { "idle" }
 }
 
-// Everyone whom a chain of meetings links to this team. With three teams, two steps reach them all.
+// Everyone whom a chain of links connects to this team. With three teams, two steps reach them all.
 fn Model.circle_of(self, team: Str) -> List<Who> {
   var circle = Who.all.filter(who => who.team == team)
   for _ in 0..2 {
     circle = Who.all.filter(
       who => circle.any(
         member => member.team == who.team
-          or @met.any(pair => pair.0 == member and pair.1.team == who.team)
+          or @links().any(pair => pair.0 == member and pair.1.team == who.team)
       )
     )
   }
 
   circle
+}
+
+fn Model.has_met_outside(self, who: Who) -> Bool {
+  @links().any(pair => pair.0 == who and pair.1.team != who.team)
+}
+
+fn Model.report_people(self) -> Text {
+  people = by_name(Who.all).sorted_by(who => who.team).filter(who => not @has_met_outside(who))
+  lines = people.map(who => {
+    outsiders = Who.all.filter(other => other.team != who.team)
+    days = outsiders.filter_map(other => @days_since.get((who, other))).min()
+    "person {who.name} {who.team} last={days.map(count => "{count}d") else "never"}\n"
+  })
+
+  lines.join("") + "ok report people={people.size}\n"
 }
 
 fn Model.report(self) -> Text {
@@ -1017,7 +1041,7 @@ fn Model.report(self) -> Text {
       if people.is_empty() { continue }
       is_linked = circle.size >= 3  // Any two teams are most of the office, and no one team is.
       cut_off += Int(not is_linked)
-      met_outside = people.count(who => @met.any(pair => pair.0 == who and pair.1.team != team))
+      met_outside = people.count(who => @has_met_outside(who))
       is_thin = is_linked and F64(met_outside) < F64(people.size) / 2.0
       thin += Int(is_thin)
       verdict = if is_thin { "thin" } else if is_linked { "linked" } else { "cut_off" }
@@ -1078,9 +1102,10 @@ fn Model.play(edit self, who: Who, action: Action) {
     :say => {
       expect send(connection, "say hi") == if is_chatting { "ok say\n" } else { not_in_chat }
       partners_hear = "from {who.name}: hi\n"
-      @spoken.add(who)
+      is_first_word = @spoken.add(who)
       for other in partners {
-        if @spoken.has(other) { @met.extend([(who, other), (other, who)]) }
+        if not (is_first_word and @spoken.has(other)) { continue }
+        for pair in [(who, other), (other, who)] { @days_since[pair] = 0 }
       }
     }
     :more => {
@@ -1107,13 +1132,16 @@ fn Model.play(edit self, who: Who, action: Action) {
       skipped = Who.all.filter(other => @skips.has((who, other)))
       expect send(connection, "skips") == "ok skips{listed(skipped)}\n"
     }
-    :report => if not who.is_organizer {
-      expect send(connection, "report") == not_allowed
-    } else if @reports.count(asker => asker == who) == 6 {
-      expect send(connection, "report") == "error too_fast: wait a moment, and try again\n"
-    } else {
-      expect send(connection, "report") == @report()
-      @reports.push(who)
+    :report | :report_people => {
+      reply = send(connection, if action is :report { "report" } else { "report people" })
+      if not who.is_organizer {
+        expect reply == not_allowed
+      } else if @reports.count(asker => asker == who) == 6 {
+        expect reply == "error too_fast: wait a moment, and try again\n"
+      } else {
+        expect reply == if action is :report { @report() } else { @report_people() }
+        @reports.push(who)
+      }
     }
     :help => expect send(connection, "help") == protocol.help
     :quit | :hang_up => {
@@ -1161,8 +1189,7 @@ fn Model.start_round(edit self) {
     groups[who] = by_name(others + [who])
   }
 
-  // Every meeting is recent, since the model only runs for a few rounds.
-  repeats = @met.filter(pair => @skips_most(pair.0) or @skips_most(pair.1))
+  repeats = @met_within(30).filter(pair => @skips_most(pair.0) or @skips_most(pair.1))
   for who, group in groups {
     expect group.size >= 2 and not @has_skip(group)
     expect group.all(member => not repeats.has((who, member)))
@@ -1189,30 +1216,38 @@ fn Model.ring_bell(edit self) {
   }
 }
 
+// This is only done during a round, which runs its full length however the clock is set.
+fn Model.pass_days(edit self, days: Days) {
+  move_clock(days * 24h)
+  for pair in @days_since.keys() { @days_since[pair] += days }
+}
+
 // Only the skips and the meetings are kept.
 fn Model.lose_power(edit self) {
   power_loss()
   start([])
-  self = Model { logins: @logins, skips: @skips, met: @met }
+  self = Model { logins: @logins, skips: @skips, days_since: @days_since }
 }
 
 test "whatever people do for three rounds, they're told what the rules say" (
-  rounds: [(Turns, Turns); 3],
+  rounds: [(Turns, Turns, Days); 3],
 ) {
   set_time_limit(120s)
   with_server(() => {
     var model = Model {}
-    for (before, during) in rounds {
+    for (before, during, days) in rounds {
       model.everyone_plays([:join])
       for (who, action) in before { model.play(who, action) }
       model.start_round()
       for (who, action) in during { model.play(who, action) }
       model.everyone_plays([:status, :report])
+      model.pass_days(days)
+      model.everyone_plays([:report, :report_people])
       model.ring_bell()
     }
 
     model.lose_power()
-    model.everyone_plays([:status, :skips, :report])
+    model.everyone_plays([:status, :skips, :report, :report_people])
   })
 }
 
@@ -1239,6 +1274,7 @@ test "whoever skips whom, nobody else can tell from any command" {
     }
 
     model.everyone_plays([:say, :more, :status, :skips, :report, :help, :sign_in_again])
+    model.everyone_plays([:report_people])
     model.ring_bell()
     model.everyone_plays([:join, :skip(:ann), :unskip(:bo), :status, :report, :leave])
   })
@@ -1255,7 +1291,7 @@ test "whoever asks for more, nobody else can tell from any command" {
     // None of these counts as asking, or takes a request back.
     model.everyone_plays([:say, :status, :skips, :report, :help, :skip(:al), :unskip(:al)])
     for who in trio { model.play(who, :join) }
-    model.everyone_plays([:sign_in_again])
+    model.everyone_plays([:report_people, :sign_in_again])
 
     model.play(:cy, each(Action.status, :more, :leave, :quit, :hang_up))
     model.ring_bell()
