@@ -25,7 +25,13 @@ fn verdict_on(team: Standing, circle_size: Size, office_size: Size) -> Verdict {
 }
 
 // The latest survey, for one roster. Making one reads every meeting, and everyone may ask at once.
-pub type ReportCache { latest: (Int, Frozen<Survey>)? = none }
+pub type ReportCache { latest: Surveyed? = none }
+
+data Surveyed {
+  version: Int,  // of the meetings
+  survey: Frozen<Survey>,
+  teams_report: (Size, Frozen<Text>)? = none,  // It's good while that many meetings have faded.
+}
 
 pub fn ReportCache.new() -> ReportCache { ReportCache {} }
 
@@ -37,21 +43,24 @@ pub fn ReportCache.get(
   now: Moment,
   window: Window,
 ) -> Text {
-  report(subject, @survey(office, saved), now, window)
-}
-
-fn ReportCache.survey(edit self, office: Roster, saved: State) -> Frozen<Survey> {
-  if @latest is some((version, survey)) and version == saved.meetings_version() { return survey }
-  survey = Frozen.of(Survey(office, saved.last_met))
-  @latest = (saved.meetings_version(), survey)
-  survey
-}
-
-fn report(subject: Subject, survey: Survey, now: Moment, window: Window) -> Text {
-  match subject {
-    :teams => teams_report(survey, now, window)
-    :people => people_report(survey, now, window)
+  version = saved.meetings_version()
+  if @latest?.version != some(version) {
+    @latest = Surveyed { version, survey: Frozen.of(Survey(office, saved.last_met)) }
   }
+
+  edit latest = @latest else panic("it was just made")
+  match subject {
+    :teams => latest.get_teams_report(now, window)
+    :people => people_report(latest.survey, now, window)
+  }
+}
+
+fn Surveyed.get_teams_report(edit self, now: Moment, window: Window) -> Text {
+  faded = @survey.faded_count(now, window)
+  if @teams_report is some((faded_then, text)) and faded_then == faded { return text.value }
+  text = teams_report(@survey, now, window)
+  @teams_report = (faded, Frozen.of(text))
+  text
 }
 
 // Returns a line for each team, circle by circle from the largest, and then a summary.

@@ -4,7 +4,8 @@ import ./web { Web }
 fn report_on(entries: [Text], met: [(Name, Name)], subject: Subject = :teams) -> Text {
   var saved = State.new()
   for (a, b) in met { saved.record_meetings(a, [b], Moment.epoch()) }
-  report(subject, Survey(Roster(entries), saved.last_met), Moment.epoch(), default_window)
+  var cache = ReportCache()
+  cache.get(subject, Roster(entries), saved, Moment.epoch(), default_window)
 }
 
 test "teams outside the main circle are cut off, even if they've met each other" {

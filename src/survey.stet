@@ -69,6 +69,16 @@ pub fn Survey.circles(self, now: Moment, window: Window) -> List<Size> {
   circles.labels(@teams.size)
 }
 
+// How many of the meetings that it keeps have faded. They fade from the oldest, so at any two times
+// with the same count, the same ones have.
+pub fn Survey.faded_count(self, now: Moment, window: Window) -> Size {
+  @bridges.count(bridge => has_faded(bridge.at, now, window)) + @teams.sum(
+    team => team.members.count(
+      member => member.last_outside is some(met) and has_faded(met, now, window)
+    )
+  )
+}
+
 // Whether they have a recent meeting with someone from another team.
 pub fn Member.has_met_outside(self, now: Moment, window: Window) -> Bool {
   @last_outside is some(met) and not has_faded(met, now, window)
