@@ -1,25 +1,15 @@
 // Runs a round on the built server with the largest office, kills and restarts it, and then runs
 // one in which someone tries to get the same partner again. The test runner sets PORT.
-import clock
 import exec
 import net
 import settings
-import server/listener { Connection }
-import ./support/office { ensure, expect_line, log_in, people, read_line, start_server, team_size }
+import ./support/office {
+  ensure, expect_line, join_next_round, log_in, people, read_line, start_server, team_size,
+}
 
 const chat = 10s
 const short_chat = 4s  // for the second round, in which nobody talks
 const pause = 1s
-
-// Returns when the round starts.
-fn join_next_round(edit clients: List<Connection>, period: Duration) -> Moment {
-  // Joining just after a round has begun leaves time for everyone to be in the next one.
-  _ = clock.sleep_until(Clock.now().round_up(period) + 500ms)
-  starts = Clock.now().round_up(period)
-  for edit client in clients { client.send("join\n") }
-  for edit client in clients { expect_line(edit client, "ok join") }
-  starts
-}
 
 // Returns each person's partner.
 fn run_round(port: net.Port) -> List<Int> {

@@ -1,5 +1,5 @@
-// Runs the built server for the largest office, after a year of daily rounds, and has everyone send
-// each command at once. The test runner sets PORT.
+// Runs the built server for the largest office, after a year of daily rounds. Everyone sends each
+// command at once while meetings are fading, and then joins a round. The test runner sets PORT.
 import exec
 import net
 import settings
@@ -9,23 +9,31 @@ import server/saved_state
 import /src/protocol
 import /src/roster { Name }
 import /src/state { database }
-import ./support/office { ensure, log_in, people, read_line, start_server }
+import ./support/office {
+  ensure, expect_line, join_next_round, log_in, people, read_line, start_server,
+}
 
-const rounds = 250
-const summary = "ok report teams=500 circles=1 cut_off=0 thin=0"
+const rounds = 365
+
+const summaries = [
+  ("report", "ok report teams=500 circles=1 cut_off=0 thin=0"),
+  ("report people", "ok report people=0"),
+]
 
 // Answering everyone takes under a second. This leaves room for a slow machine.
 const patience = 20s
 
 fn name_of(person: Int) -> Name { Name("p{person % people}") }
 
-// In each round, everyone meets someone new.
+// In each round, everyone meets someone new. A round's meetings are spread over 20 seconds, so for
+// that long, those of 60 days ago fade faster than all the meetings can be read.
 fn save_meetings() {
   with saved_state.Store = database.open_in("data") {
-    for round in 0..rounds {
+    for round in reverse 0..rounds {
       database.change(rules.no_caller(), (state, tx) => {
         for person in 0..people by 2 {
-          state.record_meetings(name_of(person), [name_of(person + 2 * round + 1)], tx.now)
+          at = tx.now - round * 24h + person * 10ms
+          state.record_meetings(name_of(person), [name_of(person + 2 * round + 1)], at)
         }
       })
     }
@@ -49,12 +57,7 @@ fn read_reply(edit client: Connection) -> Text {
   }
 }
 
-fn main() {
-  port = settings.port("PORT") else panic("PORT isn't set")
-  office.save_roster(organizers: people)
-  save_meetings()
-
-  server = start_server(port, 8m, 2m)
+fn try_each_command(port: net.Port) {
   sockets = List.filled_by(people, _ => net.connect("127.0.0.1", port))
   var clients = List.filled_by(people, person => log_in(sockets[person], person))
 
@@ -63,12 +66,36 @@ fn main() {
     for edit client in clients { client.send("{command}\n") }
     for edit client in clients {
       reply = read_reply(edit client)
-      ensure(command != "report" or reply == summary, "the report's totals, but got {reply}")
+      for (report, summary) in summaries {
+        ensure(command != report or reply == summary, "{summary}, but got {reply}")
+      }
+
       ensure(Clock.monotonic() - began < patience, "{command} to be answered within {patience}")
     }
 
     Console.print("{command}: {Clock.monotonic() - began}")
   }
+}
 
-  ensure(exec.stop(server, :term, 10s) is :exited(0), "a clean stop")
+fn run_round(port: net.Port, period: Duration) {
+  sockets = List.filled_by(people, _ => net.connect("127.0.0.1", port))
+  var clients = List.filled_by(people, person => log_in(sockets[person], person))
+  starts = join_next_round(edit clients, period)
+  for edit client in clients { expect_line(edit client, "chat ") }
+  Console.print("a round: {Clock.now() - starts}")
+  ensure(Clock.now() - starts < patience, "a round to start within {patience}")
+}
+
+fn main() {
+  port = settings.port("PORT") else panic("PORT isn't set")
+  office.save_roster(organizers: people)
+  save_meetings()
+
+  first = start_server(port, 8m, 2m)
+  try_each_command(port)
+  ensure(exec.stop(first, :term, 10s) is :exited(0), "a clean stop")
+
+  second = start_server(port, 4s, 1s)
+  run_round(port, 5s)
+  ensure(exec.stop(second, :term, 10s) is :exited(0), "a clean stop")
 }

@@ -1,4 +1,5 @@
 // Runs the built server with the largest office. The test runner sets PROGRAM.
+import clock
 import exec
 import io
 import net
@@ -45,4 +46,14 @@ pub fn log_in(socket: net.Conn, person: Int) -> Connection {
   connection.send("login {token(person)}\n")
   expect_line(edit connection, "ok login p{person} ")
   connection
+}
+
+// Returns when the round starts.
+pub fn join_next_round(edit clients: List<Connection>, period: Duration) -> Moment {
+  // Joining just after a round has begun leaves time for everyone to be in the next one.
+  _ = clock.sleep_until(Clock.now().round_up(period) + 500ms)
+  starts = Clock.now().round_up(period)
+  for edit client in clients { client.send("join\n") }
+  for edit client in clients { expect_line(edit client, "ok join") }
+  starts
 }
