@@ -90,8 +90,8 @@ spec fn is_private(given: Answer) -> Bool {
 
 // ## Meetings
 
-// Who has met can give a skip away, and it's all that the report adds to the roster. Unless the
-// sender is an organizer, neither a new meeting nor the report that's cached makes any difference
+// Who has met can give a skip away, and it's all that the reports add to the roster. Unless the
+// sender is an organizer, neither a new meeting nor what's cached for them makes any difference
 // to a command's reply, its notices, what it saves or the lounge that it leaves.
 pub fn only_organizers_see_meetings(
   memory: Memory,
@@ -111,6 +111,38 @@ pub fn only_organizers_see_meetings(
   saved.record_meetings(name, others, at)
   after = answer(edit second, request, saved)
   proof_only(identical(before, after) and identical(first.lounge, second.lounge))
+}
+
+// The lounge is all that knows who is waiting, or was left out. Either report is the same whatever
+// the lounge holds, and so is what it caches.
+pub fn no_report_shows_who_waited(
+  memory: Memory,
+  other_lounge: Lounge,
+  request: Request,
+  saved: State,
+) -> ProofOnly<Bool> fails nothing {
+  claim result
+
+  if request.command is not :report(_) { return proof_only(true) }
+
+  var first = copy memory, second = Memory { ..memory, lounge: other_lounge }
+  in_first = answer(edit first, request, saved)
+  in_second = answer(edit second, request, saved)
+  proof_only(identical(in_first, in_second) and identical(first.reports, second.reports))
+}
+
+// Nor does waiting leave a trace in what a report reads. Only speaking in a chat saves a meeting.
+pub fn only_a_chat_saves_a_meeting(
+  edit memory: Memory,
+  request: Request,
+  saved: State,
+) -> ProofOnly<Bool> fails nothing {
+  claim result
+
+  was_chatting = memory.lounge.partners(request.sender) is not none
+  given = answer(edit memory, request, saved)
+  is_meeting = given is :accepted(outcome) and outcome.to_save is some(:met(_))
+  proof_only(not is_meeting or (was_chatting and request.command is :say(_)))
 }
 
 // ## Requests for more time
