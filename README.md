@@ -20,19 +20,20 @@ Give each person a line of `TEAM/NAME ROLE TOKEN`, and hand them their token. Na
 |-|-|-|
 | `--chat` | `8m` | How long a chat lasts |
 | `--pause` | `2m` | The time from then until the next round. With the defaults, rounds start at :00, :10, :20 and so on |
+| `--window` | `60d` | How long a meeting links two people, from `1s` to `3650d` |
 | `--data` | `data` | The folder where skip lists and meetings are saved |
 
 The file holds up to 2,000 people, and is read at startup. A token can be written as `sha256:` and
 its hash in hex, so that only its owner knows it.
 
-Someone whose role is 1 or more, like Di, is an organizer, and only organizers can see the report.
+Someone whose role is 1 or more, like Di, is an organizer, and only organizers can see the reports.
 In all else they're like anyone, and nobody is told who they are. To name one, change the `0` on
 their line to `1`, and restart. With none, the relay still starts, and logs that nobody can see the
 report.
 
-The report can give a skip away. An organizer who comes to coffee could skip everyone but Cy, get no
-match, see in the report that Cy's team has just met someone, and conclude that she skips them. So
-the role is for people whom you'd trust with the data folder.
+The reports can give a skip away. An organizer who comes to coffee could skip everyone but Cy, get
+no match, see in a report that Cy has just met someone, and conclude that she skips them. So the
+role is for people whom you'd trust with the data folder.
 
 The relay doesn't encrypt anything, so have remote staff reach it by a VPN or a TLS tunnel. Whoever
 can read the data folder can read the skip lists. What people say is never saved or logged.
@@ -65,7 +66,8 @@ Connect, as with `nc 127.0.0.1 7000`. Here `>` marks what Ann types.
 | `leave` | Leave your chat, or stop waiting |
 | `status` | `idle`, `waiting`, or `chatting` and the others' names |
 | `skip NAME`, `unskip NAME`, `skips` | Edit or show your own skip list |
-| `report` | Only for organizers. A line for each team, such as `team legal cut_off circle=2 people=1 met_outside=0`, and then the totals. `met_outside` counts its people who have met someone from another team |
+| `report` | Only for organizers. Which teams are cut off or thin |
+| `report people` | Only for organizers. Whom to invite |
 | `help`, `quit` | |
 
 Each command's reply ends with a line that begins `ok` or `error REASON`. These notices can come
@@ -73,11 +75,57 @@ between replies: `chat NAMES`, `unmatched`, `from NAME: TEXT`, `left NAME`, `end
 `ended`. `bye REASON` ends the connection, and is the reply to `quit`. Apart from a message, what
 follows a colon is only for people to read.
 
+## Meetings fade
+
+Two people's latest meeting is recent if it was less than `--window` ago, and otherwise has faded.
+One that's dated in the future counts as just now. Two people are linked if they share a team or
+have a recent meeting, and a circle is everyone that a chain of links connects.
+
+Fading forgets nothing. The two aren't strangers again, and if you restart with a longer window,
+their meeting counts again. Data folders from before there was a window work as they are.
+
+## The reports
+
+    > report
+    team design thin circle=1 people=3 met_outside=1
+    team sales linked circle=1 people=2 met_outside=1
+    team ops cut_off circle=2 people=1 met_outside=0
+    ok report teams=3 circles=2 cut_off=1 thin=1
+
+This goes circle by circle, from the largest. `met_outside` counts the people who have a recent
+meeting with someone from another team. A team is:
+
+- `cut_off` if its circle has no other team, or no more than half of the office;
+- otherwise `thin`, if `met_outside` is fewer than half of its people;
+- and otherwise `linked`.
+
+`report people` lists everyone who has no such meeting, by team and then by name. `last` is the
+whole days since their latest meeting outside their team.
+
+    > report people
+    person al design last=63d
+    person amy design last=never
+    person di ops last=61d
+    person bea sales last=63d
+    ok report people=4
+
+Both are right at the moment you ask, and go by the present roster, so a meeting with someone who
+has left counts for nothing. In an office of one team, that team is `linked` and nobody is listed.
+An organizer may ask for six reports a minute, of both kinds together.
+
+With 2,000 people and a year of daily rounds, the first report after a start or a new meeting holds
+up the relay for about 40 ms, and the others for well under one.
+
 ## How people are paired
 
-Two people are linked if they share a team or have met, and a circle is everyone that a chain of
-links connects. The best match is someone from another circle, then the stranger who's the most
-links away, and then the person you met longest ago. A round:
+Your best match is, in order:
+
+1. someone from another circle whom you've never met;
+2. someone from another circle whom you have met, longest ago first;
+3. someone in your circle whom you've never met, most links away first;
+4. anyone else, longest ago first. A teammate counts as met a day ago, unless you had coffee since.
+
+A round:
 
 1. makes pairs that join separate circles, and gives the rest the best partner who's free;
 2. pairs people again if skips have stranded some who could have been placed;
@@ -93,7 +141,7 @@ A skip is never refused, and a list has no limit. But if your own list names mor
 other people who are waiting as a round starts, that round doesn't place you with anyone whom you
 met less than 30 days ago, even in a trio. Only coffee counts as meeting, and sharing a team
 doesn't. If that leaves you out, you get the usual `unmatched` and go on waiting. Extensions aren't
-affected.
+affected, and the 30 days don't depend on the window.
 
 So Bo can't get Ann in every round by skipping everyone else. But the rule does nothing until the
 two have met, which takes both of them saying something in their chat. Ann's sure remedy is to skip
@@ -104,14 +152,18 @@ Bo.
 ### Proved
 
 **Skips are secret.** Adding or removing a skip changes no command's reply, refusal or notices, and
-that includes the report. The only exceptions are the owner's own `skip`, `unskip` and `skips`,
+that includes the reports. The only exceptions are the owner's own `skip`, `unskip` and `skips`,
 which tell nobody else anything. Everyone who gets no match is sent the same notice, even if their
 own list was the reason. Skips do decide who is placed together and whether a chat is extended, so
-people can sometimes guess at one (see NOTES.md), and an organizer can work one out from the report.
+people can sometimes guess at one (see NOTES.md), and an organizer can work one out from them.
 
-**The report is for organizers.** Anyone else who asks is refused, and is never told `too_fast`. No
-reply to any of their commands, and no notice that it causes, depends on the saved meetings or on a
-report that was made for someone else.
+**The reports are for organizers.** Anyone else who asks for either is refused, and is never told
+`too_fast`. No reply to any of their commands, and no notice that it causes, depends on the saved
+meetings or on a report that was made for someone else.
+
+**The reports don't show who waited.** Neither depends on who is waiting or chatting as it's made,
+and the only command that saves a meeting is a `say` from someone in a chat. They do show who has
+met.
 
 **Requests for more time are secret.** `more` tells nobody anything, and no later command's reply,
 refusal or notices depend on who has asked. Everyone gets the same reminder, and a chat that isn't
@@ -133,9 +185,10 @@ isn't confirmed until the store has accepted it.
 ### Checked on every round
 
 No new chat has someone who skips another member. Nor does it put someone who skips most of the
-others waiting with anyone they met less than 30 days ago. It's proved that a round can't seat a
-group without passing those checks, on the lists and meetings as they're saved at that moment. That
-the pairing proposes only such groups is tested. If it didn't, that round wouldn't start.
+others waiting with anyone they met less than 30 days ago, whatever the window. It's proved that a
+round can't seat a group without passing those checks, on the lists and meetings as they're saved at
+that moment. That the pairing proposes only such groups is tested. If it didn't, that round wouldn't
+start.
 
 ### Where the proofs stop
 
@@ -153,10 +206,13 @@ that a table lists each of its chats once.
 - That two people's meeting is saved, with the time, once both have spoken.
 - Finding who is waiting, queuing a round's notices, and that rounds and bells come on time,
   even after the clock is set.
-- The quality of the pairing, the rate limits, and that the report is right and up to date.
+- That a faded meeting links nobody, in a round or a report, and counts again with a longer window.
+- The order of matches, the quality of the pairing, and the rate limits.
+- That the reports are right and up to date.
 - That confirmed skips survive crashes, and that messages and skips stay out of the log.
 
 The tests compare every byte that five people are sent with a model of the rules. They do that for
 generated rounds that use every command, and for every mix of skips, and of requests, in a trio.
 They also compare how many are placed with an exhaustive search, with and without recent meetings,
+check distances, circles, the order of matches and the list of people against plain versions,
 and run the built server with 2,000 clients, both new and after a year of daily rounds.
