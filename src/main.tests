@@ -923,6 +923,28 @@ test "a report that races a meeting's save doesn't leave later ones stale" {
   })
 }
 
+test "a meeting that can't be saved leaves the reports as a restart would give them" {
+  with_office(["design/ann 1", "sales/bo 0", "legal/cy 0", "ops/di 0"], () => {
+    log_in(four)
+    _ = play_round(["ann", "bo"])
+    expect send("ann", "report people").ends_with("people=2\n")
+
+    join(["bo", "cy"])
+    wait_for_round()
+    greet(["bo"])
+    set_disk_fault(each(:full, :error))
+    expect send("cy", "say hi").ends_with("your meeting may not have been saved\n")
+    set_disk_fault(:ok)
+    wait_for_bell()
+
+    _ = play_round(["ann", "di"])
+    before = send("ann", "report people")
+    expect not before.contains("person di ")
+    restart_with_window("60d", ["ann"])
+    expect send("ann", "report people") == before
+  })
+}
+
 // ## A model of the rules
 
 table Who | team: Str | is_organizer: Bool {
