@@ -1,31 +1,38 @@
 # Notes
 
 ## Open questions about the spec
-- **Is one pair of strangers from separate circles better than two such pairs who have met?** The
-  order of matches is for one person, and a round has to weigh several. Here it takes the two pairs,
-  since they link more people, so someone may get their second-best match.
+- **Should someone whose chat ends early get a late seat?** The ticket seats whoever is waiting, but
+  the spec allows one conversation in a round, so they don't, even if it was their partner who left.
+  In all else they're waiting like anyone: `join` tells them of the late seating, they count among
+  "the others who are waiting", and they get `unmatched`.
+- **Should a relay that starts just after a round's start hold its late seating?** It doesn't, since
+  it can't know who has had a chat in that round, or whom the 30 days applied to. `join` gives the
+  time of the next round.
 
 ## Rules that must always hold
 1. I'm never placed with someone I skip, or who skips me, even in a trio.
 2. Nobody else is told who I skip, or that I skip anyone. Nobody is told that my list cost me a
    match.
-3. I'm in at most one conversation in a round.
+3. I'm in at most one conversation in a round, counting its late seating.
 4. My chat is extended only if everyone in it asked.
 5. If I ask for more time and the others don't, they never find out.
 6. What I say reaches the people in my chat, and nobody else.
 7. A skip that the relay has confirmed is kept, even through a power failure.
 8. Only an organizer is ever sent either report, or any part of one.
 9. If I skip most of the others who are waiting, I'm never placed with someone I met in the last 30
-   days, whatever the window is.
+   days, whatever the window is. If that applied to me as a round started, it still does at the late
+   seating.
 10. A meeting that has faded never links anyone, in a round or in a report.
 11. Fading forgets nothing. With a longer window, the meeting counts again.
 12. Neither report tells someone who waited and got no match from someone who stayed away.
+13. A late seating never changes a chat that's under way, and tells its members nothing.
+14. A late seating never moves a round's start or its bell.
 
 ## Other rules
 - Rounds run all day, on the clock. The office agrees on which one is coffee time.
-- If the clock is set, a round that's under way runs its full length, and later ones follow the new
-  time. Until that round's bell, the time that `join` gives may be wrong. Setting it forward past a
-  round's start begins that round at once.
+- If the clock is set, a round that's under way keeps its late seating and runs its full length, and
+  later ones follow the new time. Until that round's bell, the time that `join` gives for the next
+  may be wrong. Setting it forward past a round's start begins that round at once.
 - Nobody is told who else is waiting, or how many, or why they got no match.
 - Someone who is left out may guess at a skip from what they hear outside the relay, such as that
   you were both waiting. So may someone whom you tell that you asked for more, if the chat ends.
@@ -34,6 +41,8 @@
 - Among more than 30 people with very many skips, the search for a trio may give up, and one more
   person waits. With 101 people, one of whom skips all but one, that happens in under 1% of rounds.
 - Chance settles ties between pairings.
+- Two pairs from separate circles who have met are better than one such pair of strangers, so
+  someone may get their second-best match.
 - Two people's latest meeting is recent if it was less than `--window` ago, and otherwise has faded.
   Only a shared team or a recent meeting links them, but they're never strangers again.
 - The best match is a stranger from another circle, then whoever I met longest ago in another
@@ -46,8 +55,11 @@
 - A chat in which one of two people says nothing isn't a meeting for them, even for the 30 days.
 - A meeting that's dated in the future counts as just now. The 30 days run from when the second of
   the two first spoke in their latest chat.
-- An extension lasts until the next round's bell, so its members sit out that round. They can extend
-  again. The reminder comes an eighth of `--chat` before the bell.
+- As a round starts, the 30 days apply only to people who are waiting. Leaving, hanging up or
+  shortening my list doesn't lift them for its late seating.
+- An extension lasts until the next round's bell, so its members sit out that round. Whoever is
+  still in it as that round starts sits out the late seating too. They can extend again. The
+  reminder comes an eighth of `--chat` before the bell.
 - A skip that's added during a chat with that person doesn't end it, since that would give the skip
   away. The chat isn't extended, even if everyone asked.
 - After someone leaves a trio, "everyone" in it means the two who remain.
