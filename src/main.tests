@@ -68,7 +68,7 @@ fn start_chats(names: [Str]) {
   for name in names { expect receive(name).starts_with("chat ") }
 }
 
-const unmatched = "unmatched: nobody this time, so you're waiting for the next round\n"
+const unmatched = "unmatched: nobody this time, so you're still waiting\n"
 const ending = "ending: 1m left, or send more if you'd like to go on\n"
 const extended = "extended: you all asked, so you have another 10m\n"
 const ended = "ended: send join for another round\n"

@@ -81,7 +81,7 @@ pub fn event_line(event: Event, schedule: Schedule, office: Roster) -> Text {
       introductions = others.map(name => "{name} from {office.team_of(name)}").join(" and ")
       "chat {others.join(" ")}: you have {time_text(schedule.chat)} with {introductions}\n"
     }
-    :unmatched => "unmatched: nobody this time, so you're waiting for the next round\n"
+    :unmatched => "unmatched: nobody this time, so you're still waiting\n"
     :said(speaker, text) => "from {speaker}: {text}\n"
     :left(name) => "left {name}\n"
     :ending => "ending: {time_text(schedule.warning())} left, or send more if you'd like to go on\n"
