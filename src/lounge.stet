@@ -5,6 +5,7 @@ import ./notice { Event, Notice, to_each }
 import ./refusal { Refusal }
 import ./repeats
 import ./roster { Name }
+import ./schedule { Seating }
 import ./state { State }
 
 pub type ChatId = Int
@@ -12,10 +13,16 @@ type Place = waiting | chatting(ChatId)
 
 pub data Spoken { notices: List<Notice>, newly_met: List<Name> }
 
+// What a round's start leaves for its late seating. It goes by name, so hanging up doesn't undo it.
+pub data LateSeating {
+  seated: Set<Name>,  // They've had their conversation for this round, even if it has ended.
+}
+
 pub type Lounge {
   places: Table<Name, Place> = Table(),
   chats: Table<ChatId, Chat> = Table(),
   next_id: ChatId = 0,
+  pub readonly late: Frozen<LateSeating>? = none,  // It's frozen, since each command copies it.
 }
   claim every id: ChatId {
     if @chats.has(id) { id < @next_id }
@@ -33,8 +40,8 @@ pub type Lounge {
     if @places.get(name) is some(:chatting(id)) { @is_member(name, id) }
   }
 
-  // Nobody gets into a chat except as a round starts.
-  claim every pub method except [start_round] { @has_no_newcomers(old self) }
+  // Nobody gets into a chat except at a seating.
+  claim every pub method except [start_round, seat_latecomers] { @has_no_newcomers(old self) }
 
   // Nothing else counts as asking for more.
   claim every pub method except [ask_for_more] { @has_no_new_wishes(old self) }
@@ -231,8 +238,36 @@ pub fn Lounge.start_round(
   claim @has_chats_as_told(result)
 
   // Each group is told who is in it. The rest are all told the same, whatever the reason.
-  claim result == groups.flat_map(group => introductions(group)) + to_each(@waiting(), :unmatched)
+  claim result == @announcements(groups, :first)
 
+  notices = @seat(groups, :first, saved, now)
+  seated = Set.of(@chats.keys().flat_map(id => @chats.at(id).members))
+  @late = Frozen.of(LateSeating { seated })
+  notices
+}
+
+// A round has one late seating, and only if this lounge saw it start.
+pub fn Lounge.seat_latecomers(
+  edit self,
+  groups: [List<Name>],
+  saved: State,
+  now: Moment,
+) -> List<Notice> {
+  late = @late.take() else panic("no late seating is due")
+  if groups.any(group => group.any(name => late.seated.has(name))) {
+    panic("the pairing proposed a group that can't meet")
+  }
+
+  @seat(groups, :late, saved, now)
+}
+
+fn Lounge.seat(
+  edit self,
+  groups: [List<Name>],
+  seating: Seating,
+  saved: State,
+  now: Moment,
+) -> List<Notice> {
   waiting = @waiting()  // This is taken first, since seating a group leaves fewer.
   var notices = List<Notice>()
   for group in groups {
@@ -240,7 +275,7 @@ pub fn Lounge.start_round(
       panic("the pairing proposed a group that can't meet")
     }
 
-    notices.append(@start_chat(group, saved))
+    notices.append(@start_chat(group, seating, saved))
   }
 
   notices + to_each(@waiting(), :unmatched)
@@ -269,13 +304,17 @@ spec fn Lounge.moves_only_the_waiting(self, before: Lounge) -> Bool {
   }
 }
 
-spec fn introductions(group: [Name]) -> [Notice] {
-  group.map(to => Notice { to, event: :started(group.filter(member => member != to)) })
+spec fn Lounge.announcements(self, groups: [List<Name>], seating: Seating) -> [Notice] {
+  groups.flat_map(group => introductions(group, seating)) + to_each(@waiting(), :unmatched)
+}
+
+spec fn introductions(group: [Name], seating: Seating) -> [Notice] {
+  group.map(to => Notice { to, event: :started(group.filter(member => member != to), seating) })
 }
 
 spec fn Lounge.has_chats_as_told(self, notices: [Notice]) -> Bool {
   every notice in notices {
-    if notice.event is :started(others) {
+    if notice.event is :started(others, _) {
       @chat_id(notice.to) is some(id)
         and @chats.get(id) is some(chat)
         and chat.others(notice.to) == others
@@ -284,12 +323,12 @@ spec fn Lounge.has_chats_as_told(self, notices: [Notice]) -> Bool {
 }
 
 // This is the only way into a chat, and it doesn't trust the pairing.
-fn Lounge.start_chat(edit self, group: [Name], saved: State) -> List<Notice> {
+fn Lounge.start_chat(edit self, group: [Name], seating: Seating, saved: State) -> List<Notice> {
   claim @chats.get(old @next_id) is some(chat) and chat.members == group
   claim are_compatible(group, saved)
   claim @moves_only_the_waiting(old self)
   claim @has_chats_as_told(result)
-  claim result == introductions(group)
+  claim result == introductions(group, seating)
   claim every name: Name { not @has_asked(name, old @next_id) }
   claim every id: ChatId {
     id == old @next_id or @chats.get(id) == (old self).chats.get(id)
@@ -302,7 +341,7 @@ fn Lounge.start_chat(edit self, group: [Name], saved: State) -> List<Notice> {
   place_all(edit @places, group, :chatting(id))
   @chats.put(id, chat)
   @next_id += 1
-  group.map(to => Notice { to, event: :started(chat.others(to)) })
+  group.map(to => Notice { to, event: :started(chat.others(to), seating) })
 }
 
 fn place_all(edit places: Table<Name, Place>, names: [Name], place: Place?) {

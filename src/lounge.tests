@@ -16,7 +16,8 @@ test "a round tells people who they're with, and the rest go on waiting" {
   var lounge = Lounge()
   for name in ["ann", "bo", "cy"] { lounge.join(name) }
   notices = lounge.start_round([["ann", "bo"]], State.new(), Moment.epoch())
-  expect told(notices, "ann") == [:started(["bo"])] and told(notices, "bo") == [:started(["ann"])]
+  expect told(notices, "ann") == [:started(["bo"], :first)]
+  expect told(notices, "bo") == [:started(["ann"], :first)]
   expect told(notices, "cy") == [:unmatched] and lounge.waiting() == ["cy"]
 }
 

@@ -17,10 +17,12 @@ import ./state { State, database }
 import ./switchboard { Board }
 import ./talk
 
-// Only the clock starts and ends a round.
+// Only the clock starts a round, seats its latecomers and ends it.
 claim never uses Lounge.start_round except [rounds.start_round]
+claim never uses Lounge.seat_latecomers except [rounds.seat_latecomers]
 claim never uses Lounge.end_round except [rounds.end_round]
 claim never uses rounds.start_round except [rounds.run]
+claim never uses rounds.seat_latecomers except [rounds.run]
 claim never uses rounds.end_round except [rounds.run]
 
 // Only a command asks for more time, and every command takes the path that talk.stet's claims

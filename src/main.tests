@@ -58,6 +58,8 @@ fn wait_for_round() {
   wait(1s)
 }
 
+fn wait_for_late_seating() { wait_until(1m + 1s) }
+
 fn wait_for_bell() { wait_until(8m + 1s) }
 
 // Signs these people in, and has them join the next round. It drops what they're told as it starts.
@@ -255,7 +257,7 @@ test "someone who leaves or reconnects can't start a second chat in that round" 
     expect send("cy", "leave") == "ok leave\n"
 
     wait_until(9m)
-    expect receive("ann") == "" and receive("bo") == ""
+    expect receive("ann") == unmatched and receive("bo") == unmatched
     wait_for_round()
     expect receive("ann").starts_with("chat bo:") and receive("cy") == ""
   })
@@ -615,7 +617,10 @@ fn play_round(names: [Str]) -> Map<Text, List<Text>> {
   chatting = names.filter(name => not partners[name].is_empty())
   greet(chatting)
   wait_for_bell()
-  for name in chatting { expect receive(name) == ending + ended }
+  for name in names {
+    expect receive(name) == if chatting.has(name) { ending + ended } else { unmatched }
+  }
+
   partners
 }
 
@@ -686,7 +691,6 @@ test "skipping exactly half of the others isn't skipping most" {
   with_six_people(() => {
     expect play_round(["ann", "bo", "ed"])["bo"] == ["ann", "ed"]
     pass_days(1)
-    five = ["ann", "bo", "cy", "di", "ed"]
     skip("bo", ["cy", "di"])
     expect chat_sizes(play_round(five)) == [2, 2, 3, 3, 3]
 
@@ -806,6 +810,7 @@ test "the report follows a meeting as it fades, as the clock is set and as it's 
     pass_days(400)
     expect send("ann", "report").contains(" circles=2 ")
 
+    wait_for_late_seating()
     _ = play_round(["ann", "bo"])
     expect send("ann", "report").contains(" circles=1 ")
   })
@@ -945,6 +950,135 @@ test "a meeting that can't be saved leaves the reports as a restart would give t
   })
 }
 
+// ## The late seating
+
+const five = ["ann", "bo", "cy", "di", "ed"]
+
+// The scene begins five minutes before a round, and everyone has signed in.
+fn with_five_people(scene: fn()) {
+  with_office(["design/ann 0", "sales/bo 0", "legal/cy 0", "ops/di 1", "web/ed 0"], () => {
+    log_in(five)
+    wait_until(5m)
+    scene()
+  })
+}
+
+// Returns what each is told this far into the round. They must have been told nothing until then.
+fn told_at(offset: Duration, names: [Str]) -> List<Text> {
+  wait_until(offset - 500ms)
+  expect tasks.map(names, name => receive(name)).all(told => told == "")
+  wait_until(offset + 100ms)
+  tasks.map(names, name => receive(name))
+}
+
+const ann_and_bo_seated_late: List<Text> = [
+  "chat bo: you have 7m with bo from sales\n",
+  "chat ann: you have 7m with ann from design\n",
+]
+
+test "two latecomers get a shorter chat, with the round's reminder and bell" {
+  with_five_people(() => {
+    wait_until(15s)
+    join(["ann"])
+    wait_until(40s)
+    join(["bo"])
+    expect told_at(1m, ["ann", "bo"]) == ann_and_bo_seated_late
+    expect told_at(7m, ["ann", "bo"]) == [ending, ending]
+    expect told_at(8m, ["ann", "bo"]) == [ended, ended]
+  })
+}
+
+test "someone who was unmatched gets a late chat, which is a meeting and can be extended" {
+  with_five_people(() => {
+    join(["ann"])
+    expect told_at(0s, ["ann"]) == [unmatched]
+    wait_until(30s)
+    join(["bo"])
+    expect told_at(1m, ["ann", "bo"]) == ann_and_bo_seated_late
+
+    greet(["ann", "bo"])
+    expect send("di", "report people") == """
+      person cy legal last=never
+      person di ops last=never
+      person ed web last=never
+      ok report people=3
+
+      """
+
+    for name in ["ann", "bo"] { expect send(name, "more").starts_with("ok more") }
+    expect told_at(7m, ["ann", "bo"]) == [ending, ending]
+    expect told_at(8m, ["ann", "bo"]) == [extended, extended]
+    expect told_at(7m, ["ann", "bo"]) == [ending, ending]
+    expect told_at(8m, ["ann", "bo"]) == [ended, ended]
+  })
+}
+
+test "a lone latecomer isn't added to a chat, and waits for the next round" {
+  with_five_people(() => {
+    join(["ann", "bo"])
+    expect told_at(0s, ["ann", "bo"]).all(told => told.starts_with("chat "))
+    wait_until(20s)
+    join(["cy"])
+    expect told_at(1m, ["ann", "bo", "cy"]) == ["", "", unmatched]
+
+    wait_until(1m + 5s)
+    expect send("di", "join") == "ok join: the next round starts in 8m55s\n"
+    expect told_at(0s, ["cy", "di"])
+      == ["chat di: you have 8m with di from ops\n", "chat cy: you have 8m with cy from legal\n"]
+  })
+}
+
+test "three latecomers make a trio, unless one skips the others" {
+  with_five_people(() => {
+    has_skips = each(false, true)
+    if has_skips { skip("cy", ["di", "ed"]) }
+    wait_until(30s)
+    _ = tasks.map(["cy", "di", "ed"], name => send(name, "join"))
+
+    told = told_at(1m, ["cy", "di", "ed"])
+    heads = told.map(line => copy line.cut(':').0)
+    if has_skips {
+      expect told[0] == unmatched and heads[1..] == ["chat ed", "chat di"]
+    } else {
+      expect heads == ["chat di ed", "chat cy ed", "chat cy di"]
+    }
+  })
+}
+
+test "the late seating comes an eighth of --chat into the round" {
+  with_five_people(() => {
+    start(arguments.map(word => copy word) + ["--chat", "16s", "--pause", "4s"])
+    for name in ["ann", "bo"] { close(name) }
+    log_in(["ann", "bo"])
+    wait_until(1s)
+    join(["ann", "bo"])
+    expect told_at(2s, ["ann", "bo"]).all(told => told.contains(": you have 14s with "))
+    expect told_at(14s, ["ann", "bo"]).all(told => told.starts_with("ending: 2s left"))
+    expect told_at(16s, ["ann", "bo"]) == [ended, ended]
+  })
+}
+
+test "an extended chat is its members' conversation for the round that it runs into" {
+  with_five_people(() => {
+    join(["ann", "bo"])
+    wait_for_round()
+    for name in ["ann", "bo"] { expect send(name, "more").contains("ok more") }
+    wait_for_round()
+    expect send("ann", "leave") == ending + extended + "ok leave\n"
+    expect receive("bo").ends_with(ended)
+
+    join(four)
+    expect told_at(1m, four).map(line => copy line.cut(':').0)
+      == ["unmatched", "unmatched", "chat di", "chat cy"]
+
+    // In the next round, they can be late like anyone.
+    for name in ["ann", "bo"] { expect send(name, "leave") == "ok leave\n" }
+    wait_for_round()
+    join(["ann", "bo"])
+    expect told_at(1m, ["ann", "bo"]) == ann_and_bo_seated_late
+  })
+}
+
 // ## A model of the rules
 
 table Who | team: Str | is_organizer: Bool {
@@ -987,6 +1121,8 @@ type Model {
   skips: Set<(Who, Who)> = Set(),
   waiting: Set<Who> = Set(),
   chats: List<List<Who>> = [],
+  is_late_seating_due: Bool = false,
+  has_chatted: List<Who> = [],  // in this round
   asked: Set<Who> = Set(),
   spoken: Set<Who> = Set(),
   days_since: Map<(Who, Who), Int> = Map(),  // their latest meeting, both ways round
@@ -1107,6 +1243,8 @@ fn Model.leave(edit self, who: Who) -> Text {
 
 // Takes a turn, and checks the reply and all that anyone else is told.
 fn Model.play(edit self, who: Who, action: Action) {
+  // A turn takes a few seconds, and mustn't be under way as the late seating comes.
+  if checkpoint().at % 600_000 > 55_000 { @seat_latecomers() }
   if not @connections.has(who) { @sign_in(who) }
   connection = copy @connections[who]
   partners = @partners(who)
@@ -1197,6 +1335,19 @@ fn Model.everyone_plays(edit self, actions: [Action]) {
 fn Model.start_round(edit self) {
   wait_for_round()
   @reports.clear()
+  @has_chatted.clear()
+  @seat("8m")
+  @has_chatted = @chats.flat_map(chat => chat)
+  @is_late_seating_due = true
+}
+
+fn Model.seat_latecomers(edit self) {
+  if not replace(edit @is_late_seating_due, false) { return }
+  wait_for_late_seating()
+  @seat("7m")
+}
+
+fn Model.seat(edit self, length: Str) {
   var groups = Map<Who, List<Who>>()
   for who in Who.all {
     told = @news(who)
@@ -1207,7 +1358,8 @@ fn Model.start_round(edit self) {
 
     others = by_name(Who.all.filter(other => other != who and names.words().has(other.name)))
     introductions = others.map(other => "{other.name} from {other.team}").join(" and ")
-    expect @waiting.has(who) and told == "chat{listed(others)}: you have 8m with {introductions}\n"
+    expect @waiting.has(who) and not @has_chatted.has(who)
+    expect told == "chat{listed(others)}: you have {length} with {introductions}\n"
     groups[who] = by_name(others + [who])
   }
 
@@ -1223,10 +1375,12 @@ fn Model.start_round(edit self) {
   }
 
   // Those who are left over couldn't have been placed together.
-  expect @waiting.all(a => @waiting.all(b => a == b or @has_skip([a, b]) or repeats.has((a, b))))
+  free = @waiting.filter(who => not @has_chatted.has(who))
+  expect free.all(a => free.all(b => a == b or @has_skip([a, b]) or repeats.has((a, b))))
 }
 
 fn Model.ring_bell(edit self) {
+  @seat_latecomers()
   wait_for_bell()
   @reports.clear()
   chatting = @chats.flat_map(chat => chat)

@@ -1,8 +1,9 @@
 // What the relay tells people without being asked.
 import ./roster { Name }
+import ./schedule { Seating }
 
 pub type Event =
-  | started(others: List<Name>)
+  | started(others: List<Name>, seating: Seating)
   | unmatched  // It gives no reason, since the reason may be a skip.
   | said(speaker: Name, text: Text)
   | left(Name)

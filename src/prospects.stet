@@ -25,13 +25,15 @@ pub data Prospects {
   scores: List<List<Score?>>,  // It's symmetric, and none for two who can't be placed together.
 }
 
-// `skips_of` returns the people whom someone skips, each of them once.
+// `skips_of` returns the people whom someone skips, each of them once. Those who are `sitting_out`
+// are waiting too, but can't be placed, so they only count toward who skips most of the others.
 pub fn Prospects.new(
   waiting: [Name],
   skips_of: fn(Name) -> List<Name>,
   office: Roster,
   web: Web,
   now: Moment,
+  sitting_out: Set<Name> = Set(),
 ) -> Prospects {
   positions =
     waiting.map(name => office.position(name) else panic("only the roster's people can sign in"))
@@ -42,8 +44,10 @@ pub fn Prospects.new(
 
   numbers = Map.of_pairs(List.filled_by(waiting.size, number => (waiting[number], number)))
   for number, name in waiting {
-    var ruled_out: List<Int> = skips_of(name).filter_map(skipped => numbers.get(skipped))
-    if repeats.is_most(ruled_out.size, waiting.size - 1) {
+    skips = skips_of(name)
+    var ruled_out: List<Int> = skips.filter_map(skipped => numbers.get(skipped))
+    skip_count = ruled_out.size + skips.count(skipped => sitting_out.has(skipped))
+    if repeats.is_most(skip_count, waiting.size + sitting_out.size - 1) {
       for other in web.acquaintances[positions[number]] {
         if not repeats.is_recent(other.last_met, now) { continue }
         ruled_out.push(numbers.get(office.people[other.person].name) else continue)

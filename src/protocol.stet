@@ -77,9 +77,10 @@ fn parse_message(text: Str) -> Text {
 
 pub fn event_line(event: Event, schedule: Schedule, office: Roster) -> Text {
   match event {
-    :started(others) => {
+    :started(others, seating) => {
       introductions = others.map(name => "{name} from {office.team_of(name)}").join(" and ")
-      "chat {others.join(" ")}: you have {time_text(schedule.chat)} with {introductions}\n"
+      length = time_text(schedule.chat_length(seating))
+      "chat {others.join(" ")}: you have {length} with {introductions}\n"
     }
     :unmatched => "unmatched: nobody this time, so you're still waiting\n"
     :said(speaker, text) => "from {speaker}: {text}\n"

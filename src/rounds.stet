@@ -1,4 +1,4 @@
-// Starts and ends each round.
+// Starts each round, seats its latecomers and ends it.
 import random
 import tasks
 import server/saved_state
@@ -14,16 +14,23 @@ import ./web { Web }
 
 // Runs until it's canceled.
 pub fn run(schedule: Schedule, office: Roster, window: Window) {
-  // A round is seated once, and the next isn't seated until its bell has rung.
+  // A round starts once, and the next doesn't start until its bell has rung.
   claim before start_round { start_round.calls.size <= end_round.calls.size }
 
   loop {
     if not wait_for_start(schedule) { return }
-    ends = Clock.monotonic() + schedule.chat
+    began = Clock.monotonic()
+    late_at = began + schedule.late_delay()
+    ends = began + schedule.chat
 
     // If this panics, people go on waiting, and the chats that are under way aren't lost.
     tasks.isolated(() => without_waiting(() => start_round(office, window))) catch why {
       Log.line("a round didn't start: {why}")
+    }
+
+    if tasks.sleep(late_at - Clock.monotonic()) is not :woke { return }
+    tasks.isolated(() => without_waiting(() => seat_latecomers(office, window))) catch why {
+      Log.line("a late seating wasn't held: {why}")
     }
 
     if tasks.sleep(ends - schedule.warning() - Clock.monotonic()) is not :woke { return }
@@ -58,17 +65,33 @@ fn start_round(office: Roster, window: Window) {
     is_latest(checked) and last Clock.now returned time
   }
 
-  var waiting = read_lounge(lounge => lounge.waiting())
-  if waiting.is_empty() { return }
-
-  // Chance settles ties, so that the same person isn't always the one who's left over.
-  var rng = random.new(Random.below(Int.max_value()))
-  rng.shuffle(edit waiting)
-
+  waiting = shuffled_waiting()
   saved = database.state()
   now = Clock.now()
   groups = propose_groups(waiting, saved, office, now, window)
   change_lounge(lounge => lounge.start_round(groups, saved, now))
+}
+
+fn seat_latecomers(office: Roster, window: Window) {
+  claim change_lounge.calls.size <= 1
+  claim before Lounge.seat_latecomers(_, _, checked, time) {
+    is_latest(checked) and last Clock.now returned time
+  }
+
+  late = read_lounge(lounge => lounge.late) else return  // The round didn't start.
+  waiting = shuffled_waiting()
+  saved = database.state()
+  now = Clock.now()
+  groups = propose_groups(waiting, saved, office, now, window, late.seated)
+  change_lounge(lounge => lounge.seat_latecomers(groups, saved, now))
+}
+
+// Chance settles ties, so that the same person isn't always the one who's left over.
+fn shuffled_waiting() -> List<Name> {
+  var waiting = read_lounge(lounge => lounge.waiting())
+  var rng = random.new(Random.below(Int.max_value()))
+  rng.shuffle(edit waiting)
+  waiting
 }
 
 fn end_round() {
@@ -89,8 +112,13 @@ fn propose_groups(
   office: Roster,
   now: Moment,
   window: Window,
+  seated: Set<Name> = Set(),
 ) -> List<List<Name>> {
+  free = waiting.filter(name => not seated.has(name))
+  if free.is_empty() { return [] }
+
+  sitting_out = Set.of(waiting.filter(name => seated.has(name)))
   web = Web(office, saved.meetings(), now, window)
-  prospects = Prospects(waiting, name => saved.skips_of(name), office, web, now)
-  pairing.propose(prospects).map(group => group.map(number => waiting[number]).sorted())
+  prospects = Prospects(free, name => saved.skips_of(name), office, web, now, sitting_out)
+  pairing.propose(prospects).map(group => group.map(number => free[number]).sorted())
 }

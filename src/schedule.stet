@@ -5,7 +5,17 @@ pub type Length = Duration where 1s <= it <= 24h
 
 pub data Schedule { chat: Length, pause: Length }
 
+// People are seated twice in a round, and all of its chats end at the same bell.
+pub type Seating = first | late
+
 pub fn Schedule.period(self) -> Duration { @chat + @pause }
+
+// How long after a round's start its late seating comes.
+pub fn Schedule.late_delay(self) -> Duration { @chat / 8 }
+
+pub fn Schedule.chat_length(self, seating: Seating) -> Duration {
+  if seating is :late { @chat - @late_delay() } else { @chat }
+}
 
 // How long before the bell people are reminded that they can ask for more.
 pub fn Schedule.warning(self) -> Duration { @chat / 8 }

@@ -50,8 +50,8 @@ pub fn log_in(socket: net.Conn, person: Int) -> Connection {
 
 // Returns when the round starts.
 pub fn join_next_round(edit clients: List<Connection>, period: Duration) -> Moment {
-  // Joining just after a round has begun leaves time for everyone to be in the next one.
-  _ = clock.sleep_until(Clock.now().round_up(period) + 500ms)
+  // Joining just after a late seating leaves time for everyone to be in the next round.
+  _ = clock.sleep_until(Clock.now().round_up(period) + period / 8 + 500ms)
   starts = Clock.now().round_up(period)
   for edit client in clients { client.send("join\n") }
   for edit client in clients { expect_line(edit client, "ok join") }
