@@ -23,6 +23,7 @@ pub fn carry_out(
   office: Roster,
   until_round: Duration,
   now: Moment,
+  monotonic_now: MonotonicTime,
   window: Window,
 ) -> Outcome fails Refusal {
   spec before = old lounge
@@ -67,7 +68,11 @@ pub fn carry_out(
   match command {
     :join => {
       lounge.join(me)
-      Outcome { reply: "ok join: the next round starts in {time_text(until_round)}\n" }
+      if lounge.late?.at is some(at) and monotonic_now < at {
+        Outcome { reply: "ok join: a late seating starts in {time_text(at - monotonic_now)}\n" }
+      } else {
+        Outcome { reply: "ok join: the next round starts in {time_text(until_round)}\n" }
+      }
     }
     :say(text) => {
       spoken = lounge.say(me, text)

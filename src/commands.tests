@@ -19,7 +19,7 @@ test "no command needs memory for every meeting" {
     has_fit = tasks.isolated(limits: tasks.Limits { memory: 1 << 20 }, () => {
       var lounge = Lounge(), reports = ReportCache()
       for name in [name_of(0), name_of(2)] { lounge.join(name) }
-      _ = lounge.start_round([[name_of(0), name_of(2)]], saved, now)
+      _ = lounge.start_round([[name_of(0), name_of(2)]], saved, now, Clock.monotonic())
       _ = carry_out(
         edit lounge,
         edit reports,
@@ -29,6 +29,7 @@ test "no command needs memory for every meeting" {
         office,
         1m,
         now,
+        Clock.monotonic(),
         1h,
       ) catch _ {}
       true

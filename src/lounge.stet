@@ -15,6 +15,7 @@ pub data Spoken { notices: List<Notice>, newly_met: List<Name> }
 
 // What a round's start leaves for its late seating. It goes by name, so hanging up doesn't undo it.
 pub data LateSeating {
+  at: MonotonicTime,
   seated: Set<Name>,  // They've had their conversation for this round, even if it has ended.
 }
 
@@ -84,6 +85,7 @@ spec fn Lounge.keeps_wishes(self, before: Lounge) -> Bool {
 // Whether the two are the same, apart from who has asked for more.
 pub spec fn Lounge.looks_like(self, other: Lounge) -> Bool {
   @next_id == other.next_id
+    and @late?.at == other.late?.at
     and every name: Name { @places.get(name) == other.places.get(name) }
     and every id: ChatId { are_alike(@chats.get(id), other.chats.get(id)) }
 }
@@ -224,6 +226,7 @@ pub fn Lounge.start_round(
   groups: [List<Name>],
   saved: State,
   now: Moment,
+  late_at: MonotonicTime,
 ) -> List<Notice> {
   // Nobody in a new chat skips anyone else in it.
   claim @adds_only_compatible_chats(old self, saved)
@@ -242,7 +245,7 @@ pub fn Lounge.start_round(
 
   notices = @seat(groups, :first, saved, now)
   seated = Set.of(@chats.keys().flat_map(id => @chats.at(id).members))
-  @late = Frozen.of(LateSeating { seated })
+  @late = Frozen.of(LateSeating { at: late_at, seated })
   notices
 }
 

@@ -1,10 +1,12 @@
 import sim
 import tasks
 
+const late_at = MonotonicTime.distant_future()
+
 fn lounge_with(groups: [List<Name>]) -> Lounge {
   var lounge = Lounge()
   for name in groups.flat_map(group => group) { lounge.join(name) }
-  _ = lounge.start_round(groups, State.new(), Moment.epoch())
+  _ = lounge.start_round(groups, State.new(), Moment.epoch(), late_at)
   lounge
 }
 
@@ -15,7 +17,7 @@ fn told(notices: [Notice], name: Name) -> List<notice.Event> {
 test "a round tells people who they're with, and the rest go on waiting" {
   var lounge = Lounge()
   for name in ["ann", "bo", "cy"] { lounge.join(name) }
-  notices = lounge.start_round([["ann", "bo"]], State.new(), Moment.epoch())
+  notices = lounge.start_round([["ann", "bo"]], State.new(), Moment.epoch(), late_at)
   expect told(notices, "ann") == [:started(["bo"], :first)]
   expect told(notices, "bo") == [:started(["ann"], :first)]
   expect told(notices, "cy") == [:unmatched] and lounge.waiting() == ["cy"]
@@ -49,7 +51,12 @@ test "a repeat is judged by who was waiting before any group was seated" {
   has_started = tasks.isolated(() => {
     var lounge = Lounge()
     for name in ["ann", "bo", "cy", "di"] { lounge.join(name) }
-    _ = lounge.start_round([["cy", "di"], ["ann", "bo"]], saved, Moment.epoch() + days * 24h)
+    _ = lounge.start_round(
+      [["cy", "di"], ["ann", "bo"]],
+      saved,
+      Moment.epoch() + days * 24h,
+      late_at,
+    )
     true
   }) catch _ {
     false

@@ -270,7 +270,9 @@ test "a restart doesn't give anyone a second chat in that round" {
     start([])
     for name in ["ann", "bo"] { close(name) }
     log_in(["ann", "bo"])
-    join(["ann", "bo"])
+    wait_until(30s)
+    expect send("ann", "join") == "ok join: the next round starts in 9m30s\n"
+    join(["bo"])
 
     wait_until(10m - 1s)
     expect receive("ann") == "" and receive("bo") == ""
@@ -301,7 +303,7 @@ fn parse_wait(text: Str) -> Duration {
   1m * (minutes.to_int() else panic("it's a time")) + 1s * (seconds.to_int() else 0)
 }
 
-test "whenever and however the clock is set, the round after is on time" (
+test "whenever and however the clock is set, the seating after is on time" (
   second: SecondOfRound,
   error: ClockError,
 ) {
@@ -312,7 +314,7 @@ test "whenever and however the clock is set, the round after is on time" (
     wait(8m + 2s)  // Any round that was under way has ended.
 
     reply = send("ann", "join")
-    promised = parse_wait(reply.trim_prefix("ok join: the next round starts in ").trim())
+    promised = parse_wait(reply.cut_text(" starts in ").1?.trim() else panic("it gives a time"))
     join(["bo"])
     if promised > 2s {
       wait(promised - 2s)
@@ -979,7 +981,7 @@ const ann_and_bo_seated_late: List<Text> = [
 test "two latecomers get a shorter chat, with the round's reminder and bell" {
   with_five_people(() => {
     wait_until(15s)
-    join(["ann"])
+    expect send("ann", "join") == "ok join: a late seating starts in 45s\n"
     wait_until(40s)
     join(["bo"])
     expect told_at(1m, ["ann", "bo"]) == ann_and_bo_seated_late
@@ -1055,6 +1057,20 @@ test "the late seating comes an eighth of --chat into the round" {
     expect told_at(2s, ["ann", "bo"]).all(told => told.contains(": you have 14s with "))
     expect told_at(14s, ["ann", "bo"]).all(told => told.starts_with("ending: 2s left"))
     expect told_at(16s, ["ann", "bo"]) == [ended, ended]
+  })
+}
+
+test "setting the clock doesn't move a late seating, or the time that join gives for it" {
+  with_five_people(() => {
+    wait_for_round()
+    move_clock(each(-1h, -30s, 3m, 24h))
+    wait(14s)
+    expect send("ann", "join") == "ok join: a late seating starts in 45s\n"
+    join(["bo"])
+    wait(44s)
+    expect receive("ann") == ""
+    wait(1s)
+    expect [receive("ann"), receive("bo")] == ann_and_bo_seated_late
   })
 }
 
@@ -1212,9 +1228,9 @@ fn Model.report(self) -> Text {
 }
 
 // First waits for the middle of a second, so that the answer is the same when a command arrives.
-fn time_to_next_round() -> Text {
+fn time_until(offset: Duration) -> Text {
   wait(Duration.from_ms((500 - checkpoint().at).floor_mod(1_000)))
-  left = 600 - checkpoint().at / 1_000 % 600
+  left = offset.seconds() - checkpoint().at / 1_000 % 600
   match (left / 60, left % 60) {
     (0, seconds) => "{seconds}s"
     (minutes, 0) => "{minutes}m"
@@ -1255,8 +1271,13 @@ fn Model.play(edit self, who: Who, action: Action) {
     :join => if is_chatting {
       expect send(connection, "join") == "error in_chat: you're in a chat already\n"
     } else {
-      time = time_to_next_round()
-      expect send(connection, "join") == "ok join: the next round starts in {time}\n"
+      promise = if @is_late_seating_due {
+        "a late seating starts in {time_until(1m)}"
+      } else {
+        "the next round starts in {time_until(10m)}"
+      }
+
+      expect send(connection, "join") == "ok join: {promise}\n"
       @waiting.add(who)
     }
     :say => {

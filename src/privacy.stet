@@ -15,6 +15,7 @@ pub data Request {
   office: Roster,
   until_round: Duration,
   now: Moment,
+  monotonic_now: MonotonicTime,
   window: Window,
 }
 
@@ -29,7 +30,7 @@ pub spec fn Memory.looks_like(self, other: Memory) -> Bool {
 }
 
 fn answer(edit memory: Memory, request: Request, saved: State) -> Answer {
-  Request { sender, command, office, until_round, now, window } = request
+  Request { sender, command, office, until_round, now, monotonic_now, window } = request
   outcome = commands.carry_out(
     edit memory.lounge,
     edit memory.reports,
@@ -39,6 +40,7 @@ fn answer(edit memory: Memory, request: Request, saved: State) -> Answer {
     office,
     until_round,
     now,
+    monotonic_now,
     window,
   ) catch refusal {
     return :refused(refusal)

@@ -24,7 +24,7 @@ pub fn run(schedule: Schedule, office: Roster, window: Window) {
     ends = began + schedule.chat
 
     // If this panics, people go on waiting, and the chats that are under way aren't lost.
-    tasks.isolated(() => without_waiting(() => start_round(office, window))) catch why {
+    tasks.isolated(() => without_waiting(() => start_round(office, window, late_at))) catch why {
       Log.line("a round didn't start: {why}")
     }
 
@@ -57,7 +57,7 @@ fn wait_for_start(schedule: Schedule) -> Bool {
 // that it reads the lounge and the skip lists, and the time that it acts on them.
 fn without_waiting(work: nonblocking fn()) { work() }
 
-fn start_round(office: Roster, window: Window) {
+fn start_round(office: Roster, window: Window, late_at: MonotonicTime) {
   claim change_lounge.calls.size <= 1
 
   // Groups are checked against the saved data and the clock, and not against some other copy.
@@ -69,7 +69,7 @@ fn start_round(office: Roster, window: Window) {
   saved = database.state()
   now = Clock.now()
   groups = propose_groups(waiting, saved, office, now, window)
-  change_lounge(lounge => lounge.start_round(groups, saved, now))
+  change_lounge(lounge => lounge.start_round(groups, saved, now, late_at))
 }
 
 fn seat_latecomers(office: Roster, window: Window) {

@@ -87,7 +87,7 @@ test "whoever skips most of the others gets no repeat, and otherwise a round pla
     // The lounge panics if its own check disagrees.
     var lounge = Lounge()
     for name in history.waiting { lounge.join(name) }
-    _ = lounge.start_round(groups, saved, now)
+    _ = lounge.start_round(groups, saved, now, Clock.monotonic())
   }
 }
 

@@ -157,6 +157,7 @@ pub fn Session.carry_out(
   office: Roster,
   until_round: Duration,
   now: Moment,
+  monotonic_now: MonotonicTime,
   window: Window,
 ) -> Outcome fails Refusal {
   claim if succeeds { commands.carry_out returned result }
@@ -180,6 +181,7 @@ pub fn Session.carry_out(
       office,
       until_round,
       now,
+      monotonic_now,
       window,
     )
     board.deliver(edit tx, outcome.notices)

@@ -3,7 +3,7 @@ with Board = new()
 fn waiting() -> List<Name> { read_lounge(lounge => lounge.waiting()) }
 
 fn Session.join(self) {
-  _ = @carry_out(:join, State.new(), Roster([]), 1m, Moment.epoch(), 1h)
+  _ = @carry_out(:join, State.new(), Roster([]), 1m, Moment.epoch(), Clock.monotonic(), 1h)
 }
 
 fn tell_ann() {

@@ -133,7 +133,15 @@ fn run_command(command: Command, session: Session, setup: Setup) -> Text fails R
   outcome = {
     saved = database.state()  // It's dropped with this block, and isn't held while a save waits.
     until_round = setup.schedule.next_start(now) - now
-    session.carry_out(command, saved, setup.office, until_round, now, setup.window)
+    session.carry_out(
+      command,
+      saved,
+      setup.office,
+      until_round,
+      now,
+      Clock.monotonic(),
+      setup.window,
+    )
   }
 
   if outcome.to_save is some(entry) {
