@@ -17,6 +17,7 @@ pub data Spoken { notices: List<Notice>, newly_met: List<Name> }
 pub data LateSeating {
   at: MonotonicTime,
   seated: Set<Name>,  // They've had their conversation for this round, even if it has ended.
+  choosy: Set<Name>,  // They weren't seated, and skipped most of the others who were waiting.
 }
 
 pub type Lounge {
@@ -232,7 +233,7 @@ pub fn Lounge.start_round(
   claim @adds_only_compatible_chats(old self, saved)
 
   // Nobody who skips most of those who were waiting gets someone they met in the last 30 days.
-  claim @adds_no_forced_repeats(old self, saved, now)
+  claim @adds_no_forced_repeats(old self, Set(), saved, now)
 
   // Someone whose chat was extended stays in it, and only those who were waiting get a new one.
   claim @moves_only_the_waiting(old self)
@@ -243,9 +244,11 @@ pub fn Lounge.start_round(
   // Each group is told who is in it. The rest are all told the same, whatever the reason.
   claim result == @announcements(groups, :first)
 
-  notices = @seat(groups, :first, saved, now)
+  waiting = @waiting()
+  notices = @seat(groups, :first, Set(), saved, now)
   seated = Set.of(@chats.keys().flat_map(id => @chats.at(id).members))
-  @late = Frozen.of(LateSeating { at: late_at, seated })
+  choosy = waiting.filter(name => not seated.has(name) and repeats.skips_most(name, waiting, saved))
+  @late = Frozen.of(LateSeating { at: late_at, seated, choosy: Set.of(choosy) })
   notices
 }
 
@@ -261,20 +264,21 @@ pub fn Lounge.seat_latecomers(
     panic("the pairing proposed a group that can't meet")
   }
 
-  @seat(groups, :late, saved, now)
+  @seat(groups, :late, late.choosy, saved, now)
 }
 
 fn Lounge.seat(
   edit self,
   groups: [List<Name>],
   seating: Seating,
+  choosy: Set<Name>,
   saved: State,
   now: Moment,
 ) -> List<Notice> {
   waiting = @waiting()  // This is taken first, since seating a group leaves fewer.
   var notices = List<Notice>()
   for group in groups {
-    if repeats.has_forced_repeat(group, waiting, saved, now) {
+    if repeats.has_forced_repeat(group, waiting, choosy, saved, now) {
       panic("the pairing proposed a group that can't meet")
     }
 
@@ -293,10 +297,16 @@ spec fn Lounge.adds_only_compatible_chats(self, before: Lounge, saved: State) ->
   }
 }
 
-spec fn Lounge.adds_no_forced_repeats(self, before: Lounge, saved: State, now: Moment) -> Bool {
+spec fn Lounge.adds_no_forced_repeats(
+  self,
+  before: Lounge,
+  choosy: Set<Name>,
+  saved: State,
+  now: Moment,
+) -> Bool {
   every id: ChatId {
     if not before.chats.has(id) and @chats.get(id) is some(chat) {
-      repeats.is_free_of_forced_repeats(chat.members, before.waiting(), saved, now)
+      repeats.is_free_of_forced_repeats(chat.members, before.waiting(), choosy, saved, now)
     }
   }
 }

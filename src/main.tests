@@ -1047,6 +1047,49 @@ test "three latecomers make a trio, unless one skips the others" {
   })
 }
 
+// Ann and Bo met yesterday, and each skips Cy and Di, who have just been placed together.
+fn with_ann_and_bo_kept_apart(scene: fn()) {
+  with_five_people(() => {
+    have_met([("ann", "bo", 1)])
+    for name in ["ann", "bo"] { skip(name, ["cy", "di"]) }
+    join(four)
+    expect told_at(0s, four).map(line => copy line.cut(':').0)
+      == ["unmatched", "unmatched", "chat di", "chat cy"]
+    scene()
+  })
+}
+
+test "the 30 days that applied as a round started apply at its late seating, and no later" {
+  with_ann_and_bo_kept_apart(() => {
+    expect told_at(1m, four) == [unmatched, unmatched, "", ""]
+    expect told_at(0s, ["ann", "bo"]).map(line => copy line.cut(':').0) == ["chat bo", "chat ann"]
+  })
+}
+
+test "neither emptying a list nor hanging up lifts the 30 days for the late seating" {
+  with_ann_and_bo_kept_apart(() => {
+    for name in ["ann", "bo"] {
+      expect send(name, "unskip cy\nunskip di") == "ok unskip cy\nok unskip di\n"
+      close(name)
+    }
+
+    log_in(["ann", "bo"])
+    join(["ann", "bo"])
+    expect told_at(1m, ["ann", "bo"]) == [unmatched, unmatched]
+  })
+}
+
+test "someone who skips most of the other latecomers gets no repeat" {
+  with_five_people(() => {
+    have_met([("ann", "bo", 1)])
+    skip("bo", ["cy", "di"])
+    wait_until(30s)
+    join(four)
+    expect told_at(1m, four).map(line => copy line.cut(':').0)
+      == ["chat cy di", "unmatched", "chat ann di", "chat ann cy"]
+  })
+}
+
 test "the late seating comes an eighth of --chat into the round" {
   with_five_people(() => {
     start(arguments.map(word => copy word) + ["--chat", "16s", "--pause", "4s"])
@@ -1139,6 +1182,7 @@ type Model {
   chats: List<List<Who>> = [],
   is_late_seating_due: Bool = false,
   has_chatted: List<Who> = [],  // in this round
+  skipped_most_at_start: List<Who> = [],
   asked: Set<Who> = Set(),
   spoken: Set<Who> = Set(),
   days_since: Map<(Who, Who), Int> = Map(),  // their latest meeting, both ways round
@@ -1357,6 +1401,7 @@ fn Model.start_round(edit self) {
   wait_for_round()
   @reports.clear()
   @has_chatted.clear()
+  @skipped_most_at_start = Who.all.filter(who => @waiting.has(who) and @skips_most(who))
   @seat("8m")
   @has_chatted = @chats.flat_map(chat => chat)
   @is_late_seating_due = true
@@ -1384,7 +1429,8 @@ fn Model.seat(edit self, length: Str) {
     groups[who] = by_name(others + [who])
   }
 
-  repeats = @met_within(30).filter(pair => @skips_most(pair.0) or @skips_most(pair.1))
+  limited = Who.all.filter(who => @skips_most(who)) + @skipped_most_at_start
+  repeats = @met_within(30).filter(pair => limited.has(pair.0) or limited.has(pair.1))
   for who, group in groups {
     expect group.size >= 2 and not @has_skip(group)
     expect group.all(member => not repeats.has((who, member)))

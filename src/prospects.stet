@@ -27,6 +27,7 @@ pub data Prospects {
 
 // `skips_of` returns the people whom someone skips, each of them once. Those who are `sitting_out`
 // are waiting too, but can't be placed, so they only count toward who skips most of the others.
+// The `choosy` get no recent repeat, however few they skip now.
 pub fn Prospects.new(
   waiting: [Name],
   skips_of: fn(Name) -> List<Name>,
@@ -34,6 +35,7 @@ pub fn Prospects.new(
   web: Web,
   now: Moment,
   sitting_out: Set<Name> = Set(),
+  choosy: Set<Name> = Set(),
 ) -> Prospects {
   positions =
     waiting.map(name => office.position(name) else panic("only the roster's people can sign in"))
@@ -47,7 +49,7 @@ pub fn Prospects.new(
     skips = skips_of(name)
     var ruled_out: List<Int> = skips.filter_map(skipped => numbers.get(skipped))
     skip_count = ruled_out.size + skips.count(skipped => sitting_out.has(skipped))
-    if repeats.is_most(skip_count, waiting.size + sitting_out.size - 1) {
+    if choosy.has(name) or repeats.is_most(skip_count, waiting.size + sitting_out.size - 1) {
       for other in web.acquaintances[positions[number]] {
         if not repeats.is_recent(other.last_met, now) { continue }
         ruled_out.push(numbers.get(office.people[other.person].name) else continue)

@@ -82,7 +82,7 @@ fn seat_latecomers(office: Roster, window: Window) {
   waiting = shuffled_waiting()
   saved = database.state()
   now = Clock.now()
-  groups = propose_groups(waiting, saved, office, now, window, late.seated)
+  groups = propose_groups(waiting, saved, office, now, window, late.seated, late.choosy)
   change_lounge(lounge => lounge.seat_latecomers(groups, saved, now))
 }
 
@@ -113,12 +113,13 @@ fn propose_groups(
   now: Moment,
   window: Window,
   seated: Set<Name> = Set(),
+  choosy: Set<Name> = Set(),
 ) -> List<List<Name>> {
   free = waiting.filter(name => not seated.has(name))
   if free.is_empty() { return [] }
 
   sitting_out = Set.of(waiting.filter(name => seated.has(name)))
   web = Web(office, saved.meetings(), now, window)
-  prospects = Prospects(free, name => saved.skips_of(name), office, web, now, sitting_out)
+  prospects = Prospects(free, name => saved.skips_of(name), office, web, now, sitting_out, choosy)
   pairing.propose(prospects).map(group => group.map(number => free[number]).sorted())
 }

@@ -9,6 +9,7 @@ data History {
   waiting: List<Name>,
   skips: Set<(Name, Name)> = Set(),
   met_ago: Map<(Name, Name), Duration> = Map(),  // both ways round
+  skipped_most_at_start: List<Name> = [],
 }
 
 fn History.skips_most(self, name: Name) -> Bool {
@@ -17,8 +18,9 @@ fn History.skips_most(self, name: Name) -> Bool {
 }
 
 fn History.keeps_from(self, name: Name, other: Name) -> Bool {
+  is_limited = @skips_most(name) or @skipped_most_at_start.has(name)
   @skips.has((name, other))
-    or (@skips_most(name) and @met_ago.get((name, other)) is some(ago) and ago < 30 * day)
+    or (is_limited and @met_ago.get((name, other)) is some(ago) and ago < 30 * day)
 }
 
 fn History.allows(self, group: [Name]) -> Bool {
@@ -88,6 +90,37 @@ test "whoever skips most of the others gets no repeat, and otherwise a round pla
     var lounge = Lounge()
     for name in history.waiting { lounge.join(name) }
     _ = lounge.start_round(groups, saved, now, Clock.monotonic())
+  }
+}
+
+test "a late seating places all it can, but no repeat and nobody who has had a chat" (seed: Int) {
+  for size in 0..=8 {
+    (office, at_start) = random_office(size, seed)
+    saved = at_start.saved()
+    var lounge = Lounge()
+    for name in at_start.waiting { lounge.join(name) }
+    first_groups = propose_groups(at_start.waiting, saved, office, now, day)
+    _ = lounge.start_round(first_groups, saved, now, Clock.monotonic())
+
+    // Most people join, even if they have to leave a chat to do it.
+    var rng = random.new(~seed)
+    for person in office.people {
+      _ = lounge.leave(person.name)
+      if rng.below(4) > 0 { lounge.join(person.name) }
+    }
+
+    history = History {
+      ..at_start,
+      waiting: lounge.waiting(),
+      skipped_most_at_start: at_start.waiting.filter(name => at_start.skips_most(name)),
+    }
+
+    free = history.waiting.filter(name => not first_groups.any(group => group.has(name)))
+    late = lounge.late else panic("the round has started")
+    groups = propose_groups(history.waiting, saved, office, now, day, late.seated, late.choosy)
+    expect groups.all(group => history.allows(group) and group.all(name => free.has(name)))
+    expect groups.sum(group => group.size) == history.most_placed(free, true)
+    _ = lounge.seat_latecomers(groups, saved, now)  // It panics if its own check disagrees.
   }
 }
 
