@@ -65,6 +65,28 @@ test "a repeat is judged by who was waiting before any group was seated" {
   expect has_started == (days == 30)
 }
 
+test "a late seating refuses a second chat, and a repeat that the round's start ruled out" {
+  var saved = State.new()
+  for other in ["cy", "di"] { saved.skip("bo", other) }
+  saved.record_meetings("ann", ["bo"], Moment.epoch())
+
+  partner: Name = each("bo", "cy", "ed")
+  if partner != "ed" { sim.allow_panics(1) }
+  has_started = tasks.isolated(() => {
+    var lounge = Lounge()
+    for name in ["ann", "bo", "cy", "di"] { lounge.join(name) }
+    _ = lounge.start_round([["cy", "di"]], saved, Moment.epoch(), late_at)
+    _ = lounge.leave("cy")
+    for name in ["cy", "ed"] { lounge.join(name) }
+    _ = lounge.seat_latecomers([["ann", partner]], saved, Moment.epoch())
+    true
+  }) catch _ {
+    false
+  }
+
+  expect has_started == (partner == "ed")
+}
+
 test "what's said goes to the others in that chat" {
   var lounge = lounge_with([["ann", "bo", "cy"], ["di", "ed"]])
   expect lounge.say("bo", "hi").notices == to_each(["ann", "cy"], :said("bo", "hi"))

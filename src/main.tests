@@ -1494,6 +1494,29 @@ test "whatever people do for three rounds, they're told what the rules say" (
   })
 }
 
+test "whoever comes late, and whatever they do, they're told what the rules say" (
+  rounds: [([Bool; 5], Turns, Turns); 2],
+) {
+  set_time_limit(120s)
+  with_server(() => {
+    var model = Model {}
+    for (is_on_time, before, after) in rounds {
+      for who in Who.all {
+        model.play(who, if is_on_time[Int(who)] { :join } else { :status })
+      }
+
+      model.start_round()
+      for (who, action) in before { model.play(who, action) }
+      model.everyone_plays([:join])
+      model.seat_latecomers()
+      model.everyone_plays([:say])
+      for (who, action) in after { model.play(who, action) }
+      model.everyone_plays([:status, :report_people])
+      model.ring_bell()
+    }
+  })
+}
+
 // Generated rounds seldom have several secrets at once, so these two try every mix in a trio.
 
 const trio: List<Who> = [:ann, :bo, :cy]
