@@ -1,5 +1,7 @@
 // Runs the built server for the largest office, after a year of daily rounds. Everyone sends each
-// command at once while meetings are fading, and then joins a round. The test runner sets PORT.
+// command at once while meetings are fading, joins a round, and then is late for one. The test
+// runner sets PORT.
+import clock
 import exec
 import net
 import settings
@@ -86,6 +88,19 @@ fn run_round(port: net.Port, period: Duration) {
   ensure(Clock.now() - starts < patience, "a round to start within {patience}")
 }
 
+fn run_late_seating(port: net.Port, chat: Duration, pause: Duration) {
+  sockets = List.filled_by(people, _ => net.connect("127.0.0.1", port))
+  var clients = List.filled_by(people, person => log_in(sockets[person], person))
+  starts = Clock.now().round_up(chat + pause)
+  _ = clock.sleep_until(starts + 500ms)
+  for edit client in clients { client.send("join\n") }
+  for edit client in clients { expect_line(edit client, "ok join: a late seating") }
+  for edit client in clients { expect_line(edit client, "chat ") }
+  delay = Clock.now() - (starts + chat / 8)
+  Console.print("a late seating: {delay}")
+  ensure(0s <= delay < patience, "a late seating to be held within {patience}")
+}
+
 fn main() {
   port = settings.port("PORT") else panic("PORT isn't set")
   office.save_roster(organizers: people)
@@ -98,4 +113,8 @@ fn main() {
   second = start_server(port, 4s, 1s)
   run_round(port, 5s)
   ensure(exec.stop(second, :term, 10s) is :exited(0), "a clean stop")
+
+  third = start_server(port, 20s, 1s)
+  run_late_seating(port, 20s, 1s)
+  ensure(exec.stop(third, :term, 10s) is :exited(0), "a clean stop")
 }
