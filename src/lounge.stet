@@ -45,6 +45,9 @@ pub type Lounge {
   // Nobody gets into a chat except at a seating.
   claim every pub method except [start_round, seat_latecomers] { @has_no_newcomers(old self) }
 
+  // Nothing that people do makes a late seating forget how its round started.
+  claim every pub method except [start_round, seat_latecomers] { identical(@late, old @late) }
+
   // Nothing else counts as asking for more.
   claim every pub method except [ask_for_more] { @has_no_new_wishes(old self) }
 
@@ -83,7 +86,8 @@ spec fn Lounge.keeps_wishes(self, before: Lounge) -> Bool {
   }
 }
 
-// Whether the two are the same, apart from who has asked for more.
+// Whether the two are the same, apart from who has asked for more, and whom a late seating holds
+// back, which depends on skips.
 pub spec fn Lounge.looks_like(self, other: Lounge) -> Bool {
   @next_id == other.next_id
     and @late?.at == other.late?.at
@@ -99,7 +103,7 @@ pub proof fn nobody_is_in_two_chats(lounge: Lounge, name: Name, first: ChatId, s
   claim if lounge.is_member(name, first) and lounge.is_member(name, second) { first == second }
 }
 
-// `start` is the lounge just after `start_round`, and `earlier` and `later` are any two moments
+// `start` is the lounge just after either seating, and `earlier` and `later` are any two moments
 // from then until the next one. Whatever chats someone is in at those moments are the same chat.
 pub proof fn one_chat_per_round(start: Lounge, earlier: Lounge, later: Lounge, name: Name) {
   require earlier.has_no_newcomers(start), later.has_no_newcomers(earlier)
@@ -108,6 +112,45 @@ pub proof fn one_chat_per_round(start: Lounge, earlier: Lounge, later: Lounge, n
   claim every first: ChatId {
     every second: ChatId {
       if earlier.is_member(name, first) and later.is_member(name, second) { first == second }
+    }
+  }
+}
+
+// The same goes for a moment before a round's late seating and one after it. `start` is the lounge
+// just after `start_round`, and `before` and `after` are on either side of `seat_latecomers`.
+pub proof fn one_chat_across_seatings(
+  start: Lounge,
+  earlier: Lounge,
+  before: Lounge,
+  after: Lounge,
+  later: Lounge,
+  name: Name,
+) {
+  require start.remembers_the_seated(), identical(before.late, start.late)
+  require earlier.has_no_newcomers(start), before.has_no_newcomers(earlier)
+  require after.seats_nobody_again(before), later.has_no_newcomers(after)
+
+  claim every first: ChatId {
+    every second: ChatId {
+      if earlier.is_member(name, first) and later.is_member(name, second) { first == second }
+    }
+  }
+}
+
+pub spec fn Lounge.remembers_the_seated(self) -> Bool {
+  every id: ChatId {
+    every name: Name {
+      if @is_member(name, id) { @late is some(late) and late.seated.has(name) }
+    }
+  }
+}
+
+pub spec fn Lounge.seats_nobody_again(self, before: Lounge) -> Bool {
+  every id: ChatId {
+    every name: Name {
+      if @is_member(name, id) and not before.is_member(name, id) {
+        before.late is some(late) and not late.seated.has(name)
+      }
     }
   }
 }
@@ -122,6 +165,8 @@ pub fn Lounge.visit_tables(edit self, edit visitor: Visitor) {
 pub fn Lounge.is_waiting(self, name: Name) -> Bool { @places.get(name) is some(:waiting) }
 
 pub fn Lounge.waiting(self) -> List<Name> {
+  claim every name in result { @is_waiting(name) }
+
   @places.keys_where((_, place) => place is :waiting).sorted()
 }
 
@@ -244,6 +289,16 @@ pub fn Lounge.start_round(
   // Each group is told who is in it. The rest are all told the same, whatever the reason.
   claim result == @announcements(groups, :first)
 
+  // The late seating will know of everyone who's in a chat, whether it's new or extended.
+  claim if @lists_each_chat_once() { @remembers_the_seated() }
+
+  // Whoever the 30 days apply to now will get either no late seat, or one under the same rule.
+  claim every name in (old self).waiting() {
+    if repeats.is_choosy(name, (old self).waiting(), saved) {
+      @late is some(late) and (late.seated.has(name) or late.choosy.has(name))
+    }
+  }
+
   waiting = @waiting()
   notices = @seat(groups, :first, Set(), saved, now)
   seated = Set.of(@chats.keys().flat_map(id => @chats.at(id).members))
@@ -259,6 +314,27 @@ pub fn Lounge.seat_latecomers(
   saved: State,
   now: Moment,
 ) -> List<Notice> {
+  spec before = old self
+
+  // It follows the same rules as the round's start.
+  claim @adds_only_compatible_chats(before, saved)
+  claim @moves_only_the_waiting(before)
+  claim @has_chats_as_told(result)
+  claim result == @announcements(groups, :late)
+
+  // The 30 days apply to whoever skips most of those waiting now, or did as the round started.
+  claim before.late is some(due) and @adds_no_forced_repeats(before, due.choosy, saved, now)
+
+  // Nobody gets a second conversation in the round, now or at another late seating.
+  claim @seats_nobody_again(before) and @late is none
+
+  // A chat that's under way doesn't change, and its members are told nothing.
+  claim every id: ChatId {
+    if before.chats.has(id) { @chats.get(id) == before.chats.get(id) }
+  }
+
+  claim every notice in result { before.chat_id(notice.to) is none }
+
   late = @late.take() else panic("no late seating is due")
   if groups.any(group => group.any(name => late.seated.has(name))) {
     panic("the pairing proposed a group that can't meet")
@@ -275,6 +351,19 @@ fn Lounge.seat(
   saved: State,
   now: Moment,
 ) -> List<Notice> {
+  spec before = old self
+
+  claim @adds_only_compatible_chats(before, saved)
+  claim @adds_no_forced_repeats(before, choosy, saved, now)
+  claim @moves_only_the_waiting(before)
+  claim @has_chats_as_told(result)
+  claim result == @announcements(groups, seating)
+  claim @has_no_new_wishes(before) and identical(@late, before.late)
+  claim every notice in result { before.is_waiting(notice.to) }
+  claim every id: ChatId {
+    if not before.chats.has(id) and @chats.get(id) is some(chat) { groups.has(chat.members) }
+  }
+
   waiting = @waiting()  // This is taken first, since seating a group leaves fewer.
   var notices = List<Notice>()
   for group in groups {
