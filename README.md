@@ -18,7 +18,7 @@ Give each person a line of `TEAM/NAME ROLE TOKEN`, and hand them their token. Na
 
 | Option | Default | |
 |-|-|-|
-| `--chat` | `8m` | How long a chat lasts |
+| `--chat` | `8m` | The time from a round's start until its bell |
 | `--pause` | `2m` | The time from then until the next round. With the defaults, rounds start at :00, :10, :20 and so on |
 | `--window` | `60d` | How long a meeting links two people, from `1s` to `3650d` |
 | `--data` | `data` | The folder where skip lists and meetings are saved |
@@ -60,7 +60,7 @@ Connect, as with `nc 127.0.0.1 7000`. Here `>` marks what Ann types.
 | Command | |
 |-|-|
 | `login TOKEN` | Has to be the first line |
-| `join` | Wait for the next round |
+| `join` | Wait for the next round, or for this one's late seating |
 | `say TEXT` | Talk to the people in your chat |
 | `more` | Ask for more time, at any point before the bell |
 | `leave` | Leave your chat, or stop waiting |
@@ -74,6 +74,24 @@ Each command's reply ends with a line that begins `ok` or `error REASON`. These 
 between replies: `chat NAMES`, `unmatched`, `from NAME: TEXT`, `left NAME`, `ending`, `extended` and
 `ended`. `bye REASON` ends the connection, and is the reply to `quit`. Apart from a message, what
 follows a colon is only for people to read.
+
+## The late seating
+
+An eighth of `--chat` after a round starts, which is one minute with the defaults, the people who
+are waiting then are paired by the usual rules, and may form a trio of their own. That includes
+those who got `unmatched` as the round started.
+
+    > join
+    ok join: a late seating starts in 45s
+    chat bo: you have 7m with bo from sales
+
+A late chat has the round's reminder and bell, so it's shorter. In all else it's like any other.
+Nobody is added to a chat that's under way. Whoever is left out gets `unmatched`, even for a second
+time, and goes on waiting.
+
+You still get only one conversation in a round. If yours has ended early and you `join` again, the
+late seating leaves you out. And since a restart forgets who has had one, a round that began before
+the relay started has no late seating.
 
 ## Meetings fade
 
@@ -125,7 +143,7 @@ Your best match is, in order:
 3. someone in your circle whom you've never met, most links away first;
 4. anyone else, longest ago first. A teammate counts as met a day ago, unless you had coffee since.
 
-A round:
+Each seating:
 
 1. makes pairs that join separate circles, and gives the rest the best partner who's free;
 2. pairs people again if skips have stranded some who could have been placed;
@@ -142,6 +160,8 @@ other people who are waiting as a round starts, that round doesn't place you wit
 met less than 30 days ago, even in a trio. Only coffee counts as meeting, and sharing a team
 doesn't. If that leaves you out, you get the usual `unmatched` and go on waiting. Extensions aren't
 affected, and the 30 days don't depend on the window.
+
+At the late seating, the 30 days also apply to whoever skips most of the others waiting then.
 
 So Bo can't get Ann in every round by skipping everyone else. But the rule does nothing until the
 two have met, which takes both of them saying something in their chat. Ann's sure remedy is to skip
@@ -173,8 +193,12 @@ extended gets the same notice as if nobody had asked.
 none skips another. Only the line `more` counts as asking, and only for its sender and for one bell.
 
 **One conversation in a round.** Nobody is in two chats at once, or gets into one except as a round
-starts. Someone whose chat was extended isn't given another then, and a round isn't seated again
-before its bell. This is about one run of the relay, and a restart is only tested.
+starts or at its one late seating. Someone whose chat was extended isn't given another as a round
+starts, and no round starts before the last one's bell. That a late seat isn't someone's second is
+checked each time (see below). This is about one run of the relay, and a restart is only tested.
+
+**A late seating leaves chats alone.** It changes none that's under way, and tells its members
+nothing.
 
 **Messages.** A message is addressed, unchanged, to the others in the speaker's chat and to nobody
 else. It's queued for each of them, in order, unless they're 200 notices behind.
@@ -182,20 +206,21 @@ else. It's queued for each of them, in order, unless they're 200 notices behind.
 **Skip lists.** A list is changed only by its owner's `skip` or `unskip`, in that one entry. A skip
 isn't confirmed until the store has accepted it.
 
-### Checked on every round
+### Checked at every seating
 
 No new chat has someone who skips another member. Nor does it put someone who skips most of the
-others waiting with anyone they met less than 30 days ago, whatever the window. It's proved that a
-round can't seat a group without passing those checks, on the lists and meetings as they're saved at
-that moment. That the pairing proposes only such groups is tested. If it didn't, that round wouldn't
-start.
+others waiting with anyone they met less than 30 days ago, whatever the window. A late seating also
+keeps those 30 days for whoever they applied to as the round started, and seats nobody who has been
+in a chat since then. It's proved that a group can't be seated without passing those checks, on the
+lists and meetings as they're saved at that moment. That the pairing proposes only such groups is
+tested. If it didn't, that seating wouldn't be held.
 
 ### Where the proofs stop
 
 For a command, they go from the parsed line and the name that signed in, to the reply's text and the
-queued notices. For a round, they end at the notices that the lounge returns. They say nothing about
-timing, the log, or a call that panics. They take the libraries on trust, including the store, and
-that a table lists each of its chats once.
+queued notices. For a seating, they end at the notices that the lounge returns. They say nothing
+about timing, the log, or a call that panics. They take the libraries on trust, including the store,
+and that a table lists each of its chats once.
 
 ### Only tested
 
@@ -204,15 +229,16 @@ that a table lists each of its chats once.
 - Parsing commands, apart from the proof that no other line is taken as `more`.
 - Wording the notices, and handing each to its person's newest connection once.
 - That two people's meeting is saved, with the time, once both have spoken.
-- Finding who is waiting, queuing a round's notices, and that rounds and bells come on time,
-  even after the clock is set.
+- Finding who is waiting, queuing a seating's notices, and that rounds, late seatings and bells come
+  on time, even after the clock is set.
+- That a late seating holds back nobody else, and the times that `join` and `chat` give.
 - That a faded meeting links nobody, in a round or a report, and counts again with a longer window.
 - The order of matches, the quality of the pairing, and the rate limits.
 - That the reports are right and up to date.
 - That confirmed skips survive crashes, and that messages and skips stay out of the log.
 
 The tests compare every byte that five people are sent with a model of the rules. They do that for
-generated rounds that use every command, and for every mix of skips, and of requests, in a trio.
-They also compare how many are placed with an exhaustive search, with and without recent meetings,
-check distances, circles, the order of matches and the list of people against plain versions,
-and run the built server with 2,000 clients, both new and after a year of daily rounds.
+generated rounds with latecomers and every command, and for every mix of skips, and of requests, in
+a trio. They also compare how many are placed with an exhaustive search, with and without recent
+meetings, check distances, circles, the order of matches and the list of people against plain
+versions, and run the built server with 2,000 clients, both new and after a year of daily rounds.
