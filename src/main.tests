@@ -1117,6 +1117,17 @@ test "setting the clock doesn't move a late seating, or the time that join gives
   })
 }
 
+test "a join that races the late seating is in it just if its reply says so" {
+  with_five_people(() => {
+    wait_until(30s)
+    join(["bo"])
+    wait_until(1m + each(-1ms, 0s, 1ms))
+    told = send("ann", "join") + receive("ann")
+    expect told == "ok join: a late seating starts in 1s\n{ann_and_bo_seated_late[0]}"
+      or told == "ok join: the next round starts in 9m\n"
+  })
+}
+
 test "an extended chat is its members' conversation for the round that it runs into" {
   with_five_people(() => {
     join(["ann", "bo"])
