@@ -171,19 +171,20 @@ Bo.
 
 ### Proved
 
-**Skips are secret.** Adding or removing a skip changes no command's reply, refusal or notices, and
-that includes the reports. The only exceptions are the owner's own `skip`, `unskip` and `skips`,
-which tell nobody else anything. Everyone who gets no match is sent the same notice, even if their
-own list was the reason. Skips do decide who is placed together and whether a chat is extended, so
-people can sometimes guess at one (see NOTES.md), and an organizer can work one out from them.
+**Skips are secret.** Your skip list makes no difference to the reply or the notices of any command,
+apart from the replies to your own `skip`, `unskip` and `skips`. Everyone who gets no match is sent
+the same notice, even if their own list was the reason. But skips do decide who is placed together
+and whether a chat is extended. So people can sometimes guess at one (see NOTES.md), and an
+organizer can work one out from who has met.
 
-**The reports are for organizers.** Anyone else who asks for either is refused, and is never told
-`too_fast`. No reply to any of their commands, and no notice that it causes, depends on the saved
-meetings or on a report that was made for someone else.
+**The reports are for organizers.** Anyone else who asks for one is refused, and never with
+`too_fast`. No command of theirs shows anything about the saved meetings, or about a report that was
+made for someone else.
 
-**The reports don't show who waited.** Neither depends on who is waiting or chatting as it's made,
-and the only command that saves a meeting is a `say` from someone in a chat. They do show who has
-met.
+**The reports don't look at who is waiting.** Neither depends on who is waiting or chatting as it's
+made. They do show who has met, and the only command that saves a meeting is a `say` from someone in
+a chat. That the meeting names only people in that chat, and so nobody who just waited, is only
+tested.
 
 **Requests for more time are secret.** `more` tells nobody anything, and no later command's reply,
 refusal or notices depend on who has asked. Everyone gets the same reminder, and a chat that isn't
@@ -192,10 +193,10 @@ extended gets the same notice as if nobody had asked.
 **Extensions.** When a round ends, each chat is extended exactly if everyone in it has asked and
 none skips another. Only the line `more` counts as asking, and only for its sender and for one bell.
 
-**One conversation in a round.** Nobody is in two chats at once, or gets into one except as a round
-starts or at its one late seating. Someone whose chat was extended isn't given another as a round
-starts, and no round starts before the last one's bell. That a late seat isn't someone's second is
-checked each time (see below). This is about one run of the relay, and a restart is only tested.
+**One conversation in a round.** Nobody is in two chats at once. You get into a chat only as a round
+starts or at its one late seating, and only if you're waiting, so not while you're in an extended
+chat. No round starts before the last one's bell. That a late seat isn't your second chat is checked
+at every seating (see below). All this is about one run of the relay, and a restart is only tested.
 
 **A late seating leaves chats alone.** It changes none that's under way, and tells its members
 nothing.
@@ -208,19 +209,23 @@ isn't confirmed until the store has accepted it.
 
 ### Checked at every seating
 
-No new chat has someone who skips another member. Nor does it put someone who skips most of the
-others waiting with anyone they met less than 30 days ago, whatever the window. A late seating also
-keeps those 30 days for whoever they applied to as the round started, and seats nobody who has been
-in a chat since then. It's proved that a group can't be seated without passing those checks, on the
-lists and meetings as they're saved at that moment. That the pairing proposes only such groups is
-tested. If it didn't, that seating wouldn't be held.
+- No new chat has someone who skips another member.
+- Someone who skips most of the others waiting isn't placed with anyone they met less than 30 days
+  ago, whatever the window. Only a saved meeting counts, so a chat in which one of the two stayed
+  silent doesn't.
+- A late seating keeps those 30 days for whoever they applied to as the round started.
+- A late seating seats nobody who has been in a chat since the round started.
+
+It's proved that no group is seated without passing these checks, on the skip lists and meetings as
+they're saved at that moment. That the pairing proposes only groups that pass is tested. If one
+failed, nobody would be placed at that seating.
 
 ### Where the proofs stop
 
-For a command, they go from the parsed line and the name that signed in, to the reply's text and the
-queued notices. For a seating, they end at the notices that the lounge returns. They say nothing
-about timing, the log, or a call that panics. They take the libraries on trust, including the store,
-and that a table lists each of its chats once.
+For a command, they cover the steps from the parsed line and the name that signed in, to the reply's
+text and the notices that are queued. For a seating, a reminder or a bell, they cover who is to be
+told what, but not queuing those notices. They say nothing about timing, the log, or a call that
+panics. They trust the libraries to save what they accept, and to list each chat once.
 
 ### Only tested
 
@@ -228,9 +233,10 @@ and that a table lists each of its chats once.
 - Reading roles from the people file, and that nobody is told who the organizers are.
 - Parsing commands, apart from the proof that no other line is taken as `more`.
 - Wording the notices, and handing each to its person's newest connection once.
-- That two people's meeting is saved, with the time, once both have spoken.
-- Finding who is waiting, queuing a seating's notices, and that rounds, late seatings and bells come
-  on time, even after the clock is set.
+- That a meeting is saved, with the time, just when two people who are still in the same chat have
+  both spoken.
+- Finding who is waiting, and queuing the notices of a seating, a reminder or a bell.
+- That rounds, late seatings and bells come on time, even after the clock is set.
 - That a late seating holds back nobody else, and the times that `join` and `chat` give.
 - That a faded meeting links nobody, in a round or a report, and counts again with a longer window.
 - The order of matches, the quality of the pairing, and the rate limits.
