@@ -1149,6 +1149,59 @@ test "an extended chat is its members' conversation for the round that it runs i
   })
 }
 
+// ## Signing in during a chat
+
+// Returns all that the new connection is sent. The old one isn't closed.
+fn sign_in_on(connection: Str, name: Str) -> Text { send(connection, "login {token_of(name)}") }
+
+const bo_resumes_with_ann = """
+  ok login bo sales
+  resumed ann: you're still in a chat with ann from design
+
+  """
+
+test "someone whose network dropped is told of their chat, and what was said in it" {
+  with_server(() => {
+    start_chats(["ann", "bo"])
+    expect send("bo", "say hi") == "ok say\n"
+    expect send("ann", "say one\nsay two") == "from bo: hi\nok say\nok say\n"
+    expect sign_in_on("phone", "bo")
+      == bo_resumes_with_ann + "earlier bo: hi\nearlier ann: one\nearlier ann: two\n"
+    expect send("ann", "say three") == "ok say\n"
+    expect receive("phone") == "from ann: three\n"
+  })
+}
+
+test "a chat keeps its last 20 messages for those who are still in it, until it ends" {
+  with_server(() => {
+    start_chats(["ann", "bo", "cy"])
+    expect sign_in_on("bo 2", "bo") == """
+      ok login bo sales
+      resumed ann cy: you're still in a chat with ann from design and cy from legal
+
+      """
+
+    for number in 1..=25 { expect send("cy", "say {number}") == "ok say\n" }
+    expect send("cy", "leave") == "ok leave\n"
+    recap = bo_resumes_with_ann + List.filled_by(20, i => "earlier cy: {i + 6}\n").join("")
+    expect sign_in_on("bo 3", "bo") == recap
+    expect send("ann", "more").contains("ok more")
+    expect sign_in_on("bo 4", "bo") == recap
+    expect send("bo 4", "more").starts_with("ok more")
+    wait_for_bell()
+    expect sign_in_on("bo 5", "bo") == recap
+    expect sign_in_on("cy 2", "cy") == "ok login cy legal\n"
+
+    wait_for_round()
+    wait_for_bell()
+    expect sign_in_on("bo 6", "bo") == "ok login bo sales\n"
+    expect receive("ann").ends_with(ended)
+    join(["ann", "bo 6"])
+    wait_for_round()
+    expect sign_in_on("bo 7", "bo") == bo_resumes_with_ann
+  })
+}
+
 // ## A model of the rules
 
 table Who | team: Str | is_organizer: Bool {
