@@ -1,4 +1,5 @@
 // These tests run the real main on a simulated network, disk and clock.
+import sim
 import tasks
 import server/scenarios {
   checkpoint, close, count_writes_containing, move_clock, power_loss, send_sigterm, set_disk_fault,
@@ -1249,8 +1250,10 @@ type Model {
   skipped_most_at_start: List<Who> = [],
   asked: Set<Who> = Set(),
   spoken: Set<Who> = Set(),
+  messages: Int = 0,
+  heard: Map<Who, List<Text>> = Map(),  // all that was said with them there, in their latest chat
   days_since: Map<(Who, Who), Int> = Map(),  // their latest meeting, both ways round
-  reports: List<Who> = [],                   // who has asked for one in the last minute
+  reports: List<Who> = [],  // who has asked for one in the last minute
 }
 
 fn Model.partners(self, who: Who) -> List<Who> {
@@ -1273,6 +1276,18 @@ fn Model.skips_most(self, who: Who) -> Bool {
 fn by_name(people: [Who]) -> List<Who> { people.sorted_by(who => who.name) }
 
 fn listed(people: [Who]) -> Text { by_name(people).map(who => " {who.name}").join("") }
+
+fn introduced(people: [Who]) -> Text {
+  by_name(people).map(who => "{who.name} from {who.team}").join(" and ")
+}
+
+// A new connection may have missed anything, so this doesn't depend on what the old one was sent.
+fn Model.recap(self, who: Who) -> Text {
+  partners = @partners(who)
+  if partners.is_empty() { return "" }
+  "resumed{listed(partners)}: you're still in a chat with {introduced(partners)}\n"
+    + @heard[who].last_items(20).map(message => "earlier {message}\n").join("")
+}
 
 fn Model.status(self, who: Who) -> Text {
   partners = @partners(who)
@@ -1349,7 +1364,7 @@ fn time_until(offset: Duration) -> Text {
 fn Model.sign_in(edit self, who: Who) {
   @logins += 1
   connection = "{who.name} {@logins}"
-  expect send(connection, "login {token_of(who.name)}") == "ok login {who.name} {who.team}\n"
+  expect sign_in_on(connection, who.name) == "ok login {who.name} {who.team}\n{@recap(who)}"
   if @connections.put(who, connection) is some(earlier) {
     goodbye = write_bytes(earlier, "", 200ms)
     expect goodbye.bytes() == "bye replaced\n" and goodbye.is_closed()
@@ -1389,8 +1404,15 @@ fn Model.play(edit self, who: Who, action: Action) {
       @waiting.add(who)
     }
     :say => {
-      expect send(connection, "say hi") == if is_chatting { "ok say\n" } else { not_in_chat }
-      partners_hear = "from {who.name}: hi\n"
+      @messages += 1
+      reply = send(connection, "say {@messages}")
+      expect reply == if is_chatting { "ok say\n" } else { not_in_chat }
+      message = "{who.name}: {@messages}"
+      partners_hear = "from {message}\n"
+      if is_chatting {
+        for member in [who] + partners { @heard[member].push(message) }
+      }
+
       is_first_word = @spoken.add(who)
       for other in partners {
         if not (is_first_word and @spoken.has(other)) { continue }
@@ -1487,9 +1509,8 @@ fn Model.seat(edit self, length: Str) {
     }
 
     others = by_name(Who.all.filter(other => other != who and names.words().has(other.name)))
-    introductions = others.map(other => "{other.name} from {other.team}").join(" and ")
     expect @waiting.has(who) and not @has_chatted.has(who)
-    expect told == "chat{listed(others)}: you have {length} with {introductions}\n"
+    expect told == "chat{listed(others)}: you have {length} with {introduced(others)}\n"
     groups[who] = by_name(others + [who])
   }
 
@@ -1502,6 +1523,7 @@ fn Model.seat(edit self, length: Str) {
     @waiting.swap_remove(who)
     @asked.swap_remove(who)
     @spoken.swap_remove(who)
+    @heard[who] = []
     @chats.push_unique(group)
   }
 
@@ -1625,5 +1647,21 @@ test "whoever asks for more, nobody else can tell from any command" {
 
     model.play(:cy, each(Action.status, :more, :leave, :quit, :hang_up))
     model.ring_bell()
+  })
+}
+
+test "however much was said, signing in again shows the last 20 messages that one was there for" (
+  turns: Turns,
+) {
+  set_time_limit(120s)
+  with_server(() => {
+    var model = model_of_trio()
+    for _ in 0..Sim.below(30) { model.play(trio[Sim.below(3)], :say) }
+    for (who, action) in turns { model.play(who, action) }
+    model.everyone_plays([:sign_in_again, :more])
+    model.ring_bell()
+    model.everyone_plays([:sign_in_again, :join])
+    model.start_round()
+    model.everyone_plays([:say, :sign_in_again])
   })
 }
