@@ -16,7 +16,8 @@
 3. I'm in at most one conversation in a round, counting its late seating.
 4. My chat is extended only if everyone in it asked.
 5. If I ask for more time and the others don't, they never find out.
-6. What I say reaches the people in my chat, and nobody else.
+6. What I say is sent to the people who were in my chat when I said it, and never to anyone else.
+   It's never saved or logged.
 7. A skip that the relay has confirmed is kept, even through a power failure.
 8. Only an organizer is ever sent either report, or any part of one.
 9. If I skip most of the others who are waiting, I'm never placed with someone I met in the last 30
@@ -27,6 +28,7 @@
 12. Neither report tells someone who waited and got no match from someone who stayed away.
 13. A late seating never changes a chat that's under way, and tells its members nothing.
 14. A late seating never moves a round's start or its bell.
+15. `resumed` and `earlier` give away no skip, and no request for more time.
 
 ## Other rules
 - Rounds run all day, on the clock. The office agrees on which one is coffee time.

@@ -71,9 +71,25 @@ Connect, as with `nc 127.0.0.1 7000`. Here `>` marks what Ann types.
 | `help`, `quit` | |
 
 Each command's reply ends with a line that begins `ok` or `error REASON`. These notices can come
-between replies: `chat NAMES`, `unmatched`, `from NAME: TEXT`, `left NAME`, `ending`, `extended` and
-`ended`. `bye REASON` ends the connection, and is the reply to `quit`. Apart from a message, what
-follows a colon is only for people to read.
+between replies: `chat NAMES`, `unmatched`, `from NAME: TEXT`, `left NAME`, `ending`, `extended`,
+`ended`, `resumed NAMES` and `earlier NAME: TEXT`. `bye REASON` ends the connection, and is the reply
+to `quit`. Apart from a message, what follows a colon is only for people to read.
+
+## If your network drops
+
+Sign in again. If you're still in a chat, you get any notices that hadn't been written to your old
+connection, then `resumed`, and then the chat's last 20 messages, oldest first. Nobody else is told.
+
+    > login TOKEN
+    ok login bo sales
+    resumed ann: you're still in a chat with ann from design
+    earlier bo: hi
+    earlier ann: one
+
+The relay can't know what arrived, so those include your own messages and any that you've seen.
+Older ones that you missed are lost, and `ok say` doesn't mean that a message has arrived. The 20
+are only kept in memory. An extension keeps them, and the chat's end forgets them. If the relay sees
+your old connection close before you're back, you have left the chat.
 
 ## The late seating
 

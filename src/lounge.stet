@@ -170,6 +170,16 @@ pub fn Lounge.waiting(self) -> List<Name> {
   @places.keys_where((_, place) => place is :waiting).sorted()
 }
 
+fn Lounge.chatting(self) -> List<Name> {
+  claim every id in @chats.keys() {
+    if @chats.get(id) is some(chat) {
+      every member in chat.members { result.has(member) }
+    }
+  }
+
+  @chats.keys().flat_map(id => @chats.at(id).members)
+}
+
 fn Lounge.chat_id(self, name: Name) -> ChatId? {
   if @places.get(name) is some(:chatting(id)) { id } else { none }
 }
@@ -177,6 +187,11 @@ fn Lounge.chat_id(self, name: Name) -> ChatId? {
 // Returns none unless the person is in a chat.
 pub fn Lounge.partners(self, name: Name) -> List<Name>? {
   @chats.at(try @chat_id(name)).others(name)
+}
+
+// What someone is told of their chat as they sign in.
+pub fn Lounge.recap(self, name: Name) -> List<Event> {
+  @chats.at(@chat_id(name) else return []).recap(name)
 }
 
 // ## What people do
@@ -240,6 +255,7 @@ pub fn Lounge.say(edit self, speaker: Name, text: Str) -> Spoken {
   id = @chat_id(speaker) else fail Refusal.not_in_chat
   var chat = copy @chats.at(id)
   newly_met = chat.note_speaker(speaker)
+  chat.keep_message(speaker, text)
   @chats.put(id, chat)
   Spoken { notices: to_each(chat.others(speaker), :said(speaker, text)), newly_met }
 }
@@ -301,7 +317,7 @@ pub fn Lounge.start_round(
 
   waiting = @waiting()
   notices = @seat(groups, :first, Set(), saved, now)
-  seated = Set.of(@chats.keys().flat_map(id => @chats.at(id).members))
+  seated = Set.of(@chatting())
   choosy = waiting.filter(name => not seated.has(name) and repeats.skips_most(name, waiting, saved))
   @late = Frozen.of(LateSeating { at: late_at, seated, choosy: Set.of(choosy) })
   notices

@@ -329,7 +329,8 @@ test "whenever and however the clock is set, the seating after is on time" (
 test "signing in again carries the chat over to the new connection" {
   with_server(() => {
     start_chats(["ann", "bo"])
-    expect send("phone", "login {token_of("ann")}") == "ok login ann design\n"
+    expect sign_in_on("phone", "ann")
+      == "ok login ann design\nresumed bo: you're still in a chat with bo from sales\n"
     expect receive("ann") == "bye replaced\n"
     expect send("bo", "say still there?") == "ok say\n"
     expect receive("phone") == "from bo: still there?\n"
@@ -342,8 +343,13 @@ test "signing in again doesn't lose what the old connection had yet to be sent" 
     set_disk_fault(:slow(5s))
     expect send("ann", "skip cy") == ""
     expect send("bo", "say still there?") == "ok say\n"
-    expect send("phone", "login {token_of("ann")}")
-      == "ok login ann design\nfrom bo: still there?\n"
+    expect sign_in_on("phone", "ann") == """
+      ok login ann design
+      from bo: still there?
+      resumed bo: you're still in a chat with bo from sales
+      earlier bo: still there?
+
+      """
 
     wait(20s)
     expect receive("ann") == "ok skip cy\nbye replaced\n"
@@ -454,6 +460,7 @@ test "what people say isn't saved or logged, and a skip that can't be saved isn'
     since = checkpoint()
     for name in ["ann", "bo"] { expect send(name, "say rhubarb").ends_with("ok say\n") }
     expect send("ann", "skip bea").ends_with("ok skip bea\n")
+    expect sign_in_on("phone", "ann").ends_with("earlier bo: rhubarb\n")
     expect count_writes_containing("bea") > 0 and count_writes_containing("rhubarb") == 0
 
     set_disk_fault(:full)

@@ -6,6 +6,8 @@ pub type Event =
   | started(others: List<Name>, seating: Seating)
   | unmatched  // It gives no reason, since the reason may be a skip.
   | said(speaker: Name, text: Text)
+  | resumed(others: List<Name>)
+  | earlier(speaker: Name, text: Text)
   | left(Name)
   | ending  // Everyone gets the same reminder, whoever has asked for more.
   | extended

@@ -170,6 +170,12 @@ pub fn no_command_shows_who_asked(
   proof_only(identical(in_first, in_second) and first.looks_like(second))
 }
 
+// Nor do `resumed` and `earlier`. They aren't given the saved data, so they can't show a skip.
+pub proof fn no_recap_shows_who_asked(first: Lounge, second: Lounge, name: Name) {
+  require first.looks_like(second)
+  claim first.recap(name) == second.recap(name)
+}
+
 // Asking tells nobody anything, saves nothing, and changes only who has asked.
 pub fn asking_is_silent(edit memory: Memory, request: Request, saved: State) -> ProofOnly<Bool>
     fails nothing {

@@ -78,17 +78,24 @@ fn parse_message(text: Str) -> Text {
 pub fn event_line(event: Event, schedule: Schedule, office: Roster) -> Text {
   match event {
     :started(others, seating) => {
-      introductions = others.map(name => "{name} from {office.team_of(name)}").join(" and ")
       length = time_text(schedule.chat_length(seating))
-      "chat {others.join(" ")}: you have {length} with {introductions}\n"
+      "chat {others.join(" ")}: you have {length} with {introductions(others, office)}\n"
     }
     :unmatched => "unmatched: nobody this time, so you're still waiting\n"
     :said(speaker, text) => "from {speaker}: {text}\n"
+    :resumed(others) => {
+      "resumed {others.join(" ")}: you're still in a chat with {introductions(others, office)}\n"
+    }
+    :earlier(speaker, text) => "earlier {speaker}: {text}\n"
     :left(name) => "left {name}\n"
     :ending => "ending: {time_text(schedule.warning())} left, or send more if you'd like to go on\n"
     :extended => "extended: you all asked, so you have another {time_text(schedule.period())}\n"
     :ended => "ended: send join for another round\n"
   }
+}
+
+fn introductions(names: [Name], office: Roster) -> Text {
+  names.map(name => "{name} from {office.team_of(name)}").join(" and ")
 }
 
 // Rounds up to a whole second.

@@ -23,7 +23,7 @@ pub type Hangup = replaced | too_slow
 pub data Outbox { events: List<Event> = [], hangup: Hangup? = none }
 
 // A person has one line, which belongs to their newest session.
-data Line { session_id: Int, outbox: Outbox = Outbox {} }
+data Line { session_id: Int, outbox: Outbox = Outbox {}, needs_recap: Bool = false }
 
 pub type Switchboard {
   lounge: Lounge = Lounge(),
@@ -130,6 +130,7 @@ pub fn dial_in(name: Name) -> Session {
     board.next_session_id += 1
     edit line = board.lines.get_or_insert(name, Line { session_id })
     line.session_id = session_id
+    line.needs_recap = true
 
     // An outbox that overflowed has lost its newest notices, so the rest could mislead.
     if line.outbox.hangup is some(:too_slow) { line.outbox = Outbox {} }
@@ -189,10 +190,15 @@ pub fn Session.carry_out(
   })
 }
 
+// A session's first outbox ends with the recap of its chat. That's never queued, so it can't fill
+// the outbox, or be carried over to a later session.
 pub fn Session.take_outbox(self) -> Outbox {
   shared_state.change(Board, (board, _) => {
     if not board.is_current(@name, @id) { return Outbox { hangup: :replaced } }
-    replace(edit board.lines.at_to_edit(@name).outbox, Outbox {})
+    edit line = board.lines.at_to_edit(@name)
+    var outbox = replace(edit line.outbox, Outbox {})
+    if replace(edit line.needs_recap, false) { outbox.events.append(board.lounge.recap(@name)) }
+    outbox
   })
 }
 

@@ -46,6 +46,30 @@ test "a new session keeps the old one's place, and the old one can't act or give
   expect waiting().is_empty()
 }
 
+test "a recap comes once, even behind a full outbox and sessions that were sent nothing" {
+  sessions = [dial_in("ann"), dial_in("bo")]
+  for session in sessions { session.join() }
+  change_lounge(
+    lounge => lounge.start_round(
+      [["ann", "bo"]],
+      State.new(),
+      Moment.epoch(),
+      MonotonicTime.distant_future(),
+    )
+  )
+  for _ in 1..max_unsent {
+    change_lounge(lounge => lounge.say("bo", "hi").notices catch _ { [] })
+  }
+
+  unused = dial_in("ann")
+  ann = dial_in("ann")
+  expect unused.take_outbox() == Outbox { hangup: :replaced }
+  outbox = ann.take_outbox()
+  expect outbox.events[max_unsent..]
+    == [Event.resumed(["bo"])] + List.filled(20, Event.earlier("bo", "hi"))
+  expect outbox.hangup is none and ann.take_outbox() == Outbox {}
+}
+
 type Who = ann | bo
 type Step = tell(Text) | read_notices | sign_in_again
 type Steps = List<(Who, Step)> where it.size <= max_unsent
