@@ -1317,6 +1317,7 @@ type Model {
   logins: Int = 0,
   skips: Set<(Who, Who)> = Set(),
   waiting: Set<Who> = Set(),
+  rounds_since_join: Map<Who, Int> = Map(),
   chats: List<List<Who>> = [],
   is_late_seating_due: Bool = false,
   has_chatted: List<Who> = [],  // in this round
@@ -1475,6 +1476,7 @@ fn Model.play(edit self, who: Who, action: Action) {
 
       expect send(connection, "join") == "ok join: {promise}\n"
       @waiting.add(who)
+      @rounds_since_join[who] = 0
     }
     :say => {
       @messages += 1
@@ -1560,6 +1562,7 @@ fn Model.start_round(edit self) {
   wait_for_round()
   @reports.clear()
   @has_chatted.clear()
+  for who in Who.all { @rounds_since_join.increment(who) }
   @skipped_most_at_start = Who.all.filter(who => @waiting.has(who) and @skips_most(who))
   @seat("8m")
   @has_chatted = @chats.flat_map(chat => chat)
@@ -1614,7 +1617,12 @@ fn Model.ring_bell(edit self) {
   @asked.clear()
   for who in Who.all {
     verdict = if @partners(who).is_empty() { ended } else { extended }
-    expect @news(who) == if chatting.has(who) { ending + verdict } else { "" }
+    if @waiting.has(who) and @rounds_since_join[who] == 2 {
+      expect @news(who) == expired
+      @waiting.swap_remove(who)
+    } else {
+      expect @news(who) == if chatting.has(who) { ending + verdict } else { "" }
+    }
   }
 }
 
@@ -1672,6 +1680,23 @@ test "whoever comes late, and whatever they do, they're told what the rules say"
       for (who, action) in after { model.play(who, action) }
       model.everyone_plays([:status, :report_people])
       model.ring_bell()
+    }
+  })
+}
+
+test "whatever people do as they wait, it ends at the second round's bell unless they join again" (
+  rounds: [(Turns, Turns); 4],
+) {
+  set_time_limit(120s)
+  with_server(() => {
+    var model = Model {}
+    model.everyone_plays([:skip_all_but_partners, :join])  // so that most of them get no match
+    for (before, during) in rounds {
+      for (who, action) in before { model.play(who, action) }
+      model.start_round()
+      for (who, action) in during { model.play(who, action) }
+      model.ring_bell()
+      model.everyone_plays([:status])
     }
   })
 }
