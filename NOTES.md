@@ -28,7 +28,7 @@
 12. Neither report tells someone who waited and got no match from someone who stayed away.
 13. A late seating never changes a chat that's under way, and tells its members nothing.
 14. A late seating never moves a round's start or its bell.
-15. `resumed` and `earlier` give away no skip, and no request for more time.
+15. `resumed`, `earlier` and `expired` give away no skip, and no request for more time.
 
 ## Other rules
 - Rounds run all day, on the clock. The office agrees on which one is coffee time.
@@ -38,7 +38,8 @@
 - Nobody is told who else is waiting, or how many, or why they got no match.
 - Someone who is left out may guess at a skip from what they hear outside the relay, such as that
   you were both waiting. So may someone whom you tell that you asked for more, if the chat ends.
-- After a chat you have to `join` again. If you got no match, you go on waiting.
+- After a chat you have to `join` again. If you got no match, you go on waiting until your wait
+  expires. A round that isn't held doesn't count toward that.
 - If skips leave someone over, there can be a trio even when the count is even.
 - Among more than 30 people with very many skips, the search for a trio may give up, and one more
   person waits. With 101 people, one of whom skips all but one, that happens in under 1% of rounds.

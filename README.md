@@ -72,8 +72,18 @@ Connect, as with `nc 127.0.0.1 7000`. Here `>` marks what Ann types.
 
 Each command's reply ends with a line that begins `ok` or `error REASON`. These notices can come
 between replies: `chat NAMES`, `unmatched`, `from NAME: TEXT`, `left NAME`, `ending`, `extended`,
-`ended`, `resumed NAMES` and `earlier NAME: TEXT`. `bye REASON` ends the connection, and is the reply
-to `quit`. Apart from a message, what follows a colon is only for people to read.
+`ended`, `expired`, `resumed NAMES` and `earlier NAME: TEXT`. `bye REASON` ends the connection, and
+is the reply to `quit`. Apart from a message, what follows a colon is only for people to read.
+
+## A wait expires
+
+If you get no match, you go on waiting until the bell of the second round to start since your latest
+`join`. Then you're idle, and are told:
+
+    expired: send join if you'd still like a chat
+
+Only `join` renews a wait, and signing in again doesn't. Someone who walked away or vanished more
+recently can still be placed, so you may sometimes get a partner who doesn't answer.
 
 ## If your network drops
 

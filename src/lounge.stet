@@ -8,8 +8,10 @@ import ./roster { Name }
 import ./schedule { Seating }
 import ./state { State }
 
+const rounds_per_wait = 2
+
 pub type ChatId = Int
-type Place = waiting | chatting(ChatId)
+type Place = waiting(last_round: Int) | chatting(ChatId)
 
 pub data Spoken { notices: List<Notice>, newly_met: List<Name> }
 
@@ -24,6 +26,7 @@ pub type Lounge {
   places: Table<Name, Place> = Table(),
   chats: Table<ChatId, Chat> = Table(),
   next_id: ChatId = 0,
+  round: Int = 0,                                  // how many have started
   pub readonly late: Frozen<LateSeating>? = none,  // It's frozen, since each command copies it.
 }
   claim every id: ChatId {
@@ -90,6 +93,7 @@ spec fn Lounge.keeps_wishes(self, before: Lounge) -> Bool {
 // back, which depends on skips.
 pub spec fn Lounge.looks_like(self, other: Lounge) -> Bool {
   @next_id == other.next_id
+    and @round == other.round
     and @late?.at == other.late?.at
     and every name: Name { @places.get(name) == other.places.get(name) }
     and every id: ChatId { are_alike(@chats.get(id), other.chats.get(id)) }
@@ -162,12 +166,12 @@ pub fn Lounge.visit_tables(edit self, edit visitor: Visitor) {
   @chats.visit(edit visitor)
 }
 
-pub fn Lounge.is_waiting(self, name: Name) -> Bool { @places.get(name) is some(:waiting) }
+pub fn Lounge.is_waiting(self, name: Name) -> Bool { @places.get(name) is some(:waiting(_)) }
 
 pub fn Lounge.waiting(self) -> List<Name> {
   claim every name in result { @is_waiting(name) }
 
-  @places.keys_where((_, place) => place is :waiting).sorted()
+  @places.keys_where((_, place) => place is :waiting(_)).sorted()
 }
 
 fn Lounge.chatting(self) -> List<Name> {
@@ -198,7 +202,7 @@ pub fn Lounge.recap(self, name: Name) -> List<Event> {
 
 pub fn Lounge.join(edit self, name: Name) {
   if @chat_id(name) is not none { fail Refusal.in_chat }
-  @places.put(name, :waiting)
+  @places.put(name, :waiting(@round + rounds_per_wait))
 }
 
 // Leaves the chat or stops waiting. A chat ends when one person is left in it.
@@ -315,6 +319,7 @@ pub fn Lounge.start_round(
     }
   }
 
+  @round += 1
   waiting = @waiting()
   notices = @seat(groups, :first, Set(), saved, now)
   seated = Set.of(@chatting())
@@ -598,4 +603,20 @@ fn Lounge.end_chat(edit self, id: ChatId) -> List<Notice> {
   @chats.remove(id)
   place_all(edit @places, members, none)
   to_each(members, :ended)
+}
+
+// This is done at each bell, since someone who has waited this long has probably walked away.
+pub fn Lounge.expire_waits(edit self) -> List<Notice> {
+  spec before = old self
+
+  // It tells only people who were waiting. They're then idle, and nobody else is moved.
+  claim every notice in result { notice.event is :expired and before.is_waiting(notice.to) }
+  claim every name: Name {
+    is_told = result.any(notice => notice.to == name)
+    @places.get(name) == if is_told { none } else { before.places.get(name) }
+  }
+
+  names = @waiting().filter(name => @places.at(name) is :waiting(last) and last <= @round)
+  place_all(edit @places, names, none)
+  to_each(names, :expired)
 }

@@ -21,6 +21,7 @@ import ./talk
 claim never uses Lounge.start_round except [rounds.start_round]
 claim never uses Lounge.seat_latecomers except [rounds.seat_latecomers]
 claim never uses Lounge.end_round except [rounds.end_round]
+claim never uses Lounge.expire_waits except [rounds.end_round]
 claim never uses rounds.start_round except [rounds.run]
 claim never uses rounds.seat_latecomers except [rounds.run]
 claim never uses rounds.end_round except [rounds.run]

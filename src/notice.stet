@@ -5,6 +5,7 @@ import ./schedule { Seating }
 pub type Event =
   | started(others: List<Name>, seating: Seating)
   | unmatched  // It gives no reason, since the reason may be a skip.
+  | expired
   | said(speaker: Name, text: Text)
   | resumed(others: List<Name>)
   | earlier(speaker: Name, text: Text)

@@ -82,6 +82,7 @@ pub fn event_line(event: Event, schedule: Schedule, office: Roster) -> Text {
       "chat {others.join(" ")}: you have {length} with {introductions(others, office)}\n"
     }
     :unmatched => "unmatched: nobody this time, so you're still waiting\n"
+    :expired => "expired: send join if you'd still like a chat\n"
     :said(speaker, text) => "from {speaker}: {text}\n"
     :resumed(others) => {
       "resumed {others.join(" ")}: you're still in a chat with {introductions(others, office)}\n"

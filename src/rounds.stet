@@ -96,10 +96,11 @@ fn shuffled_waiting() -> List<Name> {
 
 fn end_round() {
   claim Lounge.end_round called
+  claim Lounge.expire_waits called
   claim before Lounge.end_round(_, checked) { is_latest(checked) }
 
   saved = database.state()
-  change_lounge(lounge => lounge.end_round(saved))
+  change_lounge(lounge => lounge.end_round(saved) + lounge.expire_waits())
 }
 
 spec fn is_latest(checked: State) -> Bool {
