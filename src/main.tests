@@ -76,6 +76,7 @@ const ending = "ending: 1m left, or send more if you'd like to go on\n"
 const extended = "extended: you all asked, so you have another 10m\n"
 const ended = "ended: send join for another round\n"
 const expired = "expired: send join if you'd still like a chat\n"
+const too_long = "error too_long: a line may have 2,000 bytes\n"
 
 // ## Signing in
 
@@ -99,10 +100,26 @@ test "without a token, nothing is run" {
   })
 }
 
-test "a line that's too long ends the connection" {
+test "a first line that's too long ends the connection" {
   with_server(() => {
-    log_in(["ann"])
-    expect send("ann", "x".repeat(2_001)) == "bye too_long\n"
+    reply = write_bytes("stranger", "x".repeat(2_001) + "\n", 1s)
+    expect reply.bytes() == "bye too_long\n" and reply.is_closed()
+  })
+}
+
+test "once someone has signed in, a line that's too long gets one error, and the chat goes on" {
+  with_server(() => {
+    start_chats(["ann", "bo"])
+    expect send("ann", "say {"あ".repeat(666)}") == too_long
+    expect send("ann", " ".repeat(1_000_000) + "leave") == too_long
+    expect send("ann", "say sorry") == "ok say\n"
+    expect receive("bo") == "from ann: sorry\n"
+
+    longest = "x".repeat(2_000 - "say ".size)
+    line_end = each("", "\r")
+    expect send("ann", "say {longest}x{line_end}\nsay {longest}{line_end}") == too_long + "ok say\n"
+    expect receive("bo") == "from ann: {longest}\n"
+    expect send("ann", "say {longest}x\nsay {longest}x\nquit") == too_long + too_long + "bye quit\n"
   })
 }
 
