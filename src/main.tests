@@ -126,6 +126,10 @@ test "once someone has signed in, a line that's too long gets one error, and the
 test "a shutdown says goodbye, and doesn't wait for an idle client" {
   with_server(() => {
     log_in(["ann"])
+    if each(false, true) {
+      expect write_bytes("ann", "x".repeat(3_000), 1s).bytes() == too_long
+    }
+
     since = checkpoint()
     send_sigterm()
     expect since.exit_codes() == [0] and checkpoint().at - since.at < 1000
@@ -1318,6 +1322,7 @@ type Action =
   | quit
   | hang_up
   | sign_in_again
+  | start_long_line  // They finish it at their next command, so anything can happen in between.
   // These take several commands, which chance would seldom put together.
   | say_with_partners
   | more_with_partners
@@ -1332,6 +1337,7 @@ type Days = Int where 0 <= it <= 70
 type Model {
   connections: Map<Who, Text> = Map(),
   logins: Int = 0,
+  in_long_line: Set<Text> = Set(),  // connections
   skips: Set<(Who, Who)> = Set(),
   waiting: Set<Who> = Set(),
   rounds_since_join: Map<Who, Int> = Map(),
@@ -1471,6 +1477,8 @@ fn Model.leave(edit self, who: Who) -> Text {
   "left {who.name}\n{if is_over { ended } else { "" }}"
 }
 
+fn spaces() -> Text { " ".repeat(sim.one_of([0, 1, 1_995, 2_000, 2_001, 20_000])) }
+
 // Takes a turn, and checks the reply and all that anyone else is told.
 fn Model.play(edit self, who: Who, action: Action) {
   // A turn takes a few seconds, and mustn't be under way as the late seating comes.
@@ -1481,6 +1489,10 @@ fn Model.play(edit self, who: Who, action: Action) {
   is_chatting = not partners.is_empty()
   not_in_chat = "error not_in_chat: you aren't in a chat\n"
   var partners_hear = ""
+  if action is not (:hang_up | :sign_in_again) and @in_long_line.swap_remove(connection) {
+    expect send(connection, spaces() + sim.one_of(["", "leave", "more", "say hi", "quit"])) == ""
+  }
+
   match action {
     :join => if is_chatting {
       expect send(connection, "join") == "error in_chat: you're in a chat already\n"
@@ -1554,6 +1566,11 @@ fn Model.play(edit self, who: Who, action: Action) {
       partners_hear = @leave(who)
     }
     :sign_in_again => @sign_in(who)
+    :start_long_line => {
+      line = sim.one_of(["", "join", "leave", "say hi"]).pad_end(2_001) + spaces()
+      expect write_bytes(connection, line, 1s).bytes() == too_long
+      @in_long_line.add(connection)
+    }
     :say_with_partners => for member in [who] + partners { @play(member, :say) }
     :more_with_partners => for member in [who] + partners { @play(member, :more) }
     :skip_partners => for other in partners { @play(who, :skip(other)) }
@@ -1778,5 +1795,16 @@ test "however much was said, signing in again shows the last 20 messages that on
     model.everyone_plays([:sign_in_again, :join])
     model.start_round()
     model.everyone_plays([:say, :sign_in_again])
+  })
+}
+
+test "a line that's too long changes nothing, whatever happens before it ends" (turns: Turns) {
+  set_time_limit(120s)
+  with_server(() => {
+    var model = model_of_trio()
+    model.everyone_plays([:join, :start_long_line])
+    for (who, action) in turns { model.play(who, action) }
+    model.ring_bell()
+    model.everyone_plays([:status])
   })
 }
