@@ -29,6 +29,7 @@
 13. A late seating never changes a chat that's under way, and tells its members nothing.
 14. A late seating never moves a round's start or its bell.
 15. `resumed`, `earlier` and `expired` give away no skip, and no request for more time.
+16. A line that's too long changes nothing once I've signed in.
 
 ## Other rules
 - Rounds run all day, on the clock. The office agrees on which one is coffee time.
@@ -80,8 +81,9 @@
 - Both reports are right at the moment they're asked for, and go by the present roster. A meeting
   with someone who has left counts for nothing, not even `last`.
 - Someone with several tokens is an organizer only if each of their lines has a role of 1 or more.
-- A line may have 2,000 bytes, and a message no control characters. A person may send 30 messages at
-  once and then two a second, and an organizer may ask for six reports a minute, of both kinds
-  together. Anyone else gets `not_allowed`, however often they ask. A client that falls 200 notices
-  behind is disconnected.
+- `error too_long` may come before the line ends, and notices keep coming while the rest arrives.
+- A message may have no control characters. A person may send 30 messages at once and then two a
+  second, and an organizer may ask for six reports a minute, of both kinds together. Anyone else
+  gets `not_allowed`, however often they ask. A client that falls 200 notices behind is
+  disconnected, and `resumed` and `earlier` don't count toward that.
 - `--chat` and `--pause` are each from one second to 24 hours, and `--window` to 3,650 days.

@@ -75,6 +75,9 @@ between replies: `chat NAMES`, `unmatched`, `from NAME: TEXT`, `left NAME`, `end
 `ended`, `expired`, `resumed NAMES` and `earlier NAME: TEXT`. `bye REASON` ends the connection, and
 is the reply to `quit`. Apart from a message, what follows a colon is only for people to read.
 
+A line may have 2,000 bytes, not counting its ending. Once you've signed in, a longer one gets one
+`error too_long`, and is otherwise ignored. Before that, it gets `bye too_long`.
+
 ## A wait expires
 
 If you get no match, you go on waiting until the bell of the second round to start since your latest

@@ -119,6 +119,7 @@ test "once someone has signed in, a line that's too long gets one error, and the
     line_end = each("", "\r")
     expect send("ann", "say {longest}x{line_end}\nsay {longest}{line_end}") == too_long + "ok say\n"
     expect receive("bo") == "from ann: {longest}\n"
+    expect write_bytes("ann", "say {longest}x", 1s).bytes() == "" and send("ann", "") == too_long
     expect send("ann", "say {longest}x\nsay {longest}x\nquit") == too_long + too_long + "bye quit\n"
   })
 }
@@ -1567,7 +1568,8 @@ fn Model.play(edit self, who: Who, action: Action) {
     }
     :sign_in_again => @sign_in(who)
     :start_long_line => {
-      line = sim.one_of(["", "join", "leave", "say hi"]).pad_end(2_001) + spaces()
+      // Until a line ends, the listener leaves room for a CR after its 2,000 bytes.
+      line = sim.one_of(["", "join", "leave", "say hi"]).pad_end(2_002) + spaces()
       expect write_bytes(connection, line, 1s).bytes() == too_long
       @in_long_line.add(connection)
     }

@@ -3,6 +3,7 @@ pub table Refusal | explanation: Str {
   bad_command     | "try help"
   bad_login       | "begin with: login TOKEN"
   bad_text        | "a message can't be empty, or hold control characters"
+  too_long        | "a line may have 2,000 bytes"
   no_such_person  | "nobody here has that name"
   yourself        | "that's you"
   in_chat         | "you're in a chat already"
