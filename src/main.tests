@@ -1061,6 +1061,21 @@ test "a lone latecomer isn't added to a chat, and waits for the next round" {
   })
 }
 
+test "someone whose partner hung up is told of the next round, and nothing at the late seating" {
+  with_five_people(() => {
+    join(["ann", "bo"])
+    _ = told_at(0s, ["ann", "bo"])
+    close("bo")
+    expect receive("ann") == "left bo\n{ended}"
+
+    wait_until(20s)
+    expect send("ann", "join") == "ok join: the next round starts in 9m40s\n"
+    expect send("cy", "join") == "ok join: a late seating starts in 40s\n"
+    expect told_at(1m, ["ann", "cy"]) == ["", unmatched]
+    expect told_at(0s, ["ann", "cy"]).map(line => copy line.cut(':').0) == ["chat cy", "chat ann"]
+  })
+}
+
 test "three latecomers make a trio, unless one skips the others" {
   with_five_people(() => {
     has_skips = each(false, true)
