@@ -1513,7 +1513,7 @@ fn Model.play(edit self, who: Who, action: Action) {
     :join => if is_chatting {
       expect send(connection, "join") == "error in_chat: you're in a chat already\n"
     } else {
-      promise = if @is_late_seating_due {
+      promise = if @is_late_seating_due and not @has_chatted.has(who) {
         "a late seating starts in {time_until(1m)}"
       } else {
         "the next round starts in {time_until(10m)}"
@@ -1630,13 +1630,14 @@ fn Model.seat(edit self, length: Str) {
   var groups = Map<Who, List<Who>>()
   for who in Who.all {
     told = @news(who)
+    may_be_seated = @waiting.has(who) and not @has_chatted.has(who)
     names = told.cut(':').0.strip_prefix("chat ") else {
-      expect told == if @waiting.has(who) { unmatched } else { "" }
+      expect told == if may_be_seated { unmatched } else { "" }
       continue
     }
 
     others = by_name(Who.all.filter(other => other != who and names.words().has(other.name)))
-    expect @waiting.has(who) and not @has_chatted.has(who)
+    expect may_be_seated
     expect told == "chat{listed(others)}: you have {length} with {introduced(others)}\n"
     groups[who] = by_name(others + [who])
   }
