@@ -1,13 +1,7 @@
 # Notes
 
 ## Open questions about the spec
-- **Should someone whose chat ends early get a late seat?** The ticket seats whoever is waiting, but
-  the spec allows one conversation in a round, so they don't, even if it was their partner who left.
-  In all else they're waiting like anyone: `join` tells them of the late seating, they count among
-  "the others who are waiting", and they get `unmatched`.
-- **Should a relay that starts just after a round's start hold its late seating?** It doesn't, since
-  it can't know who has had a chat in that round, or whom the 30 days applied to. `join` gives the
-  time of the next round.
+None.
 
 ## Rules that must always hold
 1. I'm never placed with someone I skip, or who skips me, even in a trio.
@@ -59,6 +53,10 @@
 - A chat in which one of two people says nothing isn't a meeting for them, even for the 30 days.
 - A meeting that's dated in the future counts as just now. The 30 days run from when the second of
   the two first spoke in their latest chat.
+- Someone whose chat ends early gets no late seat, even if it was their partner who left. If they
+  `join` again, they still count among the others who are waiting.
+- A round that began before the relay started has no late seating, and `join` gives the time of the
+  next round.
 - As a round starts, the 30 days apply only to people who are waiting. Leaving, hanging up or
   shortening my list doesn't lift them for its late seating.
 - An extension lasts until the next round's bell, so its members sit out that round. Whoever is

@@ -118,9 +118,9 @@ A late chat has the round's reminder and bell, so it's shorter. In all else it's
 Nobody is added to a chat that's under way. Whoever is left out gets `unmatched`, even for a second
 time, and goes on waiting.
 
-You still get only one conversation in a round. If yours has ended early and you `join` again, the
-late seating leaves you out. And since a restart forgets who has had one, a round that began before
-the relay started has no late seating.
+You still get only one conversation in a round. If yours has ended early and you `join` again,
+you're told the next round's time, and nothing at the late seating. And since a restart forgets who
+has had one, a round that began before the relay started has no late seating.
 
 ## Meetings fade
 

@@ -68,7 +68,7 @@ pub fn carry_out(
   match command {
     :join => {
       lounge.join(me)
-      if lounge.late?.at is some(at) and monotonic_now < at {
+      if lounge.can_seat_late(me) and lounge.late?.at is some(at) and monotonic_now < at {
         Outcome { reply: "ok join: a late seating starts in {time_text(at - monotonic_now)}\n" }
       } else {
         Outcome { reply: "ok join: the next round starts in {time_text(until_round)}\n" }

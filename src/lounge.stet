@@ -89,12 +89,13 @@ spec fn Lounge.keeps_wishes(self, before: Lounge) -> Bool {
   }
 }
 
-// Whether the two are the same, apart from who has asked for more, and whom a late seating holds
-// back, which depends on skips.
+// Whether the two are the same, apart from who has asked for more, and whom a late seating holds to
+// the 30 days, which depends on skips.
 pub spec fn Lounge.looks_like(self, other: Lounge) -> Bool {
   @next_id == other.next_id
     and @round == other.round
     and @late?.at == other.late?.at
+    and every name: Name { @can_seat_late(name) == other.can_seat_late(name) }
     and every name: Name { @places.get(name) == other.places.get(name) }
     and every id: ChatId { are_alike(@chats.get(id), other.chats.get(id)) }
 }
@@ -167,6 +168,11 @@ pub fn Lounge.visit_tables(edit self, edit visitor: Visitor) {
 }
 
 pub fn Lounge.is_waiting(self, name: Name) -> Bool { @places.get(name) is some(:waiting(_)) }
+
+// Whether a late seating is due that could seat this person. It mustn't depend on skips.
+pub fn Lounge.can_seat_late(self, name: Name) -> Bool {
+  @late is some(late) and not late.seated.has(name)
+}
 
 pub fn Lounge.waiting(self) -> List<Name> {
   claim every name in result { @is_waiting(name) }
@@ -307,7 +313,7 @@ pub fn Lounge.start_round(
   claim @has_chats_as_told(result)
 
   // Each group is told who is in it. The rest are all told the same, whatever the reason.
-  claim result == @announcements(groups, :first)
+  claim result == @announcements(groups, :first, Set())
 
   // The late seating will know of everyone who's in a chat, whether it's new or extended.
   claim if @lists_each_chat_once() { @remembers_the_seated() }
@@ -321,7 +327,7 @@ pub fn Lounge.start_round(
 
   @round += 1
   waiting = @waiting()
-  notices = @seat(groups, :first, Set(), saved, now)
+  notices = @seat(groups, :first, Set(), Set(), saved, now)
   seated = Set.of(@chatting())
   choosy = waiting.filter(name => not seated.has(name) and repeats.skips_most(name, waiting, saved))
   @late = Frozen.of(LateSeating { at: late_at, seated, choosy: Set.of(choosy) })
@@ -341,7 +347,10 @@ pub fn Lounge.seat_latecomers(
   claim @adds_only_compatible_chats(before, saved)
   claim @moves_only_the_waiting(before)
   claim @has_chats_as_told(result)
-  claim result == @announcements(groups, :late)
+
+  // Those who are left out are all told the same, unless they've had their chat for this round.
+  claim before.late is some(due) and result == @announcements(groups, :late, due.seated)
+  claim every notice in result { before.can_seat_late(notice.to) }
 
   // The 30 days apply to whoever skips most of those waiting now, or did as the round started.
   claim before.late is some(due) and @adds_no_forced_repeats(before, due.choosy, saved, now)
@@ -361,13 +370,14 @@ pub fn Lounge.seat_latecomers(
     panic("the pairing proposed a group that can't meet")
   }
 
-  @seat(groups, :late, late.choosy, saved, now)
+  @seat(groups, :late, late.seated, late.choosy, saved, now)
 }
 
 fn Lounge.seat(
   edit self,
   groups: [List<Name>],
   seating: Seating,
+  sitting_out: Set<Name>,
   choosy: Set<Name>,
   saved: State,
   now: Moment,
@@ -378,7 +388,7 @@ fn Lounge.seat(
   claim @adds_no_forced_repeats(before, choosy, saved, now)
   claim @moves_only_the_waiting(before)
   claim @has_chats_as_told(result)
-  claim result == @announcements(groups, seating)
+  claim result == @announcements(groups, seating, sitting_out)
   claim @has_no_new_wishes(before) and identical(@late, before.late)
   claim every notice in result { before.is_waiting(notice.to) }
   claim every id: ChatId {
@@ -395,7 +405,7 @@ fn Lounge.seat(
     notices.append(@start_chat(group, seating, saved))
   }
 
-  notices + to_each(@waiting(), :unmatched)
+  notices + to_each(@waiting().filter(name => not sitting_out.has(name)), :unmatched)
 }
 
 spec fn Lounge.adds_only_compatible_chats(self, before: Lounge, saved: State) -> Bool {
@@ -427,8 +437,14 @@ spec fn Lounge.moves_only_the_waiting(self, before: Lounge) -> Bool {
   }
 }
 
-spec fn Lounge.announcements(self, groups: [List<Name>], seating: Seating) -> [Notice] {
-  groups.flat_map(group => introductions(group, seating)) + to_each(@waiting(), :unmatched)
+spec fn Lounge.announcements(
+  self,
+  groups: [List<Name>],
+  seating: Seating,
+  sitting_out: Set<Name>,
+) -> [Notice] {
+  groups.flat_map(group => introductions(group, seating))
+    + to_each(@waiting().filter(name => not sitting_out.has(name)), :unmatched)
 }
 
 spec fn introductions(group: [Name], seating: Seating) -> [Notice] {

@@ -281,7 +281,7 @@ test "someone who leaves or reconnects can't start a second chat in that round" 
     expect send("cy", "leave") == "ok leave\n"
 
     wait_until(9m)
-    expect receive("ann") == unmatched and receive("bo") == unmatched
+    expect receive("ann") == "" and receive("bo") == ""
     wait_for_round()
     expect receive("ann").starts_with("chat bo:") and receive("cy") == ""
   })
@@ -1184,8 +1184,7 @@ test "an extended chat is its members' conversation for the round that it runs i
     expect receive("bo").ends_with(ended)
 
     join(four)
-    expect told_at(1m, four).map(line => copy line.cut(':').0)
-      == ["unmatched", "unmatched", "chat di", "chat cy"]
+    expect told_at(1m, four).map(line => copy line.cut(':').0) == ["", "", "chat di", "chat cy"]
 
     // In the next round, they can be late like anyone.
     for name in ["ann", "bo"] { expect send(name, "leave") == "ok leave\n" }

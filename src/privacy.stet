@@ -151,7 +151,7 @@ pub fn only_a_chat_saves_a_meeting(
 
 // In two lounges that differ only in who has asked, a command has the same reply and notices, and
 // saves the same. They still differ only in that afterward, so no later command can tell either.
-// They may also differ in whom a late seating holds back, so no command shows that.
+// They may also differ in whom a late seating holds to the 30 days, so no command shows that.
 pub fn no_command_shows_who_asked(
   edit first: Memory,
   edit second: Memory,
