@@ -1136,11 +1136,15 @@ test "someone who skips most of the other latecomers gets no repeat" {
   })
 }
 
+fn restart_with_lengths(chat: Duration, pause: Duration, names: [Str]) {
+  start(arguments.map(word => copy word) + ["--chat", "{chat}", "--pause", "{pause}"])
+  for name in names { close(name) }
+  log_in(names)
+}
+
 test "the late seating comes an eighth of --chat into the round" {
   with_five_people(() => {
-    start(arguments.map(word => copy word) + ["--chat", "16s", "--pause", "4s"])
-    for name in ["ann", "bo"] { close(name) }
-    log_in(["ann", "bo"])
+    restart_with_lengths(16s, 4s, ["ann", "bo"])
     wait_until(1s)
     join(["ann", "bo"])
     expect told_at(2s, ["ann", "bo"]).all(told => told.contains(": you have 14s with "))
@@ -1309,6 +1313,52 @@ test "a wait that ends in a chat at its last seating doesn't expire too" {
 
     wait_for_bell()
     expect receive("bo") == ending + if both_ask { extended } else { ended }
+  })
+}
+
+// ## Setting the clock, and freezing
+
+fn freeze(time: Duration) { scenarios.main_host().pause(time) }
+
+test "after the clock is set during a round, join and extended give the true times" {
+  (change, until_round, extension) = each((3, 15, 17), (-3, 11, 13), (0, 8, 10), (2, 16, 18))
+  with_five_people(() => {
+    join(["ann", "bo"])
+    wait_for_round()
+    for name in ["ann", "bo"] { expect send(name, "more").contains("ok more") }
+    wait_until(2m)
+    move_clock(change * 1m)
+    set_at = Clock.monotonic()
+    for name in ["cy", "di"] {
+      expect send(name, "join") == "ok join: the next round starts in {until_round}m\n"
+    }
+
+    expect told_by(set_at + 5m, "ann") == ending
+    expect told_by(set_at + 6m, "ann")
+      == "extended: you all asked, so you have another {extension}m\n"
+    expect told_by(set_at + until_round * 1m, "cy").starts_with("chat di:")
+    expect told_by(set_at + 5m + extension * 1m, "ann") == ending
+    expect told_by(set_at + 6m + extension * 1m, "ann") == ended
+  })
+}
+
+// This is like `told_at`, but goes by the clock that can't be set.
+fn told_by(time: MonotonicTime, name: Str) -> Text {
+  expect write_bytes(name, "", time - 500ms - Clock.monotonic()).bytes() == ""
+  write_bytes(name, "", 1s).bytes().utf8_lossy()
+}
+
+test "after a freeze over a round's start, join gives the true time" {
+  with_five_people(() => {
+    restart_with_lengths(8s, 2s, ["cy", "di"])
+    wait_until(-1s)
+    freeze(4s)
+    wait(7s)
+    for name in ["cy", "di"] {
+      expect send(name, "join") == "ok join: the next round starts in 14s\n"
+    }
+
+    expect told_at(20s, ["cy", "di"]).map(line => copy line.cut(':').0) == ["chat di", "chat cy"]
   })
 }
 
