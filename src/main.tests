@@ -1362,6 +1362,90 @@ test "after a freeze over a round's start, join gives the true time" {
   })
 }
 
+type Upset = set_forward | set_back | freeze
+type Upsets = List<Upset> where it.size <= 3
+
+// Rounds come each minute, so that an upset often falls in each part of one.
+fn with_short_rounds(scene: fn()) {
+  with_five_people(() => {
+    restart_with_lengths(40s, 20s, ["ann", "bo"])
+    wait(up_to(1m))
+    scene()
+  })
+}
+
+fn up_to(limit: Duration) -> Duration { Duration.from_ms(Sim.below(limit.ms())) }
+
+// Returns how long the relay will stay frozen.
+fn Upset.happen(self) -> Duration {
+  size = up_to(sim.one_of([2s, 20s, 3m]))
+  match self {
+    :set_forward => move_clock(size)
+    :set_back => move_clock(-size)
+    :freeze => freeze(size)
+  }
+
+  if self is :freeze { size } else { 0s }
+}
+
+data Arrival { at: MonotonicTime, line: Text }
+
+// Ann sends this, and listens until she has been told `last`.
+fn arrivals(sent: Str, last: Str) -> List<Arrival> {
+  var all = List<Arrival>()
+  loop {
+    told = write_bytes("ann", if all.is_empty() { sent } else { "" }, 10m).bytes().utf8_lossy()
+    expect told != ""
+    all.append(told.lines().map(line => Arrival { at: Clock.monotonic(), line }))
+    if told.contains(last) { return all }
+  }
+}
+
+// The relay rounds up to a second, and lines that arrive within 100 ms are read together.
+fn expect_true_time(given: Str, from: Arrival, until: Arrival) {
+  expect -1.3s < until.at - from.at - parse_wait(given) < 300ms
+}
+
+test "however the clock was set or the relay frozen, the seating comes when join said" (
+  upsets: Upsets,
+) {
+  with_short_rounds(() => {
+    var frozen_for = 0s
+    for upset in upsets {
+      wait(frozen_for + up_to(1m))
+      frozen_for = upset.happen()
+    }
+
+    wait(sim.one_of([0s, frozen_for + up_to(2s), up_to(1m)]))
+    told = arrivals("join\n", unmatched)
+    expect told[0].line.starts_with("ok join: ") and "{told[1].line}\n" == unmatched
+    expect_true_time(told[0].line.cut_last(' ').1 else "", told[0], told[1])
+  })
+}
+
+test "however the clock was set or the relay frozen, the bell comes when a notice said" (
+  upset: Upset,
+  is_extended: Bool,
+) {
+  with_short_rounds(() => {
+    if not is_extended { wait_until(1s) }  // so that the upset can come before their late seating
+    join(["ann", "bo"])
+    if is_extended {
+      _ = arrivals("", "chat bo")
+      for name in ["ann", "bo"] { expect send(name, "more").contains("ok more") }
+    }
+
+    wait(up_to(if is_extended { 34s } else { 3s }))
+    _ = upset.happen()
+    told = arrivals("", ended)
+    for index, arrival in told {
+      given = arrival.line.words().first_where(word => word[0].is_digit()) else continue
+      bell = told[index + 1..].first_where(later => later.line.cut(':').0 is "extended" | "ended")
+      expect_true_time(given, arrival, bell else panic("the chat has ended"))
+    }
+  })
+}
+
 // ## A model of the rules
 
 table Who | team: Str | is_organizer: Bool {
