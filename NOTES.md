@@ -28,8 +28,12 @@ None.
 ## Other rules
 - Rounds run all day, on the clock. The office agrees on which one is coffee time.
 - If the clock is set, a round that's under way keeps its late seating and runs its full length, and
-  later ones follow the new time. Until that round's bell, the time that `join` gives for the next
-  may be wrong. Setting it forward past a round's start begins that round at once.
+  later ones follow the new time. Between rounds, setting it forward past a round's start begins
+  that round within a second, and so does the end of a freeze. A round isn't held if the one before
+  is still under way at its start.
+- The times that `join`, `chat`, `ending` and `extended` give allow for any earlier change of the
+  clock or freeze. A later one may make them wrong. They're rounded up to a second, and are never
+  less than `1s`.
 - Nobody is told who else is waiting, or how many, or why they got no match.
 - Someone who is left out may guess at a skip from what they hear outside the relay, such as that
   you were both waiting. So may someone whom you tell that you asked for more, if the chat ends.

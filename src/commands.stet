@@ -6,6 +6,7 @@ import ./protocol { Command, time_text }
 import ./refusal { Refusal }
 import ./report { ReportCache }
 import ./roster { Name, Roster }
+import ./schedule { Countdown }
 import ./state { State }
 
 // An edit of the saved data, which is made in the sender's name.
@@ -21,9 +22,8 @@ pub fn carry_out(
   command: Command,
   saved: State,
   office: Roster,
-  until_round: Duration,
+  countdown: Countdown,
   now: Moment,
-  monotonic_now: MonotonicTime,
   window: Window,
 ) -> Outcome fails Refusal {
   spec before = old lounge
@@ -68,10 +68,10 @@ pub fn carry_out(
   match command {
     :join => {
       lounge.join(me)
-      if lounge.can_seat_late(me) and lounge.late?.at is some(at) and monotonic_now < at {
-        Outcome { reply: "ok join: a late seating starts in {time_text(at - monotonic_now)}\n" }
+      if lounge.can_seat_late(me) and countdown.late_seating is some(time) {
+        Outcome { reply: "ok join: a late seating starts in {time_text(time)}\n" }
       } else {
-        Outcome { reply: "ok join: the next round starts in {time_text(until_round)}\n" }
+        Outcome { reply: "ok join: the next round starts in {time_text(countdown.round)}\n" }
       }
     }
     :say(text) => {

@@ -19,7 +19,7 @@ test "no command needs memory for every meeting" {
     has_fit = tasks.isolated(limits: tasks.Limits { memory: 1 << 20 }, () => {
       var lounge = Lounge(), reports = ReportCache()
       for name in [name_of(0), name_of(2)] { lounge.join(name) }
-      _ = lounge.start_round([[name_of(0), name_of(2)]], saved, now, Clock.monotonic())
+      _ = lounge.start_round([[name_of(0), name_of(2)]], saved, now, 8m)
       _ = carry_out(
         edit lounge,
         edit reports,
@@ -27,9 +27,8 @@ test "no command needs memory for every meeting" {
         command,
         saved,
         office,
-        1m,
+        Countdown { round: 1m },
         now,
-        Clock.monotonic(),
         1h,
       ) catch _ {}
       true

@@ -5,7 +5,6 @@ import ./notice { Event, Notice, to_each }
 import ./refusal { Refusal }
 import ./repeats
 import ./roster { Name }
-import ./schedule { Seating }
 import ./state { State }
 
 const rounds_per_wait = 2
@@ -17,7 +16,6 @@ pub data Spoken { notices: List<Notice>, newly_met: List<Name> }
 
 // What a round's start leaves for its late seating. It goes by name, so hanging up doesn't undo it.
 pub data LateSeating {
-  at: MonotonicTime,
   seated: Set<Name>,  // They've had their conversation for this round, even if it has ended.
   choosy: Set<Name>,  // They weren't seated, and skipped most of the others who were waiting.
 }
@@ -94,7 +92,6 @@ spec fn Lounge.keeps_wishes(self, before: Lounge) -> Bool {
 pub spec fn Lounge.looks_like(self, other: Lounge) -> Bool {
   @next_id == other.next_id
     and @round == other.round
-    and @late?.at == other.late?.at
     and every name: Name { @can_seat_late(name) == other.can_seat_late(name) }
     and every name: Name { @places.get(name) == other.places.get(name) }
     and every id: ChatId { are_alike(@chats.get(id), other.chats.get(id)) }
@@ -298,7 +295,7 @@ pub fn Lounge.start_round(
   groups: [List<Name>],
   saved: State,
   now: Moment,
-  late_at: MonotonicTime,
+  length: Duration,
 ) -> List<Notice> {
   // Nobody in a new chat skips anyone else in it.
   claim @adds_only_compatible_chats(old self, saved)
@@ -313,7 +310,7 @@ pub fn Lounge.start_round(
   claim @has_chats_as_told(result)
 
   // Each group is told who is in it. The rest are all told the same, whatever the reason.
-  claim result == @announcements(groups, :first, Set())
+  claim result == @announcements(groups, length, Set())
 
   // The late seating will know of everyone who's in a chat, whether it's new or extended.
   claim if @lists_each_chat_once() { @remembers_the_seated() }
@@ -327,10 +324,10 @@ pub fn Lounge.start_round(
 
   @round += 1
   waiting = @waiting()
-  notices = @seat(groups, :first, Set(), Set(), saved, now)
+  notices = @seat(groups, length, Set(), Set(), saved, now)
   seated = Set.of(@chatting())
   choosy = waiting.filter(name => not seated.has(name) and repeats.skips_most(name, waiting, saved))
-  @late = Frozen.of(LateSeating { at: late_at, seated, choosy: Set.of(choosy) })
+  @late = Frozen.of(LateSeating { seated, choosy: Set.of(choosy) })
   notices
 }
 
@@ -340,6 +337,7 @@ pub fn Lounge.seat_latecomers(
   groups: [List<Name>],
   saved: State,
   now: Moment,
+  length: Duration,
 ) -> List<Notice> {
   spec before = old self
 
@@ -349,7 +347,7 @@ pub fn Lounge.seat_latecomers(
   claim @has_chats_as_told(result)
 
   // Those who are left out are all told the same, unless they've had their chat for this round.
-  claim before.late is some(due) and result == @announcements(groups, :late, due.seated)
+  claim before.late is some(due) and result == @announcements(groups, length, due.seated)
   claim every notice in result { before.can_seat_late(notice.to) }
 
   // The 30 days apply to whoever skips most of those waiting now, or did as the round started.
@@ -370,13 +368,13 @@ pub fn Lounge.seat_latecomers(
     panic("the pairing proposed a group that can't meet")
   }
 
-  @seat(groups, :late, late.seated, late.choosy, saved, now)
+  @seat(groups, length, late.seated, late.choosy, saved, now)
 }
 
 fn Lounge.seat(
   edit self,
   groups: [List<Name>],
-  seating: Seating,
+  length: Duration,
   sitting_out: Set<Name>,
   choosy: Set<Name>,
   saved: State,
@@ -388,7 +386,7 @@ fn Lounge.seat(
   claim @adds_no_forced_repeats(before, choosy, saved, now)
   claim @moves_only_the_waiting(before)
   claim @has_chats_as_told(result)
-  claim result == @announcements(groups, seating, sitting_out)
+  claim result == @announcements(groups, length, sitting_out)
   claim @has_no_new_wishes(before) and identical(@late, before.late)
   claim every notice in result { before.is_waiting(notice.to) }
   claim every id: ChatId {
@@ -402,10 +400,14 @@ fn Lounge.seat(
       panic("the pairing proposed a group that can't meet")
     }
 
-    notices.append(@start_chat(group, seating, saved))
+    notices.append(@start_chat(group, length, saved))
   }
 
-  notices + to_each(@waiting().filter(name => not sitting_out.has(name)), :unmatched)
+  notices + to_each(@left_over(sitting_out), :unmatched)
+}
+
+fn Lounge.left_over(self, sitting_out: Set<Name>) -> List<Name> {
+  @waiting().filter(name => not sitting_out.has(name))
 }
 
 spec fn Lounge.adds_only_compatible_chats(self, before: Lounge, saved: State) -> Bool {
@@ -440,15 +442,15 @@ spec fn Lounge.moves_only_the_waiting(self, before: Lounge) -> Bool {
 spec fn Lounge.announcements(
   self,
   groups: [List<Name>],
-  seating: Seating,
+  length: Duration,
   sitting_out: Set<Name>,
 ) -> [Notice] {
-  groups.flat_map(group => introductions(group, seating))
-    + to_each(@waiting().filter(name => not sitting_out.has(name)), :unmatched)
+  groups.flat_map(group => introductions(group, length))
+    + to_each(@left_over(sitting_out), :unmatched)
 }
 
-spec fn introductions(group: [Name], seating: Seating) -> [Notice] {
-  group.map(to => Notice { to, event: :started(group.filter(member => member != to), seating) })
+spec fn introductions(group: [Name], length: Duration) -> [Notice] {
+  group.map(to => Notice { to, event: :started(group.filter(member => member != to), length) })
 }
 
 spec fn Lounge.has_chats_as_told(self, notices: [Notice]) -> Bool {
@@ -462,12 +464,12 @@ spec fn Lounge.has_chats_as_told(self, notices: [Notice]) -> Bool {
 }
 
 // This is the only way into a chat, and it doesn't trust the pairing.
-fn Lounge.start_chat(edit self, group: [Name], seating: Seating, saved: State) -> List<Notice> {
+fn Lounge.start_chat(edit self, group: [Name], length: Duration, saved: State) -> List<Notice> {
   claim @chats.get(old @next_id) is some(chat) and chat.members == group
   claim are_compatible(group, saved)
   claim @moves_only_the_waiting(old self)
   claim @has_chats_as_told(result)
-  claim result == introductions(group, seating)
+  claim result == introductions(group, length)
   claim every name: Name { not @has_asked(name, old @next_id) }
   claim every id: ChatId {
     id == old @next_id or @chats.get(id) == (old self).chats.get(id)
@@ -480,7 +482,7 @@ fn Lounge.start_chat(edit self, group: [Name], seating: Seating, saved: State) -
   place_all(edit @places, group, :chatting(id))
   @chats.put(id, chat)
   @next_id += 1
-  group.map(to => Notice { to, event: :started(chat.others(to), seating) })
+  group.map(to => Notice { to, event: :started(chat.others(to), length) })
 }
 
 fn place_all(edit places: Table<Name, Place>, names: [Name], place: Place?) {
@@ -520,13 +522,13 @@ spec fn Lounge.told_to_chat(self, id: ChatId, event: Event) -> [Notice] {
   chat.members.map(to => Notice { to, event })
 }
 
-pub fn Lounge.last_call(self) -> List<Notice> {
+pub fn Lounge.last_call(self, left: Duration) -> List<Notice> {
   // Everyone in a chat gets the same reminder, whoever has asked.
   claim if @lists_each_chat_once() {
-    result == @chats.keys().flat_map(id => @told_to_chat(id, :ending))
+    result == @chats.keys().flat_map(id => @told_to_chat(id, :ending(left)))
   }
 
-  @chats.keys().flat_map(id => to_each(@chats.at(id).members, :ending))
+  @chats.keys().flat_map(id => to_each(@chats.at(id).members, :ending(left)))
 }
 
 // An extended chat lasts until the next round's bell, and its members sit out that round's pairing.
@@ -538,8 +540,8 @@ spec fn Lounge.goes_on(self, id: ChatId, saved: State) -> Bool {
 }
 
 // Unless a chat goes on, its members are told just what they would be if nobody had asked.
-spec fn Lounge.verdict(self, id: ChatId, saved: State) -> [Notice] {
-  @told_to_chat(id, if @goes_on(id, saved) { :extended } else { :ended })
+spec fn Lounge.verdict(self, id: ChatId, saved: State, next_bell: MonotonicTime) -> [Notice] {
+  @told_to_chat(id, if @goes_on(id, saved) { :extended(next_bell) } else { :ended })
 }
 
 // A Table's `keys` has no claims, so the claims about every chat take this on trust.
@@ -547,7 +549,7 @@ spec fn Lounge.lists_each_chat_once(self) -> Bool {
   every id: ChatId { @chats.keys().count_of(id) == Int(@chats.has(id)) }
 }
 
-pub fn Lounge.end_round(edit self, saved: State) -> List<Notice> {
+pub fn Lounge.end_round(edit self, saved: State, next_bell: MonotonicTime) -> List<Notice> {
   spec before = old self
 
   // Every chat goes on exactly if everyone in it asked and none skips another. It keeps its
@@ -563,7 +565,7 @@ pub fn Lounge.end_round(edit self, saved: State) -> List<Notice> {
 
   // Each chat is told its own verdict, and nothing else.
   claim if before.lists_each_chat_once() {
-    result == before.chats.keys().flat_map(id => before.verdict(id, saved))
+    result == before.chats.keys().flat_map(id => before.verdict(id, saved, next_bell))
   }
 
   claim every name: Name { @is_waiting(name) == before.is_waiting(name) }
@@ -587,16 +589,16 @@ pub fn Lounge.end_round(edit self, saved: State) -> List<Notice> {
     }
 
     invariant if before.lists_each_chat_once() {
-      notices == ids[..done].flat_map(other => before.verdict(other, saved))
+      notices == ids[..done].flat_map(other => before.verdict(other, saved, next_bell))
     }
 
-    notices.append(@ring_bell(id, saved))
+    notices.append(@ring_bell(id, saved, next_bell))
   }
 
   notices
 }
 
-fn Lounge.ring_bell(edit self, id: ChatId, saved: State) -> List<Notice> {
+fn Lounge.ring_bell(edit self, id: ChatId, saved: State, next_bell: MonotonicTime) -> List<Notice> {
   require @chats.has(id)
   spec before = old self
 
@@ -604,13 +606,13 @@ fn Lounge.ring_bell(edit self, id: ChatId, saved: State) -> List<Notice> {
   claim if @chats.get(id) is some(chat) { chat.members == before.chats.at(id).members }
   claim every name: Name { not @has_asked(name, id) }
   claim every other: ChatId { other == id or @chats.get(other) == before.chats.get(other) }
-  claim result == before.verdict(id, saved)
+  claim result == before.verdict(id, saved, next_bell)
   claim every name: Name { @is_waiting(name) == before.is_waiting(name) }
 
   var chat = copy @chats.at(id)
   if has_skip(chat.members, saved) or not chat.extend() { return @end_chat(id) }
   @chats.put(id, chat)
-  to_each(chat.members, :extended)
+  to_each(chat.members, :extended(next_bell))
 }
 
 // Its members have to join again for another round, so nobody is paired with an empty chair.

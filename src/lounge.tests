@@ -1,12 +1,12 @@
 import sim
 import tasks
 
-const late_at = MonotonicTime.distant_future()
+const next_bell = MonotonicTime.distant_future()
 
 fn lounge_with(groups: [List<Name>]) -> Lounge {
   var lounge = Lounge()
   for name in groups.flat_map(group => group) { lounge.join(name) }
-  _ = lounge.start_round(groups, State.new(), Moment.epoch(), late_at)
+  _ = lounge.start_round(groups, State.new(), Moment.epoch(), 8m)
   lounge
 }
 
@@ -17,9 +17,9 @@ fn told(notices: [Notice], name: Name) -> List<notice.Event> {
 test "a round tells people who they're with, and the rest go on waiting" {
   var lounge = Lounge()
   for name in ["ann", "bo", "cy"] { lounge.join(name) }
-  notices = lounge.start_round([["ann", "bo"]], State.new(), Moment.epoch(), late_at)
-  expect told(notices, "ann") == [:started(["bo"], :first)]
-  expect told(notices, "bo") == [:started(["ann"], :first)]
+  notices = lounge.start_round([["ann", "bo"]], State.new(), Moment.epoch(), 8m)
+  expect told(notices, "ann") == [:started(["bo"], 8m)]
+  expect told(notices, "bo") == [:started(["ann"], 8m)]
   expect told(notices, "cy") == [:unmatched] and lounge.waiting() == ["cy"]
 }
 
@@ -51,12 +51,7 @@ test "a repeat is judged by who was waiting before any group was seated" {
   has_started = tasks.isolated(() => {
     var lounge = Lounge()
     for name in ["ann", "bo", "cy", "di"] { lounge.join(name) }
-    _ = lounge.start_round(
-      [["cy", "di"], ["ann", "bo"]],
-      saved,
-      Moment.epoch() + days * 24h,
-      late_at,
-    )
+    _ = lounge.start_round([["cy", "di"], ["ann", "bo"]], saved, Moment.epoch() + days * 24h, 8m)
     true
   }) catch _ {
     false
@@ -75,10 +70,10 @@ test "a late seating refuses a second chat, and a repeat that the round's start 
   has_started = tasks.isolated(() => {
     var lounge = Lounge()
     for name in ["ann", "bo", "cy", "di"] { lounge.join(name) }
-    _ = lounge.start_round([["cy", "di"]], saved, Moment.epoch(), late_at)
+    _ = lounge.start_round([["cy", "di"]], saved, Moment.epoch(), 8m)
     _ = lounge.leave("cy")
     for name in ["cy", "ed"] { lounge.join(name) }
-    _ = lounge.seat_latecomers([["ann", partner]], saved, Moment.epoch())
+    _ = lounge.seat_latecomers([["ann", partner]], saved, Moment.epoch(), 7m)
     true
   }) catch _ {
     false
@@ -104,7 +99,7 @@ test "a trio goes on without one person, and ends without two" {
 test "people can't wait while they chat, and have to join again afterward" {
   var lounge = lounge_with([["ann", "bo"]])
   expect lounge.join("ann") fails :in_chat
-  expect lounge.end_round(State.new()) == to_each(["ann", "bo"], :ended)
+  expect lounge.end_round(State.new(), next_bell) == to_each(["ann", "bo"], :ended)
   expect lounge.waiting().is_empty()
   lounge.join("ann")
   expect lounge.waiting() == ["ann"]
@@ -117,9 +112,9 @@ test "a trio is extended only if all three ask" {
   askers = members.filter(_ => each(true, false))
   for name in askers + askers { lounge.ask_for_more(name) }
 
-  expect lounge.last_call() == to_each(members, :ending)
-  expect lounge.end_round(State.new())
-    == to_each(members, if askers.size == 3 { :extended } else { :ended })
+  expect lounge.last_call(1m) == to_each(members, :ending(1m))
+  expect lounge.end_round(State.new(), next_bell)
+    == to_each(members, if askers.size == 3 { :extended(next_bell) } else { :ended })
 }
 
 test "someone who has left a trio has no say, whether or not they asked" {
@@ -127,8 +122,8 @@ test "someone who has left a trio has no say, whether or not they asked" {
   other_asker: Name = each("bo", "cy")
   for name in ["ann", other_asker] { lounge.ask_for_more(name) }
   _ = lounge.leave("cy")
-  expect told(lounge.end_round(State.new()), "ann")
-    == [if other_asker == "bo" { :extended } else { :ended }]
+  expect told(lounge.end_round(State.new(), next_bell), "ann")
+    == [if other_asker == "bo" { :extended(next_bell) } else { :ended }]
 }
 
 test "two people have met once both have spoken, while both are there" {

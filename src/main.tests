@@ -1436,6 +1436,7 @@ test "however the clock was set or the relay frozen, the bell comes when a notic
     }
 
     wait(up_to(if is_extended { 34s } else { 3s }))
+    _ = receive("ann")  // An upset may spoil a time that was given before it.
     _ = upset.happen()
     told = arrivals("", ended)
     for index, arrival in told {

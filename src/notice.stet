@@ -1,17 +1,16 @@
 // What the relay tells people without being asked.
 import ./roster { Name }
-import ./schedule { Seating }
 
 pub type Event =
-  | started(others: List<Name>, seating: Seating)
+  | started(others: List<Name>, length: Duration)
   | unmatched  // It gives no reason, since the reason may be a skip.
   | expired
   | said(speaker: Name, text: Text)
   | resumed(others: List<Name>)
   | earlier(speaker: Name, text: Text)
   | left(Name)
-  | ending  // Everyone gets the same reminder, whoever has asked for more.
-  | extended
+  | ending(left: Duration)  // Everyone gets the same reminder, whoever has asked for more.
+  | extended(bell: MonotonicTime)
   | ended
 
 pub data Notice { to: Name, event: Event }

@@ -7,15 +7,15 @@ import ./protocol { Command }
 import ./refusal { Refusal }
 import ./report { ReportCache }
 import ./roster { Name, Roster }
+import ./schedule { Countdown }
 import ./state { State }
 
 pub data Request {
   sender: Name,
   command: Command,
   office: Roster,
-  until_round: Duration,
+  countdown: Countdown,
   now: Moment,
-  monotonic_now: MonotonicTime,
   window: Window,
 }
 
@@ -30,7 +30,7 @@ pub spec fn Memory.looks_like(self, other: Memory) -> Bool {
 }
 
 fn answer(edit memory: Memory, request: Request, saved: State) -> Answer {
-  Request { sender, command, office, until_round, now, monotonic_now, window } = request
+  Request { sender, command, office, countdown, now, window } = request
   outcome = commands.carry_out(
     edit memory.lounge,
     edit memory.reports,
@@ -38,9 +38,8 @@ fn answer(edit memory: Memory, request: Request, saved: State) -> Answer {
     command,
     saved,
     office,
-    until_round,
+    countdown,
     now,
-    monotonic_now,
     window,
   ) catch refusal {
     return :refused(refusal)

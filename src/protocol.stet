@@ -3,7 +3,6 @@ import ./notice { Event }
 import ./refusal { Refusal }
 import ./report { Subject }
 import ./roster { Name, Roster }
-import ./schedule { Schedule }
 
 pub const max_line_size = 2_000
 
@@ -75,11 +74,10 @@ fn parse_message(text: Str) -> Text {
   text
 }
 
-pub fn event_line(event: Event, schedule: Schedule, office: Roster) -> Text {
+pub fn event_line(event: Event, office: Roster, now: MonotonicTime) -> Text {
   match event {
-    :started(others, seating) => {
-      length = time_text(schedule.chat_length(seating))
-      "chat {others.join(" ")}: you have {length} with {introductions(others, office)}\n"
+    :started(others, length) => {
+      "chat {others.join(" ")}: you have {time_text(length)} with {introductions(others, office)}\n"
     }
     :unmatched => "unmatched: nobody this time, so you're still waiting\n"
     :expired => "expired: send join if you'd still like a chat\n"
@@ -89,8 +87,8 @@ pub fn event_line(event: Event, schedule: Schedule, office: Roster) -> Text {
     }
     :earlier(speaker, text) => "earlier {speaker}: {text}\n"
     :left(name) => "left {name}\n"
-    :ending => "ending: {time_text(schedule.warning())} left, or send more if you'd like to go on\n"
-    :extended => "extended: you all asked, so you have another {time_text(schedule.period())}\n"
+    :ending(left) => "ending: {time_text(left)} left, or send more if you'd like to go on\n"
+    :extended(bell) => "extended: you all asked, so you have another {time_text(bell - now)}\n"
     :ended => "ended: send join for another round\n"
   }
 }
@@ -99,9 +97,9 @@ fn introductions(names: [Name], office: Roster) -> Text {
   names.map(name => "{name} from {office.team_of(name)}").join(" and ")
 }
 
-// Rounds up to a whole second.
+// Rounds up to a whole second. What's overdue is about to happen, so it's given as 1s.
 pub fn time_text(time: Duration) -> Text {
-  seconds = time.round_up(1s).seconds()
+  seconds = max(time, 1s).round_up(1s).seconds()
   match (seconds / 60, seconds % 60) {
     (0, rest) => "{rest}s"
     (minutes, 0) => "{minutes}m"

@@ -25,3 +25,4 @@ test "any line is parsed or refused" (line: List<u8>) {
 }
 
 expect [1ms, 59s, 60s, 90s].map(time => time_text(time)) == ["1s", "59s", "1m", "1m30s"]
+expect time_text(0s) == "1s" and time_text(-1m) == "1s"

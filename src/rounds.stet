@@ -9,7 +9,7 @@ import ./prospects { Prospects }
 import ./roster { Name, Roster }
 import ./schedule { Schedule }
 import ./state { State, database }
-import ./switchboard { change_lounge, read_lounge }
+import ./switchboard { change_lounge, read_lounge, set_phase }
 import ./web { Web }
 
 // Runs until it's canceled.
@@ -17,37 +17,54 @@ pub fn run(schedule: Schedule, office: Roster, window: Window) {
   // A round starts once, and the next doesn't start until its bell has rung.
   claim before start_round { start_round.calls.size <= end_round.calls.size }
 
+  var paused_at = Clock.now()
   loop {
-    if not wait_for_start(schedule) { return }
+    if not wait_for_start(schedule, paused_at) { return }
     began = Clock.monotonic()
     late_at = began + schedule.late_delay()
     ends = began + schedule.chat
 
     // If this panics, people go on waiting, and the chats that are under way aren't lost.
-    tasks.isolated(() => without_waiting(() => start_round(office, window, late_at))) catch why {
+    tasks.isolated(() => without_waiting(() => {
+      start_round(office, window, schedule.chat)
+      set_phase(:before_late_seating(late_at, ends))
+    })) catch why {
+      set_phase(:before_bell(ends))
       Log.line("a round didn't start: {why}")
     }
 
-    if tasks.sleep(late_at - Clock.monotonic()) is not :woke { return }
-    tasks.isolated(() => without_waiting(() => seat_latecomers(office, window))) catch why {
+    if tasks.sleep(time_until(late_at)) is not :woke { return }
+    tasks.isolated(() => without_waiting(() => {
+      seat_latecomers(office, window, time_until(ends))
+    })) catch why {
       Log.line("a late seating wasn't held: {why}")
     }
 
-    if tasks.sleep(ends - schedule.warning() - Clock.monotonic()) is not :woke { return }
-    change_lounge(lounge => lounge.last_call())
+    set_phase(:before_bell(ends))
+    if tasks.sleep(time_until(ends - schedule.warning())) is not :woke { return }
+    left = time_until(ends)
+    change_lounge(lounge => lounge.last_call(left))
 
-    if tasks.sleep(ends - Clock.monotonic()) is not :woke { return }
-    without_waiting(() => end_round())
+    if tasks.sleep(time_until(ends)) is not :woke { return }
+    rang = Clock.monotonic()
+    paused_at = Clock.now()
+    next_bell = rang + (schedule.next_start(paused_at) - paused_at) + schedule.chat
+    without_waiting(() => end_round(next_bell))
   }
 }
 
+fn time_until(time: MonotonicTime) -> Duration { time - Clock.monotonic() }
+
 // Returns false if it's canceled. It works the start out again each second, since after the clock
-// is set back, the one that it was waiting for could be any time away.
-fn wait_for_start(schedule: Schedule) -> Bool {
-  var now = Clock.now()
+// is set back, the one that it was waiting for could be any time away. Schedule.countdown has to
+// foresee what this does.
+fn wait_for_start(schedule: Schedule, paused_at: Moment) -> Bool {
+  var now = paused_at
   loop {
     starts = schedule.next_start(now)
-    if tasks.sleep(min(starts - now, 1s)) is not :woke { return false }
+    delay = min(starts - now, 1s)
+    set_phase(:before_start(starts, Clock.monotonic() + delay))
+    if tasks.sleep(delay) is not :woke { return false }
     now = Clock.now()
     if now >= starts { return true }
   }
@@ -57,7 +74,7 @@ fn wait_for_start(schedule: Schedule) -> Bool {
 // that it reads the lounge and the skip lists, and the time that it acts on them.
 fn without_waiting(work: nonblocking fn()) { work() }
 
-fn start_round(office: Roster, window: Window, late_at: MonotonicTime) {
+fn start_round(office: Roster, window: Window, length: Duration) {
   claim change_lounge.calls.size <= 1
 
   // Groups are checked against the saved data and the clock, and not against some other copy.
@@ -69,10 +86,10 @@ fn start_round(office: Roster, window: Window, late_at: MonotonicTime) {
   saved = database.state()
   now = Clock.now()
   groups = propose_groups(waiting, saved, office, now, window)
-  change_lounge(lounge => lounge.start_round(groups, saved, now, late_at))
+  change_lounge(lounge => lounge.start_round(groups, saved, now, length))
 }
 
-fn seat_latecomers(office: Roster, window: Window) {
+fn seat_latecomers(office: Roster, window: Window, length: Duration) {
   claim change_lounge.calls.size <= 1
   claim before Lounge.seat_latecomers(_, _, checked, time) {
     is_latest(checked) and last Clock.now returned time
@@ -83,7 +100,7 @@ fn seat_latecomers(office: Roster, window: Window) {
   saved = database.state()
   now = Clock.now()
   groups = propose_groups(waiting, saved, office, now, window, late.seated, late.choosy)
-  change_lounge(lounge => lounge.seat_latecomers(groups, saved, now))
+  change_lounge(lounge => lounge.seat_latecomers(groups, saved, now, length))
 }
 
 // Chance settles ties, so that the same person isn't always the one who's left over.
@@ -94,13 +111,13 @@ fn shuffled_waiting() -> List<Name> {
   waiting
 }
 
-fn end_round() {
+fn end_round(next_bell: MonotonicTime) {
   claim Lounge.end_round called
   claim Lounge.expire_waits called
   claim before Lounge.end_round(_, checked) { is_latest(checked) }
 
   saved = database.state()
-  change_lounge(lounge => lounge.end_round(saved) + lounge.expire_waits())
+  change_lounge(lounge => lounge.end_round(saved, next_bell) + lounge.expire_waits())
 }
 
 spec fn is_latest(checked: State) -> Bool {

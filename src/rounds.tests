@@ -89,7 +89,7 @@ test "whoever skips most of the others gets no repeat, and otherwise a round pla
     // The lounge panics if its own check disagrees.
     var lounge = Lounge()
     for name in history.waiting { lounge.join(name) }
-    _ = lounge.start_round(groups, saved, now, Clock.monotonic())
+    _ = lounge.start_round(groups, saved, now, 8m)
   }
 }
 
@@ -100,7 +100,7 @@ test "a late seating places all it can, but no repeat and nobody who has had a c
     var lounge = Lounge()
     for name in at_start.waiting { lounge.join(name) }
     first_groups = propose_groups(at_start.waiting, saved, office, now, day)
-    _ = lounge.start_round(first_groups, saved, now, Clock.monotonic())
+    _ = lounge.start_round(first_groups, saved, now, 8m)
 
     // Most people join, even if they have to leave a chat to do it.
     var rng = random.new(~seed)
@@ -120,7 +120,7 @@ test "a late seating places all it can, but no repeat and nobody who has had a c
     groups = propose_groups(history.waiting, saved, office, now, day, late.seated, late.choosy)
     expect groups.all(group => history.allows(group) and group.all(name => free.has(name)))
     expect groups.sum(group => group.size) == history.most_placed(free, true)
-    _ = lounge.seat_latecomers(groups, saved, now)  // It panics if its own check disagrees.
+    _ = lounge.seat_latecomers(groups, saved, now, 7m)  // It panics if its own check disagrees.
   }
 }
 

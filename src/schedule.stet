@@ -5,22 +5,43 @@ pub type Length = Duration where 1s <= it <= 24h
 
 pub data Schedule { chat: Length, pause: Length }
 
-// People are seated twice in a round, and all of its chats end at the same bell.
-pub type Seating = first | late
+// What the rounds are waiting for. Once a round has started, setting the clock doesn't move it.
+pub type Phase =
+  | before_late_seating(at: MonotonicTime, bell: MonotonicTime)
+  | before_bell(MonotonicTime)
+  | before_start(starts: Moment, next_check: MonotonicTime)
+
+// How long it is until each of the next seatings.
+pub data Countdown { round: Duration, late_seating: Duration? = none }
 
 pub fn Schedule.period(self) -> Duration { @chat + @pause }
 
 // How long after a round's start its late seating comes.
 pub fn Schedule.late_delay(self) -> Duration { @chat / 8 }
 
-pub fn Schedule.chat_length(self, seating: Seating) -> Duration {
-  if seating is :late { @chat - @late_delay() } else { @chat }
-}
-
 // How long before the bell people are reminded that they can ask for more.
 pub fn Schedule.warning(self) -> Duration { @chat / 8 }
 
 pub fn Schedule.next_start(self, now: Moment) -> Moment { now.round_down(@period()) + @period() }
+
+// The next round is chosen when the clock is next checked, which during a round is at its bell.
+pub fn Schedule.countdown(
+  self,
+  phase: Phase,
+  now: Moment,
+  monotonic_now: MonotonicTime,
+) -> Countdown {
+  next_check = match phase {
+    :before_late_seating(_, time) | :before_bell(time) | :before_start(_, time) => time
+  }
+
+  checked_at = now + max(next_check - monotonic_now, 0s)  // After a freeze, it may be overdue.
+  is_due = phase is :before_start(starts, _) and starts <= checked_at
+  Countdown {
+    round: (if is_due { checked_at } else { @next_start(checked_at) }) - now,
+    late_seating: if phase is :before_late_seating(at, _) { at - monotonic_now } else { none },
+  }
+}
 
 const every_ten_minutes = Schedule { chat: 8m, pause: 2m }
 

@@ -10,6 +10,7 @@ import ./protocol { Command }
 import ./refusal { Refusal }
 import ./report { ReportCache }
 import ./roster { Name, Roster }
+import ./schedule { Phase, Schedule }
 import ./state { State }
 
 const max_unsent = 200  // A client that falls further behind than this is disconnected.
@@ -27,6 +28,7 @@ data Line { session_id: Int, outbox: Outbox = Outbox {}, needs_recap: Bool = fal
 
 pub type Switchboard {
   lounge: Lounge = Lounge(),
+  phase: Phase = :before_bell(MonotonicTime.distant_past()),  // as if a round had just ended
   lines: Table<Name, Line> = Table(),
   next_session_id: Int = 0,
   reports: ReportCache = ReportCache(),
@@ -117,6 +119,10 @@ pub fn read_lounge<T: Owned>(look: pure fn(Lounge) -> T uses nothing) -> T {
   shared_state.read(Board, board => look(board.lounge))
 }
 
+pub fn set_phase(phase: Phase) {
+  shared_state.change(Board, (board, _) => { board.phase = phase })
+}
+
 // ## Sessions
 
 // However a connection ends, even in a panic, its Session is dropped, and that runs the cleanup.
@@ -156,7 +162,7 @@ pub fn Session.carry_out(
   command: Command,
   saved: State,
   office: Roster,
-  until_round: Duration,
+  schedule: Schedule,
   now: Moment,
   monotonic_now: MonotonicTime,
   window: Window,
@@ -180,9 +186,8 @@ pub fn Session.carry_out(
       command,
       saved,
       office,
-      until_round,
+      schedule.countdown(board.phase, now, monotonic_now),
       now,
-      monotonic_now,
       window,
     )
     board.deliver(edit tx, outcome.notices)

@@ -3,7 +3,8 @@ with Board = new()
 fn waiting() -> List<Name> { read_lounge(lounge => lounge.waiting()) }
 
 fn Session.join(self) {
-  _ = @carry_out(:join, State.new(), Roster([]), 1m, Moment.epoch(), Clock.monotonic(), 1h)
+  usual = Schedule { chat: 8m, pause: 2m }
+  _ = @carry_out(:join, State.new(), Roster([]), usual, Moment.epoch(), Clock.monotonic(), 1h)
 }
 
 fn tell_ann() {
@@ -49,14 +50,7 @@ test "a new session keeps the old one's place, and the old one can't act or give
 test "a recap comes once, even behind a full outbox and sessions that were sent nothing" {
   sessions = [dial_in("ann"), dial_in("bo")]
   for session in sessions { session.join() }
-  change_lounge(
-    lounge => lounge.start_round(
-      [["ann", "bo"]],
-      State.new(),
-      Moment.epoch(),
-      MonotonicTime.distant_future(),
-    )
-  )
+  change_lounge(lounge => lounge.start_round([["ann", "bo"]], State.new(), Moment.epoch(), 8m))
   for _ in 1..max_unsent {
     change_lounge(lounge => lounge.say("bo", "hi").notices catch _ { [] })
   }

@@ -63,7 +63,7 @@ pub fn handle_connection(edit connection: listener.Connection, setup: Setup) {
   loop {
     // Whatever happened before a command took effect is sent before its reply.
     outbox = session.take_outbox()
-    lines = outbox.events.map(event => protocol.event_line(event, setup.schedule, setup.office))
+    lines = outbox.events.map(event => protocol.event_line(event, setup.office, Clock.monotonic()))
     connection.send(lines.join("") + replace(edit reply, ""))
     if outbox.hangup is some(reason) { return connection.send("bye {reason.name}\n") }
 
@@ -151,18 +151,13 @@ fn run_command(command: Command, session: Session, setup: Setup) -> Text fails R
     fail Refusal.too_fast
   }
 
+  // In this order, a bell that's just after a round's start never seems to be just before it.
+  monotonic_now = Clock.monotonic()
   now = Clock.now()
   outcome = {
     saved = database.state()  // It's dropped with this block, and isn't held while a save waits.
-    until_round = setup.schedule.next_start(now) - now
     session.carry_out(
-      command,
-      saved,
-      setup.office,
-      until_round,
-      now,
-      Clock.monotonic(),
-      setup.window,
+      command, saved, setup.office, setup.schedule, now, monotonic_now, setup.window,
     )
   }
 
