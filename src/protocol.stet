@@ -20,17 +20,17 @@ pub type Command =
   | quit
 
 pub const help = """
-  help join         wait for the next round
-  help say TEXT     talk to the people in your chat
-  help more         ask for more time (nobody is told unless everyone asks)
-  help leave        leave your chat, or stop waiting
-  help status       show whether you're waiting or chatting
-  help skip NAME    never be placed with someone (they aren't told)
-  help unskip NAME  take someone off your skip list
-  help skips        show your skip list
-  help report       show which teams are still cut off (only for organizers)
+  help join           wait for the next round or a late seating (a wait expires after two rounds)
+  help say TEXT       talk to the people in your chat
+  help more           ask for more time (nobody is told unless everyone asks)
+  help leave          leave your chat, or stop waiting
+  help status         show whether you're waiting or chatting
+  help skip NAME      never be placed with someone (they aren't told)
+  help unskip NAME    take someone off your skip list
+  help skips          show your skip list
+  help report         show thin teams, and those still cut off (only for organizers)
   help report people  list who has met nobody outside their team lately (only for organizers)
-  help quit         hang up
+  help quit           hang up
   ok help
 
   """

@@ -26,3 +26,17 @@ test "any line is parsed or refused" (line: List<u8>) {
 
 expect [1ms, 59s, 60s, 90s].map(time => time_text(time)) == ["1s", "59s", "1m", "1m30s"]
 expect time_text(0s) == "1s" and time_text(-1m) == "1s"
+
+test "the help's explanations line up, and mention the late seating, expiry and thin teams" {
+  rows = help.lines().filter(line => line.starts_with("help "))
+  columns = rows.map(row => row.size - (row.cut_text("  ").1 else "").trim_start().size)
+  expect Set.of(columns).size == 1
+
+  for (command, words) in [
+    ("join", "late seating"),
+    ("join", "expires"),
+    ("report", "thin teams"),
+  ] {
+    expect rows.any(row => row.starts_with("help {command}  ") and row.contains(words))
+  }
+}
