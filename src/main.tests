@@ -1251,6 +1251,19 @@ test "a chat keeps its last 20 messages for those who are still in it, until it 
   })
 }
 
+test "a message that races a sign-in reaches the new connection, and isn't repeated after resumed" {
+  with_server(() => {
+    start_chats(["ann", "bo"])
+    replies = simulate(only: [], () => {
+      tasks.all(() => send("ann", "say one"), () => sign_in_on("phone", "bo"))
+    })
+
+    told = replies.1 + receive("phone")
+    expect told.cut_text("with ann from design\n").1
+      is some("earlier ann: one\n" | "from ann: one\n")
+  })
+}
+
 // ## Waits expire
 
 test "someone who walks away is idle after two rounds, and nobody is placed with them" {
@@ -1359,6 +1372,18 @@ test "after a freeze over a round's start, join gives the true time" {
     }
 
     expect told_at(20s, ["cy", "di"]).map(line => copy line.cut(':').0) == ["chat di", "chat cy"]
+  })
+}
+
+test "an extension's time is true when it's sent, even if it was held up" {
+  with_server(() => {
+    start_chats(["ann", "bo"])
+    for name in ["ann", "bo"] { expect send(name, "more").starts_with("ok more") }
+    wait_until(8m - 2s)
+    set_disk_fault(:slow(8s))
+    expect send("ann", "skip cy") == ending
+    wait_until(8m + 3s)
+    expect sign_in_on("phone", "ann").contains("so you have another 9m57s\n")
   })
 }
 

@@ -1,8 +1,10 @@
-// Runs a round on the built server with the largest office, kills and restarts it, and then runs
-// one in which someone tries to get the same partner again. The test runner sets PORT.
+// Runs a round on the built server with the largest office, in which everyone signs in again. After
+// a kill and a restart, it sends a 200 MB line, and runs a round in which someone tries to get the
+// same partner again. The test runner sets PORT.
 import exec
 import net
 import settings
+import server/listener { Connection }
 import ./support/office {
   ensure, expect_line, join_next_round, log_in, people, read_line, start_server, team_size,
 }
@@ -41,7 +43,30 @@ fn run_round(port: net.Port) -> List<Int> {
     ensure(lines == ["from p{partner}: {longest}", "ok say"], "the partner's message")
   }
 
+  fill_chats(edit clients, longest)
+  sign_in_again(port, partners, longest)
   partners
+}
+
+// Each chat gets more messages than it keeps. It's extended, to leave time on a slow machine.
+fn fill_chats(edit clients: List<Connection>, message: Str) {
+  for edit client in clients { client.send("more\n") }
+  for edit client in clients { client.send("say {message}\n".repeat(10) + "status\n") }
+  for edit client in clients {
+    while not read_line(edit client).starts_with("ok status") {}
+  }
+}
+
+fn sign_in_again(port: net.Port, partners: [Int], message: Str) {
+  sockets = List.filled_by(people, _ => net.connect("127.0.0.1", port))
+  var clients = List.filled_by(people, person => log_in(sockets[person], person))
+  for person, partner in partners {
+    expect_line(edit clients[person], "resumed p{partner}:")
+    either = [person, partner].map(speaker => "earlier p{speaker}: {message}")
+    for _ in 0..20 {
+      ensure(either.has(read_line(edit clients[person])), "an earlier message")
+    }
+  }
 }
 
 // The first person skips everyone but the partner whom they've just met.
@@ -73,7 +98,9 @@ fn main() {
   second = start_server(port, short_chat, pause)
   socket = net.connect("127.0.0.1", port)
   var client = log_in(socket, 0)
-  client.send("skips\nreport\n")
+  for _ in 0..200 { client.send(" ".repeat(1_000_000)) }
+  client.send("quit\nskips\nreport\n")
+  expect_line(edit client, "error too_long")
   expect_line(edit client, "ok skips p{team_size}")
   for _ in 0..people / team_size { expect_line(edit client, "team ") }
   expect_line(edit client, "ok report teams={people / team_size} circles=1 cut_off=0 thin=0")
