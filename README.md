@@ -201,10 +201,10 @@ Bo.
 ### Proved
 
 **Skips are secret.** Your skip list makes no difference to the reply or the notices of any command,
-apart from the replies to your own `skip`, `unskip` and `skips`. Everyone who gets no match is sent
-the same notice, even if their own list was the reason. But skips do decide who is placed together
-and whether a chat is extended. So people can sometimes guess at one (see NOTES.md), and an
-organizer can work one out from who has met.
+apart from the replies to your own `skip`, `unskip` and `skips`. Everyone who gets no match, and
+hasn't had a chat in that round, is sent the same notice, even if their own list was the reason. But
+skips do decide who is placed together and whether a chat is extended. So people can sometimes guess
+at one (see NOTES.md), and an organizer can work one out from who has met.
 
 **The reports are for organizers.** Anyone else who asks for one is refused, and never with
 `too_fast`. No command of theirs shows anything about the saved meetings, or about a report that was
@@ -216,8 +216,8 @@ a chat. That the meeting names only people in that chat, and so nobody who just 
 tested.
 
 **Requests for more time are secret.** `more` tells nobody anything, and no later command's reply,
-refusal or notices depend on who has asked. Everyone gets the same reminder, and a chat that isn't
-extended gets the same notice as if nobody had asked.
+refusal or notices depend on who has asked. Nor do `resumed` and `earlier`. Everyone gets the same
+reminder, and a chat that isn't extended gets the same notice as if nobody had asked.
 
 **Extensions.** When a round ends, each chat is extended exactly if everyone in it has asked and
 none skips another. Only the line `more` counts as asking, and only for its sender and for one bell.
@@ -227,11 +227,15 @@ starts or at its one late seating, and only if you're waiting, so not while you'
 chat. No round starts before the last one's bell. That a late seat isn't your second chat is checked
 at every seating (see below). All this is about one run of the relay, and a restart is only tested.
 
-**A late seating leaves chats alone.** It changes none that's under way, and tells its members
-nothing.
+**A late seating leaves chats alone.** It changes none that's under way, and tells nothing to anyone
+who has been in a chat since the round started.
+
+**An expired wait.** Only someone who is waiting gets `expired`. They're then idle, and it ends
+nobody else's wait or chat. Which waits expire is only tested.
 
 **Messages.** A message is addressed, unchanged, to the others in the speaker's chat and to nobody
-else. It's queued for each of them, in order, unless they're 200 notices behind.
+else. It's queued for each of them, in order, unless they're 200 notices behind. `earlier` repeats a
+message only to someone who was in its chat when it was said.
 
 **Skip lists.** A list is changed only by its owner's `skip` or `unskip`, in that one entry. A skip
 isn't confirmed until the store has accepted it.
@@ -252,13 +256,16 @@ failed, nobody would be placed at that seating.
 ### Where the proofs stop
 
 For a command, they cover the steps from the parsed line and the name that signed in, to the reply's
-text and the notices that are queued. For a seating, a reminder or a bell, they cover who is to be
-told what, but not queuing those notices. They say nothing about timing, the log, or a call that
-panics. They trust the libraries to save what they accept, and to list each chat once.
+text and the notices that are queued. For a seating, a reminder, a bell or a sign-in, they cover who
+is to be told what, but not queuing those notices. They say nothing about timing, the log, or a call
+that panics. They trust the libraries to save what they accept, and to list each chat once.
 
 ### Only tested
 
 - Signing in, signing in again and hanging up, and that those give no secret away.
+- That signing in during a chat gives `resumed`, and just that chat's last 20 messages.
+- That a wait expires at its second round's bell, whatever anyone skips or asks for.
+- That a line that's too long gets one error, and changes nothing.
 - Reading roles from the people file, and that nobody is told who the organizers are.
 - Parsing commands, apart from the proof that no other line is taken as `more`.
 - Wording the notices, and handing each to its person's newest connection once.
@@ -266,7 +273,8 @@ panics. They trust the libraries to save what they accept, and to list each chat
   both spoken.
 - Finding who is waiting, and queuing the notices of a seating, a reminder or a bell.
 - That rounds, late seatings and bells come on time, even after the clock is set.
-- That a late seating holds back nobody else, and the times that `join` and `chat` give.
+- That a late seating holds back nobody else, and that `join` names the right seating.
+- The times that `join` and the notices give, even after the clock is set or the relay freezes.
 - That a faded meeting links nobody, in a round or a report, and counts again with a longer window.
 - The order of matches, the quality of the pairing, and the rate limits.
 - That the reports are right and up to date.
