@@ -227,8 +227,8 @@ starts or at its one late seating, and only if you're waiting, so not while you'
 chat. No round starts before the last one's bell. That a late seat isn't your second chat is checked
 at every seating (see below). All this is about one run of the relay, and a restart is only tested.
 
-**A late seating leaves chats alone.** It changes none that's under way, and tells nothing to anyone
-who has been in a chat since the round started.
+**A late seating leaves chats alone.** It changes none that's under way, and tells its members
+nothing. Nor does it send `unmatched` to anyone who has been in a chat since the round started.
 
 **An expired wait.** Only someone who is waiting gets `expired`. They're then idle, and it ends
 nobody else's wait or chat. Which waits expire is only tested.

@@ -407,6 +407,9 @@ fn Lounge.seat(
 }
 
 fn Lounge.left_over(self, sitting_out: Set<Name>) -> List<Name> {
+  // Nobody else is passed over, since a missing `unmatched` could give a skip away.
+  claim every name in @waiting() { result.has(name) == not sitting_out.has(name) }
+
   @waiting().filter(name => not sitting_out.has(name))
 }
 
