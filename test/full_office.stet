@@ -45,6 +45,7 @@ fn run_round(port: net.Port) -> List<Int> {
 
   fill_chats(edit clients, longest)
   sign_in_again(port, partners, longest)
+  Console.print("they had all talked and signed in again after {Clock.now() - starts}")
   partners
 }
 
@@ -98,7 +99,8 @@ fn main() {
   second = start_server(port, short_chat, pause)
   socket = net.connect("127.0.0.1", port)
   var client = log_in(socket, 0)
-  for _ in 0..200 { client.send(" ".repeat(1_000_000)) }
+  megabyte = " ".repeat(1_000_000)
+  for _ in 0..200 { client.send(megabyte) }
   client.send("quit\nskips\nreport\n")
   expect_line(edit client, "error too_long")
   expect_line(edit client, "ok skips p{team_size}")
