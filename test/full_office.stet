@@ -1,6 +1,6 @@
 // Runs a round on the built server with the largest office, in which everyone signs in again. After
-// a kill and a restart, it sends a 200 MB line, and runs a round in which someone tries to get the
-// same partner again. The test runner sets PORT.
+// a kill and a restart, it runs one in which someone tries to get the same partner again. Last, it
+// sends a 200 MB line. The test runner sets PORT.
 import exec
 import net
 import settings
@@ -88,6 +88,16 @@ fn try_for_a_repeat(port: net.Port, partner: Int) {
   Console.print("all but one were placed in {Clock.now() - starts}")
 }
 
+fn send_huge_line(port: net.Port) {
+  socket = net.connect("127.0.0.1", port)
+  var client = log_in(socket, 0)
+  megabyte = " ".repeat(1_000_000)
+  for _ in 0..200 { client.send(megabyte) }
+  client.send("quit\nstatus\n")
+  expect_line(edit client, "error too_long")
+  expect_line(edit client, "ok status")
+}
+
 fn main() {
   port = settings.port("PORT") else panic("PORT isn't set")
   office.save_roster(organizers: 1)
@@ -99,14 +109,16 @@ fn main() {
   second = start_server(port, short_chat, pause)
   socket = net.connect("127.0.0.1", port)
   var client = log_in(socket, 0)
-  megabyte = " ".repeat(1_000_000)
-  for _ in 0..200 { client.send(megabyte) }
-  client.send("quit\nskips\nreport\n")
-  expect_line(edit client, "error too_long")
+  client.send("skips\nreport\n")
   expect_line(edit client, "ok skips p{team_size}")
   for _ in 0..people / team_size { expect_line(edit client, "team ") }
   expect_line(edit client, "ok report teams={people / team_size} circles=1 cut_off=0 thin=0")
 
   try_for_a_repeat(port, partners[0])
   ensure(exec.stop(second, :term, 10s) is :exited(0), "a clean stop")
+
+  // This has its own server, since the listener then slows new connections from this address.
+  third = start_server(port, chat, pause)
+  send_huge_line(port)
+  ensure(exec.stop(third, :term, 10s) is :exited(0), "a clean stop")
 }
