@@ -6,77 +6,15 @@ import server/scenarios {
   start, wait, write_bytes, write_file,
 }
 import ./protocol
+import ./scenes/steps {
+  ann_and_bo_seated_late, chat_sizes, ended, ending, expired, extended, five, four, freeze, greet,
+  have_met, join, log_in, not_allowed, pass_days, people_file, play_round, receive,
+  restart_with_lengths, restart_with_window, send, send_anew, sign_in_on, six, skip, start_chats,
+  start_with_window, token_of, told_at, too_long, unmatched, wait_for_bell, wait_for_late_seating,
+  wait_for_round, wait_until, with_five_people, with_office, with_server, with_six_people,
+}
 
 with scenarios
-
-fn token_of(name: Str) -> Text { "the-secret-token-of-{name}" }
-
-// Each entry is written as TEAM/NAME ROLE.
-fn people_file(entries: [Str]) -> Text {
-  entries.map(entry => "{entry} {token_of(entry.cut(' ').0.cut('/').1 else "")}\n").join("")
-}
-
-const arguments = ["--listen", "127.0.0.1:8090", "--people", "people.txt"]
-
-fn with_office(entries: [Str], scene: fn()) {
-  people = people_file(entries)
-  scenarios.run(main, settings: arguments, files: [("people.txt", people.bytes)], scene)
-}
-
-fn with_server(scene: fn()) {
-  with_office(["design/ann 1", "design/al 0", "sales/bo 0", "sales/bea 2", "legal/cy 0"], scene)
-}
-
-// Sends a line on the named connection, which stays open, and returns all that has arrived.
-fn send(connection: Str, line: Str) -> Text {
-  write_bytes(connection, "{line}\n", 1s).bytes().utf8_lossy()
-}
-
-// Signs each person in, on a connection that has their name.
-fn log_in(names: [Str]) {
-  for name in names {
-    expect send(name, "login {token_of(name)}").starts_with("ok login {name} ")
-  }
-}
-
-fn receive(connection: Str) -> Text { write_bytes(connection, "", 200ms).bytes().utf8_lossy() }
-
-fn join(names: [Str]) {
-  for name in names { expect send(name, "join").starts_with("ok join") }
-}
-
-fn skip(owner: Str, names: [Str]) {
-  for name in names { expect send(owner, "skip {name}") == "ok skip {name}\n" }
-}
-
-// Waits until the clock is this far into a round, which comes every ten minutes.
-fn wait_until(offset: Duration) {
-  wait(Duration.from_ms((offset.ms() - checkpoint().at).floor_mod(600_000)))
-}
-
-fn wait_for_round() {
-  wait_until(0s)
-  wait(1s)
-}
-
-fn wait_for_late_seating() { wait_until(1m + 1s) }
-
-fn wait_for_bell() { wait_until(8m + 1s) }
-
-// Signs these people in, and has them join the next round. It drops what they're told as it starts.
-fn start_chats(names: [Str]) {
-  log_in(names)
-  join(names)
-  wait_for_round()
-  for name in names { expect receive(name).starts_with("chat ") }
-}
-
-const unmatched = "unmatched: nobody this time, so you're still waiting\n"
-const ending = "ending: 1m left, or send more if you'd like to go on\n"
-const extended = "extended: you all asked, so you have another 10m\n"
-const ended = "ended: send join for another round\n"
-const expired = "expired: send join if you'd still like a chat\n"
-const too_long = "error too_long: a line may have 2,000 bytes\n"
 
 // ## Signing in
 
@@ -177,12 +115,6 @@ test "whatever fails, a confirmed skip is kept" {
     listing = send("later", "skips")
     expect listing == "ok skips al bo\n" or (listing == "ok skips al\n" and reply != "ok skip bo\n")
   })
-}
-
-// Signs in on a new connection, and returns the reply to one command.
-fn send_anew(connection: Str, name: Str, line: Str) -> Text {
-  expect send(connection, "login {token_of(name)}").starts_with("ok login {name} ")
-  send(connection, line)
 }
 
 test "whatever fails as two people edit their lists at once, trying again makes it stick" {
@@ -546,8 +478,6 @@ test "every team starts out cut off, and reports are rationed" {
 
 // ## Organizers
 
-const not_allowed = "error not_allowed: only organizers can see the report\n"
-
 const report_after_trio = """
   team design linked circle=1 people=1 met_outside=1
   team legal linked circle=1 people=1 met_outside=1
@@ -569,12 +499,6 @@ fn with_bo_left_out(scene: fn()) {
     expect receive("bo") == unmatched
     scene()
   })
-}
-
-// Each of them says something, and then reads what the others said.
-fn greet(names: [Str]) {
-  for name in names { expect send(name, "say hi").ends_with("ok say\n") }
-  for name in names { _ = receive(name) }
 }
 
 test "someone who is left out can't learn from the report who was there" {
@@ -624,44 +548,6 @@ test "roles are read at each start, and the log says if there's no organizer" {
 
 // ## Skipping most people
 
-const six = ["ann", "bo", "cy", "di", "ed", "flo"]
-
-// Each is a team of one, and has signed in. Flo is the organizer.
-fn with_six_people(scene: fn()) {
-  entries = six.map(name => "{name}s-team/{name} {Int(name == "flo")}")
-  with_office(entries.map(entry => entry[..]), () => {
-    log_in(six)
-    scene()
-  })
-}
-
-// These people join, and greet whomever they get. It returns their partners once the bell has rung.
-fn play_round(names: [Str]) -> Map<Text, List<Text>> {
-  join(names)
-  wait_for_round()
-  var partners = Map<Text, List<Text>>()
-  for name in names {
-    told = receive(name)
-    others = told.cut(':').0.strip_prefix("chat ")
-    expect others is not none or told == unmatched
-    partners[name] = (others else "").words().map(other => copy other)
-  }
-
-  chatting = names.filter(name => not partners[name].is_empty())
-  greet(chatting)
-  wait_for_bell()
-  for name in names {
-    expect receive(name) == if chatting.has(name) { ending + ended } else { unmatched }
-  }
-
-  partners
-}
-
-// The size of each person's chat, from the smallest. It's 1 for someone who was left out.
-fn chat_sizes(partners: Map<Text, List<Text>>) -> List<Int> {
-  partners.map((_, others) => others.size + 1).sorted()
-}
-
 // Bo skips everyone but Ann, and gets her in the first round.
 fn with_bo_having_met_ann(scene: fn()) {
   with_six_people(() => {
@@ -687,12 +573,6 @@ test "skipping everyone but Ann gets Bo one coffee with her, and not one in ever
       expect send("bo", "status") == "ok status waiting\n"
     }
   })
-}
-
-// Setting the clock forward begins a round at once, so this waits that one out.
-fn pass_days(days: Int) {
-  move_clock(days * 24h)
-  wait(10m)
 }
 
 test "Bo can have Ann again after 30 days" {
@@ -748,24 +628,6 @@ test "someone who skips most people can still extend a chat" {
 
 // ## Fading
 
-fn start_with_window(window: Str) {
-  start(arguments.map(word => copy word) + ["--window", copy window])
-}
-
-fn restart_with_window(window: Str, names: [Str]) {
-  start_with_window(window)
-  for name in names { close(name) }
-  log_in(names)
-}
-
-// Plays each pair's chat, from the earliest, so that it was this many days ago and a few hours.
-fn have_met(meetings: [(Str, Str, Int)]) {
-  for at, (a, b, days_ago) in meetings {
-    expect play_round([a, b])[a] == [b]
-    pass_days(days_ago - (meetings.get(at + 1)?.2 else 0))
-  }
-}
-
 test "the window is from a second to 3,650 days" {
   with_server(() => {
     log_in(["ann"])
@@ -777,8 +639,6 @@ test "the window is from a second to 3,650 days" {
     expect since.exit_codes() == [2] and since.was_logged("error: --window")
   })
 }
-
-const four = ["ann", "bo", "cy", "di"]
 
 test "a faded meeting doesn't make two people strangers again" {
   with_six_people(() => {
@@ -985,30 +845,6 @@ test "a meeting that can't be saved leaves the reports as a restart would give t
 
 // ## The late seating
 
-const five = ["ann", "bo", "cy", "di", "ed"]
-
-// The scene begins five minutes before a round, and everyone has signed in.
-fn with_five_people(scene: fn()) {
-  with_office(["design/ann 0", "sales/bo 0", "legal/cy 0", "ops/di 1", "web/ed 0"], () => {
-    log_in(five)
-    wait_until(5m)
-    scene()
-  })
-}
-
-// Returns what each is told this far into the round. They must have been told nothing until then.
-fn told_at(offset: Duration, names: [Str]) -> List<Text> {
-  wait_until(offset - 500ms)
-  expect tasks.map(names, name => receive(name)).all(told => told == "")
-  wait_until(offset + 100ms)
-  tasks.map(names, name => receive(name))
-}
-
-const ann_and_bo_seated_late: List<Text> = [
-  "chat bo: you have 7m with bo from sales\n",
-  "chat ann: you have 7m with ann from design\n",
-]
-
 test "two latecomers get a shorter chat, with the round's reminder and bell" {
   with_five_people(() => {
     wait_until(15s)
@@ -1136,12 +972,6 @@ test "someone who skips most of the other latecomers gets no repeat" {
   })
 }
 
-fn restart_with_lengths(chat: Duration, pause: Duration, names: [Str]) {
-  start(arguments.map(word => copy word) + ["--chat", "{chat}", "--pause", "{pause}"])
-  for name in names { close(name) }
-  log_in(names)
-}
-
 test "the late seating comes an eighth of --chat into the round" {
   with_five_people(() => {
     restart_with_lengths(16s, 4s, ["ann", "bo"])
@@ -1199,9 +1029,6 @@ test "an extended chat is its members' conversation for the round that it runs i
 }
 
 // ## Signing in during a chat
-
-// Returns all that the new connection is sent. The old one isn't closed.
-fn sign_in_on(connection: Str, name: Str) -> Text { send(connection, "login {token_of(name)}") }
 
 const bo_resumes_with_ann = """
   ok login bo sales
@@ -1330,8 +1157,6 @@ test "a wait that ends in a chat at its last seating doesn't expire too" {
 }
 
 // ## Setting the clock, and freezing
-
-fn freeze(time: Duration) { scenarios.main_host().pause(time) }
 
 test "after the clock is set during a round, join and extended give the true times" {
   (change, until_round, extension) = each((3, 15, 17), (-3, 11, 13), (0, 8, 10), (2, 16, 18))
