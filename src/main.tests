@@ -8,10 +8,10 @@ import server/scenarios {
 import ./protocol
 import ./scenes/steps {
   ann_and_bo_seated_late, chat_sizes, ended, ending, expired, extended, five, four, freeze, greet,
-  have_met, join, log_in, not_allowed, pass_days, people_file, play_round, receive,
-  restart_with_lengths, restart_with_window, send, send_anew, sign_in_on, six, skip, start_chats,
-  start_with_window, token_of, told_at, too_long, unmatched, wait_for_bell, wait_for_late_seating,
-  wait_for_round, wait_until, with_five_people, with_office, with_server, with_six_people,
+  have_met, join, not_allowed, pass_days, people_file, play_round, receive, restart, send, sign_in,
+  sign_in_on, six, skip, start_chats, start_with, told_at, too_long, unmatched, wait_for_bell,
+  wait_for_late_seating, wait_for_round, wait_until, with_five_people, with_office, with_server,
+  with_six_people,
 }
 
 with scenarios
@@ -20,7 +20,7 @@ with scenarios
 
 test "a token says who you are" {
   with_server(() => {
-    expect send("a", "login {token_of("ann")}") == "ok login ann design\n"
+    expect sign_in_on("a", "ann") == "ok login ann design\n"
     expect send("a", "dance") == "error bad_command: try help\n"
     help = send("a", "help")
     expect help.contains("\nhelp report people ")
@@ -64,7 +64,7 @@ test "once someone has signed in, a line that's too long gets one error, and the
 
 test "a shutdown says goodbye, and doesn't wait for an idle client" {
   with_server(() => {
-    log_in(["ann"])
+    sign_in(["ann"])
     if each(false, true) {
       expect write_bytes("ann", "x".repeat(3_000), 1s).bytes() == too_long
     }
@@ -80,7 +80,7 @@ test "a shutdown says goodbye, and doesn't wait for an idle client" {
 
 test "each person has a skip list of their own" {
   with_server(() => {
-    log_in(["ann", "bo"])
+    sign_in(["ann", "bo"])
     for name in ["cy", "bo", "cy"] { expect send("ann", "skip {name}") == "ok skip {name}\n" }
     expect send("ann", "skips") == "ok skips bo cy\n"
     expect send("bo", "skips") == "ok skips\n"
@@ -95,7 +95,7 @@ test "each person has a skip list of their own" {
 
 test "a skip that can't be saved isn't confirmed" {
   with_server(() => {
-    log_in(["ann"])
+    sign_in(["ann"])
     set_disk_fault(:full)
     expect send("ann", "skip bo").starts_with("error not_saved")
     set_disk_fault(:ok)
@@ -105,46 +105,48 @@ test "a skip that can't be saved isn't confirmed" {
 
 test "whatever fails, a confirmed skip is kept" {
   with_server(() => {
-    log_in(["ann"])
+    sign_in(["ann"])
     expect send("ann", "skip al") == "ok skip al\n"
     reply = simulate(() => send("ann", "skip bo"))
 
     power_loss()
-    start([])
-    _ = send("later", "login {token_of("ann")}")
-    listing = send("later", "skips")
+    restart(["ann"])
+    listing = send("ann", "skips")
     expect listing == "ok skips al bo\n" or (listing == "ok skips al\n" and reply != "ok skip bo\n")
   })
 }
 
 test "whatever fails as two people edit their lists at once, trying again makes it stick" {
   with_server(() => {
-    log_in(["ann", "bo"])
+    sign_in(["ann", "bo"])
     for name in ["ann", "bo"] { expect send(name, "skip cy") == "ok skip cy\n" }
     edits = [("ann", "skip bo"), ("bo", "unskip cy")]
     simulate(() => { _ = tasks.map(edits, ((name, line)) => send(name, line)) })
     for (name, line) in edits {
-      expect send_anew("{name} again", name, line) == "ok {line}\n"
+      _ = sign_in_on("{name} again", name)
+      expect send("{name} again", line) == "ok {line}\n"
     }
 
     power_loss()
-    start([])
-    expect send_anew("ann later", "ann", "skips") == "ok skips bo cy\n"
-    expect send_anew("bo later", "bo", "skips") == "ok skips\n"
+    restart(["ann", "bo"])
+    expect send("ann", "skips") == "ok skips bo cy\n"
+    expect send("bo", "skips") == "ok skips\n"
   })
 }
 
 test "a skip that's repeated from a second connection isn't confirmed before it's on disk" {
   with_server(() => {
-    log_in(["ann"])
+    sign_in(["ann"])
     set_disk_fault(:slow(5s))
-    expect send("ann", "skip bo") == "" and send_anew("phone", "ann", "skip bo") == ""
+    expect send("ann", "skip bo") == ""
+    _ = sign_in_on("phone", "ann")
+    expect send("phone", "skip bo") == ""
     expect write_bytes("phone", "", 1m).bytes() == "ok skip bo\n"
 
     power_loss()
     set_disk_fault(:ok)
-    start([])
-    expect send_anew("later", "ann", "skips") == "ok skips bo\n"
+    restart(["ann"])
+    expect send("ann", "skips") == "ok skips bo\n"
   })
 }
 
@@ -152,7 +154,7 @@ test "a skip that's repeated from a second connection isn't confirmed before it'
 
 test "two people join, talk, and hear the bell" {
   with_server(() => {
-    log_in(["ann", "bo", "cy"])
+    sign_in(["ann", "bo", "cy"])
     wait_until(9m)
     expect send("ann", "join") == "ok join: the next round starts in 1m\n"
     join(["bo"])
@@ -189,7 +191,7 @@ test "three people make a trio, unless one skips another" {
 
 test "it isn't always the same person who is left over" {
   with_server(() => {
-    log_in(["ann", "bo", "cy"])
+    sign_in(["ann", "bo", "cy"])
     expect send("ann", "skip bo") == "ok skip bo\n"
     var statuses = Set<Text>()
     for _ in 0..30 {
@@ -208,7 +210,7 @@ test "someone who leaves or reconnects can't start a second chat in that round" 
     start_chats(["ann", "bo"])
     close("ann")
     expect receive("bo") == "left ann\n{ended}"
-    log_in(["ann", "cy"])
+    sign_in(["ann", "cy"])
     join(["ann", "bo", "cy"])
     expect send("cy", "leave") == "ok leave\n"
 
@@ -223,9 +225,7 @@ test "a restart doesn't give anyone a second chat in that round" {
   with_server(() => {
     start_chats(["ann", "bo"])
     power_loss()
-    start([])
-    for name in ["ann", "bo"] { close(name) }
-    log_in(["ann", "bo"])
+    restart(["ann", "bo"])
     wait_until(30s)
     expect send("ann", "join") == "ok join: the next round starts in 9m30s\n"
     join(["bo"])
@@ -239,7 +239,7 @@ test "a restart doesn't give anyone a second chat in that round" {
 
 test "rounds go on after the clock is set back" {
   with_server(() => {
-    log_in(["ann", "bo"])
+    sign_in(["ann", "bo"])
     wait_until(9m)
     move_clock(-1h)
     expect send("ann", "join") == "ok join: the next round starts in 1m\n"
@@ -264,7 +264,7 @@ test "whenever and however the clock is set, the seating after is on time" (
   error: ClockError,
 ) {
   with_server(() => {
-    log_in(["ann", "bo"])
+    sign_in(["ann", "bo"])
     wait_until(1s * second)
     move_clock(1s * error)
     wait(8m + 2s)  // Any round that was under way has ended.
@@ -321,7 +321,7 @@ test "a flood is refused, and costs the partner nothing" {
 
 test "a skip that races the start of a round holds if it was confirmed first" {
   with_server(() => {
-    log_in(["ann", "bo"])
+    sign_in(["ann", "bo"])
     join(["ann", "bo"])
     set_disk_fault(:slow(500ms))
     lead = each(100ms, 2s)
@@ -342,7 +342,7 @@ test "a chat that both extend runs through the next round, and then ends" {
     wait_for_bell()
     for name in ["ann", "bo"] { expect receive(name) == ending + extended }
 
-    log_in(["cy"])
+    sign_in(["cy"])
     join(["cy"])
     wait_for_round()
     expect receive("cy").starts_with("unmatched")
@@ -392,12 +392,12 @@ test "being skipped looks the same as being the only one who came" {
   with_server(() => {
     since = checkpoint()
     if each(true, false) {
-      log_in(["ann"])
+      sign_in(["ann"])
       expect send("ann", "skip bo") == "ok skip bo\n"
       join(["ann"])
     }
 
-    log_in(["bo"])
+    sign_in(["bo"])
     wait_until(5m)
     expect send("bo", "join") == "ok join: the next round starts in 5m\n"
     expect send("bo", "unskip ann") == "ok unskip ann\n"
@@ -435,10 +435,8 @@ test "meetings outlast a power failure, and steer the next round" {
     expect send("bo", "say hi") == "from ann: hi\nok say\n"
 
     power_loss()
-    start([])
-    names = ["ann", "al", "bo", "bea"]
-    for name in ["ann", "bo"] { close(name) }
-    log_in(names)
+    restart(["ann", "bo"])
+    sign_in(["al", "bea"])
     expect send("bea", "report") == """
       team design linked circle=1 people=2 met_outside=1
       team sales linked circle=1 people=2 met_outside=1
@@ -448,7 +446,7 @@ test "meetings outlast a power failure, and steer the next round" {
       """
 
     // Al and Bea are the furthest apart, but pairing them would have Ann and Bo meet again.
-    join(names)
+    join(["ann", "al", "bo", "bea"])
     wait_for_round()
     expect receive("ann").starts_with("chat bea:") and receive("al").starts_with("chat bo:")
   })
@@ -467,7 +465,7 @@ test "a chat goes on when its meeting can't be saved" {
 
 test "every team starts out cut off, and reports are rationed" {
   with_server(() => {
-    log_in(["ann"])
+    sign_in(["ann"])
     for _ in 0..6 {
       expect send("ann", "report").ends_with("teams=3 circles=3 cut_off=3 thin=0\n")
     }
@@ -491,7 +489,7 @@ const report_after_trio = """
 fn with_bo_left_out(scene: fn()) {
   with_office(["design/ann 0", "sales/bo 0", "legal/cy 0", "ops/di 1"], () => {
     names = ["ann", "bo", "cy", "di"]
-    log_in(names)
+    sign_in(names)
     skip("cy", ["bo"])
     skip("bo", ["ann", "di"])
     join(names)
@@ -523,26 +521,19 @@ test "only an organizer's reports are rationed" {
   })
 }
 
-// Returns how many times the log says that nobody can see the report.
-fn restart_with_anns_role(role: Int) -> Size {
-  since = checkpoint()
-  people = people_file(["design/ann {role}", "sales/bo 0", "legal/cy 0", "ops/di 0"])
-  write_file("people.txt", people)
-  start([])
-  for name in ["ann", "di"] { close(name) }
-  log_in(["ann", "di"])
-  since.log_lines().count(line => line.contains("nobody can see the report"))
-}
-
 test "roles are read at each start, and the log says if there's no organizer" {
   with_bo_left_out(() => {
     greet(["ann", "cy", "di"])
-    expect restart_with_anns_role(0) == 1
-    expect send("di", "report") == not_allowed
+    for (role, warnings) in [(0, 1), (2, 0)] {
+      since = checkpoint()
+      people = people_file(["design/ann {role}", "sales/bo 0", "legal/cy 0", "ops/di 0"])
+      write_file("people.txt", people)
+      restart(["ann", "di"])
+      expect since.log_lines().count(line => line.contains("nobody can see the report")) == warnings
+      expect send("di", "report") == not_allowed
+    }
 
-    expect restart_with_anns_role(2) == 0
     expect send("ann", "report") == report_after_trio
-    expect send("di", "report") == not_allowed
   })
 }
 
@@ -563,9 +554,7 @@ test "skipping everyone but Ann gets Bo one coffee with her, and not one in ever
     for round in 2..=10 {
       if round % 4 == 0 {
         power_loss()
-        start([])
-        for name in six { close(name) }
-        log_in(six)
+        restart(six)
       }
 
       partners = play_round(six)
@@ -630,12 +619,12 @@ test "someone who skips most people can still extend a chat" {
 
 test "the window is from a second to 3,650 days" {
   with_server(() => {
-    log_in(["ann"])
-    for window in ["1s", "3650d"] { restart_with_window(window, ["ann"]) }
+    sign_in(["ann"])
+    for window in ["1s", "3650d"] { restart(["ann"], "--window {window}") }
     send_sigterm()
 
     since = checkpoint()
-    start_with_window(each("0s", "999ms", "3651d", "soon"))
+    start_with("--window {each("0s", "999ms", "3651d", "soon")}")
     expect since.exit_codes() == [2] and since.was_logged("error: --window")
   })
 }
@@ -663,7 +652,7 @@ test "people from separate circles meet again, longest ago first, unless the win
     ])
 
     is_long = each(false, true)
-    if is_long { restart_with_window("400d", four) }
+    if is_long { restart(four, "--window 400d") }
     partners = play_round(four)
     expect partners["ann"] == [if is_long { "cy" } else { "di" }]
     expect partners["bo"] == [if is_long { "di" } else { "cy" }]
@@ -672,7 +661,7 @@ test "people from separate circles meet again, longest ago first, unless the win
 
 test "a short window doesn't let a long skip list get a repeat" {
   with_six_people(() => {
-    restart_with_window("5d", six)
+    restart(six, "--window 5d")
     have_met([("ann", "bo", 10)])
     skip("bo", ["cy", "di"])
     partners = play_round(four)
@@ -689,8 +678,8 @@ test "a short window doesn't let a long skip list get a repeat" {
 
 test "the report follows a meeting as it fades, as the clock is set and as it's renewed" {
   with_office(["design/ann 1", "sales/bo 0"], () => {
-    log_in(["ann", "bo"])
-    restart_with_window("1h", ["ann", "bo"])
+    sign_in(["ann", "bo"])
+    restart(["ann", "bo"], "--window 1h")
     _ = play_round(["ann", "bo"])  // They speak in the first few seconds of the round.
     wait(50m)
     wait_for_round()
@@ -716,7 +705,7 @@ const drifters = ["ann", "al", "amy", "bo", "bea", "di"]
 fn with_drifting_office(scene: fn()) {
   entries = ["design/ann 0", "design/al 0", "design/amy 0", "sales/bo 0", "sales/bea 0", "ops/di 1"]
   with_office(entries, () => {
-    log_in(drifters)
+    sign_in(drifters)
     have_met([("al", "bea", 61), ("di", "bo", 59), ("ann", "bo", 10), ("al", "amy", 1)])
     scene()
   })
@@ -767,7 +756,7 @@ test "both reports follow meetings as they fade and are renewed, and a change of
 
       """
 
-    restart_with_window("5d", ["di"])
+    restart(["di"], "--window 5d")
     expect both_reports().ends_with("""
       ok report teams=3 circles=2 cut_off=1 thin=1
       person amy design last=never
@@ -778,7 +767,7 @@ test "both reports follow meetings as they fade and are renewed, and a change of
 
       """)
 
-    restart_with_window("90d", ["di"])
+    restart(["di"], "--window 90d")
     expect both_reports().ends_with("""
       ok report teams=3 circles=1 cut_off=0 thin=0
       person amy design last=never
@@ -823,7 +812,7 @@ test "a report that races a meeting's save doesn't leave later ones stale" {
 
 test "a meeting that can't be saved leaves the reports as a restart would give them" {
   with_office(["design/ann 1", "sales/bo 0", "legal/cy 0", "ops/di 0"], () => {
-    log_in(four)
+    sign_in(four)
     _ = play_round(["ann", "bo"])
     expect send("ann", "report people").ends_with("people=2\n")
 
@@ -838,7 +827,7 @@ test "a meeting that can't be saved leaves the reports as a restart would give t
     _ = play_round(["ann", "di"])
     before = send("ann", "report people")
     expect not before.contains("person di ")
-    restart_with_window("60d", ["ann"])
+    restart(["ann"], "--window 60d")
     expect send("ann", "report people") == before
   })
 }
@@ -955,7 +944,7 @@ test "neither emptying a list nor hanging up lifts the 30 days for the late seat
       close(name)
     }
 
-    log_in(["ann", "bo"])
+    sign_in(["ann", "bo"])
     join(["ann", "bo"])
     expect told_at(1m, ["ann", "bo"]) == [unmatched, unmatched]
   })
@@ -974,7 +963,7 @@ test "someone who skips most of the other latecomers gets no repeat" {
 
 test "the late seating comes an eighth of --chat into the round" {
   with_five_people(() => {
-    restart_with_lengths(16s, 4s, ["ann", "bo"])
+    restart(["ann", "bo"], "--chat 16s --pause 4s")
     wait_until(1s)
     join(["ann", "bo"])
     expect told_at(2s, ["ann", "bo"]).all(told => told.contains(": you have 14s with "))
@@ -1188,7 +1177,7 @@ fn told_by(time: MonotonicTime, name: Str) -> Text {
 
 test "after a freeze over a round's start, join gives the true time" {
   with_five_people(() => {
-    restart_with_lengths(8s, 2s, ["cy", "di"])
+    restart(["cy", "di"], "--chat 8s --pause 2s")
     wait_until(-1s)
     freeze(4s)
     wait(7s)
@@ -1218,7 +1207,7 @@ type Upsets = List<Upset> where it.size <= 3
 // Rounds come each minute, so that an upset often falls in each part of one.
 fn with_short_rounds(scene: fn()) {
   with_five_people(() => {
-    restart_with_lengths(40s, 20s, ["ann", "bo"])
+    restart(["ann", "bo"], "--chat 40s --pause 20s")
     wait(up_to(1m))
     scene()
   })

@@ -62,20 +62,16 @@ pub fn told_at(offset: Duration, names: [Str]) -> List<Text> {
 
 pub fn token_of(name: Str) -> Text { "the-secret-token-of-{name}" }
 
-// Returns all that the new connection is sent. The old one isn't closed.
-pub fn sign_in_on(connection: Str, name: Str) -> Text { send(connection, "login {token_of(name)}") }
-
-// Signs each person in, on a connection that has their name.
-pub fn log_in(names: [Str]) {
-  for name in names {
-    expect send(name, "login {token_of(name)}").starts_with("ok login {name} ")
-  }
+// Returns all that the new connection is sent. An old one isn't closed.
+pub fn sign_in_on(connection: Str, name: Str) -> Text {
+  told = send(connection, "login {token_of(name)}")
+  expect told.starts_with("ok login {name} ")
+  told
 }
 
-// Signs in on a new connection, and returns the reply to one command.
-pub fn send_anew(connection: Str, name: Str, line: Str) -> Text {
-  expect send(connection, "login {token_of(name)}").starts_with("ok login {name} ")
-  send(connection, line)
+// Signs each person in, on a connection that has their name.
+pub fn sign_in(names: [Str]) {
+  for name in names { _ = sign_in_on(name, name) }
 }
 
 // ## Commands
@@ -98,7 +94,7 @@ pub fn greet(names: [Str]) {
 
 // Signs these people in, and has them join the next round. It drops what they're told as it starts.
 pub fn start_chats(names: [Str]) {
-  log_in(names)
+  sign_in(names)
   join(names)
   wait_for_round()
   for name in names { expect receive(name).starts_with("chat ") }
@@ -164,7 +160,7 @@ pub const six = ["ann", "bo", "cy", "di", "ed", "flo"]
 // The scene begins five minutes before a round, and everyone has signed in.
 pub fn with_five_people(scene: fn()) {
   with_office(["design/ann 0", "sales/bo 0", "legal/cy 0", "ops/di 1", "web/ed 0"], () => {
-    log_in(five)
+    sign_in(five)
     wait_until(5m)
     scene()
   })
@@ -174,23 +170,19 @@ pub fn with_five_people(scene: fn()) {
 pub fn with_six_people(scene: fn()) {
   entries = six.map(name => "{name}s-team/{name} {Int(name == "flo")}")
   with_office(entries.map(entry => entry[..]), () => {
-    log_in(six)
+    sign_in(six)
     scene()
   })
 }
 
-pub fn start_with_window(window: Str) {
-  start(arguments.map(word => copy word) + ["--window", copy window])
+// Stops the relay if it's running, and starts it with these options besides the usual arguments.
+pub fn start_with(options: Str) {
+  start(arguments.map(word => copy word) + options.words().map(word => copy word))
 }
 
-pub fn restart_with_window(window: Str, names: [Str]) {
-  start_with_window(window)
+// Starts the relay again, and signs these people back in.
+pub fn restart(names: [Str], options: Str = "") {
+  start_with(options)
   for name in names { close(name) }
-  log_in(names)
-}
-
-pub fn restart_with_lengths(chat: Duration, pause: Duration, names: [Str]) {
-  start(arguments.map(word => copy word) + ["--chat", "{chat}", "--pause", "{pause}"])
-  for name in names { close(name) }
-  log_in(names)
+  sign_in(names)
 }
