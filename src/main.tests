@@ -7,11 +7,11 @@ import server/scenarios {
 }
 import ./protocol
 import ./scenes/steps {
-  ann_and_bo_seated_late, chat_sizes, ended, ending, expired, extended, five, four, freeze, greet,
-  have_met, join, not_allowed, pass_days, people_file, play_round, receive, restart, send, sign_in,
-  sign_in_on, six, skip, start_chats, start_with, told_at, too_long, unmatched, wait_for_bell,
-  wait_for_late_seating, wait_for_round, wait_until, with_five_people, with_office, with_server,
-  with_six_people,
+  ann_and_bo_seated_late, ask_for_more, chat_sizes, ended, ending, expired, extended, five, four,
+  freeze, get_seated, greet, have_met, head, heads, join, not_allowed, pass_days, people_file,
+  play_round, receive, restart, send, sign_in, sign_in_on, six, skip, start_chats, start_with,
+  told_at, too_long, unmatched, wait_for_bell, wait_for_late_seating, wait_for_round, wait_until,
+  with_five_people, with_office, with_server, with_six_people,
 }
 
 with scenarios
@@ -184,7 +184,7 @@ test "three people make a trio, unless one skips another" {
     for name in ["ann", "bo", "cy"] { expect receive(name).ends_with(ended) }
     join(["ann", "bo", "cy"])
     wait_for_round()
-    told = ["ann", "bo"].map(name => copy receive(name).cut(':').0.trim_prefix("chat ")).sorted()
+    told = ["ann", "bo"].map(name => copy head(receive(name)).trim_prefix("chat ")).sorted()
     expect told == ["cy", "unmatched"]
   })
 }
@@ -328,7 +328,7 @@ test "a skip that races the start of a round holds if it was confirmed first" {
     wait_until(10m - lead)
     told = send("ann", "skip bo") + receive("ann")
     wait(3s)
-    lines = (told + receive("ann")).lines().map(line => copy line.cut(':').0)
+    lines = (told + receive("ann")).lines().map(line => copy head(line))
     expect lines == if lead == 2s { ["ok skip bo", "unmatched"] } else { ["chat bo", "ok skip bo"] }
   })
 }
@@ -338,7 +338,7 @@ test "a skip that races the start of a round holds if it was confirmed first" {
 test "a chat that both extend runs through the next round, and then ends" {
   with_server(() => {
     start_chats(["ann", "bo"])
-    for name in ["ann", "bo"] { expect send(name, "more").starts_with("ok more") }
+    ask_for_more(["ann", "bo"])
     wait_for_bell()
     for name in ["ann", "bo"] { expect receive(name) == ending + extended }
 
@@ -346,7 +346,7 @@ test "a chat that both extend runs through the next round, and then ends" {
     join(["cy"])
     wait_for_round()
     expect receive("cy").starts_with("unmatched")
-    expect send("ann", "more").starts_with("ok more")
+    ask_for_more(["ann"])
     wait_for_bell()
     for name in ["ann", "bo"] { expect receive(name) == ending + ended }
     expect send("ann", "more").starts_with("error not_in_chat")
@@ -356,7 +356,7 @@ test "a chat that both extend runs through the next round, and then ends" {
 test "a skip that's added during a chat keeps it from going into another round" {
   with_server(() => {
     start_chats(["ann", "bo"])
-    for name in ["ann", "bo"] { expect send(name, "more").starts_with("ok more") }
+    ask_for_more(["ann", "bo"])
     expect send("ann", "skip bo") == "ok skip bo\n"
     wait_for_bell()
     expect receive("bo") == ending + ended
@@ -378,10 +378,7 @@ test "people who ask at the same time are all counted" {
 test "whoever else asks for more, someone who doesn't is told the same" {
   with_server(() => {
     start_chats(["ann", "bo", "cy"])
-    for name in ["ann", "bo"] {
-      if each(true, false) { expect send(name, "more").starts_with("ok more") }
-    }
-
+    ask_for_more(["ann", "bo"].filter(_ => each(true, false)))
     expect send("cy", "status") == "ok status chatting ann bo\n"
     wait_for_bell()
     expect receive("cy") == ending + ended
@@ -609,7 +606,7 @@ test "someone who skips most people can still extend a chat" {
     wait_for_round()
     expect receive("bo").starts_with("chat ann:")
     greet(six)
-    for name in ["ann", "bo"] { expect send(name, "more").starts_with("ok more") }
+    ask_for_more(["ann", "bo"])
     wait_for_bell()
     for name in ["ann", "bo"] { expect receive(name) == ending + extended }
   })
@@ -863,7 +860,7 @@ test "someone who was unmatched gets a late chat, which is a meeting and can be 
 
       """
 
-    for name in ["ann", "bo"] { expect send(name, "more").starts_with("ok more") }
+    ask_for_more(["ann", "bo"])
     expect told_at(7m, ["ann", "bo"]) == [ending, ending]
     expect told_at(8m, ["ann", "bo"]) == [extended, extended]
     expect told_at(7m, ["ann", "bo"]) == [ending, ending]
@@ -897,7 +894,7 @@ test "someone whose partner hung up is told of the next round, and nothing at th
     expect send("ann", "join") == "ok join: the next round starts in 9m40s\n"
     expect send("cy", "join") == "ok join: a late seating starts in 40s\n"
     expect told_at(1m, ["ann", "cy"]) == ["", unmatched]
-    expect told_at(0s, ["ann", "cy"]).map(line => copy line.cut(':').0) == ["chat cy", "chat ann"]
+    expect heads(told_at(0s, ["ann", "cy"])) == ["chat cy", "chat ann"]
   })
 }
 
@@ -909,11 +906,10 @@ test "three latecomers make a trio, unless one skips the others" {
     _ = tasks.map(["cy", "di", "ed"], name => send(name, "join"))
 
     told = told_at(1m, ["cy", "di", "ed"])
-    heads = told.map(line => copy line.cut(':').0)
     if has_skips {
-      expect told[0] == unmatched and heads[1..] == ["chat ed", "chat di"]
+      expect told[0] == unmatched and heads(told[1..]) == ["chat ed", "chat di"]
     } else {
-      expect heads == ["chat di ed", "chat cy ed", "chat cy di"]
+      expect heads(told) == ["chat di ed", "chat cy ed", "chat cy di"]
     }
   })
 }
@@ -924,8 +920,7 @@ fn with_ann_and_bo_kept_apart(scene: fn()) {
     have_met([("ann", "bo", 1)])
     for name in ["ann", "bo"] { skip(name, ["cy", "di"]) }
     join(four)
-    expect told_at(0s, four).map(line => copy line.cut(':').0)
-      == ["unmatched", "unmatched", "chat di", "chat cy"]
+    expect heads(told_at(0s, four)) == ["unmatched", "unmatched", "chat di", "chat cy"]
     scene()
   })
 }
@@ -933,7 +928,7 @@ fn with_ann_and_bo_kept_apart(scene: fn()) {
 test "the 30 days that applied as a round started apply at its late seating, and no later" {
   with_ann_and_bo_kept_apart(() => {
     expect told_at(1m, four) == [unmatched, unmatched, "", ""]
-    expect told_at(0s, ["ann", "bo"]).map(line => copy line.cut(':').0) == ["chat bo", "chat ann"]
+    expect heads(told_at(0s, ["ann", "bo"])) == ["chat bo", "chat ann"]
   })
 }
 
@@ -956,8 +951,7 @@ test "someone who skips most of the other latecomers gets no repeat" {
     skip("bo", ["cy", "di"])
     wait_until(30s)
     join(four)
-    expect told_at(1m, four).map(line => copy line.cut(':').0)
-      == ["chat cy di", "unmatched", "chat ann di", "chat ann cy"]
+    expect heads(told_at(1m, four)) == ["chat cy di", "unmatched", "chat ann di", "chat ann cy"]
   })
 }
 
@@ -999,15 +993,14 @@ test "a join that races the late seating is in it just if its reply says so" {
 
 test "an extended chat is its members' conversation for the round that it runs into" {
   with_five_people(() => {
-    join(["ann", "bo"])
-    wait_for_round()
-    for name in ["ann", "bo"] { expect send(name, "more").contains("ok more") }
+    get_seated(["ann", "bo"])
+    ask_for_more(["ann", "bo"])
     wait_for_round()
     expect send("ann", "leave") == ending + extended + "ok leave\n"
     expect receive("bo").ends_with(ended)
 
     join(four)
-    expect told_at(1m, four).map(line => copy line.cut(':').0) == ["", "", "chat di", "chat cy"]
+    expect heads(told_at(1m, four)) == ["", "", "chat di", "chat cy"]
 
     // In the next round, they can be late like anyone.
     for name in ["ann", "bo"] { expect send(name, "leave") == "ok leave\n" }
@@ -1052,7 +1045,7 @@ test "a chat keeps its last 20 messages for those who are still in it, until it 
     expect sign_in_on("bo 3", "bo") == recap
     expect send("ann", "more").contains("ok more")
     expect sign_in_on("bo 4", "bo") == recap
-    expect send("bo 4", "more").starts_with("ok more")
+    ask_for_more(["bo 4"])
     wait_for_bell()
     expect sign_in_on("bo 5", "bo") == recap
     expect sign_in_on("cy 2", "cy") == "ok login cy legal\n"
@@ -1136,10 +1129,7 @@ test "a wait that ends in a chat at its last seating doesn't expire too" {
     expect told_at(1m, ["ann", "bo"]) == ann_and_bo_seated_late
 
     both_ask = each(false, true)
-    for name in ["ann", "bo"] {
-      if both_ask { expect send(name, "more").starts_with("ok more") }
-    }
-
+    if both_ask { ask_for_more(["ann", "bo"]) }
     wait_for_bell()
     expect receive("bo") == ending + if both_ask { extended } else { ended }
   })
@@ -1150,9 +1140,8 @@ test "a wait that ends in a chat at its last seating doesn't expire too" {
 test "after the clock is set during a round, join and extended give the true times" {
   (change, until_round, extension) = each((3, 15, 17), (-3, 11, 13), (0, 8, 10), (2, 16, 18))
   with_five_people(() => {
-    join(["ann", "bo"])
-    wait_for_round()
-    for name in ["ann", "bo"] { expect send(name, "more").contains("ok more") }
+    get_seated(["ann", "bo"])
+    ask_for_more(["ann", "bo"])
     wait_until(2m)
     move_clock(change * 1m)
     set_at = Clock.monotonic()
@@ -1185,14 +1174,14 @@ test "after a freeze over a round's start, join gives the true time" {
       expect send(name, "join") == "ok join: the next round starts in 14s\n"
     }
 
-    expect told_at(20s, ["cy", "di"]).map(line => copy line.cut(':').0) == ["chat di", "chat cy"]
+    expect heads(told_at(20s, ["cy", "di"])) == ["chat di", "chat cy"]
   })
 }
 
 test "an extension's time is true when it's sent, even if it was held up" {
   with_server(() => {
     start_chats(["ann", "bo"])
-    for name in ["ann", "bo"] { expect send(name, "more").starts_with("ok more") }
+    ask_for_more(["ann", "bo"])
     wait_until(8m - 2s)
     set_disk_fault(:slow(8s))
     expect send("ann", "skip cy") == ending
@@ -1271,7 +1260,8 @@ test "however the clock was set or the relay frozen, the bell comes when a notic
     join(["ann", "bo"])
     if is_extended {
       _ = arrivals("", "chat bo")
-      for name in ["ann", "bo"] { expect send(name, "more").contains("ok more") }
+      expect head(receive("bo")) == "chat ann"
+      ask_for_more(["ann", "bo"])
     }
 
     wait(up_to(if is_extended { 34s } else { 3s }))
@@ -1280,7 +1270,7 @@ test "however the clock was set or the relay frozen, the bell comes when a notic
     told = arrivals("", ended)
     for index, arrival in told {
       given = arrival.line.words().first_where(word => word[0].is_digit()) else continue
-      bell = told[index + 1..].first_where(later => later.line.cut(':').0 is "extended" | "ended")
+      bell = told[index + 1..].first_where(later => head(later.line) is "extended" | "ended")
       expect_true_time(given, arrival, bell else panic("the chat has ended"))
     }
   })
@@ -1604,7 +1594,7 @@ fn Model.seat(edit self, length: Str) {
   for who in Who.all {
     told = @news(who)
     may_be_seated = @waiting.has(who) and not @has_chatted.has(who)
-    names = told.cut(':').0.strip_prefix("chat ") else {
+    names = head(told).strip_prefix("chat ") else {
       expect told == if may_be_seated { unmatched } else { "" }
       continue
     }

@@ -19,6 +19,11 @@ pub const ann_and_bo_seated_late: List<Text> = [
   "chat ann: you have 7m with ann from design\n",
 ]
 
+// The part of a notice before its colon, as in "chat bo".
+pub fn head(notice: Str) -> Str { notice.cut(':').0 }
+
+pub fn heads(notices: [Text]) -> List<Text> { notices.map(notice => copy head(notice)) }
+
 // ## Time
 
 // Waits until the clock is this far into a round, which comes every ten minutes.
@@ -84,6 +89,10 @@ pub fn skip(owner: Str, names: [Str]) {
   for name in names { expect send(owner, "skip {name}") == "ok skip {name}\n" }
 }
 
+pub fn ask_for_more(names: [Str]) {
+  for name in names { expect send(name, "more").starts_with("ok more") }
+}
+
 // Each of them says something, and then reads what the others said.
 pub fn greet(names: [Str]) {
   for name in names { expect send(name, "say hi").ends_with("ok say\n") }
@@ -92,12 +101,17 @@ pub fn greet(names: [Str]) {
 
 // ## Rounds
 
-// Signs these people in, and has them join the next round. It drops what they're told as it starts.
-pub fn start_chats(names: [Str]) {
-  sign_in(names)
+// These people join the next round, and all get a chat. It drops what they're told as it starts.
+pub fn get_seated(names: [Str]) {
   join(names)
   wait_for_round()
   for name in names { expect receive(name).starts_with("chat ") }
+}
+
+// The same, for people who have yet to sign in.
+pub fn start_chats(names: [Str]) {
+  sign_in(names)
+  get_seated(names)
 }
 
 // These people join, and greet whomever they get. It returns their partners once the bell has rung.
@@ -107,7 +121,7 @@ pub fn play_round(names: [Str]) -> Map<Text, List<Text>> {
   var partners = Map<Text, List<Text>>()
   for name in names {
     told = receive(name)
-    others = told.cut(':').0.strip_prefix("chat ")
+    others = head(told).strip_prefix("chat ")
     expect others is not none or told == unmatched
     partners[name] = (others else "").words().map(other => copy other)
   }
