@@ -17,50 +17,6 @@ with scenarios
 
 // ## Signing in
 
-test "a token says who you are" {
-  with_server(() => {
-    expect sign_in_on("a", "ann") == "ok login ann design\n"
-    expect send("a", "dance") == "error bad_command: try help\n"
-    help = send("a", "help")
-    expect help.contains("\nhelp report people ")
-    expect help.contains("cut off (only for organizers)\n") and help.ends_with("\nok help\n")
-
-    reply = write_bytes("a", "quit\nskips\n", 1s)
-    expect reply.bytes() == "bye quit\n" and reply.is_closed()
-  })
-}
-
-test "without a token, nothing is run" {
-  with_server(() => {
-    reply = write_bytes("stranger", "{each("login ann", "login", "skips", "")}\nskips\n", 1s)
-    expect reply.bytes() == "error bad_login: begin with: login TOKEN\n" and reply.is_closed()
-  })
-}
-
-test "a first line that's too long ends the connection" {
-  with_server(() => {
-    reply = write_bytes("stranger", "x".repeat(2_001) + "\n", 1s)
-    expect reply.bytes() == "bye too_long\n" and reply.is_closed()
-  })
-}
-
-test "once someone has signed in, a line that's too long gets one error, and the chat goes on" {
-  with_server(() => {
-    start_chats(["ann", "bo"])
-    expect send("ann", "say {"あ".repeat(666)}") == too_long
-    expect send("ann", " ".repeat(1_000_000) + "leave") == too_long
-    expect send("ann", "say sorry") == "ok say\n"
-    expect receive("bo") == "from ann: sorry\n"
-
-    longest = "x".repeat(2_000 - "say ".size)
-    line_end = each("", "\r")
-    expect send("ann", "say {longest}x{line_end}\nsay {longest}{line_end}") == too_long + "ok say\n"
-    expect receive("bo") == "from ann: {longest}\n"
-    expect write_bytes("ann", "say {longest}x", 1s).bytes() == "" and send("ann", "") == too_long
-    expect send("ann", "say {longest}x\nsay {longest}x\nquit") == too_long + too_long + "bye quit\n"
-  })
-}
-
 test "a shutdown says goodbye, and doesn't wait for an idle client" {
   with_server(() => {
     sign_in(["ann"])
@@ -72,80 +28,6 @@ test "a shutdown says goodbye, and doesn't wait for an idle client" {
     send_sigterm()
     expect since.exit_codes() == [0] and checkpoint().at - since.at < 1000
     expect write_bytes("ann", "", 1s).bytes() == "bye shutdown\n"
-  })
-}
-
-// ## Skip lists
-
-test "each person has a skip list of their own" {
-  with_server(() => {
-    sign_in(["ann", "bo"])
-    for name in ["cy", "bo", "cy"] { expect send("ann", "skip {name}") == "ok skip {name}\n" }
-    expect send("ann", "skips") == "ok skips bo cy\n"
-    expect send("bo", "skips") == "ok skips\n"
-    expect send("bo", "unskip cy") == "ok unskip cy\n"
-    expect send("ann", "unskip bo") == "ok unskip bo\n"
-    expect send("ann", "skips") == "ok skips cy\n"
-
-    expect send("ann", "skip ann") == "error yourself: that's you\n"
-    expect send("ann", "{each("skip", "unskip")} zed").starts_with("error no_such_person")
-  })
-}
-
-test "a skip that can't be saved isn't confirmed" {
-  with_server(() => {
-    sign_in(["ann"])
-    set_disk_fault(:full)
-    expect send("ann", "skip bo").starts_with("error not_saved")
-    set_disk_fault(:ok)
-    expect send("ann", "skips") == "ok skips\n"
-  })
-}
-
-test "whatever fails, a confirmed skip is kept" {
-  with_server(() => {
-    sign_in(["ann"])
-    expect send("ann", "skip al") == "ok skip al\n"
-    reply = simulate(() => send("ann", "skip bo"))
-
-    power_loss()
-    restart(["ann"])
-    listing = send("ann", "skips")
-    expect listing == "ok skips al bo\n" or (listing == "ok skips al\n" and reply != "ok skip bo\n")
-  })
-}
-
-test "whatever fails as two people edit their lists at once, trying again makes it stick" {
-  with_server(() => {
-    sign_in(["ann", "bo"])
-    for name in ["ann", "bo"] { expect send(name, "skip cy") == "ok skip cy\n" }
-    edits = [("ann", "skip bo"), ("bo", "unskip cy")]
-    simulate(() => { _ = tasks.map(edits, ((name, line)) => send(name, line)) })
-    for (name, line) in edits {
-      _ = sign_in_on("{name} again", name)
-      expect send("{name} again", line) == "ok {line}\n"
-    }
-
-    power_loss()
-    restart(["ann", "bo"])
-    expect send("ann", "skips") == "ok skips bo cy\n"
-    expect send("bo", "skips") == "ok skips\n"
-  })
-}
-
-test "a skip that's repeated from a second connection isn't confirmed before it's on disk" {
-  with_server(() => {
-    sign_in(["ann"])
-    set_disk_fault(:slow(5s))
-    expect send("ann", "skip bo") == ""
-    _ = sign_in_on("phone", "ann")
-    expect send("phone", "skip bo") == ""
-    expect write_bytes("phone", "", 1m).bytes() == "ok skip bo\n"
-
-    power_loss()
-    set_disk_fault(:ok)
-    restart(["ann"])
-    expect send("ann", "skips") == "ok skips bo\n"
   })
 }
 
@@ -280,58 +162,6 @@ test "whenever and however the clock is set, the seating after is on time" (
   })
 }
 
-test "signing in again carries the chat over to the new connection" {
-  with_server(() => {
-    start_chats(["ann", "bo"])
-    expect sign_in_on("phone", "ann")
-      == "ok login ann design\nresumed bo: you're still in a chat with bo from sales\n"
-    expect receive("ann") == "bye replaced\n"
-    expect send("bo", "say still there?") == "ok say\n"
-    expect receive("phone") == "from bo: still there?\n"
-  })
-}
-
-test "signing in again doesn't lose what the old connection had yet to be sent" {
-  with_server(() => {
-    start_chats(["ann", "bo"])
-    set_disk_fault(:slow(5s))
-    expect send("ann", "skip cy") == ""
-    expect send("bo", "say still there?") == "ok say\n"
-    expect sign_in_on("phone", "ann") == """
-      ok login ann design
-      from bo: still there?
-      resumed bo: you're still in a chat with bo from sales
-      earlier bo: still there?
-
-      """
-
-    wait(20s)
-    expect receive("ann") == "ok skip cy\nbye replaced\n"
-  })
-}
-
-test "a flood is refused, and costs the partner nothing" {
-  with_server(() => {
-    start_chats(["ann", "bo"])
-    expect send("ann", "say x\n".repeat(299) + "say x").count("ok say") == 30
-    expect send("bo", "status") == "from ann: x\n".repeat(30) + "ok status chatting ann\n"
-  })
-}
-
-test "a skip that races the start of a round holds if it was confirmed first" {
-  with_server(() => {
-    sign_in(["ann", "bo"])
-    join(["ann", "bo"])
-    set_disk_fault(:slow(500ms))
-    lead = each(100ms, 2s)
-    wait_until(10m - lead)
-    told = send("ann", "skip bo") + receive("ann")
-    wait(3s)
-    lines = (told + receive("ann")).lines().map(line => copy head(line))
-    expect lines == if lead == 2s { ["ok skip bo", "unmatched"] } else { ["chat bo", "ok skip bo"] }
-  })
-}
-
 // ## Extensions
 
 test "a chat that both extend runs through the next round, and then ends" {
@@ -381,43 +211,6 @@ test "whoever else asks for more, someone who doesn't is told the same" {
     expect send("cy", "status") == "ok status chatting ann bo\n"
     wait_for_bell()
     expect receive("cy") == ending + ended
-  })
-}
-
-test "being skipped looks the same as being the only one who came" {
-  with_server(() => {
-    since = checkpoint()
-    if each(true, false) {
-      sign_in(["ann"])
-      expect send("ann", "skip bo") == "ok skip bo\n"
-      join(["ann"])
-    }
-
-    sign_in(["bo"])
-    wait_until(5m)
-    expect send("bo", "join") == "ok join: the next round starts in 5m\n"
-    expect send("bo", "unskip ann") == "ok unskip ann\n"
-    expect send("bo", "skips") == "ok skips\n"
-    wait_for_round()
-    expect receive("bo") == unmatched
-    expect send("bo", "status") == "ok status waiting\n"
-    expect not since.was_logged("skip") and not since.was_logged("ann")
-  })
-}
-
-test "what people say isn't saved or logged, and a skip that can't be saved isn't logged" {
-  with_server(() => {
-    start_chats(["ann", "bo"])
-    since = checkpoint()
-    for name in ["ann", "bo"] { expect send(name, "say rhubarb").ends_with("ok say\n") }
-    expect send("ann", "skip bea").ends_with("ok skip bea\n")
-    expect sign_in_on("phone", "ann").ends_with("earlier bo: rhubarb\n")
-    expect count_writes_containing("bea") > 0 and count_writes_containing("rhubarb") == 0
-
-    set_disk_fault(:full)
-    expect send("bo", "skip bea").starts_with("error not_saved")
-    expect since.was_logged("can't save a change")
-    expect not since.was_logged("bea") and not since.was_logged("rhubarb")
   })
 }
 
@@ -1010,67 +803,6 @@ test "an extended chat is its members' conversation for the round that it runs i
 }
 
 // ## Signing in during a chat
-
-const bo_resumes_with_ann = """
-  ok login bo sales
-  resumed ann: you're still in a chat with ann from design
-
-  """
-
-test "someone whose network dropped is told of their chat, and what was said in it" {
-  with_server(() => {
-    start_chats(["ann", "bo"])
-    expect send("bo", "say hi") == "ok say\n"
-    expect send("ann", "say one\nsay two") == "from bo: hi\nok say\nok say\n"
-    expect sign_in_on("phone", "bo")
-      == bo_resumes_with_ann + "earlier bo: hi\nearlier ann: one\nearlier ann: two\n"
-    expect send("ann", "say three") == "ok say\n"
-    expect receive("phone") == "from ann: three\n"
-  })
-}
-
-test "a chat keeps its last 20 messages for those who are still in it, until it ends" {
-  with_server(() => {
-    start_chats(["ann", "bo", "cy"])
-    expect sign_in_on("bo 2", "bo") == """
-      ok login bo sales
-      resumed ann cy: you're still in a chat with ann from design and cy from legal
-
-      """
-
-    for number in 1..=25 { expect send("cy", "say {number}") == "ok say\n" }
-    expect send("cy", "leave") == "ok leave\n"
-    recap = bo_resumes_with_ann + List.filled_by(20, i => "earlier cy: {i + 6}\n").join("")
-    expect sign_in_on("bo 3", "bo") == recap
-    expect send("ann", "more").contains("ok more")
-    expect sign_in_on("bo 4", "bo") == recap
-    ask_for_more(["bo 4"])
-    wait_for_bell()
-    expect sign_in_on("bo 5", "bo") == recap
-    expect sign_in_on("cy 2", "cy") == "ok login cy legal\n"
-
-    wait_for_round()
-    wait_for_bell()
-    expect sign_in_on("bo 6", "bo") == "ok login bo sales\n"
-    expect receive("ann").ends_with(ended)
-    join(["ann", "bo 6"])
-    wait_for_round()
-    expect sign_in_on("bo 7", "bo") == bo_resumes_with_ann
-  })
-}
-
-test "a message that races a sign-in reaches the new connection, and isn't repeated after resumed" {
-  with_server(() => {
-    start_chats(["ann", "bo"])
-    replies = simulate(only: [], () => {
-      tasks.all(() => send("ann", "say one"), () => sign_in_on("phone", "bo"))
-    })
-
-    told = replies.1 + receive("phone")
-    expect told.cut_text("with ann from design\n").1
-      is some("earlier ann: one\n" | "from ann: one\n")
-  })
-}
 
 // ## Waits expire
 

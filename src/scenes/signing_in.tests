@@ -1,0 +1,129 @@
+// Signing in, and signing in again on a new connection.
+import tasks
+import server/scenarios { set_disk_fault, wait, write_bytes }
+import ./steps {
+  ask_for_more, ended, join, receive, send, sign_in_on, skip, start_chats, too_long, wait_for_bell,
+  wait_for_round, with_server,
+}
+
+with scenarios
+
+test "a token says who you are" {
+  with_server(() => {
+    expect sign_in_on("a", "ann") == "ok login ann design\n"
+    expect send("a", "dance") == "error bad_command: try help\n"
+    help = send("a", "help")
+    expect help.contains("\nhelp report people ")
+    expect help.contains("cut off (only for organizers)\n") and help.ends_with("\nok help\n")
+
+    reply = write_bytes("a", "quit\nskips\n", 1s)
+    expect reply.bytes() == "bye quit\n" and reply.is_closed()
+  })
+}
+
+test "without a token, nothing is run" {
+  with_server(() => {
+    reply = write_bytes("stranger", "{each("login ann", "login", "skips", "")}\nskips\n", 1s)
+    expect reply.bytes() == "error bad_login: begin with: login TOKEN\n" and reply.is_closed()
+  })
+}
+
+test "a first line that's too long ends the connection" {
+  with_server(() => {
+    reply = write_bytes("stranger", "x".repeat(2_001) + "\n", 1s)
+    expect reply.bytes() == "bye too_long\n" and reply.is_closed()
+  })
+}
+
+// ## During a chat
+
+const bo_resumes_with_ann = """
+  ok login bo sales
+  resumed ann: you're still in a chat with ann from design
+
+  """
+
+test "signing in again carries the chat over to the new connection" {
+  with_server(() => {
+    start_chats(["ann", "bo"])
+    expect sign_in_on("phone", "ann")
+      == "ok login ann design\nresumed bo: you're still in a chat with bo from sales\n"
+    expect receive("ann") == "bye replaced\n"
+    expect send("bo", "say still there?") == "ok say\n"
+    expect receive("phone") == "from bo: still there?\n"
+  })
+}
+
+test "signing in again doesn't lose what the old connection had yet to be sent" {
+  with_server(() => {
+    start_chats(["ann", "bo"])
+    set_disk_fault(:slow(5s))
+    expect send("ann", "skip cy") == ""
+    expect send("bo", "say still there?") == "ok say\n"
+    expect sign_in_on("phone", "ann") == """
+      ok login ann design
+      from bo: still there?
+      resumed bo: you're still in a chat with bo from sales
+      earlier bo: still there?
+
+      """
+
+    wait(20s)
+    expect receive("ann") == "ok skip cy\nbye replaced\n"
+  })
+}
+
+test "someone whose network dropped is told of their chat, and what was said in it" {
+  with_server(() => {
+    start_chats(["ann", "bo"])
+    expect send("bo", "say hi") == "ok say\n"
+    expect send("ann", "say one\nsay two") == "from bo: hi\nok say\nok say\n"
+    expect sign_in_on("phone", "bo")
+      == bo_resumes_with_ann + "earlier bo: hi\nearlier ann: one\nearlier ann: two\n"
+    expect send("ann", "say three") == "ok say\n"
+    expect receive("phone") == "from ann: three\n"
+  })
+}
+
+test "a chat keeps its last 20 messages for those who are still in it, until it ends" {
+  with_server(() => {
+    start_chats(["ann", "bo", "cy"])
+    expect sign_in_on("bo 2", "bo") == """
+      ok login bo sales
+      resumed ann cy: you're still in a chat with ann from design and cy from legal
+
+      """
+
+    for number in 1..=25 { expect send("cy", "say {number}") == "ok say\n" }
+    expect send("cy", "leave") == "ok leave\n"
+    recap = bo_resumes_with_ann + List.filled_by(20, i => "earlier cy: {i + 6}\n").join("")
+    expect sign_in_on("bo 3", "bo") == recap
+    expect send("ann", "more").contains("ok more")
+    expect sign_in_on("bo 4", "bo") == recap
+    ask_for_more(["bo 4"])
+    wait_for_bell()
+    expect sign_in_on("bo 5", "bo") == recap
+    expect sign_in_on("cy 2", "cy") == "ok login cy legal\n"
+
+    wait_for_round()
+    wait_for_bell()
+    expect sign_in_on("bo 6", "bo") == "ok login bo sales\n"
+    expect receive("ann").ends_with(ended)
+    join(["ann", "bo 6"])
+    wait_for_round()
+    expect sign_in_on("bo 7", "bo") == bo_resumes_with_ann
+  })
+}
+
+test "a message that races a sign-in reaches the new connection, and isn't repeated after resumed" {
+  with_server(() => {
+    start_chats(["ann", "bo"])
+    replies = simulate(only: [], () => {
+      tasks.all(() => send("ann", "say one"), () => sign_in_on("phone", "bo"))
+    })
+
+    told = replies.1 + receive("phone")
+    expect told.cut_text("with ann from design\n").1
+      is some("earlier ann: one\n" | "from ann: one\n")
+  })
+}
