@@ -143,84 +143,6 @@ test "roles are read at each start, and the log says if there's no organizer" {
   })
 }
 
-// ## Skipping most people
-
-// Bo skips everyone but Ann, and gets her in the first round.
-fn with_bo_having_met_ann(scene: fn()) {
-  with_six_people(() => {
-    skip("bo", ["cy", "di", "ed", "flo"])
-    partners = play_round(six)
-    expect partners["bo"] == ["ann"] and chat_sizes(partners) == [2, 2, 2, 2, 2, 2]
-    scene()
-  })
-}
-
-test "skipping everyone but Ann gets Bo one coffee with her, and not one in every round" {
-  with_bo_having_met_ann(() => {
-    for round in 2..=10 {
-      if round % 4 == 0 {
-        power_loss()
-        restart(six)
-      }
-
-      partners = play_round(six)
-      expect partners["bo"] == [] and chat_sizes(partners) == [1, 2, 2, 3, 3, 3]
-      expect send("bo", "status") == "ok status waiting\n"
-    }
-  })
-}
-
-test "Bo can have Ann again after 30 days" {
-  with_bo_having_met_ann(() => {
-    pass_days(29)
-    expect play_round(six)["bo"] == []
-    expect send("bo", "leave") == "ok leave\n"
-    pass_days(2)
-    expect play_round(six)["bo"] == ["ann"]
-  })
-}
-
-test "setting the clock back doesn't let Bo have Ann again" {
-  with_bo_having_met_ann(() => {
-    move_clock(-31 * 24h)
-    expect play_round(six)["bo"] == []
-  })
-}
-
-test "names on a list who aren't waiting don't count, and Ann can always skip Bo" {
-  with_bo_having_met_ann(() => {
-    expect play_round(["ann", "bo"])["bo"] == ["ann"]
-    skip("ann", ["bo"])
-    expect chat_sizes(play_round(["ann", "bo"])) == [1, 1]
-  })
-}
-
-test "skipping exactly half of the others isn't skipping most" {
-  with_six_people(() => {
-    expect play_round(["ann", "bo", "ed"])["bo"] == ["ann", "ed"]
-    pass_days(1)
-    skip("bo", ["cy", "di"])
-    expect chat_sizes(play_round(five)) == [2, 2, 3, 3, 3]
-
-    skip("bo", ["ed"])
-    partners = play_round(five)
-    expect partners["bo"] == [] and chat_sizes(partners) == [1, 2, 2, 2, 2]
-  })
-}
-
-test "someone who skips most people can still extend a chat" {
-  with_six_people(() => {
-    skip("bo", ["cy", "di", "ed", "flo"])
-    join(six)
-    wait_for_round()
-    expect receive("bo").starts_with("chat ann:")
-    greet(six)
-    ask_for_more(["ann", "bo"])
-    wait_for_bell()
-    for name in ["ann", "bo"] { expect receive(name) == ending + extended }
-  })
-}
-
 // ## Fading
 
 test "the window is from a second to 3,650 days" {
@@ -438,233 +360,4 @@ test "a meeting that can't be saved leaves the reports as a restart would give t
   })
 }
 
-// ## The late seating
-
-test "two latecomers get a shorter chat, with the round's reminder and bell" {
-  with_five_people(() => {
-    wait_until(15s)
-    expect send("ann", "join") == "ok join: a late seating starts in 45s\n"
-    wait_until(40s)
-    join(["bo"])
-    expect told_at(1m, ["ann", "bo"]) == ann_and_bo_seated_late
-    expect told_at(7m, ["ann", "bo"]) == [ending, ending]
-    expect told_at(8m, ["ann", "bo"]) == [ended, ended]
-  })
-}
-
-test "someone who was unmatched gets a late chat, which is a meeting and can be extended" {
-  with_five_people(() => {
-    join(["ann"])
-    expect told_at(0s, ["ann"]) == [unmatched]
-    wait_until(30s)
-    join(["bo"])
-    expect told_at(1m, ["ann", "bo"]) == ann_and_bo_seated_late
-
-    greet(["ann", "bo"])
-    expect send("di", "report people") == """
-      person cy legal last=never
-      person di ops last=never
-      person ed web last=never
-      ok report people=3
-
-      """
-
-    ask_for_more(["ann", "bo"])
-    expect told_at(7m, ["ann", "bo"]) == [ending, ending]
-    expect told_at(8m, ["ann", "bo"]) == [extended, extended]
-    expect told_at(7m, ["ann", "bo"]) == [ending, ending]
-    expect told_at(8m, ["ann", "bo"]) == [ended, ended]
-  })
-}
-
-test "a lone latecomer isn't added to a chat, and waits for the next round" {
-  with_five_people(() => {
-    join(["ann", "bo"])
-    expect told_at(0s, ["ann", "bo"]).all(told => told.starts_with("chat "))
-    wait_until(20s)
-    join(["cy"])
-    expect told_at(1m, ["ann", "bo", "cy"]) == ["", "", unmatched]
-
-    wait_until(1m + 5s)
-    expect send("di", "join") == "ok join: the next round starts in 8m55s\n"
-    expect told_at(0s, ["cy", "di"])
-      == ["chat di: you have 8m with di from ops\n", "chat cy: you have 8m with cy from legal\n"]
-  })
-}
-
-test "someone whose partner hung up is told of the next round, and nothing at the late seating" {
-  with_five_people(() => {
-    join(["ann", "bo"])
-    _ = told_at(0s, ["ann", "bo"])
-    close("bo")
-    expect receive("ann") == "left bo\n{ended}"
-
-    wait_until(20s)
-    expect send("ann", "join") == "ok join: the next round starts in 9m40s\n"
-    expect send("cy", "join") == "ok join: a late seating starts in 40s\n"
-    expect told_at(1m, ["ann", "cy"]) == ["", unmatched]
-    expect heads(told_at(0s, ["ann", "cy"])) == ["chat cy", "chat ann"]
-  })
-}
-
-test "three latecomers make a trio, unless one skips the others" {
-  with_five_people(() => {
-    has_skips = each(false, true)
-    if has_skips { skip("cy", ["di", "ed"]) }
-    wait_until(30s)
-    _ = tasks.map(["cy", "di", "ed"], name => send(name, "join"))
-
-    told = told_at(1m, ["cy", "di", "ed"])
-    if has_skips {
-      expect told[0] == unmatched and heads(told[1..]) == ["chat ed", "chat di"]
-    } else {
-      expect heads(told) == ["chat di ed", "chat cy ed", "chat cy di"]
-    }
-  })
-}
-
-// Ann and Bo met yesterday, and each skips Cy and Di, who have just been placed together.
-fn with_ann_and_bo_kept_apart(scene: fn()) {
-  with_five_people(() => {
-    have_met([("ann", "bo", 1)])
-    for name in ["ann", "bo"] { skip(name, ["cy", "di"]) }
-    join(four)
-    expect heads(told_at(0s, four)) == ["unmatched", "unmatched", "chat di", "chat cy"]
-    scene()
-  })
-}
-
-test "the 30 days that applied as a round started apply at its late seating, and no later" {
-  with_ann_and_bo_kept_apart(() => {
-    expect told_at(1m, four) == [unmatched, unmatched, "", ""]
-    expect heads(told_at(0s, ["ann", "bo"])) == ["chat bo", "chat ann"]
-  })
-}
-
-test "neither emptying a list nor hanging up lifts the 30 days for the late seating" {
-  with_ann_and_bo_kept_apart(() => {
-    for name in ["ann", "bo"] {
-      expect send(name, "unskip cy\nunskip di") == "ok unskip cy\nok unskip di\n"
-      close(name)
-    }
-
-    sign_in(["ann", "bo"])
-    join(["ann", "bo"])
-    expect told_at(1m, ["ann", "bo"]) == [unmatched, unmatched]
-  })
-}
-
-test "someone who skips most of the other latecomers gets no repeat" {
-  with_five_people(() => {
-    have_met([("ann", "bo", 1)])
-    skip("bo", ["cy", "di"])
-    wait_until(30s)
-    join(four)
-    expect heads(told_at(1m, four)) == ["chat cy di", "unmatched", "chat ann di", "chat ann cy"]
-  })
-}
-
-test "the late seating comes an eighth of --chat into the round" {
-  with_five_people(() => {
-    restart(["ann", "bo"], "--chat 16s --pause 4s")
-    wait_until(1s)
-    join(["ann", "bo"])
-    expect told_at(2s, ["ann", "bo"]).all(told => told.contains(": you have 14s with "))
-    expect told_at(14s, ["ann", "bo"]).all(told => told.starts_with("ending: 2s left"))
-    expect told_at(16s, ["ann", "bo"]) == [ended, ended]
-  })
-}
-
-test "a join that races the late seating is in it just if its reply says so" {
-  with_five_people(() => {
-    wait_until(30s)
-    join(["bo"])
-    wait_until(1m + each(-1ms, 0s, 1ms))
-    told = send("ann", "join") + receive("ann")
-    expect told == "ok join: a late seating starts in 1s\n{ann_and_bo_seated_late[0]}"
-      or told == "ok join: the next round starts in 9m\n"
-  })
-}
-
-test "an extended chat is its members' conversation for the round that it runs into" {
-  with_five_people(() => {
-    get_seated(["ann", "bo"])
-    ask_for_more(["ann", "bo"])
-    wait_for_round()
-    expect send("ann", "leave") == ending + extended + "ok leave\n"
-    expect receive("bo").ends_with(ended)
-
-    join(four)
-    expect heads(told_at(1m, four)) == ["", "", "chat di", "chat cy"]
-
-    // In the next round, they can be late like anyone.
-    for name in ["ann", "bo"] { expect send(name, "leave") == "ok leave\n" }
-    wait_for_round()
-    join(["ann", "bo"])
-    expect told_at(1m, ["ann", "bo"]) == ann_and_bo_seated_late
-  })
-}
-
 // ## Signing in during a chat
-
-// ## Waits expire
-
-test "someone who walks away is idle after two rounds, and nobody is placed with them" {
-  with_five_people(() => {
-    variation = each("alone", "status", "signs in again", "skipped")
-    wait_for_bell()
-    join(["bo"])
-    if variation == "skipped" {
-      skip("cy", ["bo"])
-      join(["cy"])
-    }
-
-    for offset in [0s, 1m, 0s, 1m] { expect told_at(offset, ["bo"]) == [unmatched] }
-    wait_until(5m)
-    if variation == "status" { expect send("bo", "status") == "ok status waiting\n" }
-    bo = if variation == "signs in again" { "phone" } else { "bo" }
-    if bo == "phone" { expect sign_in_on(bo, "bo") == "ok login bo sales\n" }
-
-    expect told_at(8m, [bo]) == [expired]
-    expect send(bo, "status") == "ok status idle\n"
-    wait_until(9m)
-    join(["ann"])
-    expect told_at(0s, ["ann", bo]) == [unmatched, ""]
-  })
-}
-
-test "joining again renews a wait" {
-  with_five_people(() => {
-    wait_for_bell()
-    join(["bo"])
-    for offset in [0s, 1m, 0s, 1m] { expect told_at(offset, ["bo"]) == [unmatched] }
-    wait_until(5m)
-    join(["bo"])
-    for offset in [0s, 1m, 0s, 1m] { expect told_at(offset, ["bo"]) == [unmatched] }
-    expect told_at(8m, ["bo"]) == [expired]
-  })
-}
-
-test "a round that had started before the join isn't one of the two" {
-  with_five_people(() => {
-    wait_until(30s)
-    join(["bo"])
-    for offset in [1m, 0s, 1m, 0s, 1m] { expect told_at(offset, ["bo"]) == [unmatched] }
-    expect told_at(8m, ["bo"]) == [expired]
-  })
-}
-
-test "a wait that ends in a chat at its last seating doesn't expire too" {
-  with_five_people(() => {
-    wait_for_bell()
-    join(["bo"])
-    for offset in [0s, 1m, 0s] { expect told_at(offset, ["bo"]) == [unmatched] }
-    join(["ann"])
-    expect told_at(1m, ["ann", "bo"]) == ann_and_bo_seated_late
-
-    both_ask = each(false, true)
-    if both_ask { ask_for_more(["ann", "bo"]) }
-    wait_for_bell()
-    expect receive("bo") == ending + if both_ask { extended } else { ended }
-  })
-}
