@@ -1,21 +1,20 @@
-// These tests run the real main on a simulated network, disk and clock.
-import sim
-import tasks
-import server/scenarios {
-  checkpoint, close, count_writes_containing, move_clock, power_loss, send_sigterm, set_disk_fault,
-  start, wait, write_bytes, write_file,
-}
-import ./scenes/steps {
-  ann_and_bo_seated_late, ask_for_more, chat_sizes, ended, ending, expired, extended, five, four,
-  freeze, get_seated, greet, have_met, head, heads, join, not_allowed, pass_days, people_file,
-  play_round, receive, restart, send, sign_in, sign_in_on, six, skip, start_chats, start_with,
-  told_at, too_long, unmatched, wait_for_bell, wait_for_late_seating, wait_for_round, wait_until,
-  with_five_people, with_office, with_server, with_six_people,
-}
+// Starting and stopping the relay. The tests of what it does as it runs are in scenes/.
+import server/scenarios { checkpoint, send_sigterm, write_bytes }
+import ./scenes/steps { restart, sign_in, start_with, too_long, with_server }
 
 with scenarios
 
-// ## Signing in
+test "the window is from a second to 3,650 days" {
+  with_server(() => {
+    sign_in(["ann"])
+    for window in ["1s", "3650d"] { restart(["ann"], "--window {window}") }
+    send_sigterm()
+
+    since = checkpoint()
+    start_with("--window {each("0s", "999ms", "3651d", "soon")}")
+    expect since.exit_codes() == [2] and since.was_logged("error: --window")
+  })
+}
 
 test "a shutdown says goodbye, and doesn't wait for an idle client" {
   with_server(() => {
@@ -30,334 +29,3 @@ test "a shutdown says goodbye, and doesn't wait for an idle client" {
     expect write_bytes("ann", "", 1s).bytes() == "bye shutdown\n"
   })
 }
-
-// ## Meetings and reports
-
-test "meetings outlast a power failure, and steer the next round" {
-  with_server(() => {
-    start_chats(["ann", "bo"])
-    expect send("ann", "say hi") == "ok say\n"
-    expect send("ann", "report").ends_with("circles=3 cut_off=3 thin=0\n")
-    expect send("bo", "say hi") == "from ann: hi\nok say\n"
-
-    power_loss()
-    restart(["ann", "bo"])
-    sign_in(["al", "bea"])
-    expect send("bea", "report") == """
-      team design linked circle=1 people=2 met_outside=1
-      team sales linked circle=1 people=2 met_outside=1
-      team legal cut_off circle=2 people=1 met_outside=0
-      ok report teams=3 circles=2 cut_off=1 thin=0
-
-      """
-
-    // Al and Bea are the furthest apart, but pairing them would have Ann and Bo meet again.
-    join(["ann", "al", "bo", "bea"])
-    wait_for_round()
-    expect receive("ann").starts_with("chat bea:") and receive("al").starts_with("chat bo:")
-  })
-}
-
-test "a chat goes on when its meeting can't be saved" {
-  with_server(() => {
-    start_chats(["ann", "bo"])
-    set_disk_fault(:full)
-    expect send("ann", "say hi") == "ok say\n"
-    expect send("bo", "say hi").ends_with("your meeting may not have been saved\n")
-    expect receive("ann") == "from bo: hi\n"
-    expect send("ann", "status") == "ok status chatting bo\n"
-  })
-}
-
-test "every team starts out cut off, and reports are rationed" {
-  with_server(() => {
-    sign_in(["ann"])
-    for _ in 0..6 {
-      expect send("ann", "report").ends_with("teams=3 circles=3 cut_off=3 thin=0\n")
-    }
-
-    expect send("ann", "report").starts_with("error too_fast")
-  })
-}
-
-// ## Organizers
-
-const report_after_trio = """
-  team design linked circle=1 people=1 met_outside=1
-  team legal linked circle=1 people=1 met_outside=1
-  team ops linked circle=1 people=1 met_outside=1
-  team sales cut_off circle=2 people=1 met_outside=0
-  ok report teams=4 circles=2 cut_off=1 thin=0
-
-  """
-
-// Bo's only possible match is Cy, who skips him, so the other three start a chat.
-fn with_bo_left_out(scene: fn()) {
-  with_office(["design/ann 0", "sales/bo 0", "legal/cy 0", "ops/di 1"], () => {
-    names = ["ann", "bo", "cy", "di"]
-    sign_in(names)
-    skip("cy", ["bo"])
-    skip("bo", ["ann", "di"])
-    join(names)
-    wait_for_round()
-    expect receive("bo") == unmatched
-    scene()
-  })
-}
-
-test "someone who is left out can't learn from the report who was there" {
-  with_bo_left_out(() => {
-    expect send("bo", "report") == not_allowed
-    greet(["ann", "cy", "di"])
-    expect send("bo", "report") == not_allowed
-    expect send("di", "report") == report_after_trio
-  })
-}
-
-test "only an organizer's reports are rationed" {
-  with_bo_left_out(() => {
-    greet(["ann", "cy", "di"])
-    replies = tasks.all(
-      () => send("bo", "report\n".repeat(9) + "report"),
-      () => send("di", "report\n".repeat(6) + "report"),
-    )
-    expect replies.0 == not_allowed.repeat(10)
-    expect replies.1
-      == report_after_trio.repeat(6) + "error too_fast: wait a moment, and try again\n"
-  })
-}
-
-test "roles are read at each start, and the log says if there's no organizer" {
-  with_bo_left_out(() => {
-    greet(["ann", "cy", "di"])
-    for (role, warnings) in [(0, 1), (2, 0)] {
-      since = checkpoint()
-      people = people_file(["design/ann {role}", "sales/bo 0", "legal/cy 0", "ops/di 0"])
-      write_file("people.txt", people)
-      restart(["ann", "di"])
-      expect since.log_lines().count(line => line.contains("nobody can see the report")) == warnings
-      expect send("di", "report") == not_allowed
-    }
-
-    expect send("ann", "report") == report_after_trio
-  })
-}
-
-// ## Fading
-
-test "the window is from a second to 3,650 days" {
-  with_server(() => {
-    sign_in(["ann"])
-    for window in ["1s", "3650d"] { restart(["ann"], "--window {window}") }
-    send_sigterm()
-
-    since = checkpoint()
-    start_with("--window {each("0s", "999ms", "3651d", "soon")}")
-    expect since.exit_codes() == [2] and since.was_logged("error: --window")
-  })
-}
-
-test "a faded meeting doesn't make two people strangers again" {
-  with_six_people(() => {
-    have_met([("ann", "bo", 70), ("cy", "di", 70)])
-    partners = play_round(four)
-    expect chat_sizes(partners) == [2, 2, 2, 2]
-    expect partners["ann"] != ["bo"] and partners["cy"] != ["di"]
-  })
-}
-
-test "people from separate circles meet again, longest ago first, unless the window links them" {
-  with_six_people(() => {
-    have_met([
-      ("ann", "di", 300),
-      ("bo", "cy", 300),
-      ("ann", "bo", 70),
-      ("cy", "di", 70),
-      ("ed", "ann", 1),
-      ("ed", "cy", 1),
-      ("flo", "bo", 1),
-      ("flo", "di", 1),
-    ])
-
-    is_long = each(false, true)
-    if is_long { restart(four, "--window 400d") }
-    partners = play_round(four)
-    expect partners["ann"] == [if is_long { "cy" } else { "di" }]
-    expect partners["bo"] == [if is_long { "di" } else { "cy" }]
-  })
-}
-
-test "a short window doesn't let a long skip list get a repeat" {
-  with_six_people(() => {
-    restart(six, "--window 5d")
-    have_met([("ann", "bo", 10)])
-    skip("bo", ["cy", "di"])
-    partners = play_round(four)
-    expect partners["bo"] == [] and chat_sizes(partners) == [1, 3, 3, 3]
-    expect send("flo", "report people") == """
-      person bo bos-team last=10d
-      person ed eds-team last=never
-      person flo flos-team last=never
-      ok report people=3
-
-      """
-  })
-}
-
-test "the report follows a meeting as it fades, as the clock is set and as it's renewed" {
-  with_office(["design/ann 1", "sales/bo 0"], () => {
-    sign_in(["ann", "bo"])
-    restart(["ann", "bo"], "--window 1h")
-    _ = play_round(["ann", "bo"])  // They speak in the first few seconds of the round.
-    wait(50m)
-    wait_for_round()
-    expect send("ann", "report").contains(" circles=1 ")
-    wait(5s)
-    expect send("ann", "report").contains(" circles=2 ")
-
-    move_clock(-400 * 24h)
-    expect send("ann", "report").contains(" circles=1 ")
-    pass_days(400)
-    expect send("ann", "report").contains(" circles=2 ")
-
-    wait_for_late_seating()
-    _ = play_round(["ann", "bo"])
-    expect send("ann", "report").contains(" circles=1 ")
-  })
-}
-
-// ## Whom to invite
-
-const drifters = ["ann", "al", "amy", "bo", "bea", "di"]
-
-fn with_drifting_office(scene: fn()) {
-  entries = ["design/ann 0", "design/al 0", "design/amy 0", "sales/bo 0", "sales/bea 0", "ops/di 1"]
-  with_office(entries, () => {
-    sign_in(drifters)
-    have_met([("al", "bea", 61), ("di", "bo", 59), ("ann", "bo", 10), ("al", "amy", 1)])
-    scene()
-  })
-}
-
-fn both_reports() -> Text { send("di", "report") + send("di", "report people") }
-
-test "both reports follow meetings as they fade and are renewed, and a change of window" {
-  with_drifting_office(() => {
-    expect both_reports() == """
-      team design thin circle=1 people=3 met_outside=1
-      team ops linked circle=1 people=1 met_outside=1
-      team sales linked circle=1 people=2 met_outside=1
-      ok report teams=3 circles=1 cut_off=0 thin=1
-      person al design last=61d
-      person amy design last=never
-      person bea sales last=61d
-      ok report people=3
-
-      """
-
-    pass_days(2)
-    expect both_reports() == """
-      team design thin circle=1 people=3 met_outside=1
-      team sales linked circle=1 people=2 met_outside=1
-      team ops cut_off circle=2 people=1 met_outside=0
-      ok report teams=3 circles=2 cut_off=1 thin=1
-      person al design last=63d
-      person amy design last=never
-      person di ops last=61d
-      person bea sales last=63d
-      ok report people=4
-
-      """
-
-    join(["al", "bea"])
-    wait_for_round()
-    expect receive("al").starts_with("chat bea:")
-    greet(["al", "bea"])
-    expect both_reports() == """
-      team design linked circle=1 people=3 met_outside=2
-      team sales linked circle=1 people=2 met_outside=2
-      team ops cut_off circle=2 people=1 met_outside=0
-      ok report teams=3 circles=2 cut_off=1 thin=0
-      person amy design last=never
-      person di ops last=61d
-      ok report people=2
-
-      """
-
-    restart(["di"], "--window 5d")
-    expect both_reports().ends_with("""
-      ok report teams=3 circles=2 cut_off=1 thin=1
-      person amy design last=never
-      person ann design last=12d
-      person di ops last=61d
-      person bo sales last=12d
-      ok report people=4
-
-      """)
-
-    restart(["di"], "--window 90d")
-    expect both_reports().ends_with("""
-      ok report teams=3 circles=1 cut_off=0 thin=0
-      person amy design last=never
-      ok report people=1
-
-      """)
-  })
-}
-
-test "the list is only for organizers, and shares the report's limit" {
-  with_drifting_office(() => {
-    expect send("bo", "report people\n".repeat(9) + "report people") == not_allowed.repeat(10)
-
-    teams = send("di", "report")
-    people = send("di", "report people")
-    wait(1m)
-    expect send("di", "report\n".repeat(3) + "report people\n".repeat(3) + "report people")
-      == teams.repeat(3) + people.repeat(3) + "error too_fast: wait a moment, and try again\n"
-    expect send("di", "report teams") == "error bad_command: try help\n"
-  })
-}
-
-test "the reports are the same whether Bo got no match or stayed away" {
-  with_drifting_office(() => {
-    before = both_reports()
-    expect play_round(["bo"])["bo"] == []
-    expect both_reports() == before
-  })
-}
-
-test "a report that races a meeting's save doesn't leave later ones stale" {
-  with_drifting_office(() => {
-    join(["al", "bea"])
-    wait_for_round()
-    greet(["al"])
-    set_disk_fault(:slow(each(100ms, 2s)))
-    _ = tasks.all(() => send("bea", "say hi"), both_reports)
-    wait(10s)
-    expect send("di", "report people") == "person amy design last=never\nok report people=1\n"
-  })
-}
-
-test "a meeting that can't be saved leaves the reports as a restart would give them" {
-  with_office(["design/ann 1", "sales/bo 0", "legal/cy 0", "ops/di 0"], () => {
-    sign_in(four)
-    _ = play_round(["ann", "bo"])
-    expect send("ann", "report people").ends_with("people=2\n")
-
-    join(["bo", "cy"])
-    wait_for_round()
-    greet(["bo"])
-    set_disk_fault(each(:full, :error))
-    expect send("cy", "say hi").ends_with("your meeting may not have been saved\n")
-    set_disk_fault(:ok)
-    wait_for_bell()
-
-    _ = play_round(["ann", "di"])
-    before = send("ann", "report people")
-    expect not before.contains("person di ")
-    restart(["ann"], "--window 60d")
-    expect send("ann", "report people") == before
-  })
-}
-
-// ## Signing in during a chat

@@ -2,9 +2,9 @@
 import sim
 import server/scenarios { move_clock, set_disk_fault, wait, write_bytes }
 import ./steps {
-  ann_and_bo_seated_late, ask_for_more, ended, ending, freeze, get_seated, head, heads, join,
-  receive, restart, send, sign_in, sign_in_on, start_chats, told_at, unmatched, wait_for_round,
-  wait_until, with_five_people, with_server,
+  ann_and_bo_seated_late, ask_for_more, ended, ending, extended, freeze, get_seated, head, heads,
+  join, receive, restart, send, sign_in, sign_in_on, start_chats, told_at, unmatched,
+  wait_for_round, wait_until, with_five_people, with_server,
 }
 
 with scenarios

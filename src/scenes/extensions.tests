@@ -2,8 +2,8 @@
 import tasks
 import server/scenarios
 import ./steps {
-  ask_for_more, ended, ending, extended, join, receive, send, sign_in, skip, start_chats,
-  wait_for_bell, wait_for_round, with_server,
+  ask_for_more, ended, ending, extended, join, receive, send, sign_in, start_chats, wait_for_bell,
+  wait_for_round, with_server,
 }
 
 with scenarios

@@ -1,6 +1,6 @@
 // The limits on what people send, and where it mustn't go.
 import server/scenarios { checkpoint, count_writes_containing, set_disk_fault, write_bytes }
-import ./steps { receive, send, sign_in_on, skip, start_chats, too_long, with_server }
+import ./steps { receive, send, sign_in_on, start_chats, too_long, with_server }
 
 with scenarios
 

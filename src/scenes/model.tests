@@ -4,8 +4,8 @@ import sim
 import server/scenarios { checkpoint, close, move_clock, power_loss, start, wait, write_bytes }
 import ../protocol
 import ./steps {
-  ended, ending, expired, extended, head, join, not_allowed, receive, send, sign_in_on, skip,
-  too_long, unmatched, wait_for_bell, wait_for_late_seating, wait_for_round, with_server,
+  ended, ending, expired, extended, head, not_allowed, receive, send, sign_in_on, skip, too_long,
+  unmatched, wait_for_bell, wait_for_late_seating, wait_for_round, with_server,
 }
 
 with scenarios

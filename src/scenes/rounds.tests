@@ -1,8 +1,8 @@
 // A round, from joining it to its bell.
 import server/scenarios { close, power_loss }
 import ./steps {
-  ended, head, join, receive, restart, send, sign_in, skip, start_chats, wait_for_bell,
-  wait_for_round, wait_until, with_server,
+  ended, head, join, receive, restart, send, sign_in, start_chats, wait_for_bell, wait_for_round,
+  wait_until, with_server,
 }
 
 with scenarios

@@ -2,8 +2,8 @@
 import tasks
 import server/scenarios { set_disk_fault, wait, write_bytes }
 import ./steps {
-  ask_for_more, ended, join, receive, send, sign_in_on, skip, start_chats, too_long, wait_for_bell,
-  wait_for_round, with_server,
+  ask_for_more, ended, join, receive, send, sign_in_on, start_chats, wait_for_bell, wait_for_round,
+  with_server,
 }
 
 with scenarios

@@ -2,8 +2,8 @@
 import tasks
 import server/scenarios { checkpoint, power_loss, set_disk_fault, wait, write_bytes }
 import ./steps {
-  head, join, receive, restart, send, sign_in, sign_in_on, skip, unmatched, wait_for_round,
-  wait_until, with_server,
+  head, join, receive, restart, send, sign_in, sign_in_on, unmatched, wait_for_round, wait_until,
+  with_server,
 }
 
 with scenarios
