@@ -1,8 +1,9 @@
 // Signing in, and signing in again on a new connection.
 import tasks
-import server/scenarios { set_disk_fault, wait, write_bytes }
+import server/scenarios { set_disk_fault, start, wait, write_bytes, write_file }
 import ./steps {
-  ask_for_more, ended, join, receive, send, sign_in_on, start_chats, wait_for_bell, wait_for_round,
+  ask_for_more, ended, ending, extended, get_seated, head, heads, join, people_file, receive,
+  restart, send, sign_in_on, start_chats, token_of, wait_for_bell, wait_for_round, with_four_people,
   with_server,
 }
 
@@ -112,6 +113,61 @@ test "a chat keeps its last 20 messages for those who are still in it, until it 
     join(["ann", "bo 6"])
     wait_for_round()
     expect sign_in_on("bo 7", "bo") == bo_resumes_with_ann
+  })
+}
+
+test "a line that was refused isn't among the earlier messages" {
+  with_four_people(() => {
+    get_seated(["ann", "bo"])
+    expect send("ann", "say one") == "ok say\n"
+    refused: List<Text> = ["say a\tb", "say", "skpi cy", "say ".pad_end(2_001, 'x')]
+    expect heads(refused.map(line => send("ann", line)))
+      == ["error bad_text", "error bad_text", "error bad_command", "error too_long"]
+    expect sign_in_on("phone", "bo") == bo_resumes_with_ann + "earlier ann: one\n"
+  })
+}
+
+test "resuming a chat isn't speaking in it, and a restart leaves nothing to resume" {
+  with_four_people(() => {
+    get_seated(["ann", "bo"])
+    expect send("ann", "say one") == "ok say\n"
+    expect sign_in_on("phone", "bo") == bo_resumes_with_ann + "earlier ann: one\n"
+    expect send("di", "report people") == """
+      person ann design last=never
+      person cy legal last=never
+      person di ops last=never
+      person bo sales last=never
+      ok report people=4
+
+      """
+
+    expect send("phone", "say two") == "ok say\n"
+    expect send("di", "report people")
+      == "person cy legal last=never\nperson di ops last=never\nok report people=2\n"
+
+    start([])
+    expect sign_in_on("laptop", "bo") == "ok login bo sales\n"
+    expect send("laptop", "status") == "ok status idle\n"
+  })
+}
+
+test "a second token that's written as its hash resumes the chat, and keeps a request for more" {
+  with_four_people(() => {
+    token = token_of("bos-phone")
+    hashed = "sha256:ec8689ef1d484d7d25e19e336a02b8cb769d2408a8ea9234a9f342d390710da6"
+    people = people_file(["design/ann 0", "sales/bo 0", "legal/cy 0", "ops/di 1"])
+    write_file("people.txt", "{people}sales/bo 0 {hashed}\n")
+    restart(["ann", "bo"])
+    get_seated(["ann", "bo"])
+    ask_for_more(["bo"])
+
+    expect head(send("stranger", "login {hashed}")) == "error bad_login"
+    expect send("phone", "login {token}") == bo_resumes_with_ann
+    expect receive("bo") == "bye replaced\n" and receive("ann") == ""
+
+    ask_for_more(["ann"])
+    wait_for_bell()
+    for connection in ["ann", "phone"] { expect receive(connection) == ending + extended }
   })
 }
 

@@ -1,9 +1,9 @@
 // Keeping skip lists, and keeping them secret.
 import tasks
-import server/scenarios { checkpoint, power_loss, set_disk_fault, wait, write_bytes }
+import server/scenarios { checkpoint, power_loss, set_disk_fault, wait, write_bytes, write_file }
 import ./steps {
-  head, join, receive, restart, send, sign_in, sign_in_on, unmatched, wait_for_round, wait_until,
-  with_server,
+  head, join, people_file, receive, restart, send, sign_in, sign_in_on, skip, told_at, unmatched,
+  wait_for_round, wait_until, with_four_people, with_server,
 }
 
 with scenarios
@@ -20,6 +20,24 @@ test "each person has a skip list of their own" {
 
     expect send("ann", "skip ann") == "error yourself: that's you\n"
     expect send("ann", "{each("skip", "unskip")} zed").starts_with("error no_such_person")
+  })
+}
+
+test "a skip follows someone to a new team, and stays on the list when they leave the roster" {
+  with_four_people(() => {
+    skip("ann", ["bo", "cy"])
+    write_file("people.txt", people_file(["design/ann 0", "legal/bo 0", "ops/di 1"]))
+    restart(["ann", "bo"])
+
+    no_such_person = "error no_such_person: nobody here has that name\n"
+    expect send("ann", "skips") == "ok skips bo cy\n"
+    expect send("ann", "skip cy") == no_such_person
+    expect send("ann", "unskip cy") == "ok unskip cy\n"
+    expect send("ann", "unskip cy") == no_such_person
+    expect send("ann", "skips") == "ok skips bo\n"
+
+    join(["ann", "bo"])
+    expect told_at(0s, ["ann", "bo"]) == [unmatched, unmatched]
   })
 }
 

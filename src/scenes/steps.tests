@@ -172,6 +172,15 @@ pub const five = ["ann", "bo", "cy", "di", "ed"]
 pub const six = ["ann", "bo", "cy", "di", "ed", "flo"]
 
 // The scene begins five minutes before a round, and everyone has signed in.
+pub fn with_four_people(scene: fn()) {
+  with_office(["design/ann 0", "sales/bo 0", "legal/cy 0", "ops/di 1"], () => {
+    sign_in(four)
+    wait_until(5m)
+    scene()
+  })
+}
+
+// The same, with Ed.
 pub fn with_five_people(scene: fn()) {
   with_office(["design/ann 0", "sales/bo 0", "legal/cy 0", "ops/di 1", "web/ed 0"], () => {
     sign_in(five)

@@ -1,8 +1,9 @@
 // When a wait expires.
 import server/scenarios
 import ./steps {
-  ann_and_bo_seated_late, ask_for_more, ended, ending, expired, extended, join, receive, send,
-  sign_in_on, skip, told_at, unmatched, wait_for_bell, wait_until, with_five_people,
+  ann_and_bo_seated_late, ask_for_more, ended, ending, expired, extended, freeze, join, receive,
+  restart, send, sign_in_on, skip, told_at, unmatched, wait_for_bell, wait_until, with_five_people,
+  with_four_people,
 }
 
 with scenarios
@@ -40,6 +41,33 @@ test "joining again renews a wait" {
     join(["bo"])
     for offset in [0s, 1m, 0s, 1m] { expect told_at(offset, ["bo"]) == [unmatched] }
     expect told_at(8m, ["bo"]) == [expired]
+  })
+}
+
+test "a join after a wait has expired gets two rounds of its own" {
+  with_four_people(() => {
+    wait_for_bell()
+    for _ in 0..2 {
+      join(["bo"])
+      for at_bell in ["", expired] {
+        for offset in [0s, 1m] { expect told_at(offset, ["bo"]) == [unmatched] }
+        expect told_at(8m, ["bo"]) == [at_bell]
+      }
+
+      wait_until(9m)
+    }
+  })
+}
+
+test "a round that isn't held after a freeze isn't one of the two" {
+  with_four_people(() => {
+    restart(["bo"], "--chat 8s --pause 2s")
+    wait_until(-1.5s)
+    join(["bo"])
+    wait_until(-1s)
+    freeze(4s)
+    for offset in [3s, 4s, 20s, 21s] { expect told_at(offset, ["bo"]) == [unmatched] }
+    expect told_at(28s, ["bo"]) == [expired]
   })
 }
 
