@@ -1,4 +1,5 @@
 import random
+import ./exhaustive { most_placed }
 import ./fading { Window, default_window }
 import ./prospects { Score }
 import ./roster { Roster }
@@ -43,7 +44,7 @@ fn only(size: Size, pairs: [(Size, Size, Score)]) -> Prospects {
 
 fn in_order(groups: [Group]) -> List<Group> { groups.map(group => group.sorted()).sorted() }
 
-fn is_allowed(prospects: Prospects, group: Group) -> Bool {
+fn is_allowed(prospects: Prospects, group: [Size]) -> Bool {
   group.all(a => group.all(b => a == b or prospects.scores[a][b] is not none))
 }
 
@@ -123,26 +124,10 @@ test "no swap is left that would raise the score" (size: Count, skips: Percent, 
   }
 }
 
-// Tries every way to group these people, and returns the most that any of them places.
-fn most_placed(prospects: Prospects, people: [Size], may_form_trio: Bool) -> Int {
-  first = people.first() else return 0
-  var most = most_placed(prospects, people[1..], may_form_trio)
-  for b in people[1..] {
-    for c in people[1..] {
-      group: Group = if b == c { [first, b] } else { [first, b, c] }
-      if c < b or not is_allowed(prospects, group) or (b != c and not may_form_trio) { continue }
-      rest = people.filter(person => not group.has(person))
-      most = max(most, group.size + most_placed(prospects, rest, may_form_trio and b == c))
-    }
-  }
-
-  most
-}
-
 test "as many are placed as any grouping could place" (size: Count, skips: Percent, seed: Int) {
   prospects = office_of(size, skips, seed)
   placed = propose(prospects).sum(group => group.size)
-  expect placed == most_placed(prospects, everyone(prospects), true)
+  expect placed == most_placed(everyone(prospects), group => is_allowed(prospects, group))
 }
 
 test "without skips, everyone is placed, in one trio if the count is odd" {

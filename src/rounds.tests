@@ -1,3 +1,5 @@
+import ./exhaustive { most_placed }
+
 const now = Moment.from_seconds(1_800_000_000)
 const day = 24h
 
@@ -25,22 +27,6 @@ fn History.keeps_from(self, name: Name, other: Name) -> Bool {
 
 fn History.allows(self, group: [Name]) -> Bool {
   group.all(name => group.all(other => not @keeps_from(name, other)))
-}
-
-// Tries every way to group these people, and returns the most that any of them places.
-fn History.most_placed(self, people: [Name], may_form_trio: Bool) -> Int {
-  first = people.first() else return 0
-  var most = @most_placed(people[1..], may_form_trio)
-  for b in people[1..] {
-    for c in people[1..] {
-      group: List<Name> = if b == c { [first, b] } else { [first, b, c] }
-      if c < b or not @allows(group) or (b != c and not may_form_trio) { continue }
-      rest = people.filter(name => not group.has(name))
-      most = max(most, group.size + @most_placed(rest, may_form_trio and b == c))
-    }
-  }
-
-  most
 }
 
 fn History.saved(self) -> State {
@@ -84,7 +70,8 @@ test "whoever skips most of the others gets no repeat, and otherwise a round pla
     saved = history.saved()
     groups = propose_groups(history.waiting, saved, office, now, window)
     expect groups.all(group => history.allows(group))
-    expect groups.sum(group => group.size) == history.most_placed(history.waiting, true)
+    expect groups.sum(group => group.size)
+      == most_placed(history.waiting, group => history.allows(group))
 
     // The lounge panics if its own check disagrees.
     var lounge = Lounge()
@@ -119,7 +106,7 @@ test "a late seating places all it can, but no repeat and nobody who has had a c
     late = lounge.late else panic("the round has started")
     groups = propose_groups(history.waiting, saved, office, now, day, late.seated, late.choosy)
     expect groups.all(group => history.allows(group) and group.all(name => free.has(name)))
-    expect groups.sum(group => group.size) == history.most_placed(free, true)
+    expect groups.sum(group => group.size) == most_placed(free, group => history.allows(group))
     _ = lounge.seat_latecomers(groups, saved, now, 7m)  // It panics if its own check disagrees.
   }
 }
