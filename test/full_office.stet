@@ -6,7 +6,8 @@ import net
 import settings
 import server/listener { Connection }
 import ./support/office {
-  ensure, expect_line, join_next_round, log_in, people, read_line, start_server, team_size,
+  ensure, expect_line, join_next_round, people, read_line, sign_in, start_server, stop_server,
+  team_size, with_everyone,
 }
 
 const chat = 10s
@@ -14,9 +15,7 @@ const short_chat = 4s  // for the second round, in which nobody talks
 const pause = 1s
 
 // Returns each person's partner.
-fn run_round(port: net.Port) -> List<Int> {
-  sockets = List.filled_by(people, _ => net.connect("127.0.0.1", port))
-  var clients = List.filled_by(people, person => log_in(sockets[person], person))
+fn run_round(edit clients: List<Connection>, port: net.Port) -> List<Int> {
   for person in 0..people {
     clients[person].send("skip p{(person + team_size) % people}\n")
   }
@@ -44,7 +43,7 @@ fn run_round(port: net.Port) -> List<Int> {
   }
 
   fill_chats(edit clients, longest)
-  sign_in_again(port, partners, longest)
+  with_everyone(port, again => expect_recaps(edit again, partners, longest))
   Console.print("they had all talked and signed in again after {Clock.now() - starts}")
   partners
 }
@@ -58,9 +57,7 @@ fn fill_chats(edit clients: List<Connection>, message: Str) {
   }
 }
 
-fn sign_in_again(port: net.Port, partners: [Int], message: Str) {
-  sockets = List.filled_by(people, _ => net.connect("127.0.0.1", port))
-  var clients = List.filled_by(people, person => log_in(sockets[person], person))
+fn expect_recaps(edit clients: List<Connection>, partners: [Int], message: Str) {
   for person, partner in partners {
     expect_line(edit clients[person], "resumed p{partner}:")
     either = [person, partner].map(speaker => "earlier p{speaker}: {message}")
@@ -71,9 +68,7 @@ fn sign_in_again(port: net.Port, partners: [Int], message: Str) {
 }
 
 // The first person skips everyone but the partner whom they've just met.
-fn try_for_a_repeat(port: net.Port, partner: Int) {
-  sockets = List.filled_by(people, _ => net.connect("127.0.0.1", port))
-  var clients = List.filled_by(people, person => log_in(sockets[person], person))
+fn try_for_a_repeat(edit clients: List<Connection>, partner: Int) {
   for other in 1..people {
     if other == partner { continue }
     clients[0].send("skip p{other}\n")
@@ -90,7 +85,7 @@ fn try_for_a_repeat(port: net.Port, partner: Int) {
 
 fn send_huge_line(port: net.Port) {
   socket = net.connect("127.0.0.1", port)
-  var client = log_in(socket, 0)
+  var client = sign_in(socket, 0)
   megabyte = " ".repeat(1_000_000)
   for _ in 0..200 { client.send(megabyte) }
   client.send("quit\nstatus\n")
@@ -103,22 +98,22 @@ fn main() {
   office.save_roster(organizers: 1)
 
   first = start_server(port, chat, pause)
-  partners = run_round(port)
+  partners = with_everyone(port, clients => run_round(edit clients, port))
   _ = exec.stop(first, :kill, 10s)
 
   second = start_server(port, short_chat, pause)
   socket = net.connect("127.0.0.1", port)
-  var client = log_in(socket, 0)
+  var client = sign_in(socket, 0)
   client.send("skips\nreport\n")
   expect_line(edit client, "ok skips p{team_size}")
   for _ in 0..people / team_size { expect_line(edit client, "team ") }
   expect_line(edit client, "ok report teams={people / team_size} circles=1 cut_off=0 thin=0")
 
-  try_for_a_repeat(port, partners[0])
-  ensure(exec.stop(second, :term, 10s) is :exited(0), "a clean stop")
+  with_everyone(port, clients => try_for_a_repeat(edit clients, partners[0]))
+  stop_server(second)
 
   // This has its own server, since the listener then slows new connections from this address.
   third = start_server(port, chat, pause)
   send_huge_line(port)
-  ensure(exec.stop(third, :term, 10s) is :exited(0), "a clean stop")
+  stop_server(third)
 }

@@ -2,8 +2,6 @@
 // command at once while meetings are fading, joins a round, and then is late for one. The test
 // runner sets PORT.
 import clock
-import exec
-import net
 import settings
 import server/listener { Connection }
 import server/rules
@@ -12,7 +10,7 @@ import /src/protocol
 import /src/roster { Name }
 import /src/state { database }
 import ./support/office {
-  ensure, expect_line, join_next_round, log_in, people, read_line, start_server,
+  ensure, expect_line, join_next_round, people, read_line, start_server, stop_server, with_everyone,
 }
 
 const rounds = 365
@@ -59,10 +57,7 @@ fn read_reply(edit client: Connection) -> Text {
   }
 }
 
-fn try_each_command(port: net.Port) {
-  sockets = List.filled_by(people, _ => net.connect("127.0.0.1", port))
-  var clients = List.filled_by(people, person => log_in(sockets[person], person))
-
+fn try_each_command(edit clients: List<Connection>) {
   for command in commands() {
     began = Clock.monotonic()
     for edit client in clients { client.send("{command}\n") }
@@ -79,18 +74,14 @@ fn try_each_command(port: net.Port) {
   }
 }
 
-fn run_round(port: net.Port, period: Duration) {
-  sockets = List.filled_by(people, _ => net.connect("127.0.0.1", port))
-  var clients = List.filled_by(people, person => log_in(sockets[person], person))
+fn run_round(edit clients: List<Connection>, period: Duration) {
   starts = join_next_round(edit clients, period)
   for edit client in clients { expect_line(edit client, "chat ") }
   Console.print("a round: {Clock.now() - starts}")
   ensure(Clock.now() - starts < patience, "a round to start within {patience}")
 }
 
-fn run_late_seating(port: net.Port, chat: Duration, pause: Duration) {
-  sockets = List.filled_by(people, _ => net.connect("127.0.0.1", port))
-  var clients = List.filled_by(people, person => log_in(sockets[person], person))
+fn run_late_seating(edit clients: List<Connection>, chat: Duration, pause: Duration) {
   starts = Clock.now().round_up(chat + pause)
   _ = clock.sleep_until(starts + 500ms)
   for edit client in clients { client.send("join\n") }
@@ -107,14 +98,14 @@ fn main() {
   save_meetings()
 
   first = start_server(port, 8m, 2m)
-  try_each_command(port)
-  ensure(exec.stop(first, :term, 10s) is :exited(0), "a clean stop")
+  with_everyone(port, try_each_command)
+  stop_server(first)
 
   second = start_server(port, 4s, 1s)
-  run_round(port, 5s)
-  ensure(exec.stop(second, :term, 10s) is :exited(0), "a clean stop")
+  with_everyone(port, clients => run_round(edit clients, 5s))
+  stop_server(second)
 
   third = start_server(port, 20s, 1s)
-  run_late_seating(port, 20s, 1s)
-  ensure(exec.stop(third, :term, 10s) is :exited(0), "a clean stop")
+  with_everyone(port, clients => run_late_seating(edit clients, 20s, 1s))
+  stop_server(third)
 }

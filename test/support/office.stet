@@ -41,11 +41,25 @@ pub fn start_server(port: net.Port, chat: Duration, pause: Duration) -> exec.Chi
   server
 }
 
-pub fn log_in(socket: net.Conn, person: Int) -> Connection {
+pub fn stop_server(take server: exec.Child) {
+  ensure(exec.stop(server, :term, 10s) is :exited(0), "a clean stop")
+}
+
+pub fn sign_in(socket: net.Conn, person: Int) -> Connection {
   var connection = listener.wrap_outgoing(socket.id(), 60s)
   connection.send("login {token(person)}\n")
   expect_line(edit connection, "ok login p{person} ")
   connection
+}
+
+// Signs everyone in for as long as `act` takes. Their connections are in the roster's order.
+pub fn with_everyone<T: Owned, E>(
+  port: net.Port,
+  act: fn(edit List<Connection>) -> T fails E,
+) -> T {
+  sockets = List.filled_by(people, _ => net.connect("127.0.0.1", port))
+  var clients = List.filled_by(people, person => sign_in(sockets[person], person))
+  act(edit clients)
 }
 
 // Returns when the round starts.
