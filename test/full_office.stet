@@ -97,11 +97,11 @@ fn main() {
   port = settings.port("PORT") else panic("PORT isn't set")
   office.save_roster(organizers: 1)
 
-  first = start_server(port, chat, pause)
+  first = start_server(port, "--chat={chat} --pause={pause}")
   partners = with_everyone(port, clients => run_round(edit clients, port))
   _ = exec.stop(first, :kill, 10s)
 
-  second = start_server(port, short_chat, pause)
+  second = start_server(port, "--chat={short_chat} --pause={pause}")
   socket = net.connect("127.0.0.1", port)
   var client = sign_in(socket, 0)
   client.send("skips\nreport\n")
@@ -113,7 +113,7 @@ fn main() {
   stop_server(second)
 
   // This has its own server, since the listener then slows new connections from this address.
-  third = start_server(port, chat, pause)
+  third = start_server(port, "--chat={chat} --pause={pause}")
   send_huge_line(port)
   stop_server(third)
 }

@@ -97,15 +97,15 @@ fn main() {
   office.save_roster(organizers: people)
   save_meetings()
 
-  first = start_server(port, 8m, 2m)
+  first = start_server(port)
   with_everyone(port, try_each_command)
   stop_server(first)
 
-  second = start_server(port, 4s, 1s)
+  second = start_server(port, "--chat=4s --pause=1s")
   with_everyone(port, clients => run_round(edit clients, 5s))
   stop_server(second)
 
-  third = start_server(port, 20s, 1s)
+  third = start_server(port, "--chat=20s --pause=1s")
   with_everyone(port, clients => run_late_seating(edit clients, 20s, 1s))
   stop_server(third)
 }

@@ -27,14 +27,14 @@ pub fn expect_line(edit connection: Connection, start: Str) {
   ensure(line.starts_with(start), "{start}, but got {line}")
 }
 
-pub fn start_server(port: net.Port, chat: Duration, pause: Duration) -> exec.Child {
+pub fn server_command(port: net.Port, options: Str = "") -> exec.Command {
   program = Env.get("PROGRAM") else panic("PROGRAM isn't set")
-  command = exec.any_program(program, [
-    "--listen=127.0.0.1:{port}",
-    "--people=people.txt",
-    "--chat={chat}",
-    "--pause={pause}",
-  ])
+  arguments = "--listen=127.0.0.1:{port} --people=people.txt {options}"
+  exec.any_program(program, arguments.words().map(word => copy word))
+}
+
+pub fn start_server(port: net.Port, options: Str = "") -> exec.Child {
+  command = server_command(port, options)
   :started(server) = exec.start(command, exec.Start { output: :pipe, error: :inherit })
     else panic("the server didn't start")
   ensure(Exec.stream(server, :output)?.next() is not none, "the server to start")
