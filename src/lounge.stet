@@ -5,6 +5,7 @@ import ./notice { Event, Notice, to_each }
 import ./refusal { Refusal }
 import ./repeats
 import ./roster { Name }
+import ./seating { Seating }
 import ./state { State }
 
 const rounds_per_wait = 2
@@ -14,18 +15,12 @@ type Place = waiting(last_round: Int) | chatting(ChatId)
 
 pub data Spoken { notices: List<Notice>, newly_met: List<Name> }
 
-// What a round's start leaves for its late seating. It goes by name, so hanging up doesn't undo it.
-pub data LateSeating {
-  seated: Set<Name>,  // They've had their conversation for this round, even if it has ended.
-  choosy: Set<Name>,  // They weren't seated, and skipped most of the others who were waiting.
-}
-
 pub type Lounge {
   places: Table<Name, Place> = Table(),
   chats: Table<ChatId, Chat> = Table(),
   next_id: ChatId = 0,
-  round: Int = 0,                                  // how many have started
-  pub readonly late: Frozen<LateSeating>? = none,  // It's frozen, since each command copies it.
+  round: Int = 0,                              // how many have started
+  pub readonly late: Frozen<Seating>? = none,  // It's frozen, since each command copies it.
 }
   claim every id: ChatId {
     if @chats.has(id) { id < @next_id }
@@ -168,7 +163,7 @@ pub fn Lounge.is_waiting(self, name: Name) -> Bool { @places.get(name) is some(:
 
 // Whether a late seating is due that could seat this person. It mustn't depend on skips.
 pub fn Lounge.can_seat_late(self, name: Name) -> Bool {
-  @late is some(late) and not late.seated.has(name)
+  @late is some(late) and late.can_seat(name)
 }
 
 pub fn Lounge.waiting(self) -> List<Name> {
@@ -301,7 +296,7 @@ pub fn Lounge.start_round(
   claim @adds_only_compatible_chats(old self, saved)
 
   // Nobody who skips most of those who were waiting gets someone they met in the last 30 days.
-  claim @adds_no_forced_repeats(old self, Set(), saved, now)
+  claim @adds_no_forced_repeats(old self, Seating.first(), saved, now)
 
   // Someone whose chat was extended stays in it, and only those who were waiting get a new one.
   claim @moves_only_the_waiting(old self)
@@ -310,7 +305,7 @@ pub fn Lounge.start_round(
   claim @has_chats_as_told(result)
 
   // Each group is told who is in it. The rest are all told the same, whatever the reason.
-  claim result == @announcements(groups, length, Set())
+  claim result == @announcements(groups, length, Seating.first())
 
   // The late seating will know of everyone who's in a chat, whether it's new or extended.
   claim if @lists_each_chat_once() { @remembers_the_seated() }
@@ -324,10 +319,10 @@ pub fn Lounge.start_round(
 
   @round += 1
   waiting = @waiting()
-  notices = @seat(groups, length, Set(), Set(), saved, now)
+  notices = @seat(Seating.first(), groups, saved, now, length)
   seated = Set.of(@chatting())
   choosy = waiting.filter(name => not seated.has(name) and repeats.skips_most(name, waiting, saved))
-  @late = Frozen.of(LateSeating { seated, choosy: Set.of(choosy) })
+  @late = Frozen.of(Seating { seated, choosy: Set.of(choosy) })
   notices
 }
 
@@ -347,11 +342,11 @@ pub fn Lounge.seat_latecomers(
   claim @has_chats_as_told(result)
 
   // Those who are left out are all told the same, unless they've had their chat for this round.
-  claim before.late is some(due) and result == @announcements(groups, length, due.seated)
+  claim before.late is some(due) and result == @announcements(groups, length, due)
   claim every notice in result { before.can_seat_late(notice.to) }
 
   // The 30 days apply to whoever skips most of those waiting now, or did as the round started.
-  claim before.late is some(due) and @adds_no_forced_repeats(before, due.choosy, saved, now)
+  claim before.late is some(due) and @adds_no_forced_repeats(before, due, saved, now)
 
   // Nobody gets a second conversation in the round, now or at another late seating.
   claim @seats_nobody_again(before) and @late is none
@@ -368,25 +363,24 @@ pub fn Lounge.seat_latecomers(
     panic("the pairing proposed a group that can't meet")
   }
 
-  @seat(groups, length, late.seated, late.choosy, saved, now)
+  @seat(late.value, groups, saved, now, length)
 }
 
 fn Lounge.seat(
   edit self,
+  seating: Seating,
   groups: [List<Name>],
-  length: Duration,
-  sitting_out: Set<Name>,
-  choosy: Set<Name>,
   saved: State,
   now: Moment,
+  length: Duration,
 ) -> List<Notice> {
   spec before = old self
 
   claim @adds_only_compatible_chats(before, saved)
-  claim @adds_no_forced_repeats(before, choosy, saved, now)
+  claim @adds_no_forced_repeats(before, seating, saved, now)
   claim @moves_only_the_waiting(before)
   claim @has_chats_as_told(result)
-  claim result == @announcements(groups, length, sitting_out)
+  claim result == @announcements(groups, length, seating)
   claim @has_no_new_wishes(before) and identical(@late, before.late)
   claim every notice in result { before.is_waiting(notice.to) }
   claim every id: ChatId {
@@ -396,21 +390,14 @@ fn Lounge.seat(
   waiting = @waiting()  // This is taken first, since seating a group leaves fewer.
   var notices = List<Notice>()
   for group in groups {
-    if repeats.has_forced_repeat(group, waiting, choosy, saved, now) {
+    if repeats.has_forced_repeat(group, waiting, seating.choosy, saved, now) {
       panic("the pairing proposed a group that can't meet")
     }
 
     notices.append(@start_chat(group, length, saved))
   }
 
-  notices + to_each(@left_over(sitting_out), :unmatched)
-}
-
-fn Lounge.left_over(self, sitting_out: Set<Name>) -> List<Name> {
-  // Nobody else is passed over, since a missing `unmatched` could give a skip away.
-  claim every name in @waiting() { result.has(name) == not sitting_out.has(name) }
-
-  @waiting().filter(name => not sitting_out.has(name))
+  notices + to_each(seating.candidates(@waiting()), :unmatched)
 }
 
 spec fn Lounge.adds_only_compatible_chats(self, before: Lounge, saved: State) -> Bool {
@@ -425,13 +412,13 @@ spec fn Lounge.adds_only_compatible_chats(self, before: Lounge, saved: State) ->
 spec fn Lounge.adds_no_forced_repeats(
   self,
   before: Lounge,
-  choosy: Set<Name>,
+  seating: Seating,
   saved: State,
   now: Moment,
 ) -> Bool {
   every id: ChatId {
     if not before.chats.has(id) and @chats.get(id) is some(chat) {
-      repeats.is_free_of_forced_repeats(chat.members, before.waiting(), choosy, saved, now)
+      repeats.is_free_of_forced_repeats(chat.members, before.waiting(), seating.choosy, saved, now)
     }
   }
 }
@@ -446,10 +433,10 @@ spec fn Lounge.announcements(
   self,
   groups: [List<Name>],
   length: Duration,
-  sitting_out: Set<Name>,
+  seating: Seating,
 ) -> [Notice] {
   groups.flat_map(group => introductions(group, length))
-    + to_each(@left_over(sitting_out), :unmatched)
+    + to_each(seating.candidates(@waiting()), :unmatched)
 }
 
 spec fn introductions(group: [Name], length: Duration) -> [Notice] {

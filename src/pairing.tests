@@ -2,7 +2,8 @@ import random
 import ./exhaustive { most_placed }
 import ./fading { Window, default_window }
 import ./prospects { Score }
-import ./roster { Roster }
+import ./roster { Name, Roster }
+import ./seating { Seating }
 import ./web { Meeting, Web }
 
 type Count = Int where 0 <= it <= 10
@@ -28,7 +29,7 @@ fn office_of(
 
   skips = Map.of(names, name => (name, names.filter(_ => rng.below(100) < skip_percent)))
   web = Web(office, meetings, Moment.epoch(), window)
-  Prospects(names, name => skips[name], office, web, Moment.epoch())
+  Prospects(Seating.first(), names, name => skips[name], office, web, Moment.epoch())
 }
 
 // Prospects in one circle, where only the listed pairs may meet, with these scores.
@@ -39,7 +40,8 @@ fn only(size: Size, pairs: [(Size, Size, Score)]) -> Prospects {
     scores[b][a] = score
   }
 
-  Prospects { circles: List.filled(size, 0), scores }
+  names = List.filled_by(size, i => Name("p{i}"))
+  Prospects { names, circles: List.filled(size, 0), scores }
 }
 
 fn in_order(groups: [Group]) -> List<Group> { groups.map(group => group.sorted()).sorted() }

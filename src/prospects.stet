@@ -1,6 +1,7 @@
-// How good a match each two waiting people would be. They're numbered from 0, in the order given.
+// How good a match each two of a seating's candidates would be.
 import ./repeats
 import ./roster { Name, Roster }
+import ./seating { Seating }
 import ./web { Web }
 
 // What two people gain each time that the time since they met doubles. It's large enough to tell
@@ -21,35 +22,36 @@ pub const strangers_in_separate_circles = separate_circles + strangers + per_lin
 pub type Score = u32
 
 pub data Prospects {
+  names: List<Name>,  // People are numbered by their place in this list.
   circles: List<Size>,
   scores: List<List<Score?>>,  // It's symmetric, and none for two who can't be placed together.
 }
 
-// `skips_of` returns the people whom someone skips, each of them once. Those who are `sitting_out`
-// are waiting too, but can't be placed, so they only count toward who skips most of the others.
-// The `choosy` get no recent repeat, however few they skip now.
+// `skips_of` returns the people whom someone skips, each of them once. Everyone who is waiting
+// counts toward who skips most of the others, even if this seating can't seat them.
 pub fn Prospects.new(
+  seating: Seating,
   waiting: [Name],
   skips_of: fn(Name) -> List<Name>,
   office: Roster,
   web: Web,
   now: Moment,
-  sitting_out: Set<Name> = Set(),
-  choosy: Set<Name> = Set(),
 ) -> Prospects {
+  names = seating.candidates(waiting)
   positions =
-    waiting.map(name => office.position(name) else panic("only the roster's people can sign in"))
+    names.map(name => office.position(name) else panic("only the roster's people can sign in"))
   var scores = positions.map(position => {
     all_scores = scores_for(position, office, web, now)
     positions.map(other => all_scores[other])
   })
 
-  numbers = Map.of_pairs(List.filled_by(waiting.size, number => (waiting[number], number)))
-  for number, name in waiting {
+  numbers = Map.of_pairs(List.filled_by(names.size, number => (names[number], number)))
+  waiting_again = Set.of(waiting.filter(name => not seating.can_seat(name)))
+  for number, name in names {
     skips = skips_of(name)
     var ruled_out: List<Int> = skips.filter_map(skipped => numbers.get(skipped))
-    skip_count = ruled_out.size + skips.count(skipped => sitting_out.has(skipped))
-    if choosy.has(name) or repeats.is_most(skip_count, waiting.size + sitting_out.size - 1) {
+    skip_count = ruled_out.size + skips.count(skipped => waiting_again.has(skipped))
+    if seating.choosy.has(name) or repeats.is_most(skip_count, waiting.size - 1) {
       for other in web.acquaintances[positions[number]] {
         if not repeats.is_recent(other.last_met, now) { continue }
         ruled_out.push(numbers.get(office.people[other.person].name) else continue)
@@ -62,7 +64,7 @@ pub fn Prospects.new(
     }
   }
 
-  Prospects { circles: positions.map(position => web.circles[position]), scores }
+  Prospects { names, circles: positions.map(position => web.circles[position]), scores }
 }
 
 pub fn Prospects.size(self) -> Size { @scores.size }

@@ -30,6 +30,7 @@ fn prospects_at(time: Moment, skips: [(Name, Name)]) -> Prospects {
     Meeting { a: "ann", b: "just-now", at: now - 5m },
   ]
   Prospects(
+    Seating.first(),
     office.people.map(person => person.name),
     name => skips.filter(skip => skip.0 == name).map(skip => skip.1),
     office,

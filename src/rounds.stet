@@ -8,6 +8,7 @@ import ./pairing
 import ./prospects { Prospects }
 import ./roster { Name, Roster }
 import ./schedule { Schedule }
+import ./seating { Seating }
 import ./state { State, database }
 import ./switchboard { change_lounge, read_lounge, set_phase }
 import ./web { Web }
@@ -85,7 +86,7 @@ fn start_round(office: Roster, window: Window, length: Duration) {
   waiting = shuffled_waiting()
   saved = database.state()
   now = Clock.now()
-  groups = propose_groups(waiting, saved, office, now, window)
+  groups = propose_groups(Seating.first(), waiting, saved, office, now, window)
   change_lounge(lounge => lounge.start_round(groups, saved, now, length))
 }
 
@@ -99,7 +100,7 @@ fn seat_latecomers(office: Roster, window: Window, length: Duration) {
   waiting = shuffled_waiting()
   saved = database.state()
   now = Clock.now()
-  groups = propose_groups(waiting, saved, office, now, window, late.seated, late.choosy)
+  groups = propose_groups(late.value, waiting, saved, office, now, window)
   change_lounge(lounge => lounge.seat_latecomers(groups, saved, now, length))
 }
 
@@ -125,19 +126,16 @@ spec fn is_latest(checked: State) -> Bool {
 }
 
 fn propose_groups(
+  seating: Seating,
   waiting: [Name],
   saved: State,
   office: Roster,
   now: Moment,
   window: Window,
-  seated: Set<Name> = Set(),
-  choosy: Set<Name> = Set(),
 ) -> List<List<Name>> {
-  free = waiting.filter(name => not seated.has(name))
-  if free.is_empty() { return [] }
+  if not waiting.any(name => seating.can_seat(name)) { return [] }  // A Web reads every meeting.
 
-  sitting_out = Set.of(waiting.filter(name => seated.has(name)))
   web = Web(office, saved.meetings(), now, window)
-  prospects = Prospects(free, name => saved.skips_of(name), office, web, now, sitting_out, choosy)
-  pairing.propose(prospects).map(group => group.map(number => free[number]).sorted())
+  prospects = Prospects(seating, waiting, name => saved.skips_of(name), office, web, now)
+  pairing.propose(prospects).map(group => group.map(number => prospects.names[number]).sorted())
 }

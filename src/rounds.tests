@@ -68,7 +68,7 @@ test "whoever skips most of the others gets no repeat, and otherwise a round pla
   for size in 0..=8 {
     (office, history) = random_office(size, seed)
     saved = history.saved()
-    groups = propose_groups(history.waiting, saved, office, now, window)
+    groups = propose_groups(Seating.first(), history.waiting, saved, office, now, window)
     expect groups.all(group => history.allows(group))
     expect groups.sum(group => group.size)
       == most_placed(history.waiting, group => history.allows(group))
@@ -86,7 +86,7 @@ test "a late seating places all it can, but no repeat and nobody who has had a c
     saved = at_start.saved()
     var lounge = Lounge()
     for name in at_start.waiting { lounge.join(name) }
-    first_groups = propose_groups(at_start.waiting, saved, office, now, day)
+    first_groups = propose_groups(Seating.first(), at_start.waiting, saved, office, now, day)
     _ = lounge.start_round(first_groups, saved, now, 8m)
 
     // Most people join, even if they have to leave a chat to do it.
@@ -104,7 +104,7 @@ test "a late seating places all it can, but no repeat and nobody who has had a c
 
     free = history.waiting.filter(name => not first_groups.any(group => group.has(name)))
     late = lounge.late else panic("the round has started")
-    groups = propose_groups(history.waiting, saved, office, now, day, late.seated, late.choosy)
+    groups = propose_groups(late.value, history.waiting, saved, office, now, day)
     expect groups.all(group => history.allows(group) and group.all(name => free.has(name)))
     expect groups.sum(group => group.size) == most_placed(free, group => history.allows(group))
     _ = lounge.seat_latecomers(groups, saved, now, 7m)  // It panics if its own check disagrees.
@@ -141,7 +141,7 @@ test "with any window, matches are scored in the order that the rules give" (see
   (office, history) = random_office(7, seed)
   names = office.people.map(person => person.name)
   web = Web(office, history.saved().meetings(), now, window)
-  scores = Prospects(names, _ => [], office, web, now).scores
+  scores = Prospects(Seating.first(), names, _ => [], office, web, now).scores
 
   var matches = List<((Int, Duration), Int)>()
   for a in 0..names.size {
