@@ -359,10 +359,6 @@ pub fn Lounge.seat_latecomers(
   claim every notice in result { before.chat_id(notice.to) is none }
 
   late = @late.take() else panic("no late seating is due")
-  if groups.any(group => group.any(name => late.seated.has(name))) {
-    panic("the pairing proposed a group that can't meet")
-  }
-
   @seat(late.value, groups, saved, now, length)
 }
 
@@ -383,6 +379,10 @@ fn Lounge.seat(
   claim result == @announcements(groups, length, seating)
   claim @has_no_new_wishes(before) and identical(@late, before.late)
   claim every notice in result { before.is_waiting(notice.to) }
+  claim every group in groups {
+    every name in group { not seating.seated.has(name) }
+  }
+
   claim every id: ChatId {
     if not before.chats.has(id) and @chats.get(id) is some(chat) { groups.has(chat.members) }
   }
@@ -390,14 +390,31 @@ fn Lounge.seat(
   waiting = @waiting()  // This is taken first, since seating a group leaves fewer.
   var notices = List<Notice>()
   for group in groups {
-    if repeats.has_forced_repeat(group, waiting, seating.choosy, saved, now) {
+    if not @may_seat(group, seating, waiting, saved, now) {
       panic("the pairing proposed a group that can't meet")
     }
 
-    notices.append(@start_chat(group, length, saved))
+    notices.append(@start_chat(group, length))
   }
 
   notices + to_each(seating.candidates(@waiting()), :unmatched)
+}
+
+// The lounge doesn't trust the pairing, so these are all the checks on a group that it proposes.
+// `waiting` is everyone who was waiting as the seating began.
+fn Lounge.may_seat(
+  self,
+  group: [Name],
+  seating: Seating,
+  waiting: [Name],
+  saved: State,
+  now: Moment,
+) -> Bool {
+  2 <= group.size <= 3
+    and group.all(name => group.count(other => other == name) == 1)
+    and group.all(name => @is_waiting(name) and seating.can_seat(name))
+    and not has_skip(group, saved)
+    and not repeats.has_forced_repeat(group, waiting, seating.choosy, saved, now)
 }
 
 spec fn Lounge.adds_only_compatible_chats(self, before: Lounge, saved: State) -> Bool {
@@ -453,10 +470,11 @@ spec fn Lounge.has_chats_as_told(self, notices: [Notice]) -> Bool {
   }
 }
 
-// This is the only way into a chat, and it doesn't trust the pairing.
-fn Lounge.start_chat(edit self, group: [Name], length: Duration, saved: State) -> List<Notice> {
+// This is the only way into a chat.
+fn Lounge.start_chat(edit self, group: [Name], length: Duration) -> List<Notice> {
+  proved require every name in group { @is_waiting(name) }
+
   claim @chats.get(old @next_id) is some(chat) and chat.members == group
-  claim are_compatible(group, saved)
   claim @moves_only_the_waiting(old self)
   claim @has_chats_as_told(result)
   claim result == introductions(group, length)
@@ -464,8 +482,6 @@ fn Lounge.start_chat(edit self, group: [Name], length: Duration, saved: State) -
   claim every id: ChatId {
     id == old @next_id or @chats.get(id) == (old self).chats.get(id)
   }
-
-  if not @may_start_chat(group, saved) { panic("the pairing proposed a group that can't meet") }
 
   id = @next_id
   chat = Chat(group)
@@ -487,12 +503,6 @@ fn place_all(edit places: Table<Name, Place>, names: [Name], place: Place?) {
 
     if place is some(it) { places.put(name, it) } else { places.remove(name) }
   }
-}
-
-fn Lounge.may_start_chat(self, group: [Name], saved: State) -> Bool {
-  2 <= group.size <= 3
-    and group.all(name => @is_waiting(name) and group.count(other => other == name) == 1)
-    and not has_skip(group, saved)
 }
 
 fn has_skip(group: [Name], saved: State) -> Bool {

@@ -23,12 +23,16 @@ test "a round tells people who they're with, and the rest go on waiting" {
   expect told(notices, "cy") == [:unmatched] and lounge.waiting() == ["cy"]
 }
 
+fn Lounge.may_seat_first(self, group: [Name], saved: State) -> Bool {
+  @may_seat(group, Seating.first(), @waiting(), saved, Moment.epoch())
+}
+
 test "a group is refused unless it's two or three who are waiting, with no skip between them" {
   var lounge = lounge_with([["busy", "too"]]), saved = State.new()
   for name in ["ann", "bo", "cy", "di", "ed"] { lounge.join(name) }
   saved.skip("cy", "ann")
 
-  expect lounge.may_start_chat(["ann", "bo", "di"], saved)
+  expect lounge.may_seat_first(["ann", "bo", "di"], saved)
   refused: List<List<Name>> = [
     ["ann"],
     ["ann", "ann"],
@@ -38,7 +42,7 @@ test "a group is refused unless it's two or three who are waiting, with no skip 
     ["ann", "cy"],
     ["cy", "bo", "ann"],
   ]
-  for group in refused { expect not lounge.may_start_chat(group, saved) }
+  for group in refused { expect not lounge.may_seat_first(group, saved) }
 }
 
 test "a repeat is judged by who was waiting before any group was seated" {
