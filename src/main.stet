@@ -18,12 +18,11 @@ import ./switchboard { Board }
 import ./talk
 
 // Only the clock starts a round, seats its latecomers and ends it.
-claim never uses Lounge.start_round except [rounds.start_round]
-claim never uses Lounge.seat_latecomers except [rounds.seat_latecomers]
+claim never uses Lounge.start_round except [rounds.hold_seating]
+claim never uses Lounge.seat_latecomers except [rounds.hold_seating]
 claim never uses Lounge.end_round except [rounds.end_round]
 claim never uses Lounge.expire_waits except [rounds.end_round]
-claim never uses rounds.start_round except [rounds.run]
-claim never uses rounds.seat_latecomers except [rounds.run]
+claim never uses rounds.hold_seating except [rounds.run]
 claim never uses rounds.end_round except [rounds.run]
 
 // Only a command asks for more time, and every command takes the path that talk.stet's claims

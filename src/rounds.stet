@@ -13,10 +13,14 @@ import ./state { State, database }
 import ./switchboard { change_lounge, read_lounge, set_phase }
 import ./web { Web }
 
+type SeatingKind = first | late
+
 // Runs until it's canceled.
 pub fn run(schedule: Schedule, office: Roster, window: Window) {
   // A round starts once, and the next doesn't start until its bell has rung.
-  claim before start_round { start_round.calls.size <= end_round.calls.size }
+  claim before hold_seating(kind) {
+    kind is :late or hold_seating(:first).calls.size <= end_round.calls.size
+  }
 
   var paused_at = Clock.now()
   loop {
@@ -27,7 +31,7 @@ pub fn run(schedule: Schedule, office: Roster, window: Window) {
 
     // If this panics, people go on waiting, and the chats that are under way aren't lost.
     tasks.isolated(() => without_waiting(() => {
-      start_round(office, window, schedule.chat)
+      hold_seating(:first, office, window, schedule.chat)
       set_phase(:before_late_seating(late_at, ends))
     })) catch why {
       set_phase(:before_bell(ends))
@@ -36,7 +40,7 @@ pub fn run(schedule: Schedule, office: Roster, window: Window) {
 
     if tasks.sleep(time_until(late_at)) is not :woke { return }
     tasks.isolated(() => without_waiting(() => {
-      seat_latecomers(office, window, time_until(ends))
+      hold_seating(:late, office, window, time_until(ends))
     })) catch why {
       Log.line("a late seating wasn't held: {why}")
     }
@@ -75,33 +79,31 @@ fn wait_for_start(schedule: Schedule, paused_at: Moment) -> Bool {
 // that it reads the lounge and the skip lists, and the time that it acts on them.
 fn without_waiting(work: nonblocking fn()) { work() }
 
-fn start_round(office: Roster, window: Window, length: Duration) {
+fn hold_seating(kind: SeatingKind, office: Roster, window: Window, length: Duration) {
   claim change_lounge.calls.size <= 1
 
   // Groups are checked against the saved data and the clock, and not against some other copy.
   claim before Lounge.start_round(_, _, checked, time) {
-    is_latest(checked) and last Clock.now returned time
+    kind is :first and is_latest(checked) and last Clock.now returned time
   }
 
-  waiting = shuffled_waiting()
-  saved = database.state()
-  now = Clock.now()
-  groups = propose_groups(Seating.first(), waiting, saved, office, now, window)
-  change_lounge(lounge => lounge.start_round(groups, saved, now, length))
-}
-
-fn seat_latecomers(office: Roster, window: Window, length: Duration) {
-  claim change_lounge.calls.size <= 1
   claim before Lounge.seat_latecomers(_, _, checked, time) {
-    is_latest(checked) and last Clock.now returned time
+    kind is :late and is_latest(checked) and last Clock.now returned time
   }
 
-  late = read_lounge(lounge => lounge.late) else return  // The round didn't start.
+  seating = match kind {
+    :first => Frozen.of(Seating.first())
+    :late => read_lounge(lounge => lounge.late) else return  // The round didn't start.
+  }
+
   waiting = shuffled_waiting()
   saved = database.state()
   now = Clock.now()
-  groups = propose_groups(late.value, waiting, saved, office, now, window)
-  change_lounge(lounge => lounge.seat_latecomers(groups, saved, now, length))
+  groups = propose_groups(seating.value, waiting, saved, office, now, window)
+  change_lounge(lounge => match kind {
+    :first => lounge.start_round(groups, saved, now, length)
+    :late => lounge.seat_latecomers(groups, saved, now, length)
+  })
 }
 
 // Chance settles ties, so that the same person isn't always the one who's left over.
