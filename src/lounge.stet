@@ -8,6 +8,8 @@ import ./roster { Name }
 import ./seating { Seating }
 import ./state { State }
 
+part lounge/seatings, lounge/proofs
+
 const rounds_per_wait = 2
 
 pub type ChatId = Int
@@ -96,62 +98,6 @@ spec fn are_alike(first: Chat?, second: Chat?) -> Bool {
   if first is some(a) { second is some(b) and a.looks_like(b) } else { second is none }
 }
 
-pub proof fn nobody_is_in_two_chats(lounge: Lounge, name: Name, first: ChatId, second: ChatId) {
-  claim if lounge.is_member(name, first) and lounge.is_member(name, second) { first == second }
-}
-
-// `start` is the lounge just after either seating, and `earlier` and `later` are any two moments
-// from then until the next one. Whatever chats someone is in at those moments are the same chat.
-pub proof fn one_chat_per_round(start: Lounge, earlier: Lounge, later: Lounge, name: Name) {
-  require earlier.has_no_newcomers(start), later.has_no_newcomers(earlier)
-
-  claim later.has_no_newcomers(start)  // so it holds after any number of steps
-  claim every first: ChatId {
-    every second: ChatId {
-      if earlier.is_member(name, first) and later.is_member(name, second) { first == second }
-    }
-  }
-}
-
-// The same goes for a moment before a round's late seating and one after it. `start` is the lounge
-// just after `start_round`, and `before` and `after` are on either side of `seat_latecomers`.
-pub proof fn one_chat_across_seatings(
-  start: Lounge,
-  earlier: Lounge,
-  before: Lounge,
-  after: Lounge,
-  later: Lounge,
-  name: Name,
-) {
-  require start.remembers_the_seated(), identical(before.late, start.late)
-  require earlier.has_no_newcomers(start), before.has_no_newcomers(earlier)
-  require after.seats_nobody_again(before), later.has_no_newcomers(after)
-
-  claim every first: ChatId {
-    every second: ChatId {
-      if earlier.is_member(name, first) and later.is_member(name, second) { first == second }
-    }
-  }
-}
-
-pub spec fn Lounge.remembers_the_seated(self) -> Bool {
-  every id: ChatId {
-    every name: Name {
-      if @is_member(name, id) { @late is some(late) and late.seated.has(name) }
-    }
-  }
-}
-
-pub spec fn Lounge.seats_nobody_again(self, before: Lounge) -> Bool {
-  every id: ChatId {
-    every name: Name {
-      if @is_member(name, id) and not before.is_member(name, id) {
-        before.late is some(late) and not late.seated.has(name)
-      }
-    }
-  }
-}
-
 pub fn Lounge.new() -> Lounge { Lounge {} }
 
 pub fn Lounge.visit_tables(edit self, edit visitor: Visitor) {
@@ -161,25 +107,10 @@ pub fn Lounge.visit_tables(edit self, edit visitor: Visitor) {
 
 pub fn Lounge.is_waiting(self, name: Name) -> Bool { @places.get(name) is some(:waiting(_)) }
 
-// Whether a late seating is due that could seat this person. It mustn't depend on skips.
-pub fn Lounge.can_seat_late(self, name: Name) -> Bool {
-  @late is some(late) and late.can_seat(name)
-}
-
 pub fn Lounge.waiting(self) -> List<Name> {
   claim every name in result { @is_waiting(name) }
 
   @places.keys_where((_, place) => place is :waiting(_)).sorted()
-}
-
-fn Lounge.chatting(self) -> List<Name> {
-  claim every id in @chats.keys() {
-    if @chats.get(id) is some(chat) {
-      every member in chat.members { result.has(member) }
-    }
-  }
-
-  @chats.keys().flat_map(id => @chats.at(id).members)
 }
 
 fn Lounge.chat_id(self, name: Name) -> ChatId? {
@@ -284,213 +215,6 @@ pub fn Lounge.ask_for_more(edit self, name: Name) {
 
 // ## Rounds
 
-// Whoever isn't in a group goes on waiting.
-pub fn Lounge.start_round(
-  edit self,
-  groups: [List<Name>],
-  saved: State,
-  now: Moment,
-  length: Duration,
-) -> List<Notice> {
-  // Nobody in a new chat skips anyone else in it.
-  claim @adds_only_compatible_chats(old self, saved)
-
-  // Nobody who skips most of those who were waiting gets someone they met in the last 30 days.
-  claim @adds_no_forced_repeats(old self, Seating.first(), saved, now)
-
-  // Someone whose chat was extended stays in it, and only those who were waiting get a new one.
-  claim @moves_only_the_waiting(old self)
-
-  // Whoever is told of a new chat is in one with just those people.
-  claim @has_chats_as_told(result)
-
-  // Each group is told who is in it. The rest are all told the same, whatever the reason.
-  claim result == @announcements(groups, length, Seating.first())
-
-  // The late seating will know of everyone who's in a chat, whether it's new or extended.
-  claim if @lists_each_chat_once() { @remembers_the_seated() }
-
-  // Whoever the 30 days apply to now will get either no late seat, or one under the same rule.
-  claim every name in (old self).waiting() {
-    if repeats.is_choosy(name, (old self).waiting(), saved) {
-      @late is some(late) and (late.seated.has(name) or late.choosy.has(name))
-    }
-  }
-
-  @round += 1
-  waiting = @waiting()
-  notices = @seat(Seating.first(), groups, saved, now, length)
-  seated = Set.of(@chatting())
-  choosy = waiting.filter(name => not seated.has(name) and repeats.skips_most(name, waiting, saved))
-  @late = Frozen.of(Seating { seated, choosy: Set.of(choosy) })
-  notices
-}
-
-// A round has one late seating, and only if this lounge saw it start.
-pub fn Lounge.seat_latecomers(
-  edit self,
-  groups: [List<Name>],
-  saved: State,
-  now: Moment,
-  length: Duration,
-) -> List<Notice> {
-  spec before = old self
-
-  // It follows the same rules as the round's start.
-  claim @adds_only_compatible_chats(before, saved)
-  claim @moves_only_the_waiting(before)
-  claim @has_chats_as_told(result)
-
-  // Those who are left out are all told the same, unless they've had their chat for this round.
-  claim before.late is some(due) and result == @announcements(groups, length, due)
-  claim every notice in result { before.can_seat_late(notice.to) }
-
-  // The 30 days apply to whoever skips most of those waiting now, or did as the round started.
-  claim before.late is some(due) and @adds_no_forced_repeats(before, due, saved, now)
-
-  // Nobody gets a second conversation in the round, now or at another late seating.
-  claim @seats_nobody_again(before) and @late is none
-
-  // A chat that's under way doesn't change, and its members are told nothing.
-  claim every id: ChatId {
-    if before.chats.has(id) { @chats.get(id) == before.chats.get(id) }
-  }
-
-  claim every notice in result { before.chat_id(notice.to) is none }
-
-  late = @late.take() else panic("no late seating is due")
-  @seat(late.value, groups, saved, now, length)
-}
-
-fn Lounge.seat(
-  edit self,
-  seating: Seating,
-  groups: [List<Name>],
-  saved: State,
-  now: Moment,
-  length: Duration,
-) -> List<Notice> {
-  spec before = old self
-
-  claim @adds_only_compatible_chats(before, saved)
-  claim @adds_no_forced_repeats(before, seating, saved, now)
-  claim @moves_only_the_waiting(before)
-  claim @has_chats_as_told(result)
-  claim result == @announcements(groups, length, seating)
-  claim @has_no_new_wishes(before) and identical(@late, before.late)
-  claim every notice in result { before.is_waiting(notice.to) }
-  claim every group in groups {
-    every name in group { not seating.seated.has(name) }
-  }
-
-  claim every id: ChatId {
-    if not before.chats.has(id) and @chats.get(id) is some(chat) { groups.has(chat.members) }
-  }
-
-  waiting = @waiting()  // This is taken first, since seating a group leaves fewer.
-  var notices = List<Notice>()
-  for group in groups {
-    if not @may_seat(group, seating, waiting, saved, now) {
-      panic("the pairing proposed a group that can't meet")
-    }
-
-    notices.append(@start_chat(group, length))
-  }
-
-  notices + to_each(seating.candidates(@waiting()), :unmatched)
-}
-
-// The lounge doesn't trust the pairing, so these are all the checks on a group that it proposes.
-// `waiting` is everyone who was waiting as the seating began.
-fn Lounge.may_seat(
-  self,
-  group: [Name],
-  seating: Seating,
-  waiting: [Name],
-  saved: State,
-  now: Moment,
-) -> Bool {
-  2 <= group.size <= 3
-    and group.all(name => group.count(other => other == name) == 1)
-    and group.all(name => @is_waiting(name) and seating.can_seat(name))
-    and not has_skip(group, saved)
-    and not repeats.has_forced_repeat(group, waiting, seating.choosy, saved, now)
-}
-
-spec fn Lounge.adds_only_compatible_chats(self, before: Lounge, saved: State) -> Bool {
-  every id: ChatId {
-    @chats.get(id) == before.chats.get(id)
-      or (not before.chats.has(id)
-        and @chats.get(id) is some(chat)
-        and are_compatible(chat.members, saved))
-  }
-}
-
-spec fn Lounge.adds_no_forced_repeats(
-  self,
-  before: Lounge,
-  seating: Seating,
-  saved: State,
-  now: Moment,
-) -> Bool {
-  every id: ChatId {
-    if not before.chats.has(id) and @chats.get(id) is some(chat) {
-      repeats.is_free_of_forced_repeats(chat.members, before.waiting(), seating.choosy, saved, now)
-    }
-  }
-}
-
-spec fn Lounge.moves_only_the_waiting(self, before: Lounge) -> Bool {
-  every name: Name {
-    @places.get(name) == before.places.get(name) or before.is_waiting(name)
-  }
-}
-
-spec fn Lounge.announcements(
-  self,
-  groups: [List<Name>],
-  length: Duration,
-  seating: Seating,
-) -> [Notice] {
-  groups.flat_map(group => introductions(group, length))
-    + to_each(seating.candidates(@waiting()), :unmatched)
-}
-
-spec fn introductions(group: [Name], length: Duration) -> [Notice] {
-  group.map(to => Notice { to, event: :started(group.filter(member => member != to), length) })
-}
-
-spec fn Lounge.has_chats_as_told(self, notices: [Notice]) -> Bool {
-  every notice in notices {
-    if notice.event is :started(others, _) {
-      @chat_id(notice.to) is some(id)
-        and @chats.get(id) is some(chat)
-        and chat.others(notice.to) == others
-    }
-  }
-}
-
-// This is the only way into a chat.
-fn Lounge.start_chat(edit self, group: [Name], length: Duration) -> List<Notice> {
-  proved require every name in group { @is_waiting(name) }
-
-  claim @chats.get(old @next_id) is some(chat) and chat.members == group
-  claim @moves_only_the_waiting(old self)
-  claim @has_chats_as_told(result)
-  claim result == introductions(group, length)
-  claim every name: Name { not @has_asked(name, old @next_id) }
-  claim every id: ChatId {
-    id == old @next_id or @chats.get(id) == (old self).chats.get(id)
-  }
-
-  id = @next_id
-  chat = Chat(group)
-  place_all(edit @places, group, :chatting(id))
-  @chats.put(id, chat)
-  @next_id += 1
-  group.map(to => Notice { to, event: :started(chat.others(to), length) })
-}
-
 fn place_all(edit places: Table<Name, Place>, names: [Name], place: Place?) {
   claim every name: Name {
     places.get(name) == if names.has(name) { place } else { (old places).get(name) }
@@ -502,18 +226,6 @@ fn place_all(edit places: Table<Name, Place>, names: [Name], place: Place?) {
     }
 
     if place is some(it) { places.put(name, it) } else { places.remove(name) }
-  }
-}
-
-fn has_skip(group: [Name], saved: State) -> Bool {
-  claim result == not are_compatible(group, saved)
-
-  group.any(name => saved.skips_of(name).any(skipped => group.has(skipped)))
-}
-
-spec fn are_compatible(group: [Name], saved: State) -> Bool {
-  every a in group {
-    every b in group { not saved.skips(a, b) }
   }
 }
 
