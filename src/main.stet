@@ -13,6 +13,7 @@ import ./privacy
 import ./roster
 import ./rounds
 import ./schedule { Length, Schedule }
+import ./setup { Setup }
 import ./state { State, database }
 import ./switchboard { Board }
 import ./talk
@@ -50,8 +51,7 @@ fn main() {
   system.private_file_modes()  // so that this machine's other users can't read the skip lists
   options = cli.read<Options>("coffee")
   tokens = config.tokens_from_file(options.people.path())
-  setup = talk.Setup {
-    tokens,
+  setup = Setup {
     office: roster.from_tokens(tokens),
     schedule: Schedule { chat: options.chat, pause: options.pause },
     window: options.window,
@@ -64,19 +64,19 @@ fn main() {
   data: Path = options.data?.path() else "data"
   with saved_state.Store = database.open_in(data, saved_state.Options {}),
       Board = switchboard.new() {
-    database.upkeep().run(() => serve(options.listen, setup))
+    database.upkeep().run(() => serve(options.listen, tokens, setup))
   }
 }
 
-fn serve(address: net.Address, setup: talk.Setup) {
+fn serve(address: net.Address, tokens: config.Tokens, setup: Setup) {
   has_listened = listener.serve(
     address.host,
     address.port,
     talk.options,
     port => Console.line("listening on {address.line_with_port(port)}"),
-    connection => talk.handle_connection(edit connection, setup),
+    connection => talk.handle_connection(edit connection, tokens, setup),
     talk.send_goodbye,
-    background: () => rounds.run(setup.schedule, setup.office, setup.window),
+    background: () => rounds.run(setup),
   )
   if not has_listened { tasks.quit(1) }
 }

@@ -9,6 +9,7 @@ import ./prospects { Prospects }
 import ./roster { Name, Roster }
 import ./schedule { Schedule }
 import ./seating { Seating }
+import ./setup { Setup }
 import ./state { State, database }
 import ./switchboard { change_lounge, read_lounge, set_phase }
 import ./web { Web }
@@ -16,12 +17,13 @@ import ./web { Web }
 type SeatingKind = first | late
 
 // Runs until it's canceled.
-pub fn run(schedule: Schedule, office: Roster, window: Window) {
+pub fn run(setup: Setup) {
   // A round starts once, and the next doesn't start until its bell has rung.
   claim before hold_seating(kind) {
     kind is :late or hold_seating(:first).calls.size <= end_round.calls.size
   }
 
+  schedule = setup.schedule
   var paused_at = Clock.now()
   loop {
     if not wait_for_start(schedule, paused_at) { return }
@@ -31,7 +33,7 @@ pub fn run(schedule: Schedule, office: Roster, window: Window) {
 
     // If this panics, people go on waiting, and the chats that are under way aren't lost.
     tasks.isolated(() => without_waiting(() => {
-      hold_seating(:first, office, window, schedule.chat)
+      hold_seating(:first, setup, schedule.chat)
       set_phase(:before_late_seating(late_at, ends))
     })) catch why {
       set_phase(:before_bell(ends))
@@ -40,7 +42,7 @@ pub fn run(schedule: Schedule, office: Roster, window: Window) {
 
     if tasks.sleep(time_until(late_at)) is not :woke { return }
     tasks.isolated(() => without_waiting(() => {
-      hold_seating(:late, office, window, time_until(ends))
+      hold_seating(:late, setup, time_until(ends))
     })) catch why {
       Log.line("a late seating wasn't held: {why}")
     }
@@ -79,7 +81,7 @@ fn wait_for_start(schedule: Schedule, paused_at: Moment) -> Bool {
 // that it reads the lounge and the skip lists, and the time that it acts on them.
 fn without_waiting(work: nonblocking fn()) { work() }
 
-fn hold_seating(kind: SeatingKind, office: Roster, window: Window, length: Duration) {
+fn hold_seating(kind: SeatingKind, setup: Setup, length: Duration) {
   claim change_lounge.calls.size <= 1
 
   // Groups are checked against the saved data and the clock, and not against some other copy.
@@ -99,7 +101,7 @@ fn hold_seating(kind: SeatingKind, office: Roster, window: Window, length: Durat
   waiting = shuffled_waiting()
   saved = database.state()
   now = Clock.now()
-  groups = propose_groups(seating.value, waiting, saved, office, now, window)
+  groups = propose_groups(seating.value, waiting, saved, setup.office, now, setup.window)
   change_lounge(lounge => match kind {
     :first => lounge.start_round(groups, saved, now, length)
     :late => lounge.seat_latecomers(groups, saved, now, length)

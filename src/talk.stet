@@ -7,11 +7,10 @@ import server/rate
 import server/rules
 import server/saved_state
 import ./commands { Entry }
-import ./fading { Window }
 import ./protocol { Command, max_line_size }
 import ./refusal { Refusal }
-import ./roster { Name, Person, Roster }
-import ./schedule { Schedule }
+import ./roster { Name, Person }
+import ./setup { Setup }
 import ./state { State, database }
 import ./switchboard { Board, Session }
 
@@ -30,10 +29,11 @@ pub const options: listener.Options = listener.Options {
   shutdown_timeout: 4s,
 }
 
-// What's fixed at startup.
-pub data Setup { tokens: config.Tokens, office: Roster, schedule: Schedule, window: Window }
-
-pub fn handle_connection(edit connection: listener.Connection, setup: Setup) {
+pub fn handle_connection(
+  edit connection: listener.Connection,
+  tokens: config.Tokens,
+  setup: Setup,
+) {
   // Each command is the one that was just read, and is run for the person who signed in.
   claim before run_command(command, session) {
     last protocol.parse_command returned parsed
@@ -52,7 +52,7 @@ pub fn handle_connection(edit connection: listener.Connection, setup: Setup) {
     Session.has_news,
   ]
 
-  person = sign_in(edit connection, setup.tokens) catch Refusal(refusal) {
+  person = sign_in(edit connection, tokens) catch Refusal(refusal) {
     return connection.send(refusal.line())
   }
 
