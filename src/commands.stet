@@ -1,13 +1,29 @@
 // What each command does and answers, as a function of the lounge and the saved data.
-import ./fading { Window }
 import ./lounge { ChatId, Lounge }
 import ./notice { Notice, to_each }
 import ./protocol { Command, time_text }
 import ./refusal { Refusal }
 import ./report { ReportCache }
-import ./roster { Name, Roster }
-import ./schedule { Countdown }
+import ./roster { Name }
+import ./schedule { Phase }
+import ./setup { Setup }
 import ./state { State }
+
+// A command and its circumstances. It borrows them, or each command would copy the roster.
+pub data Request {
+  sender: read Name,
+  command: read Command,
+  setup: read Setup,
+  now: Moment,
+  monotonic_now: MonotonicTime,
+}
+
+// All that a command can change in memory, and so all that could carry a secret to a later one.
+pub data Memory {
+  lounge: Lounge = Lounge(),
+  reports: ReportCache = ReportCache(),
+  phase: Phase = :before_bell(MonotonicTime.distant_past()),  // as if a round had just ended
+}
 
 // An edit of the saved data, which is made in the sender's name.
 pub type Entry = skip(Name) | unskip(Name) | met(List<Name>)
@@ -15,45 +31,40 @@ pub type Entry = skip(Name) | unskip(Name) | met(List<Name>)
 // The reply isn't sent until the entry has been saved.
 pub data Outcome { reply: Text, notices: List<Notice> = [], to_save: Entry? = none }
 
-pub fn carry_out(
-  edit lounge: Lounge,
-  edit reports: ReportCache,
-  me: Name,
-  command: Command,
-  saved: State,
-  office: Roster,
-  countdown: Countdown,
-  now: Moment,
-  window: Window,
-) -> Outcome fails Refusal {
-  spec before = old lounge
+pub fn carry_out(edit memory: Memory, request: Request, saved: State) -> Outcome fails Refusal {
+  spec before = old memory.lounge
+  spec sender = request.sender
 
-  // No command puts anyone in a chat.
-  claim lounge.has_no_newcomers(before)
+  // No command puts anyone in a chat, or moves a round on.
+  claim memory.lounge.has_no_newcomers(before)
+  claim memory.phase == old memory.phase
 
   // Only `more` counts as asking, and only for its sender. It's accepted from anyone in a chat.
   claim every id: ChatId {
     every name: Name {
-      if lounge.is_member(name, id) {
-        lounge.has_asked(name, id)
-          == (before.has_asked(name, id) or (command is :more and name == me))
+      if memory.lounge.is_member(name, id) {
+        memory.lounge.has_asked(name, id)
+          == (before.has_asked(name, id) or (request.command is :more and name == sender))
       }
     }
   }
 
   // A message goes, as it was written, to the others in the sender's chat and to nobody else.
-  claim if command is :say(text) {
-    if before.partners(me) is some(others) {
-      succeeds and result.notices == to_each(others, :said(me, text))
+  claim if request.command is :say(text) {
+    if before.partners(sender) is some(others) {
+      succeeds and result.notices == to_each(others, :said(sender, text))
     } else {
       fails
     }
   }
 
   // Any colleague can be skipped. Only `skip` and `unskip` edit a list, and just as they say.
-  claim if command is :skip(other) { succeeds == (other != me and office.has(other)) }
+  claim if request.command is :skip(other) {
+    succeeds == (other != sender and request.setup.office.has(other))
+  }
+
   claim if succeeds {
-    match command {
+    match request.command {
       :skip(other) => result.to_save == some(:skip(other))
       :unskip(other) => result.to_save == some(:unskip(other))
       else => result.to_save is none | some(:met(_))
@@ -61,21 +72,23 @@ pub fn carry_out(
   }
 
   // Every organizer can have either report, and nobody else can.
-  claim if command is :report(_) {
-    if office.is_organizer(me) { succeeds } else { fails refusal and refusal is :not_allowed }
+  claim if request.command is :report(_) {
+    if request.setup.office.is_organizer(sender) {
+      succeeds
+    } else {
+      fails refusal and refusal is :not_allowed
+    }
   }
 
-  match command {
+  me = request.sender
+  office = request.setup.office
+  match request.command {
     :join => {
-      lounge.join(me)
-      if lounge.can_seat_late(me) and countdown.late_seating is some(time) {
-        Outcome { reply: "ok join: a late seating starts in {time_text(time)}\n" }
-      } else {
-        Outcome { reply: "ok join: the next round starts in {time_text(countdown.round)}\n" }
-      }
+      memory.lounge.join(me)
+      Outcome { reply: join_reply(memory, request) }
     }
     :say(text) => {
-      spoken = lounge.say(me, text)
+      spoken = memory.lounge.say(me, text)
       Outcome {
         reply: "ok say\n",
         notices: spoken.notices,
@@ -83,11 +96,11 @@ pub fn carry_out(
       }
     }
     :more => {
-      lounge.ask_for_more(me)
+      memory.lounge.ask_for_more(me)
       Outcome { reply: "ok more: the chat goes on if everyone asks before the bell\n" }
     }
-    :leave => Outcome { reply: "ok leave\n", notices: lounge.leave(me) }
-    :status => Outcome { reply: "ok status {status(lounge, me)}\n" }
+    :leave => Outcome { reply: "ok leave\n", notices: memory.lounge.leave(me) }
+    :status => Outcome { reply: "ok status {status(memory.lounge, me)}\n" }
     :skip(other) => {
       if other == me { fail Refusal.yourself }
       if not office.has(other) { fail Refusal.no_such_person }
@@ -101,7 +114,8 @@ pub fn carry_out(
     :skips => Outcome { reply: skips_reply(saved.skips_of(me)) }
     :report(subject) => {
       if not office.is_organizer(me) { fail Refusal.not_allowed }
-      Outcome { reply: reports.get(subject, office, saved, now, window) }
+      reply = memory.reports.get(subject, office, saved, request.now, request.setup.window)
+      Outcome { reply }
     }
     :help => Outcome { reply: protocol.help }
     :quit => Outcome { reply: "bye quit\n" }
@@ -127,6 +141,15 @@ pub fn Entry.apply(self, edit saved: State, me: Name, now: Moment) {
     :skip(other) => saved.skip(me, other)
     :unskip(other) => saved.unskip(me, other)
     :met(others) => saved.record_meetings(me, others, now)
+  }
+}
+
+fn join_reply(memory: Memory, request: Request) -> Text {
+  countdown = request.setup.schedule.countdown(memory.phase, request.now, request.monotonic_now)
+  if memory.lounge.can_seat_late(request.sender) and countdown.late_seating is some(time) {
+    "ok join: a late seating starts in {time_text(time)}\n"
+  } else {
+    "ok join: the next round starts in {time_text(countdown.round)}\n"
   }
 }
 

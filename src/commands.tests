@@ -1,4 +1,6 @@
 import tasks
+import ./roster { Roster }
+import ./schedule { Schedule }
 
 const people = 300
 const now = Moment.epoch()
@@ -9,6 +11,7 @@ fn name_of(person: Int) -> Name { Name("p{person}") }
 test "no command needs memory for every meeting" {
   entries: List<Text> = List.filled_by(people, i => "t{i / 10}/{name_of(i)}")
   office = Roster(entries, organizers: entries)
+  setup = Setup { office, schedule: Schedule { chat: 8m, pause: 2m }, window: 1h }
   var saved = State.new()
   for person in 0..people {
     saved.record_meetings(name_of(person), List.filled_by(person, i => name_of(i)), now)
@@ -17,20 +20,12 @@ test "no command needs memory for every meeting" {
   for usage in protocol.help.lines().filter_map(line => line.strip_prefix("help ")) {
     command = protocol.parse_command(usage.cut_text("  ").0.replace("NAME", "p1"))
     has_fit = tasks.isolated(limits: tasks.Limits { memory: 1 << 20 }, () => {
-      var lounge = Lounge(), reports = ReportCache()
-      for name in [name_of(0), name_of(2)] { lounge.join(name) }
-      _ = lounge.start_round([[name_of(0), name_of(2)]], saved, now, 8m)
-      _ = carry_out(
-        edit lounge,
-        edit reports,
-        name_of(0),
-        command,
-        saved,
-        office,
-        Countdown { round: 1m },
-        now,
-        1h,
-      ) catch _ {}
+      var memory = Memory {}
+      for name in [name_of(0), name_of(2)] { memory.lounge.join(name) }
+      _ = memory.lounge.start_round([[name_of(0), name_of(2)]], saved, now, 8m)
+      sender = name_of(0)
+      request = Request { sender, command, setup, now, monotonic_now: Clock.monotonic() }
+      _ = carry_out(edit memory, request, saved) catch _ {}
       true
     }) catch _ {
       false

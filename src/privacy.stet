@@ -1,47 +1,23 @@
 // Proves that no command gives a secret away, by carrying it out with the secret and without it.
 // Nothing calls this code. It covers every Command, so a new one is covered as it's added.
-import ./commands { Outcome }
-import ./fading { Window }
+import ./commands { Memory, Outcome, Request }
 import ./lounge { Lounge }
-import ./protocol { Command }
 import ./refusal { Refusal }
 import ./report { ReportCache }
-import ./roster { Name, Roster }
-import ./schedule { Countdown }
+import ./roster { Name }
 import ./state { State }
-
-pub data Request {
-  sender: Name,
-  command: Command,
-  office: Roster,
-  countdown: Countdown,
-  now: Moment,
-  window: Window,
-}
 
 // A refusal can give a secret away too, so it's compared like any other answer.
 type Answer = accepted(Outcome) | refused(Refusal)
 
-// All that a command can change in memory, and so all that could carry a secret to a later one.
-pub data Memory { lounge: Lounge, reports: ReportCache }
-
-pub spec fn Memory.looks_like(self, other: Memory) -> Bool {
-  @lounge.looks_like(other.lounge) and identical(@reports, other.reports)
+pub spec fn look_alike(first: Memory, second: Memory) -> Bool {
+  first.lounge.looks_like(second.lounge)
+    and identical(first.reports, second.reports)
+    and first.phase == second.phase
 }
 
 fn answer(edit memory: Memory, request: Request, saved: State) -> Answer {
-  Request { sender, command, office, countdown, now, window } = request
-  outcome = commands.carry_out(
-    edit memory.lounge,
-    edit memory.reports,
-    sender,
-    command,
-    saved,
-    office,
-    countdown,
-    now,
-    window,
-  ) catch refusal {
+  outcome = commands.carry_out(edit memory, request, saved) catch refusal {
     return :refused(refusal)
   }
 
@@ -105,7 +81,7 @@ pub fn only_organizers_see_meetings(
 ) -> ProofOnly<Bool> fails nothing {
   claim result
 
-  if request.office.is_organizer(request.sender) { return proof_only(true) }
+  if request.setup.office.is_organizer(request.sender) { return proof_only(true) }
 
   var first = copy memory, second = Memory { ..memory, reports: other_reports }
   before = answer(edit first, request, saved)
@@ -157,16 +133,16 @@ pub fn no_command_shows_who_asked(
   request: Request,
   saved: State,
 ) -> ProofOnly<Bool> fails nothing {
-  proved require first.looks_like(second)
+  proved require look_alike(first, second)
   claim result
 
   in_first = answer(edit first, request, saved)
   in_second = answer(edit second, request, saved)
   prove identical(in_first, in_second) by { cases request.command }
-  prove if request.command is :more { first.looks_like(second) }
-  prove if request.command is :say(_) { first.looks_like(second) }
-  prove if request.command is :leave { first.looks_like(second) }
-  proof_only(identical(in_first, in_second) and first.looks_like(second))
+  prove if request.command is :more { look_alike(first, second) }
+  prove if request.command is :say(_) { look_alike(first, second) }
+  prove if request.command is :leave { look_alike(first, second) }
+  proof_only(identical(in_first, in_second) and look_alike(first, second))
 }
 
 // Nor do `resumed` and `earlier`. They aren't given the saved data, so they can't show a skip.
@@ -183,5 +159,5 @@ pub fn asking_is_silent(edit memory: Memory, request: Request, saved: State) -> 
   if request.command is not :more { return proof_only(true) }
   before = copy memory
   given = answer(edit memory, request, saved)
-  proof_only(memory.looks_like(before) and is_private(given))
+  proof_only(look_alike(memory, before) and is_private(given))
 }

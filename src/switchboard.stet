@@ -1,16 +1,13 @@
-// The state that connections share: the lounge, the latest survey, and what each person has yet to
-// be sent. Only a connection's own task writes to its socket, so a slow client delays nobody else.
+// The state that connections share: the commands' memory, and what each person has yet to be sent.
+// Only a connection's own task writes to its socket, so a slow client delays nobody else.
 import shared_state { SharedState, Table, Tx, Visitor }
 import tasks
-import ./commands { Outcome }
-import ./fading { Window }
+import ./commands { Memory, Outcome, Request }
 import ./lounge { Lounge }
 import ./notice { Event, Notice }
-import ./protocol { Command }
 import ./refusal { Refusal }
-import ./report { ReportCache }
-import ./roster { Name, Roster }
-import ./schedule { Phase, Schedule }
+import ./roster { Name }
+import ./schedule { Phase }
 import ./state { State }
 
 const max_unsent = 200  // A client that falls further behind than this is disconnected.
@@ -27,11 +24,9 @@ pub data Outbox { events: List<Event> = [], hangup: Hangup? = none }
 data Line { session_id: Int, outbox: Outbox = Outbox {}, needs_recap: Bool = false }
 
 pub type Switchboard {
-  lounge: Lounge = Lounge(),
-  phase: Phase = :before_bell(MonotonicTime.distant_past()),  // as if a round had just ended
+  memory: Memory = Memory {},
   lines: Table<Name, Line> = Table(),
   next_session_id: Int = 0,
-  reports: ReportCache = ReportCache(),
 }
 
 pub fn new() -> SharedState<Switchboard> {
@@ -39,7 +34,7 @@ pub fn new() -> SharedState<Switchboard> {
 }
 
 fn Switchboard.visit_tables(edit self, edit visitor: Visitor) {
-  @lounge.visit_tables(edit visitor)
+  @memory.lounge.visit_tables(edit visitor)
   @lines.visit(edit visitor)
 }
 
@@ -110,17 +105,17 @@ spec fn Switchboard.appends(self, notices: [Notice], before: Switchboard) -> Boo
 // Changes the lounge and delivers the notices that the change returns, as one step.
 pub fn change_lounge(action: pure fn(edit Lounge) -> List<Notice> uses nothing) {
   shared_state.change(Board, (board, tx) => {
-    notices = action(edit board.lounge)
+    notices = action(edit board.memory.lounge)
     board.deliver(edit tx, notices)
   })
 }
 
 pub fn read_lounge<T: Owned>(look: pure fn(Lounge) -> T uses nothing) -> T {
-  shared_state.read(Board, board => look(board.lounge))
+  shared_state.read(Board, board => look(board.memory.lounge))
 }
 
 pub fn set_phase(phase: Phase) {
-  shared_state.change(Board, (board, _) => { board.phase = phase })
+  shared_state.change(Board, (board, _) => { board.memory.phase = phase })
 }
 
 // ## Sessions
@@ -150,23 +145,16 @@ pub fn dial_in(name: Name) -> Session {
 fn hang_up(name: Name, id: Int) {
   shared_state.change(Board, (board, tx) => {
     if not board.is_current(name, id) { return }
-    notices = board.lounge.leave(name)
+    notices = board.memory.lounge.leave(name)
     board.deliver(edit tx, notices)
     board.lines.remove(name)
   })
 }
 
 // Carries out a command and delivers its notices, as one step.
-pub fn Session.carry_out(
-  self,
-  command: Command,
-  saved: State,
-  office: Roster,
-  schedule: Schedule,
-  now: Moment,
-  monotonic_now: MonotonicTime,
-  window: Window,
-) -> Outcome fails Refusal {
+pub fn Session.carry_out(self, request: Request, saved: State) -> Outcome fails Refusal {
+  proved require request.sender == @name
+
   claim if succeeds { commands.carry_out returned result }
   claim if fails refusal { commands.carry_out failed refusal or refusal is :replaced }
 
@@ -179,17 +167,7 @@ pub fn Session.carry_out(
   shared_state.change(Board, (board, tx) => {
     // A session may have been replaced since it read its command.
     if not board.is_current(@name, @id) { fail Refusal.replaced }
-    outcome = commands.carry_out(
-      edit board.lounge,
-      edit board.reports,
-      @name,
-      command,
-      saved,
-      office,
-      schedule.countdown(board.phase, now, monotonic_now),
-      now,
-      window,
-    )
+    outcome = commands.carry_out(edit board.memory, request, saved)
     board.deliver(edit tx, outcome.notices)
     outcome
   })
@@ -202,7 +180,10 @@ pub fn Session.take_outbox(self) -> Outbox {
     if not board.is_current(@name, @id) { return Outbox { hangup: :replaced } }
     edit line = board.lines.at_to_edit(@name)
     var outbox = replace(edit line.outbox, Outbox {})
-    if replace(edit line.needs_recap, false) { outbox.events.append(board.lounge.recap(@name)) }
+    if replace(edit line.needs_recap, false) {
+      outbox.events.append(board.memory.lounge.recap(@name))
+    }
+
     outbox
   })
 }

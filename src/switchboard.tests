@@ -1,10 +1,24 @@
+import ./protocol { Command }
+import ./roster { Roster }
+import ./schedule { Schedule }
+import ./setup { Setup }
+
 with Board = new()
 
 fn waiting() -> List<Name> { read_lounge(lounge => lounge.waiting()) }
 
 fn Session.join(self) {
-  usual = Schedule { chat: 8m, pause: 2m }
-  _ = @carry_out(:join, State.new(), Roster([]), usual, Moment.epoch(), Clock.monotonic(), 1h)
+  setup = Setup { office: Roster([]), schedule: Schedule { chat: 8m, pause: 2m }, window: 1h }
+  command = Command.join
+  request = Request {
+    sender: @name,
+    command,
+    setup,
+    now: Moment.epoch(),
+    monotonic_now: Clock.monotonic(),
+  }
+
+  _ = @carry_out(request, State.new())
 }
 
 fn tell_ann() {

@@ -6,7 +6,7 @@ import server/listener
 import server/rate
 import server/rules
 import server/saved_state
-import ./commands { Entry }
+import ./commands { Entry, Request }
 import ./protocol { Command, max_line_size }
 import ./refusal { Refusal }
 import ./roster { Name, Person }
@@ -114,7 +114,10 @@ fn sign_in(edit connection: listener.Connection, tokens: config.Tokens) -> Perso
 
 // Returns the reply.
 fn run_command(command: Command, session: Session, setup: Setup) -> Text fails Refusal {
-  claim before commands.carry_out(_, _, sender, sent) { sender == session.name and sent == command }
+  claim before commands.carry_out(_, request) {
+    request.sender == session.name and request.command == command
+  }
+
   claim never uses Board except [Session.carry_out]
   claim never uses State.skips_of except [commands.carry_out, Entry.apply]
 
@@ -156,9 +159,7 @@ fn run_command(command: Command, session: Session, setup: Setup) -> Text fails R
   now = Clock.now()
   outcome = {
     saved = database.state()  // It's dropped with this block, and isn't held while a save waits.
-    session.carry_out(
-      command, saved, setup.office, setup.schedule, now, monotonic_now, setup.window,
-    )
+    session.carry_out(Request { sender: me, command, setup, now, monotonic_now }, saved)
   }
 
   if outcome.to_save is some(entry) {
