@@ -7,7 +7,7 @@ import ./lounge { Lounge }
 import ./pairing
 import ./prospects { Prospects }
 import ./roster { Name, Roster }
-import ./schedule { Schedule }
+import ./schedule { Schedule, Timetable }
 import ./seating { Seating }
 import ./setup { Setup }
 import ./state { State, database }
@@ -25,42 +25,30 @@ pub fn run(setup: Setup) {
 
   schedule = setup.schedule
   var paused_at = Clock.now()
-  loop {
-    if not wait_for_start(schedule, paused_at) { return }
-    began = Clock.monotonic()
-    late_at = began + schedule.late_delay()
-    ends = began + schedule.chat
+  while wait_for_start(schedule, paused_at) {
+    times = schedule.timetable(Clock.monotonic())
+    attempt_seating(:first, setup, times, schedule.chat)
 
-    // If this panics, people go on waiting, and the chats that are under way aren't lost.
-    tasks.isolated(() => without_waiting(() => {
-      hold_seating(:first, setup, schedule.chat)
-      set_phase(:before_late_seating(late_at, ends))
-    })) catch why {
-      set_phase(:before_bell(ends))
-      Log.line("a round didn't start: {why}")
-    }
+    if not sleep_until(times.late_seating) { return }
+    attempt_seating(:late, setup, times, time_until(times.bell))
 
-    if tasks.sleep(time_until(late_at)) is not :woke { return }
-    tasks.isolated(() => without_waiting(() => {
-      hold_seating(:late, setup, time_until(ends))
-    })) catch why {
-      Log.line("a late seating wasn't held: {why}")
-    }
-
-    set_phase(:before_bell(ends))
-    if tasks.sleep(time_until(ends - schedule.warning())) is not :woke { return }
-    left = time_until(ends)
+    if not sleep_until(times.reminder) { return }
+    left = time_until(times.bell)
     change_lounge(lounge => lounge.last_call(left))
 
-    if tasks.sleep(time_until(ends)) is not :woke { return }
+    if not sleep_until(times.bell) { return }
     rang = Clock.monotonic()
     paused_at = Clock.now()
-    next_bell = rang + (schedule.next_start(paused_at) - paused_at) + schedule.chat
-    without_waiting(() => end_round(next_bell))
+    without_waiting(() => end_round(schedule.next_bell(paused_at, rang)))
   }
 }
 
+// ## Waiting
+
 fn time_until(time: MonotonicTime) -> Duration { time - Clock.monotonic() }
+
+// Returns false if it's canceled.
+fn sleep_until(time: MonotonicTime) -> Bool { tasks.sleep(time_until(time)) is :woke }
 
 // Returns false if it's canceled. It works the start out again each second, since after the clock
 // is set back, the one that it was waiting for could be any time away. Schedule.countdown has to
@@ -77,9 +65,29 @@ fn wait_for_start(schedule: Schedule, paused_at: Moment) -> Bool {
   }
 }
 
+// ## Seatings and the bell
+
 // The compiler refuses work that could wait. So nobody can leave or save a skip between the time
 // that it reads the lounge and the skip lists, and the time that it acts on them.
 fn without_waiting(work: nonblocking fn()) { work() }
+
+// Holds a seating, and moves on to the next phase. If it panics, people go on waiting, and the
+// chats that are under way aren't lost.
+fn attempt_seating(kind: SeatingKind, setup: Setup, times: Timetable, length: Duration) {
+  tasks.isolated(() => without_waiting(() => {
+    hold_seating(kind, setup, length)
+    set_phase(match kind {
+      :first => :before_late_seating(times.late_seating, times.bell)
+      :late => :before_bell(times.bell)
+    })
+  })) catch why {
+    set_phase(:before_bell(times.bell))
+    match kind {
+      :first => Log.line("a round didn't start: {why}")
+      :late => Log.line("a late seating wasn't held: {why}")
+    }
+  }
+}
 
 fn hold_seating(kind: SeatingKind, setup: Setup, length: Duration) {
   claim change_lounge.calls.size <= 1
@@ -116,19 +124,6 @@ fn shuffled_waiting() -> List<Name> {
   waiting
 }
 
-fn end_round(next_bell: MonotonicTime) {
-  claim Lounge.end_round called
-  claim Lounge.expire_waits called
-  claim before Lounge.end_round(_, checked) { is_latest(checked) }
-
-  saved = database.state()
-  change_lounge(lounge => lounge.end_round(saved, next_bell) + lounge.expire_waits())
-}
-
-spec fn is_latest(checked: State) -> Bool {
-  last saved_state.Database<State>.state returned latest and identical(latest, checked)
-}
-
 fn propose_groups(
   seating: Seating,
   waiting: [Name],
@@ -142,4 +137,17 @@ fn propose_groups(
   web = Web(office, saved.meetings(), now, window)
   prospects = Prospects(seating, waiting, name => saved.skips_of(name), office, web, now)
   pairing.propose(prospects).map(group => group.map(number => prospects.names[number]).sorted())
+}
+
+fn end_round(next_bell: MonotonicTime) {
+  claim Lounge.end_round called
+  claim Lounge.expire_waits called
+  claim before Lounge.end_round(_, checked) { is_latest(checked) }
+
+  saved = database.state()
+  change_lounge(lounge => lounge.end_round(saved, next_bell) + lounge.expire_waits())
+}
+
+spec fn is_latest(checked: State) -> Bool {
+  last saved_state.Database<State>.state returned latest and identical(latest, checked)
 }

@@ -5,7 +5,10 @@ pub type Length = Duration where 1s <= it <= 24h
 
 pub data Schedule { chat: Length, pause: Length }
 
-// What the rounds are waiting for. Once a round has started, setting the clock doesn't move it.
+// The times in a round that has started. Setting the clock doesn't move them.
+pub data Timetable { late_seating: MonotonicTime, reminder: MonotonicTime, bell: MonotonicTime }
+
+// What the rounds are waiting for.
 pub type Phase =
   | before_late_seating(at: MonotonicTime, bell: MonotonicTime)
   | before_bell(MonotonicTime)
@@ -16,13 +19,17 @@ pub data Countdown { round: Duration, late_seating: Duration? = none }
 
 pub fn Schedule.period(self) -> Duration { @chat + @pause }
 
-// How long after a round's start its late seating comes.
-pub fn Schedule.late_delay(self) -> Duration { @chat / 8 }
-
-// How long before the bell people are reminded that they can ask for more.
-pub fn Schedule.warning(self) -> Duration { @chat / 8 }
-
 pub fn Schedule.next_start(self, now: Moment) -> Moment { now.round_down(@period()) + @period() }
+
+pub fn Schedule.timetable(self, began: MonotonicTime) -> Timetable {
+  bell = began + @chat
+  Timetable { late_seating: began + @chat / 8, reminder: bell - @chat / 8, bell }
+}
+
+// When the next round's bell will ring, if this one's is ringing now.
+pub fn Schedule.next_bell(self, now: Moment, monotonic_now: MonotonicTime) -> MonotonicTime {
+  @timetable(monotonic_now + (@next_start(now) - now)).bell
+}
 
 // The next round is chosen when the clock is next checked, which during a round is at its bell.
 pub fn Schedule.countdown(
