@@ -7,6 +7,7 @@ import server/rate
 import server/rules
 import server/saved_state
 import ./commands { Entry, Request }
+import ./line_reader { LineReader }
 import ./protocol { Command, max_line_size }
 import ./refusal { Refusal }
 import ./roster { Name, Person }
@@ -59,7 +60,7 @@ pub fn handle_connection(
   session = switchboard.dial_in(person.name)
   connection.idle_timeout = forever  // A person may only listen. TCP keepalive drops a dead client.
   connection.send("ok login {person.name} {person.team}\n")
-  var reply = "", is_in_long_line = false
+  var reply = "", reader = LineReader()
   loop {
     // Whatever happened before a command took effect is sent before its reply.
     outbox = session.take_outbox()
@@ -69,7 +70,7 @@ pub fn handle_connection(
 
     connection.mark_idle()  // A shutdown doesn't wait for a connection that is between requests.
     command = {
-      line = next_line(edit connection, edit is_in_long_line, session) else continue
+      line = reader.next_line(edit connection, session) else continue
       protocol.parse_command(line)
     } catch Refusal(refusal) {
       reply = refusal.line()
@@ -79,27 +80,6 @@ pub fn handle_connection(
     reply = run_command(command, session, setup) catch refusal { refusal.line() }
     if command is :quit { return connection.send(reply) }
   }
-}
-
-// Returns none if there's no line to answer yet. One that's too long is refused at once, and then
-// dropped a piece at a time. `skip_line` would hold the person's notices back until it ended.
-fn next_line(
-  edit connection: listener.Connection,
-  edit is_in_long_line: Bool,
-  session: Session,
-) -> List<u8>? {
-  arrived = connection.read_line_or(
-    max_line_size,
-    session.news_key(),
-    () => session.has_news(),
-  ) catch :too_long {
-    connection.skip(connection.buffered().find_or_end('\n'))  // A later call reads the newline.
-    if replace(edit is_in_long_line, true) { return none }
-    fail Refusal.too_long
-  }
-
-  line = try arrived
-  if replace(edit is_in_long_line, false) { none } else { line }
 }
 
 fn sign_in(edit connection: listener.Connection, tokens: config.Tokens) -> Person {
