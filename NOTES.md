@@ -35,7 +35,8 @@ These are the ones that neither SPEC.md nor README.md gives.
   toward anyone's wait.
 - The times that `join`, `chat`, `ending` and `extended` give allow for any earlier change of the
   clock or freeze. A later one may make them wrong. They're rounded up to a second, and are never
-  less than `1s`.
+  less than `1s`. If a notice is held up, `extended` counts from when it's sent, but `chat` and
+  `ending` count from the seating and the reminder.
 
 ### Seatings
 - Nobody is told who else is waiting, or how many, or why they got no match.

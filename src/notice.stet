@@ -1,6 +1,9 @@
 // What the relay tells people without being asked.
 import ./roster { Name }
 
+// `started` and `ending` have the time that was left at the seating or the reminder, so everyone is
+// given the same figure, however long the pairing or the sending takes. `extended` has the bell
+// itself, since it moves the chat's end, and its figure has to be true even if it's sent late.
 pub type Event =
   | started(others: List<Name>, length: Duration)
   | unmatched  // It gives no reason, since the reason may be a skip.

@@ -4,7 +4,7 @@ import server/scenarios { move_clock, set_disk_fault, wait, write_bytes }
 import ./steps {
   ann_and_bo_seated_late, ask_for_more, ended, ending, extended, freeze, get_seated, head, heads,
   join, receive, restart, send, sign_in, sign_in_on, start_chats, told_at, unmatched,
-  wait_for_round, wait_until, with_five_people, with_server,
+  wait_for_round, wait_until, with_five_people, with_four_people, with_server,
 }
 
 with scenarios
@@ -117,6 +117,18 @@ test "an extension's time is true when it's sent, even if it was held up" {
     expect send("ann", "skip cy") == ending
     wait_until(8m + 3s)
     expect sign_in_on("phone", "ann").contains("so you have another 9m57s\n")
+  })
+}
+
+test "a chat's notice and its reminder give everyone the same time, even if they were held up" {
+  (offset, notice) = each((10m, "chat bo: you have 8m with bo from sales\n"), (7m, ending))
+  with_four_people(() => {
+    if notice == ending { get_seated(["ann", "bo"]) } else { join(["ann", "bo"]) }
+    wait_until(offset - 2s)
+    set_disk_fault(:slow(8s))
+    expect send("ann", "skip cy") == ""
+    wait_until(offset + 3s)
+    expect sign_in_on("phone", "ann").contains(notice)
   })
 }
 
