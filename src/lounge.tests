@@ -116,7 +116,7 @@ test "a trio is extended only if all three ask" {
   askers = members.filter(_ => each(true, false))
   for name in askers + askers { lounge.ask_for_more(name) }
 
-  expect lounge.last_call(1m) == to_each(members, :ending(1m))
+  expect lounge.remind(1m) == to_each(members, :ending(1m))
   expect lounge.end_round(State.new(), next_bell)
     == to_each(members, if askers.size == 3 { :extended(next_bell) } else { :ended })
 }

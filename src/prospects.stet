@@ -53,7 +53,7 @@ pub fn Prospects.new(
     skip_count = ruled_out.size + skips.count(skipped => waiting_again.has(skipped))
     if seating.choosy.has(name) or repeats.is_most(skip_count, waiting.size - 1) {
       for other in web.acquaintances[positions[number]] {
-        if not repeats.is_recent(other.last_met, now) { continue }
+        if not repeats.is_cooling_off(other.last_met, now) { continue }
         ruled_out.push(numbers.get(office.people[other.person].name) else continue)
       }
     }

@@ -77,13 +77,13 @@ fn parse_message(text: Str) -> Text {
 pub fn event_line(event: Event, office: Roster, now: MonotonicTime) -> Text {
   match event {
     :started(others, length) => {
-      "chat {others.join(" ")}: you have {time_text(length)} with {introductions(others, office)}\n"
+      "chat {others.join(" ")}: you have {time_text(length)} with {names_with_teams(others, office)}\n"
     }
     :unmatched => "unmatched: nobody this time, so you're still waiting\n"
     :expired => "expired: send join if you'd still like a chat\n"
     :said(speaker, text) => "from {speaker}: {text}\n"
     :resumed(others) => {
-      "resumed {others.join(" ")}: you're still in a chat with {introductions(others, office)}\n"
+      "resumed {others.join(" ")}: you're still in a chat with {names_with_teams(others, office)}\n"
     }
     :earlier(speaker, text) => "earlier {speaker}: {text}\n"
     :left(name) => "left {name}\n"
@@ -93,7 +93,7 @@ pub fn event_line(event: Event, office: Roster, now: MonotonicTime) -> Text {
   }
 }
 
-fn introductions(names: [Name], office: Roster) -> Text {
+fn names_with_teams(names: [Name], office: Roster) -> Text {
   names.map(name => "{name} from {office.team_of(name)}").join(" and ")
 }
 

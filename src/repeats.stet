@@ -10,7 +10,7 @@ const cooling_off = 30 * 24h
 pub fn is_most(skipped: Size, others: Int) -> Bool { 2 * skipped > others }
 
 // A meeting is in the future if the clock was set back, and then counts as just now.
-pub fn is_recent(met: Moment, now: Moment) -> Bool { now - met < cooling_off }
+pub fn is_cooling_off(met: Moment, now: Moment) -> Bool { now - met < cooling_off }
 
 // Whether a seating at which these people are waiting has to refuse this group. The rule also holds
 // for those who were `choosy` as the round started, or they could wait for the others to be seated.
@@ -24,8 +24,9 @@ pub fn has_forced_repeat(
   claim result == not is_free_of_forced_repeats(group, waiting, choosy, saved, now)
 
   group.any(
-    name => group.any(other => saved.when_met(name, other) is some(met) and is_recent(met, now))
-      and (choosy.has(name) or skips_most(name, waiting, saved))
+    name => group.any(
+      other => saved.when_met(name, other) is some(met) and is_cooling_off(met, now)
+    ) and (choosy.has(name) or skips_most(name, waiting, saved))
   )
 }
 

@@ -73,7 +73,7 @@ fn moment(time: Time) -> Moment { Moment.epoch() + 12h * time }
 
 type Step = meet(Number, Number, Time) | set_clock(Time)
 
-// The ticket's words, tried for each two people.
+// `report people` as README.md describes it, worked out for each two people.
 fn plain_list(office: Roster, saved: State, now: Moment, window: Window) -> Text {
   var lines = List<Text>()
   for person in office.people.sorted_by(person => (person.team[..], person.name[..])) {

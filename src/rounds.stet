@@ -34,7 +34,7 @@ pub fn run(setup: Setup) {
 
     if not sleep_until(times.reminder) { return }
     left = time_until(times.bell)
-    change_lounge(lounge => lounge.last_call(left))
+    change_lounge(lounge => lounge.remind(left))
 
     if not sleep_until(times.bell) { return }
     rang = Clock.monotonic()

@@ -111,7 +111,7 @@ test "a late seating places all it can, but no repeat and nobody who has had a c
   }
 }
 
-// The ticket's order of matches, from a search that shares nothing with the Web. Less is better.
+// README.md's order of matches, from a search that shares nothing with the Web. Less is better.
 fn History.rank(self, office: Roster, window: Window, name: Name, other: Name) -> (Int, Duration) {
   var reached: List<Name> = [name], links = 0
   while not reached.has(other) and links < office.people.size {

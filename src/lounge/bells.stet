@@ -1,7 +1,7 @@
 // The end of a round: its reminder, and the bell that extends or ends each chat.
 part of lounge
 
-pub fn Lounge.last_call(self, left: Duration) -> List<Notice> {
+pub fn Lounge.remind(self, left: Duration) -> List<Notice> {
   // Everyone in a chat gets the same reminder, whoever has asked.
   claim if @lists_each_chat_once() {
     result == @chats.keys().flat_map(id => @told_to_chat(id, :ending(left)))

@@ -164,7 +164,7 @@ fn Lounge.start_chat(edit self, group: [Name], length: Duration) -> List<Notice>
   claim @chats.get(old @next_id) is some(chat) and chat.members == group
   claim @moves_only_the_waiting(old self)
   claim @has_chats_as_told(result)
-  claim result == introductions(group, length)
+  claim result == starting_notices(group, length)
   claim every name: Name { not @has_asked(name, old @next_id) }
   claim every id: ChatId {
     id == old @next_id or @chats.get(id) == (old self).chats.get(id)
@@ -221,11 +221,11 @@ spec fn Lounge.announcements(
   length: Duration,
   seating: Seating,
 ) -> [Notice] {
-  groups.flat_map(group => introductions(group, length))
+  groups.flat_map(group => starting_notices(group, length))
     + to_each(seating.candidates(@waiting()), :unmatched)
 }
 
-spec fn introductions(group: [Name], length: Duration) -> [Notice] {
+spec fn starting_notices(group: [Name], length: Duration) -> [Notice] {
   group.map(to => Notice { to, event: :started(group.filter(member => member != to), length) })
 }
 
