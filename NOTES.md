@@ -74,10 +74,3 @@ These are the ones that neither SPEC.md nor README.md gives.
 - `error too_long` may come before the line ends, and notices keep coming while the rest arrives.
 - A message may have no control characters. A person may send 30 messages at once and then two a
   second.
-
-### Running the relay
-- Rounds run all day, on the clock. `--chat` and `--pause` are each from one second to 24 hours.
-- A restart ends all chats and waits.
-- Skips and meetings go by name. They follow someone to a new team, and are ignored while that name
-  isn't on the roster, so don't give a leaver's name to someone else.
-- Someone with several tokens is an organizer only if each of their lines has a role of 1 or more.

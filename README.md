@@ -1,46 +1,52 @@
 # Coffee With Someone New
 
-A chat relay that pairs colleagues for short rounds, favoring people who are far apart in the web of
-who has already met. It speaks lines of UTF-8 text over TCP, so `nc` is all the client you need.
+In a hybrid office, remote staff rarely meet anyone outside their own team. This chat relay pairs
+colleagues for short rounds, and favors people who are far apart in the web of who has already met.
+It speaks lines of UTF-8 text over TCP, so `nc` is all the client you need.
 
-## Running it
+Nobody is placed with someone on their private skip list, or has two conversations in a round. A
+chat is extended only if everyone in it asks. The [last section](#whats-proved-and-what-isnt) says
+how much of that is proved, and what is only tested.
 
-Give each person a line of `TEAM/NAME ROLE TOKEN`, and hand them their token. Names are up to
-32 characters of `a-z`, `0-9`, `-`, `.` and `_`.
+## Trying it
 
-    for who in design/ann design/al sales/bo legal/cy; do
-      echo "$who 0 $(openssl rand -hex 16)"
-    done > people.txt
-    echo "ops/di 1 $(openssl rand -hex 16)" >> people.txt  # an organizer
+Paste this into bash, in the project's folder. It builds the relay, starts it with very short
+rounds, and has Ann and Bo greet each other. It needs `stet` and `openssl`, and takes under a
+minute.
 
-    stet build
-    tmp/main --listen 127.0.0.1:7000 --people people.txt
+    stet build --dev
+    ann=$(openssl rand -hex 16) bo=$(openssl rand -hex 16)  # their tokens
+    printf '%s\n' "design/ann 0 $ann" "sales/bo 0 $bo" > tmp/people.txt
+    tmp/main --listen 127.0.0.1:7000 --people tmp/people.txt --data tmp/data --chat 8s --pause 1s &
+    sleep 2
 
-| Option | Default | |
-|-|-|-|
-| `--chat` | `8m` | The time from a round's start until its bell |
-| `--pause` | `2m` | The time from then until the next round. With the defaults, rounds start at :00, :10, :20 and so on |
-| `--window` | `60d` | How long a meeting links two people, from `1s` to `3650d` |
-| `--data` | `data` | The folder where skip lists and meetings are saved |
+    # Ann is on connection 3, and Bo on 4. Each sed prints what one of them is told.
+    exec 3<>/dev/tcp/127.0.0.1/7000 4<>/dev/tcp/127.0.0.1/7000
+    printf '%s\n' "login $ann" join >&3
+    printf '%s\n' "login $bo" join >&4
+    sed '/^chat/q' <&3
+    echo 'say Hello, Bo.' >&3
+    sed '/^from/q' <&4
+    echo 'say Hello, Ann.' >&4
+    sed '/^from/q' <&3
+    kill $!
 
-The file holds up to 2,000 people, and is read at startup. A token can be written as `sha256:` and
-its hash in hex, so that only its owner knows it.
+After the relay's own startup messages, you'll see this, perhaps with other times or a late seating.
 
-Someone whose role is 1 or more, like Di, is an organizer, and only organizers can see the reports.
-In all else they're like anyone, and nobody is told who they are. To name one, change the `0` on
-their line to `1`, and restart. With none, the relay still starts, and logs that nobody can see the
-report.
-
-The reports can give a skip away. An organizer who comes to coffee could skip everyone but Cy, get
-no match, see in a report that Cy has just met someone, and conclude that she skips them. So the
-role is for people whom you'd trust with the data folder.
-
-The relay doesn't encrypt anything, so have remote staff reach it by a VPN or a TLS tunnel. Whoever
-can read the data folder can read the skip lists. What people say is never saved or logged.
+    ok login ann design
+    ok join: the next round starts in 5s
+    chat bo: you have 8s with bo from sales
+    ok login bo sales
+    ok join: the next round starts in 5s
+    chat ann: you have 8s with ann from design
+    from ann: Hello, Bo.
+    ok say
+    from bo: Hello, Ann.
 
 ## Having coffee
 
-Connect, as with `nc 127.0.0.1 7000`. Here `>` marks what Ann types.
+Ask whoever runs the relay for its address and your token, and connect, as with
+`nc 127.0.0.1 7000`. Here `>` marks what Ann types.
 
     > login TOKEN
     ok login ann design
@@ -57,18 +63,17 @@ Connect, as with `nc 127.0.0.1 7000`. Here `>` marks what Ann types.
     ok more: the chat goes on if everyone asks before the bell
     extended: you all asked, so you have another 10m
 
-| Command | |
+| Command | What it does |
 |-|-|
-| `login TOKEN` | Has to be the first line |
-| `join` | Wait for the next round, or for this one's late seating |
-| `say TEXT` | Talk to the people in your chat |
-| `more` | Ask for more time, at any point before the bell |
-| `leave` | Leave your chat, or stop waiting |
-| `status` | `idle`, `waiting`, or `chatting` and the others' names |
-| `skip NAME`, `unskip NAME`, `skips` | Edit or show your own skip list |
-| `report` | Only for organizers. Which teams are cut off or thin |
-| `report people` | Only for organizers. Whom to invite |
-| `help`, `quit` | |
+| `login TOKEN` | It signs you in, and has to be the first line. |
+| `join` | You wait for the next round, or for this one's late seating. |
+| `say TEXT` | It sends the text to the others in your chat. |
+| `more` | It asks for more time, which you can do at any point before the bell ends the round. |
+| `leave` | You leave your chat, or stop waiting. |
+| `status` | It answers `idle`, `waiting`, or `chatting` and the others' names. |
+| `skip NAME`, `unskip NAME`, `skips` | They edit or show the list of people whom you won't be placed with. |
+| `report`, `report people` | They give an organizer the [reports](#organizing). |
+| `help`, `quit` | They list the commands, or hang up. |
 
 Each command's reply ends with a line that begins `ok` or `error REASON`. These notices can come
 between replies: `chat NAMES`, `unmatched`, `from NAME: TEXT`, `left NAME`, `ending`, `extended`,
@@ -78,7 +83,25 @@ is the reply to `quit`. Apart from a message, what follows a colon is only for p
 A line may have 2,000 bytes, not counting its ending. Once you've signed in, a longer one gets one
 `error too_long`, and is otherwise ignored. Before that, it gets `bye too_long`.
 
-## A wait expires
+### The late seating
+
+An eighth of the way from a round's start to its bell, which is one minute with the defaults, the
+people who are waiting then are paired by the usual rules, and may form a trio of their own. That
+includes those who got `unmatched` as the round started.
+
+    > join
+    ok join: a late seating starts in 45s
+    chat bo: you have 7m with bo from sales
+
+A late chat has the round's reminder and bell, so it's shorter. In all else it's like any other.
+Nobody is added to a chat that's under way. Whoever is left out gets `unmatched`, even for a second
+time, and goes on waiting.
+
+You still get only one conversation in a round. If yours has ended early and you `join` again,
+you're told the next round's time, and nothing at the late seating. And since a restart forgets who
+has had one, a round that began before the relay started has no late seating.
+
+### A wait expires
 
 If you get no match, you go on waiting until the bell of the second round to start since your latest
 `join`. Then you're idle, and are told:
@@ -88,7 +111,7 @@ If you get no match, you go on waiting until the bell of the second round to sta
 Only `join` renews a wait, and signing in again doesn't. Someone who walked away or vanished more
 recently can still be placed, so you may sometimes get a partner who doesn't answer.
 
-## If your network drops
+### If your network drops
 
 Sign in again. If you're still in a chat, you get any notices that hadn't been written to your old
 connection, then `resumed`, and then the chat's last 20 messages, oldest first. Nobody else is told.
@@ -104,34 +127,50 @@ Older ones that you missed are lost, and `ok say` doesn't mean that a message ha
 are only kept in memory. An extension keeps them, and the chat's end forgets them. If the relay sees
 your old connection close before you're back, you have left the chat.
 
-## The late seating
+### How people are paired
 
-An eighth of `--chat` after a round starts, which is one minute with the defaults, the people who
-are waiting then are paired by the usual rules, and may form a trio of their own. That includes
-those who got `unmatched` as the round started.
+Two people's latest meeting is recent if its age is less than the window, which is 60 days by
+default, and otherwise it has faded. One that's dated in the future counts as just now. Two people
+are linked if they share a team or have a recent meeting, and a circle is everyone that a chain of
+links connects.
 
-    > join
-    ok join: a late seating starts in 45s
-    chat bo: you have 7m with bo from sales
+Fading forgets nothing. The two aren't strangers again, and if the relay is restarted with a longer
+window, their meeting counts again.
 
-A late chat has the round's reminder and bell, so it's shorter. In all else it's like any other.
-Nobody is added to a chat that's under way. Whoever is left out gets `unmatched`, even for a second
-time, and goes on waiting.
+Your best match is, in order:
 
-You still get only one conversation in a round. If yours has ended early and you `join` again,
-you're told the next round's time, and nothing at the late seating. And since a restart forgets who
-has had one, a round that began before the relay started has no late seating.
+1. someone from another circle whom you've never met;
+2. someone from another circle whom you have met, longest ago first;
+3. someone in your circle whom you've never met, most links away first;
+4. anyone else, longest ago first. A teammate counts as met a day ago, unless you had coffee since.
 
-## Meetings fade
+Each seating:
 
-Two people's latest meeting is recent if it was less than `--window` ago, and otherwise has faded.
-One that's dated in the future counts as just now. Two people are linked if they share a team or
-have a recent meeting, and a circle is everyone that a chain of links connects.
+1. makes pairs that join separate circles, and gives the rest the best partner who's free;
+2. pairs people again if skips have stranded some who could have been placed;
+3. forms one trio if someone is left over;
+4. swaps people between groups until no swap improves the total.
 
-Fading forgets nothing. The two aren't strangers again, and if you restart with a longer window,
-their meeting counts again. Data folders from before there was a window work as they are.
+The result is good, but may not be the best possible.
 
-## The reports
+### If you skip most people
+
+A skip is never refused, and a list has no limit. But if your own list names more than half of the
+other people who are waiting as a round starts, that round doesn't place you with anyone whom you
+met less than 30 days ago, even in a trio. Only coffee counts as meeting, and sharing a team
+doesn't. If that leaves you out, you get the usual `unmatched` and go on waiting. Extensions aren't
+affected, and the 30 days don't depend on the window.
+
+At the late seating, the 30 days also apply to whoever skips most of the others waiting then.
+
+So Bo can't get Ann in every round by skipping everyone else. But the rule does nothing until the
+two have met, which takes both of them saying something in their chat. Ann's sure remedy is to skip
+Bo.
+
+## Organizing
+
+Organizers can see two reports, and nobody else can. In all else they're like anyone, and nobody is
+told who they are. `report` shows which teams are cut off or thin.
 
     > report
     team design thin circle=1 people=3 met_outside=1
@@ -160,41 +199,78 @@ Both are right at the moment you ask, and go by the present roster, so a meeting
 has left counts for nothing. In an office of one team, that team is `linked` and nobody is listed.
 An organizer may ask for six reports a minute, of both kinds together.
 
-With 2,000 people and a year of daily rounds, the first report after a start or a new meeting holds
-up the relay for about 40 ms, and the others for well under one.
+The reports can give a skip away. An organizer who comes to coffee could skip everyone but Cy, get
+no match, see in a report that Cy has just met someone, and conclude that she skips them. So the
+role is for people whom you'd trust with the data folder.
 
-## How people are paired
+## Running the relay
 
-Your best match is, in order:
+Give each person a line of `TEAM/NAME ROLE TOKEN`, and hand them their token. Names are up to
+32 characters of `a-z`, `0-9`, `-`, `.` and `_`.
 
-1. someone from another circle whom you've never met;
-2. someone from another circle whom you have met, longest ago first;
-3. someone in your circle whom you've never met, most links away first;
-4. anyone else, longest ago first. A teammate counts as met a day ago, unless you had coffee since.
+    for who in design/ann design/al sales/bo legal/cy; do
+      echo "$who 0 $(openssl rand -hex 16)"
+    done > people.txt
+    echo "ops/di 1 $(openssl rand -hex 16)" >> people.txt  # an organizer
+    grep '/ann ' people.txt | cut -d ' ' -f 3               # Ann's token
 
-Each seating:
+    stet build
+    tmp/main --listen 127.0.0.1:7000 --people people.txt
 
-1. makes pairs that join separate circles, and gives the rest the best partner who's free;
-2. pairs people again if skips have stranded some who could have been placed;
-3. forms one trio if someone is left over;
-4. swaps people between groups until no swap improves the total.
+| Option | Default | What it sets |
+|-|-|-|
+| `--chat` | `8m` | A round's bell comes this long after its start. It can be `1s` to `24h`. |
+| `--pause` | `2m` | The next round starts this long after the bell. It can be `1s` to `24h`. |
+| `--window` | `60d` | A meeting links two people for this long. It can be `1s` to `3650d`. |
+| `--data` | `data` | Skip lists and meetings are saved in this folder. |
 
-The result is good, but may not be the best possible. Pairing 2,000 people holds up the relay for
-about a quarter of a second, and for under a second with the worst skip lists that were tried.
+Rounds run all day, on the clock, so the office agrees on which one is coffee time. With the
+defaults, they start at :00, :10, :20 and so on. A restart ends all chats and waits. A data folder
+from an earlier version works as it is.
 
-### If you skip most people
+### The people file
 
-A skip is never refused, and a list has no limit. But if your own list names more than half of the
-other people who are waiting as a round starts, that round doesn't place you with anyone whom you
-met less than 30 days ago, even in a trio. Only coffee counts as meeting, and sharing a team
-doesn't. If that leaves you out, you get the usual `unmatched` and go on waiting. Extensions aren't
-affected, and the 30 days don't depend on the window.
+The file holds up to 2,000 people, and is read at startup. A token can be written as `sha256:` and
+its hash in hex, so that only its owner knows it.
 
-At the late seating, the 30 days also apply to whoever skips most of the others waiting then.
+Someone whose role is 1 or more, like Di, is an organizer. To name one, change the `0` on their line
+to `1`, and restart. With none, the relay still starts, and logs that nobody can see the report. A
+person may have a line for each of several tokens, and is then an organizer only if every line says
+so.
 
-So Bo can't get Ann in every round by skipping everyone else. But the rule does nothing until the
-two have met, which takes both of them saying something in their chat. Ann's sure remedy is to skip
-Bo.
+Skips and meetings go by name. They follow someone to a new team, and are ignored while that name
+isn't in the file, so don't give a leaver's name to someone else.
+
+### Keeping it private
+
+The relay doesn't encrypt anything, so have remote staff reach it by a VPN or a TLS tunnel. Whoever
+can read the data folder can read the skip lists, so the relay creates it for its owner alone. What
+people say is never saved or logged.
+
+### Exit codes
+
+| Code | What it means |
+|-|-|
+| 0 | The relay was asked to stop, by SIGTERM or Ctrl-C. |
+| 1 | Something failed that has no code of its own. For example, the port is taken. |
+| 2 | An option is wrong, or the people file is wrong or missing. |
+| 3 | Another relay is using the data folder. |
+| 4 | The saved data is damaged. |
+
+### Time and memory
+
+These figures are for 2,000 people who are all signed in, and will vary with the machine.
+
+A seating holds up the whole relay while it pairs people. With up to a year of daily rounds behind
+it, that took from 0.1 s to about 0.7 s. It took under a second with the worst skip lists that were
+tried, and up to 1.2 s once everyone had met everyone.
+
+The first report after a start or a new meeting holds up the relay too. That took 40 to 85 ms after
+a year, and about 0.3 s once all had met. After a year, the other reports take well under 1 ms.
+
+The relay needed about 141 MiB of memory after a year of daily rounds, and 560 MiB once all had met.
+With the longest names, it needed 166 MiB and 583 MiB. Allow more than that, since a seating that
+runs out of memory places nobody, and only the log says so.
 
 ## What's proved, and what isn't
 
@@ -219,26 +295,28 @@ tested.
 refusal or notices depend on who has asked. Nor do `resumed` and `earlier`. Everyone gets the same
 reminder, and a chat that isn't extended gets the same notice as if nobody had asked.
 
-**Extensions.** When a round ends, each chat is extended exactly if everyone in it has asked and
-none skips another. Only the line `more` counts as asking, and only for its sender and for one bell.
+**An extension takes everyone.** When a round ends, each chat is extended exactly if everyone in it
+has asked and none skips another. Only the line `more` counts as asking, and only for its sender and
+for one bell.
 
-**One conversation in a round.** Nobody is in two chats at once. You get into a chat only as a round
-starts or at its one late seating, and only if you're waiting, so not while you're in an extended
-chat. No round starts before the last one's bell. That a late seat isn't your second chat is checked
-at every seating (see below). All this is about one run of the relay, and a restart is only tested.
+**You have at most one conversation in a round.** Nobody is in two chats at once. You get into a
+chat only as a round starts or at its one late seating, and only if you're waiting, so not while
+you're in an extended chat. No round starts before the last one's bell. That a late seat isn't your
+second chat is checked at every seating (see below). All this is about one run of the relay, and a
+restart is only tested.
 
 **A late seating leaves chats alone.** It changes none that's under way, and tells its members
 nothing. Nor does it send `unmatched` to anyone who has been in a chat since the round started.
 
-**An expired wait.** Only someone who is waiting gets `expired`. They're then idle, and it ends
-nobody else's wait or chat. Which waits expire is only tested.
+**An expiry ends only that wait.** Only someone who is waiting gets `expired`. They're then idle,
+and it ends nobody else's wait or chat. Which waits expire is only tested.
 
-**Messages.** A message is addressed, unchanged, to the others in the speaker's chat and to nobody
-else. It's queued for each of them, in order, unless they're 200 notices behind. `earlier` repeats a
-message only to someone who was in its chat when it was said.
+**Messages stay in their chat.** A message is addressed, unchanged, to the others in the speaker's
+chat and to nobody else. It's queued for each of them, in order, unless they're 200 notices behind.
+`earlier` repeats a message only to someone who was in its chat when it was said.
 
-**Skip lists.** A list is changed only by its owner's `skip` or `unskip`, in that one entry. A skip
-isn't confirmed until the store has accepted it.
+**Your skip list is yours.** A list is changed only by its owner's `skip` or `unskip`, in that one
+entry. A skip isn't confirmed until the store has accepted it.
 
 ### Checked at every seating
 
@@ -262,26 +340,28 @@ that panics. They trust the libraries to save what they accept, and to list each
 
 ### Only tested
 
-- Signing in, signing in again and hanging up, and that those give no secret away.
-- That signing in during a chat gives `resumed`, and just that chat's last 20 messages.
-- That a wait expires at its second round's bell, whatever anyone skips or asks for.
-- That a line that's too long gets one error, and changes nothing.
-- Reading roles from the people file, and that nobody is told who the organizers are.
-- Parsing commands, apart from the proof that no other line is taken as `more`.
-- Wording the notices, and handing each to its person's newest connection once.
-- That a meeting is saved, with the time, just when two people who are still in the same chat have
-  both spoken.
-- Finding who is waiting, and queuing the notices of a seating, a reminder or a bell.
-- That rounds, late seatings and bells come on time, even after the clock is set.
-- That a late seating holds back nobody else, and that `join` names the right seating.
-- The times that `join` and the notices give, even after the clock is set or the relay freezes.
-- That a faded meeting links nobody, in a round or a report, and counts again with a longer window.
-- The order of matches, the quality of the pairing, and the rate limits.
-- That the reports are right and up to date.
-- That confirmed skips survive crashes, and that messages and skips stay out of the log.
+- Signing in, signing in again and hanging up work, and give no secret away.
+- Signing in during a chat gives `resumed`, and just that chat's last 20 messages.
+- A wait expires at its second round's bell, whatever anyone skips or asks for.
+- A line that's too long gets one error, and changes nothing.
+- Roles are read from the people file, and nobody is told who the organizers are.
+- Commands are parsed correctly. All that's proved is that no other line is taken as `more`.
+- Notices are worded correctly, and each is handed to its person's newest connection once.
+- A meeting is saved, with the time, just when two people who are still in the same chat have both
+  spoken.
+- A seating finds everyone who is waiting. Its notices are queued, and so are those of a reminder or
+  a bell.
+- Rounds, late seatings and bells come on time, even after the clock is set.
+- A late seating holds back nobody else, and `join` names the right seating.
+- `join` and the notices give the right times, even after the clock is set or the relay freezes.
+- A faded meeting links nobody, in a round or a report, and counts again with a longer window.
+- Matches are ranked in the order above, the pairing is good, and the rate limits hold.
+- The reports are right and up to date.
+- Confirmed skips survive crashes, and messages and skips stay out of the log.
+- Only its owner can read the data folder, and a second relay can't use it at the same time.
 
 The tests compare every byte that five people are sent with a model of the rules. They do that for
 generated rounds with latecomers and every command, and for every mix of skips, and of requests, in
-a trio. They also compare how many are placed with an exhaustive search, with and without recent
-meetings, check distances, circles, the order of matches and the list of people against plain
+a trio. They also compare how many are placed with an exhaustive search, with and without the 30
+days. They check distances, circles, the order of matches and the list of people against plain
 versions, and run the built server with 2,000 clients, both new and after a year of daily rounds.

@@ -45,8 +45,7 @@ data Options is cli.Cli {
   window: Window = default_window,  // how long a meeting links two people (1s to 3650d)
 }
 
-// The exit code is 2 for a bad setting, 3 if the data is in use, 4 if it's damaged, and 1 for any
-// other failure.
+// README.md gives the exit codes.
 fn main() {
   system.private_file_modes()  // so that this machine's other users can't read the skip lists
   options = cli.read<Options>("coffee")
